@@ -1,0 +1,25 @@
+# Notes
+
+## Open questions about the spec
+- **How is a shared cost split?** The spec doesn't say. We split it evenly, moment by moment. The
+  lingering draw is split among the wakeups that would each have kept the component awake at that
+  moment, whether running or lingering. The rest of the active draw is split among those that are
+  running. This is the Shapley value, so starting first or finishing last costs nothing extra.
+- **What is idle drain?** We take it as each component's idle draw over the whole trace, even while
+  the component is awake. Wakeups pay only for what's drawn above that, so one that overlaps nothing
+  saves exactly its share.
+- **When does a trace begin and end?** We begin it at its first request, and end it when the last
+  component stops lingering. That period stays the same when a saving is worked out.
+- **Would the other requests move if one vanished?** We assume that they wouldn't.
+
+## Rules that must always hold
+1. The shares and the idle drain add up to exactly what the watch drew, in whole energy units.
+2. A saving is what I'd really get: the total, less the total of the same trace without those
+   requests, lingering included. For a group, that's worked out with all of them gone at once.
+3. A request that's entirely covered by others shows no saving.
+4. No saving is negative, or larger than the share beside it.
+5. When I open a row, the shares inside it add up to that row's share.
+6. A file with a mistake is refused, with the line that's wrong. No request is silently dropped.
+
+## Other rules
+- Times are whole milliseconds and draws are whole microwatts, so the energy unit is the nanojoule.
