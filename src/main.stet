@@ -1,0 +1,56 @@
+// awake POWER
+//
+// Shows who kept a smartwatch awake, and what it would save to remove them.
+import cli
+import io
+import screen_io { ScreenIo }
+import system
+import terminal
+import extra/term_ui as ui
+import ./power { PowerTable }
+import ./sheet { Mistake }
+import ./view
+
+// Shows each task's share of a watch's battery drain, and what removing it would really save.
+data Options {
+  power: cli.File,  // a CSV file with component, idle_mw, active_mw, linger_mw and linger_ms
+}
+
+Options is cli.Cli { power as "POWER" }
+
+// How long the program has to finish after a signal such as SIGTERM.
+const time_to_stop = 5s
+
+type Failure { message: LogLine }
+
+fn read_file<T: Owned>(file: cli.File, parse: fn(Str) -> T fails Mistake) -> T {
+  text = io.read_text(file.path()) catch e { fail Failure { message: "{e}" } }
+  parse(text) catch e {
+    fail Failure { message: "{file}, line {e.line}: {system.unquoted_line(e.message)}" }
+  }
+}
+
+// Takes over the terminal, runs the view until it ends, and then puts the terminal back.
+fn explore(powers: PowerTable) -> ui.Ending {
+  (ending, received) = terminal.full_screen(time_to_stop, screen => with ScreenIo = screen.io() {
+    ui.run_without_undo(view: (edit provider) => with ui.View = edit provider { view.show(powers) })
+  }) catch e {
+    fail Failure { message: "can't use the terminal: {e}" }
+  }
+
+  // If a signal stopped the program, it exits by that signal once main has returned.
+  if received is some(signal) { Signals.exit_with_signal(signal) }
+  ending
+}
+
+fn main() -> u8 {
+  options = cli.read<Options>("awake") catch e { return cli.report(e) }
+  ending = explore(read_file(options.power, power.read_table)) catch failure {
+    return io.report(1, "awake: {failure.message}")
+  }
+
+  match ending {
+    :quit => 0
+    :interrupted => 130  // as a shell reports Ctrl-C
+  }
+}

@@ -1,0 +1,56 @@
+// These tests run the real main on a fake terminal. Time is simulated, so waiting takes no time.
+import sockets { FakeSignals }
+import system { FakeDisk, FakeEnv, FakeLog, FakeStdin, FakeStdout }
+import unix { FakeTerminal }
+
+const power_header = "component,idle_mw,active_mw,linger_mw,linger_ms\n"
+
+fn disk_with_files() -> FakeDisk {
+  var disk = FakeDisk.new()
+  disk.files["power.csv"] = concat([power_header, "radio,1,100,40,5000\n"])
+  disk
+}
+
+with Env = FakeEnv { vars: Map(), arguments: ["power.csv"] },
+  Fs, Disk = disk_with_files(),
+  Log = FakeLog.new(),
+  Signals = FakeSignals.new(),
+  Stdin = FakeStdin { input: [], stays_open: true },
+  Stdout, Console = FakeStdout.new(),
+  Terminal = FakeTerminal.new()
+
+test "q quits, and the terminal is put back" {
+  run_as_written()  // If the q were lost, the program would rightly keep running.
+  Stdin.after(1s, "q")
+  expect main() == 0 and Terminal.mode is :normal
+  expect Stdout.out.contains("radio")
+}
+
+test "Ctrl-C isn't a success" {
+  run_as_written()
+  Stdin.after(1s, "\x03")
+  expect main() == 130
+}
+
+test "the terminal is put back after SIGTERM" {
+  run_as_written()  // If the signal were lost, the program would rightly keep running.
+  Signals.after(1s, :term)
+  _ = main()
+  expect Terminal.mode is :normal and Signals.exit_signal == :term
+}
+
+test "it says so if there's no terminal" {
+  Terminal.attached = false
+  expect main() == 1 and Log.lines.any(line => line.contains("can't use the terminal"))
+}
+
+test "a mistake is reported with its file and line" {
+  Fs.files["power.csv"] = concat([power_header, "radio,9,1,,\n"])
+  expect main() == 1
+  expect Log.lines == ["awake: power.csv, line 2: active_mw is below idle_mw"]
+}
+
+test "a missing file is reported" {
+  _ = Fs.files.swap_remove("power.csv")
+  expect main() == 1 and Log.lines.any(line => line.contains("no such file"))
+}

@@ -1,0 +1,49 @@
+// The power table, which says what each component draws.
+import ./sheet
+
+type Milliwatts = Decimal(3)
+
+// A component draws `active` while any request holds it, then `lingering` for `linger_ms`, and
+// `idle` otherwise. Each is its whole draw in that state, in microwatts.
+pub data Power { idle: Int, lingering: Int, active: Int, linger_ms: Int }
+  where 0 <= idle <= lingering <= active and linger_ms >= 0
+
+pub type PowerTable = Map<Text, Power>
+
+const columns = ["component", "idle_mw", "active_mw", "linger_mw", "linger_ms"]
+
+pub fn read_table(text: Str) -> PowerTable {
+  var powers = PowerTable()
+  sheet.each_row(text, columns, row => {
+    name = row.name("component")
+    if powers.has(name) { fail row.mistake("{name} is listed twice") }
+    powers[name] = read_power(row)
+  })
+
+  powers
+}
+
+fn read_power(row: sheet.Row) -> Power {
+  idle = microwatts(row, "idle_mw")
+  active = microwatts(row, "active_mw")
+  if active < idle { fail row.mistake("active_mw is below idle_mw") }
+
+  // A component that doesn't linger may leave both cells blank.
+  if row.cell("linger_mw").is_empty() and row.cell("linger_ms").is_empty() {
+    return Power { idle, lingering: idle, active, linger_ms: 0 }
+  }
+
+  lingering = microwatts(row, "linger_mw")
+  linger_ms = row.milliseconds("linger_ms")
+  if linger_ms == 0 { return Power { idle, lingering: idle, active, linger_ms } }
+  if not idle <= lingering <= active {
+    fail row.mistake("linger_mw has to be between idle_mw and active_mw")
+  }
+
+  Power { idle, lingering, active, linger_ms }
+}
+
+fn microwatts(row: sheet.Row, column: Str) -> Int {
+  if Milliwatts.read(row.cell(column)) is some(draw) and draw >= 0 { return draw.units }
+  fail row.mistake("{column} has to be a number of milliwatts, 0 or more, with up to 3 decimals")
+}
