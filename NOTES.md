@@ -23,3 +23,10 @@
 
 ## Other rules
 - Times are whole milliseconds and draws are whole microwatts, so the energy unit is the nanojoule.
+- A request holds its component up to but not including `end_ms`, so it lasts at least 1 ms. One
+  with no length is refused.
+- A component's draws have to rise from idle to lingering to active, or removing a request could
+  cost energy.
+- A trace is refused if its components, all active throughout, would draw more than 2^63 - 1 nJ.
+- Columns are found by name, in any order or case, and others are ignored. Spaces around a cell are
+  dropped. Otherwise the names of components, apps and tasks have to match exactly.

@@ -1,4 +1,4 @@
-// awake POWER
+// awake TRACE POWER
 //
 // Shows who kept a smartwatch awake, and what it would save to remove them.
 import cli
@@ -7,16 +7,18 @@ import screen_io { ScreenIo }
 import system
 import terminal
 import extra/term_ui as ui
-import ./power { PowerTable }
+import ./power
 import ./sheet { Mistake }
+import ./trace { Trace }
 import ./view
 
 // Shows each task's share of a watch's battery drain, and what removing it would really save.
 data Options {
+  trace: cli.File,  // a CSV file with start_ms, end_ms, component, app and task
   power: cli.File,  // a CSV file with component, idle_mw, active_mw, linger_mw and linger_ms
 }
 
-Options is cli.Cli { power as "POWER" }
+Options is cli.Cli { trace as "TRACE", power as "POWER" }
 
 // How long the program has to finish after a signal such as SIGTERM.
 const time_to_stop = 5s
@@ -30,10 +32,15 @@ fn read_file<T: Owned>(file: cli.File, parse: fn(Str) -> T fails Mistake) -> T {
   }
 }
 
+fn load(options: Options) -> Trace {
+  powers = read_file(options.power, power.read_table)
+  read_file(options.trace, text => trace.read_trace(text, powers))
+}
+
 // Takes over the terminal, runs the view until it ends, and then puts the terminal back.
-fn explore(powers: PowerTable) -> ui.Ending {
+fn explore(loaded: Trace) -> ui.Ending {
   (ending, received) = terminal.full_screen(time_to_stop, screen => with ScreenIo = screen.io() {
-    ui.run_without_undo(view: (edit provider) => with ui.View = edit provider { view.show(powers) })
+    ui.run_without_undo(view: (edit provider) => with ui.View = edit provider { view.show(loaded) })
   }) catch e {
     fail Failure { message: "can't use the terminal: {e}" }
   }
@@ -45,9 +52,7 @@ fn explore(powers: PowerTable) -> ui.Ending {
 
 fn main() -> u8 {
   options = cli.read<Options>("awake") catch e { return cli.report(e) }
-  ending = explore(read_file(options.power, power.read_table)) catch failure {
-    return io.report(1, "awake: {failure.message}")
-  }
+  ending = explore(load(options)) catch failure { return io.report(1, "awake: {failure.message}") }
 
   match ending {
     :quit => 0

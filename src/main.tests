@@ -4,14 +4,16 @@ import system { FakeDisk, FakeEnv, FakeLog, FakeStdin, FakeStdout }
 import unix { FakeTerminal }
 
 const power_header = "component,idle_mw,active_mw,linger_mw,linger_ms\n"
+const trace_header = "start_ms,end_ms,component,app,task\n"
 
 fn disk_with_files() -> FakeDisk {
   var disk = FakeDisk.new()
   disk.files["power.csv"] = concat([power_header, "radio,1,100,40,5000\n"])
+  disk.files["trace.csv"] = concat([trace_header, "0,1000,radio,Mail,sync\n"])
   disk
 }
 
-with Env = FakeEnv { vars: Map(), arguments: ["power.csv"] },
+with Env = FakeEnv { vars: Map(), arguments: ["trace.csv", "power.csv"] },
   Fs, Disk = disk_with_files(),
   Log = FakeLog.new(),
   Signals = FakeSignals.new(),
@@ -48,6 +50,12 @@ test "a mistake is reported with its file and line" {
   Fs.files["power.csv"] = concat([power_header, "radio,9,1,,\n"])
   expect main() == 1
   expect Log.lines == ["awake: power.csv, line 2: active_mw is below idle_mw"]
+}
+
+test "a mistake in the trace names that file" {
+  Fs.files["trace.csv"] = concat([trace_header, "0,1,gps,Maps,fix\n"])
+  expect main() == 1
+  expect Log.lines == ["awake: trace.csv, line 2: gps isn't in the power table"]
 }
 
 test "a missing file is reported" {

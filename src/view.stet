@@ -1,10 +1,12 @@
 // What the screen shows, and what each key does.
 import extra/term_ui as ui
-import ./power { PowerTable }
+import ./trace { Trace }
 
-pub fn show(powers: PowerTable) {
+pub fn show(loaded: Trace) {
   ui.panel("Components", height: :fill, () => {
-    for name, draws in powers { ui.label("{name} draws {draws.active.with_commas()} µW") }
+    for component in loaded.components {
+      ui.label("{component.name}: {component.wakeups.size.with_noun("wakeup", "wakeups")}")
+    }
   })
 
   if ui.is_pressed(:char('q'), help: "quit") { ui.quit() }

@@ -27,7 +27,9 @@ fn main() {
   }
 
   io.save("power.csv", "component,idle_mw,active_mw,linger_mw,linger_ms\nradio,1,100,40,5000\n")
-  :started(child) = exec.start("{program} power.csv", options) else panic("it didn't start")
+  io.save("trace.csv", "start_ms,end_ms,component,app,task\n0,1000,radio,Mail,sync\n")
+  :started(child) =
+    exec.start("{program} trace.csv power.csv", options) else panic("it didn't start")
   terminal = Exec.stream(child, :input) else panic("it has no terminal")
   var screen = tui.Pane.new(80, 24, 0)
   wait_for(terminal, edit screen, "radio")

@@ -1,0 +1,62 @@
+const header = "start_ms,end_ms,component,app,task\n"
+
+fn powers() -> PowerTable {
+  Map.of_pairs([
+    ("radio", Power { idle: 0, lingering: 400, active: 900, linger_ms: 50 }),
+    ("screen", Power { idle: 0, lingering: 0, active: 100, linger_ms: 0 }),
+  ])
+}
+
+fn loaded(rows: Str) -> Trace { read_trace("{header}{rows}", powers()) }
+
+fn mistake_in(rows: Str) -> Text {
+  _ = loaded(rows) catch e { return "{e.line}: {e.message}" }
+  "no mistake"
+}
+
+test "wakeups are sorted, and timed from the first request" {
+  found = loaded("1030,1040,radio,Mail,sync\n1000,1060,screen,Face,draw\n1010,1020,radio,Mail,send")
+  expect found.components[0].wakeups == [
+    Wakeup { start: 10, end: 20, task: 2, line: 4 },
+    Wakeup { start: 30, end: 40, task: 0, line: 2 },
+  ]
+  expect found.components[1].wakeups == [Wakeup { start: 0, end: 60, task: 1, line: 3 }]
+  expect found.apps == ["Mail", "Face"]
+}
+
+test "a trace lasts until the last lingering is over" {
+  expect loaded("100,110,radio,a,a\n100,130,screen,a,a").length == 60
+  expect loaded("100,110,radio,a,a\n100,170,screen,a,a").length == 70
+  expect loaded("").length == 0
+}
+
+test "two apps' tasks are apart, even with one name" {
+  expect loaded("0,1,radio,Mail,sync\n0,1,radio,Maps,sync\n0,1,screen,Mail,sync").tasks
+    == [Task { app: 0, name: "sync" }, Task { app: 1, name: "sync" }]
+}
+
+test "a mistake is refused with its line" {
+  expect mistake_in("0,1,radio,a,a\n5,{each(4, 5)},radio,a,a")
+    == "3: end_ms has to be after start_ms"
+  expect mistake_in("0,1,gps,a,a") == "2: gps isn't in the power table"
+  expect mistake_in("0,1,radio,,a") == "2: app is blank"
+  expect mistake_in("0,1,radio,a,") == "2: task is blank"
+  expect mistake_in("-1,1,radio,a,a").starts_with("2: start_ms has to be a whole number")
+}
+
+test "a trace is refused only when its energy could overflow" {
+  longest = Int.max_value() / 1000
+  expect loaded("0,{longest},screen,a,a").length == longest
+  expect mistake_in("0,{longest + 1},screen,a,a").starts_with("2: this makes the trace too long")
+  expect mistake_in("{Int.max_value() - 1},{Int.max_value()},radio,a,a")
+    .starts_with("2: this makes")
+}
+
+test "no request is dropped" (requests: List<(u8, u8, Bool)>) {
+  rows = requests.map(((start, extra, is_radio)) => {
+    "{start},{Int(start) + extra + 1},{if is_radio { "radio" } else { "screen" }},a,a\n"
+  })
+
+  lines = loaded(rows.join("")).components.flat_map(part => part.wakeups.map(one => Int(one.line)))
+  expect lines.sorted() == List.filled_by(requests.size, at => at + 2)
+}
