@@ -1,0 +1,111 @@
+// What a component draws, defined a millisecond at a time. None of the spec functions here run.
+// They're what the claims of the fast code are measured against.
+import ./power { Power }
+import ./trace { Component, Wakeup }
+
+// The microwatts that are drawn during one millisecond.
+pub spec fn draw(power: Power, wakeups: [Wakeup], ms: Int) -> Int {
+  if any wakeup in wakeups { wakeup.start <= ms < wakeup.end } {
+    power.active
+  } else if any wakeup in wakeups { wakeup.end <= ms < wakeup.end + power.linger_ms } {
+    power.lingering
+  } else {
+    power.idle
+  }
+}
+
+// The nanojoules that are drawn in the first `length` milliseconds.
+pub spec fn energy(power: Power, wakeups: [Wakeup], length: Int) -> Int {
+  if length <= 0 {
+    0
+  } else {
+    energy(power, wakeups, length - 1) + draw(power, wakeups, length - 1)
+  }
+}
+
+// The wakeups that are left when those of one group vanish. `groups` has the group of each wakeup.
+pub spec fn without(wakeups: [Wakeup], groups: [Size], group: Int) -> [Wakeup] {
+  if wakeups.size == 0 { return [] }
+  last = wakeups.size - 1
+  earlier = without(wakeups[..last], groups, group)
+  if groups.get(last) == group { earlier } else { earlier + [wakeups[last]] }
+}
+
+// How much less is drawn when a group vanishes.
+pub spec fn saving(component: Component, length: Int, groups: [Size], group: Int) -> Int {
+  energy(component.power, component.wakeups, length)
+    - energy(component.power, without(component.wakeups, groups, group), length)
+}
+
+// The fast code treats the draw above idle as two layers. A wakeup holds the lower one until it has
+// finished lingering, and the upper one only while it runs. Each is simply on or off, so its energy
+// is its draw times the milliseconds for which anyone holds it.
+pub data Layer { microwatts: Int, extra_ms: Int } where microwatts >= 0 and extra_ms >= 0
+
+pub fn lower_layer(power: Power) -> Layer {
+  Layer { microwatts: power.lingering - power.idle, extra_ms: power.linger_ms }
+}
+
+pub fn upper_layer(power: Power) -> Layer {
+  Layer { microwatts: power.active - power.lingering, extra_ms: 0 }
+}
+
+// Whether the wakeups are in order of their starts, and all let go within `length` milliseconds.
+pub fn is_in_order(wakeups: [Wakeup], extra_ms: Int, length: Int) -> Bool {
+  length >= 0
+    and wakeups.all(wakeup => i128(wakeup.end) + extra_ms <= length)
+    and every at in 1..wakeups.size { wakeups[at - 1].start <= wakeups[at].start }
+}
+
+pub spec fn is_held(wakeups: [Wakeup], extra_ms: Int, ms: Int) -> Bool {
+  any wakeup in wakeups { wakeup.start <= ms < wakeup.end + extra_ms }
+}
+
+pub spec fn held_ms(wakeups: [Wakeup], extra_ms: Int, length: Int) -> Int {
+  if length <= 0 { return 0 }
+  held_ms(wakeups, extra_ms, length - 1)
+    + if is_held(wakeups, extra_ms, length - 1) { 1 } else { 0 }
+}
+
+// When the last of the wakeups lets go.
+pub spec fn last_release(wakeups: [Wakeup], extra_ms: Int) -> Int {
+  last = wakeups.last() else return 0
+  max(last_release(wakeups[..wakeups.size - 1], extra_ms), last.end + extra_ms)
+}
+
+pub proof fn layers_add_up(power: Power, wakeups: [Wakeup], length: Int) {
+  require length >= 0
+  claim energy(power, wakeups, length)
+    == power.idle * length
+      + (power.lingering - power.idle) * held_ms(wakeups, power.linger_ms, length)
+      + (power.active - power.lingering) * held_ms(wakeups, 0, length)
+
+  if length > 0 { layers_add_up(power, wakeups, length - 1) }
+}
+
+// Once all the wakeups have started, a layer is held without a break until the last one lets go.
+proof fn held_until_last_release(wakeups: [Wakeup], extra_ms: Int, ms: Int) {
+  require ms >= 0, every wakeup in wakeups { wakeup.start <= ms }
+  claim is_held(wakeups, extra_ms, ms) == (ms < last_release(wakeups, extra_ms))
+
+  if wakeups.size > 0 {
+    held_until_last_release(wakeups[..wakeups.size - 1], extra_ms, ms)
+  }
+}
+
+// So a wakeup that starts last adds only the time by which it outlasts the others.
+pub proof fn one_more_wakeup(wakeups: [Wakeup], next: Wakeup, extra_ms: Int, length: Int) {
+  require extra_ms >= 0, every wakeup in wakeups { wakeup.start <= next.start }
+  claim held_ms(wakeups + [next], extra_ms, length)
+    == held_ms(wakeups, extra_ms, length)
+      + max(min(next.end + extra_ms, length) - max(next.start, last_release(wakeups, extra_ms)), 0)
+
+  if length > 0 {
+    one_more_wakeup(wakeups, next, extra_ms, length - 1)
+    if length > next.start { held_until_last_release(wakeups, extra_ms, length - 1) }
+    prove is_held(wakeups + [next], extra_ms, length - 1)
+      == (is_held(wakeups, extra_ms, length - 1) or next.start <= length - 1 < next.end + extra_ms)
+  }
+}
+
+pub proof fn nobody_holds(extra_ms: Int, length: Int) { claim held_ms([], extra_ms, length) == 0 }
