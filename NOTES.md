@@ -30,3 +30,5 @@
 - A trace is refused if its components, all active throughout, would draw more than 2^63 - 1 nJ.
 - Columns are found by name, in any order or case, and others are ignored. Spaces around a cell are
   dropped. Otherwise the names of components, apps and tasks have to match exactly.
+- When a stretch of time can't be split evenly, the odd nanojoules go to the wakeup that stays
+  longest, or to the earliest of those that tie. The order of the file's lines never matters.
