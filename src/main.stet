@@ -7,9 +7,10 @@ import screen_io { ScreenIo }
 import system
 import terminal
 import extra/term_ui as ui
+import ./ledger { Ledger }
 import ./power
 import ./sheet { Mistake }
-import ./trace { Trace }
+import ./trace
 import ./view
 
 // Shows each task's share of a watch's battery drain, and what removing it would really save.
@@ -32,15 +33,17 @@ fn read_file<T: Owned>(file: cli.File, parse: fn(Str) -> T fails Mistake) -> T {
   }
 }
 
-fn load(options: Options) -> Trace {
+fn load(options: Options) -> Ledger {
   powers = read_file(options.power, power.read_table)
-  read_file(options.trace, text => trace.read_trace(text, powers))
+  Ledger.new(read_file(options.trace, text => trace.read_trace(text, powers)))
 }
 
 // Takes over the terminal, runs the view until it ends, and then puts the terminal back.
-fn explore(loaded: Trace) -> ui.Ending {
+fn explore(accounts: Ledger) -> ui.Ending {
   (ending, received) = terminal.full_screen(time_to_stop, screen => with ScreenIo = screen.io() {
-    ui.run_without_undo(view: (edit provider) => with ui.View = edit provider { view.show(loaded) })
+    ui.run_without_undo(view: (edit provider) => with ui.View = edit provider {
+      view.show(accounts)
+    })
   }) catch e {
     fail Failure { message: "can't use the terminal: {e}" }
   }

@@ -1,13 +1,21 @@
 // A slow and plain account of a watch's drain, for other tests to compare with. It steps through
-// every millisecond, and shares no code with the program.
+// every millisecond, and uses none of the program's code to work out an answer.
 import ./power { Power }
-import ./trace { Component, Wakeup }
+import ./trace { Component, Trace, Wakeup }
 
 // These are small, so that generated requests often overlap, touch and tie.
 pub type Start = Int where 0 <= it <= 40
 pub type Length = Int where 1 <= it <= 12
-pub type Choice = Int where 0 <= it <= 2
-pub data Request { start: Start, length: Length, component: Choice, app: Choice, task: Choice }
+pub type OneOfThree = Int where 0 <= it <= 2
+
+pub data Request {
+  start: Start,
+  length: Length,
+  component: OneOfThree,
+  app: OneOfThree,
+  task: OneOfThree,
+}
+
 pub type Requests = List<Request> where it.size <= 14
 pub data Draws { idle: u8, lingering_extra: u8, active_extra: u8, linger_ms: Start }
 
@@ -31,6 +39,41 @@ pub fn component_of(power: Power, requests: [Request]) -> Component {
   })
 
   Component { name: "radio", power, wakeups }
+}
+
+pub const component_names = ["radio", "screen", "cpu"]
+
+// Writes the requests as a trace file, and reads that as the program would.
+pub fn trace_of(draws: [Draws; 3], requests: [Request]) -> Trace {
+  powers = Map.of_pairs(List.filled_by(3, at => (Text(component_names[at]), draws[at].power())))
+  var text = "start_ms,end_ms,component,app,task\n"
+  for request in requests {
+    text.add("{request.start},{request.start + request.length},")
+    text.add("{component_names[request.component]},app {request.app},task {request.task}\n")
+  }
+
+  trace.read_trace(text, powers)
+}
+
+// What the whole watch draws during the period of `requests`, if only those at the positions that
+// pass `is_kept` are made.
+pub fn watch_energy(draws: [Draws; 3], requests: [Request], is_kept: fn(Size) -> Bool) -> Int {
+  began = requests.map(request => request.start).min() else return 0
+  var ended = 0, kept: [List<Request>; 3] = [[], [], []]
+  for at, request in requests {
+    ended = max(ended, request.start + request.length + draws[request.component].linger_ms)
+    if is_kept(at) {
+      kept[request.component].push(Request { ..request, start: request.start - began })
+    }
+  }
+
+  var total = 0
+  for at, own in kept {
+    power = draws[at].power()
+    total += energy(power, component_of(power, own).wakeups, ended - began)
+  }
+
+  total
 }
 
 // Runs the component as a state machine, with a countdown for its lingering.

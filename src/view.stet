@@ -1,12 +1,15 @@
 // What the screen shows, and what each key does.
 import extra/term_ui as ui
-import ./trace { Trace }
+import ./ledger { Ledger }
 
-pub fn show(loaded: Trace) {
+pub fn show(accounts: Ledger) {
   ui.panel("Components", height: :fill, () => {
-    for component in loaded.components {
-      ui.label("{component.name}: {component.wakeups.size.with_noun("wakeup", "wakeups")}")
+    for at, component in accounts.trace.components {
+      ui.label("{component.name}: {accounts.shares[at].sum().with_commas()} nJ")
     }
+
+    ui.label("Idle drain: {accounts.idle.with_commas()} nJ")
+    ui.label("Total: {accounts.total.with_commas()} nJ")
   })
 
   if ui.is_pressed(:char('q'), help: "quit") { ui.quit() }
