@@ -1,0 +1,56 @@
+import ./model { Draws, Request, Requests }
+
+// Decides from the request as it was generated, and not by `Place.contains`.
+fn belongs(loaded: Trace, place: Place, position: Size, request: Request) -> Bool {
+  match place {
+    :watch => true
+    :component(component) => request.component == component
+    :app(component, app) =>
+      request.component == component and loaded.apps[app] == "app {request.app}"
+    :task(component, task) => belongs(
+      loaded,
+      :app(component, loaded.tasks[task].app),
+      position,
+      request,
+    ) and loaded.tasks[task].name == "task {request.task}"
+    :wakeup(component, at) => loaded.components[component].wakeups[at].line == position + 2
+  }
+}
+
+fn every_row(accounts: Ledger, place: Place) -> List<Row> {
+  rows_in(accounts, place).flat_map(row => [row] + every_row(accounts, row.place))
+}
+
+test "each row saves what a second run without it would" (draws: [Draws; 3], requests: Requests) {
+  accounts = Ledger.new(model.trace_of(draws, requests))
+  for row in every_row(accounts, :watch) {
+    rest = model.watch_energy(
+      draws,
+      requests,
+      at => not belongs(accounts.trace, row.place, at, requests[at]),
+    )
+    expect row.figures.saving == accounts.total - rest
+    expect 0 <= row.figures.saving <= row.figures.share
+    expect figures_of(accounts, row.place) == row.figures
+  }
+}
+
+test "the rows inside a row add up to it" (draws: [Draws; 3], requests: Requests) {
+  accounts = Ledger.new(model.trace_of(draws, requests))
+  expect rows_in(accounts, :watch).sum(row => row.figures.share) + accounts.idle == accounts.total
+  for row in every_row(accounts, :watch) {
+    if row.place is :wakeup(_, _) { continue }
+    inner = rows_in(accounts, row.place)
+    expect inner.sum(each => each.figures.share) == row.figures.share
+    expect inner.sum(each => each.figures.wakeups) == row.figures.wakeups
+    expect inner.all(each => each.place.parent(accounts.trace) == row.place)
+  }
+}
+
+test "every request has a row of its own" (draws: [Draws; 3], requests: Requests) {
+  accounts = Ledger.new(model.trace_of(draws, requests))
+  rows = every_row(accounts, :watch).filter(row => row.place is :wakeup(_, _))
+  for position, request in requests {
+    expect rows.count(row => belongs(accounts.trace, row.place, position, request)) == 1
+  }
+}
