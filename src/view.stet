@@ -1,17 +1,32 @@
 // What the screen shows, and what each key does.
 import extra/term_ui as ui
-import ./ledger { Ledger }
+import ./explorer { Explorer }
+import ./figures_table { muted, strong }
+import ./wording
 
-pub fn show(accounts: Ledger) {
-  ui.panel("Components", height: :fill, () => {
-    for at, component in accounts.trace.components {
-      ui.label("{component.name}: {accounts.shares[at].sum().with_commas()} nJ")
-    }
-
-    ui.label("Idle drain: {accounts.idle.with_commas()} nJ")
-    ui.label("Total: {accounts.total.with_commas()} nJ")
+// This runs again after every key, so it changes the state only inside a handler.
+pub fn show(edit state: Explorer) {
+  ui.column(height: :fill, () => {
+    title(state)
+    figures_table.show(edit state)
+    ui.key_help()
   })
 
+  handle_keys(edit state)
+}
+
+fn title(state: Explorer) {
+  ui.row(gap: 2, () => {
+    ui.label(wording.path(state.accounts.trace, state.place), style: strong, width: :fill)
+    ui.label("trace of {wording.clock(state.accounts.trace.length)}", style: muted)
+  })
+}
+
+fn handle_keys(edit state: Explorer) {
+  if ui.is_pressed(:right, help: "open") or ui.is_pressed(:enter) { state.descend() }
+  if ui.is_pressed(:left, help: "back") or ui.is_pressed(:backspace) or ui.is_pressed(:escape) {
+    state.ascend()
+  }
+
   if ui.is_pressed(:char('q'), help: "quit") { ui.quit() }
-  ui.key_help()
 }

@@ -1,0 +1,129 @@
+// The table of shares and savings, with the sums below it.
+import extra/term_ui as ui
+import extra/tui { Run, Style }
+import ./breakdown { Place }
+import ./explorer { Explorer }
+import ./ledger { Figures }
+import ./wording
+
+pub const muted = Style { dim: true }
+pub const strong = Style { bold: true }
+pub const saved = Style { color: :green }
+
+// The columns' widths. One that's 0 is left out.
+data Layout { name: Size, wakeups: Size, energy: Size, percent: Size, bar: Size }
+
+// The text of one line.
+data Cells {
+  name: Text,
+  wakeups: Text = "",
+  share: Text,
+  percent: Text,
+  saving: Text = "",
+  bar: List<Run> = [],
+}
+
+const gap = 2
+const least_name_width = 19
+const least_bar_width = 6
+const widest_bar = 40
+
+pub fn show(edit state: Explorer) {
+  ui.with_size((columns, _) => {
+    layout = layout_for(state, columns)
+    line(layout, heading(state.place), muted)
+    state.move_cursor(ui.list("rows", state.rows.size, state.cursor, at => {
+      row = state.rows[at]
+      cells = cells_for(state, wording.name(state.accounts.trace, row.place), row.figures)
+      line(layout, Cells { ..cells, bar: bar(row.figures, state.largest_share, layout.bar) })
+    }))
+
+    ui.separator()
+    sums(state, layout)
+  })
+}
+
+// On a narrow screen the lesser columns go first, so that shares and savings keep every digit.
+fn layout_for(state: Explorer, columns: Size) -> Layout {
+  energy = max(state.accounts.total.with_commas().size, "Saving nJ".size)
+  scrollbar = 1
+  var spare = columns - scrollbar - least_name_width - 2 * (energy + gap)
+  percent = reserve(edit spare, "100.0%".size)
+  wakeups = reserve(edit spare, max(state.subtotal.wakeups.with_commas().size, "Count".size))
+  bar = reserve(edit spare, (spare * 2 / 3).clamp(least_bar_width, widest_bar))
+  Layout { name: max(least_name_width + spare, 0), wakeups, energy, percent, bar }
+}
+
+// Returns `width` if there's room for one more column that wide, and otherwise 0.
+fn reserve(edit spare: Int, width: Size) -> Size {
+  if spare < width + gap { return 0 }
+  spare -= width + gap
+  width
+}
+
+table rows_title(place: Place) -> Str {
+  :watch                       => "Component"
+  :component(_)                => "App"
+  :app(_, _)                   => "Task"
+  :task(_, _) or :wakeup(_, _) => "Wakeup"
+}
+
+fn heading(place: Place) -> Cells {
+  Cells {
+    name: rows_title(place),
+    wakeups: "Count",
+    share: "Share nJ",
+    percent: "Total",
+    saving: "Saving nJ",
+  }
+}
+
+fn share_cells(state: Explorer, name: Str, share: Int) -> Cells {
+  Cells { name, share: share.with_commas(), percent: wording.percent(share, state.accounts.total) }
+}
+
+fn cells_for(state: Explorer, name: Str, figures: Figures) -> Cells {
+  Cells {
+    ..share_cells(state, name, figures.share),
+    wakeups: figures.wakeups.with_commas(),
+    saving: figures.saving.with_commas(),
+  }
+}
+
+fn sums(state: Explorer, layout: Layout) {
+  accounts = state.accounts
+  elsewhere = accounts.total - accounts.idle - state.subtotal.share
+  line(layout, cells_for(state, "These rows together", state.subtotal))
+  line(layout, share_cells(state, "+ Other wakeups", elsewhere))
+  line(layout, share_cells(state, "+ Idle drain", accounts.idle))
+  line(layout, share_cells(state, "= Total", accounts.total), strong)
+}
+
+// The whole bar is the share, and its solid part is the saving.
+fn bar(figures: Figures, largest_share: Int, width: Size) -> List<Run> {
+  if figures.share == 0 { return [] }
+  whole =
+    figures.share.mul_div(width, largest_share, :up) else panic("no share is above the largest")
+  solid = figures.saving.mul_div(whole, figures.share, :half_even)
+    else panic("a saving is within its share")
+  [Run { text: "█".repeat(solid), style: saved }, Run { text: "░".repeat(whole - solid) }]
+}
+
+fn line(layout: Layout, cells: Cells, style: Style = Style {}) {
+  ui.row(gap: gap, () => {
+    ui.label(cells.name, style: style, width: :fixed(layout.name))
+    number(cells.wakeups, layout.wakeups, style)
+    number(cells.share, layout.energy, style)
+    number(cells.percent, layout.percent, style)
+    number(cells.saving, layout.energy, style)
+    if layout.bar > 0 {
+      ui.styled_text(cells.bar, wraps: false, width: :fixed(layout.bar))
+    }
+  })
+}
+
+fn number(text: Str, width: Size, style: Style) {
+  if width > 0 {
+    ui.label(text, style: style, align: :right, width: :fixed(width))
+  }
+}

@@ -1,0 +1,114 @@
+// A Session runs the view with no terminal.
+import extra/tui { Frame }
+import ./ledger { Ledger }
+import ./model
+import ./power
+import ./trace
+
+const down = "\x1b[B"
+const left = "\x1b[D"
+
+const powers = """
+  component,idle_mw,active_mw,linger_mw,linger_ms
+  radio,0.001,0.101,0.011,500
+  screen,0.002,0.052,,
+  gps,0,9,,
+  """
+
+// Mail's poll is covered by Music, and Chat's ping comes while the radio is lingering.
+const requests = """
+  start_ms,end_ms,component,app,task
+  0,4000,radio,Music,stream
+  1000,2000,radio,Mail,poll
+  3000,4000,radio,Mail,send
+  4200,4300,radio,Chat,ping
+  8000,9000,radio,Music,stream
+  9000,10000,screen,Mail,send
+  """
+
+fn example(trace_text: Str = requests, power_text: Str = powers) -> Explorer {
+  Explorer.new(Ledger.new(trace.read_trace(trace_text, power.read_table(power_text))))
+}
+
+fn render(edit session: ui.Session, edit state: Explorer) -> Frame {
+  session.render((edit provider) => with ui.View = edit provider { show(edit state) })
+}
+
+fn frame_after(keys: Str, size: (Int, Int) = (80, 24), take state: Explorer = example()) -> Frame {
+  var session = ui.Session.new(size)
+  session.send_keys(keys)
+  render(edit session, edit state)
+}
+
+// Puts one space between words, and leaves out the bars.
+fn plain(text: Str) -> Text {
+  text.replace("█", "").replace("░", "").words().list().join(" ")
+}
+
+fn lines_after(keys: Str) -> List<Text> { frame_after(keys).text().lines().map(plain) }
+
+fn cursor_after(keys: Str) -> Text { plain(ui.highlighted_text(frame_after(keys))) }
+
+test "the first screen has each component, and sums that make the total" {
+  lines = lines_after("")
+  expect lines[..5] == [
+    "Watch trace of 0:00:10.000",
+    "Component Count Share nJ Total Saving nJ",
+    "radio 5 522,000 86.7% 522,000",
+    "screen 1 50,000 8.3% 50,000",
+    "gps 0 0 0% 0",
+  ]
+  expect lines.has("These rows together 6 572,000 95.0% 572,000")
+  expect lines.has("+ Idle drain 30,000 5.0%") and lines.has("= Total 602,000 100.0%")
+}
+
+test "an app that's covered has a share but no saving" {
+  lines = lines_after("\r")
+  expect lines[2..5]
+    == ["Music 2 404,500 67.2% 300,000", "Mail 2 104,500 17.4% 0", "Chat 1 13,000 2.2% 12,000"]
+  expect lines.has("+ Other wakeups 50,000 8.3%")
+}
+
+test "she descends to the wakeups, and no further" {
+  lines = lines_after(each("\r\r\r", "\r\r\r\r"))
+  expect lines[0].starts_with("Watch › radio › Music › stream ")
+  expect lines[2..4]
+    == ["0:00:00.000 4 s 1 299,500 49.8% 195,000", "0:00:08.000 1 s 1 105,000 17.4% 105,000"]
+}
+
+test "going back puts the cursor on the row that was open" {
+  expect cursor_after("\r{down}\r{left}").starts_with("Mail ")
+  expect cursor_after("{down}{left}").starts_with("screen ")
+}
+
+test "a component that was never woken doesn't open" {
+  expect cursor_after("{down}{down}\r").starts_with("gps ")
+}
+
+test "a narrow screen keeps every digit" {
+  expect plain(ui.highlighted_text(frame_after("\r", (40, 12)))) == "Music 404,500 300,000"
+}
+
+test "files with no rows are shown as nothing drawn" {
+  empty = example(requests.lines()[0], each(powers, powers.lines()[0]))
+  expect frame_after("\r{left}", state: empty).text().lines().map(plain).has("= Total 0 0%")
+}
+
+test "no keys break the screen, at any size" (
+  draws: [model.Draws; 3],
+  made: model.Requests,
+  choices: List<u8>,
+  columns: u8,
+  rows: u8,
+) {
+  var state = Explorer.new(Ledger.new(model.trace_of(draws, made)))
+  var session = ui.Session.new((columns, rows % 50))
+  _ = render(edit session, edit state)
+  for choice in choices.first_items(30) {
+    events = session.active_events()
+    session.send_event(events[choice % events.size])
+    _ = render(edit session, edit state)
+    expect state.current() is not none
+    expect state.rows.sum(row => row.figures.share) == state.subtotal.share
+  }
+}

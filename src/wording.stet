@@ -1,0 +1,50 @@
+// How places, times and amounts are written.
+import ./breakdown { Place }
+import ./trace { Trace }
+
+pub fn name(loaded: Trace, place: Place) -> Text {
+  match place {
+    :watch => "Watch"
+    :component(component) => loaded.components[component].name
+    :app(_, app) => loaded.apps[app]
+    :task(_, task) => loaded.tasks[task].name
+    :wakeup(component, at) => {
+      wakeup = loaded.components[component].wakeups[at]
+      "{clock(wakeup.start)} {duration(wakeup.end - wakeup.start)}"
+    }
+  }
+}
+
+pub fn path(loaded: Trace, place: Place) -> Text {
+  parent = place.parent(loaded) else return name(loaded, place)
+  "{path(loaded, parent)} › {name(loaded, place)}"
+}
+
+// A time since the trace began.
+pub fn clock(ms: Int) -> Text {
+  seconds = ms / 1000
+  "{seconds / 3600}:{(seconds / 60 % 60).zero_pad(2)}:{(seconds % 60).zero_pad(2)}.{(ms % 1000).zero_pad(3)}"
+}
+
+expect clock(0) == "0:00:00.000" and clock(90_061_007) == "25:01:01.007"
+
+pub fn duration(ms: Int) -> Text {
+  if ms < 1000 { return "{ms} ms" }
+  "{Thousandths.units(ms).text().without_trailing_zeros()} s"
+}
+
+type Thousandths = Decimal(3)
+
+expect [999, 1000, 1250, 100_000].map(duration) == ["999 ms", "1 s", "1.25 s", "100 s"]
+
+// Only nothing is written as 0%.
+pub fn percent(part: Int, whole: Int) -> Text {
+  require 0 <= part <= whole
+
+  if part == 0 { return "0%" }
+  tenths = part.mul_div(1000, whole, :half_even) else panic("a part is no more than the whole")
+  if tenths == 0 { "<0.1%" } else { "{tenths / 10}.{tenths % 10}%" }
+}
+
+expect percent(0, 0) == "0%" and percent(1, 9999) == "<0.1%" and percent(2, 3) == "66.7%"
+expect percent(Int.max_value(), Int.max_value()) == "100.0%"
