@@ -42,16 +42,38 @@ pub fn Place.contains(self, loaded: Trace, component: Size, at: Size) -> Bool {
   }
 }
 
-// `is_chosen` is given a component's position and a wakeup's.
-pub fn choose(loaded: Trace, is_chosen: fn(Size, Size) -> Bool) -> Choice {
+// The same app or task on every component. For any other place, it's that place.
+pub fn Place.on_every_component(self, loaded: Trace) -> List<Place> {
+  count = loaded.components.size
+  match self {
+    :app(_, app) => List.filled_by(count, component => :app(component, app))
+    :task(_, task) => List.filled_by(count, component => :task(component, task))
+    :watch | :component(_) | :wakeup(_, _) => [self]
+  }
+}
+
+// Returns the row of this place that has the wakeup, if any does.
+pub fn Place.row_with(self, loaded: Trace, component: Size, at: Size) -> Place? {
+  var row = Place.wakeup(component, at)
+  loop {
+    parent = try row.parent(loaded)
+    if parent == self { return row }
+    row = parent
+  }
+}
+
+// Chooses the wakeups that are in any of the places.
+pub fn wakeups_of(loaded: Trace, places: [Place]) -> Choice {
   List.filled_by(loaded.components.size, component => {
-    List.filled_by(loaded.components[component].wakeups.size, at => is_chosen(component, at))
+    here = places.filter(place => (place.component_position() else component) == component)
+    List.filled_by(loaded.components[component].wakeups.size, at => {
+      here.any(place => place.contains(loaded, component, at))
+    })
   })
 }
 
 pub fn figures_of(accounts: Ledger, place: Place) -> Figures {
-  loaded = accounts.trace
-  accounts.together(choose(loaded, (component, at) => place.contains(loaded, component, at)))
+  accounts.together(wakeups_of(accounts.trace, [place]))
 }
 
 // Returns the places one level down. The watch has every component, even one that was never woken.

@@ -1,6 +1,6 @@
-// Where the user is in the breakdown, and how she moves. It knows nothing about the screen.
+// Where the user is in the breakdown, and what she has marked. It knows nothing about the screen.
 import ./breakdown { Place, Row }
-import ./ledger { Figures, Ledger }
+import ./ledger { Choice, Figures, Ledger }
 
 // `rows` are the places inside `place`, and `subtotal` has their figures when taken together.
 pub type Explorer {
@@ -10,10 +10,16 @@ pub type Explorer {
   pub readonly subtotal: Figures = Figures {},
   pub readonly largest_share: Int = 0,
   pub readonly cursor: Size = 0,
+  marks: Choice,
+  pub readonly marked: Figures = Figures {},
+  marked_by_row: Map<Place, Int> = Map(),
 }
 
+// How many of a row's wakeups are marked.
+pub type Marking = unmarked | partly | wholly
+
 pub fn Explorer.new(take accounts: Ledger) -> Explorer {
-  var explorer = Explorer { accounts }
+  var explorer = Explorer { marks: breakdown.wakeups_of(accounts.trace, []), accounts }
   explorer.go_to(:watch)
   explorer
 }
@@ -40,6 +46,56 @@ pub fn Explorer.ascend(edit self) {
   @put_cursor_on(left)
 }
 
+pub fn Explorer.marking(self, row: Row) -> Marking {
+  count = @marked_by_row.get(row.place) else return :unmarked
+  if count == row.figures.wakeups { :wholly } else { :partly }
+}
+
+pub fn Explorer.toggle_mark(edit self) {
+  if @current() is some(row) { @toggle([row.place]) }
+}
+
+// Removing an app or a task would free every component that it uses.
+pub fn Explorer.toggle_mark_everywhere(edit self) {
+  if @current() is some(row) { @toggle(row.place.on_every_component(@accounts.trace)) }
+}
+
+pub fn Explorer.clear_marks(edit self) { @set_marks(breakdown.wakeups_of(@accounts.trace, [])) }
+
+// Marks the places' wakeups, or unmarks them if they're all marked already.
+fn Explorer.toggle(edit self, places: [Place]) {
+  chosen = breakdown.wakeups_of(@accounts.trace, places)
+  is_marking = any component, flags in chosen {
+    any at, is_chosen in flags { is_chosen and not @marks[component][at] }
+  }
+
+  var marks = copy @marks
+  for component, flags in chosen {
+    for at, is_chosen in flags {
+      if is_chosen { marks[component][at] = is_marking }
+    }
+  }
+
+  @set_marks(marks)
+}
+
+fn Explorer.set_marks(edit self, take marks: Choice) {
+  @marked = @accounts.together(marks)
+  @marks = marks
+  @count_marks()
+}
+
+fn Explorer.count_marks(edit self) {
+  @marked_by_row.clear()
+  for component, flags in @marks {
+    for at, is_marked in flags {
+      if is_marked and @place.row_with(@accounts.trace, component, at) is some(row) {
+        @marked_by_row.increment(row)
+      }
+    }
+  }
+}
+
 fn Explorer.go_to(edit self, place: Place) {
   @place = place
   @rows = breakdown.rows_in(@accounts, place)
@@ -47,6 +103,7 @@ fn Explorer.go_to(edit self, place: Place) {
   @largest_share = @rows.map(row => row.figures.share).max() else 0
   @rows.sort_by_int(row => -row.figures.share)
   @cursor = 0
+  @count_marks()
 }
 
 fn Explorer.put_cursor_on(edit self, place: Place) {

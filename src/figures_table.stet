@@ -2,7 +2,7 @@
 import extra/term_ui as ui
 import extra/tui { Run, Style }
 import ./breakdown { Place }
-import ./explorer { Explorer }
+import ./explorer { Explorer, Marking }
 import ./ledger { Figures }
 import ./wording
 
@@ -15,6 +15,7 @@ data Layout { name: Size, wakeups: Size, energy: Size, percent: Size, bar: Size 
 
 // The text of one line.
 data Cells {
+  marking: Marking = :unmarked,
   name: Text,
   wakeups: Text = "",
   share: Text,
@@ -23,8 +24,11 @@ data Cells {
   bar: List<Run> = [],
 }
 
+const mark_style = Style { color: :yellow, bold: true }
+
+const mark_width = 2
 const gap = 2
-const least_name_width = 19
+const least_name_width = 20
 const least_bar_width = 6
 const widest_bar = 40
 
@@ -35,7 +39,11 @@ pub fn show(edit state: Explorer) {
     state.move_cursor(ui.list("rows", state.rows.size, state.cursor, at => {
       row = state.rows[at]
       cells = cells_for(state, wording.name(state.accounts.trace, row.place), row.figures)
-      line(layout, Cells { ..cells, bar: bar(row.figures, state.largest_share, layout.bar) })
+      line(layout, Cells {
+        ..cells,
+        marking: state.marking(row),
+        bar: bar(row.figures, state.largest_share, layout.bar),
+      })
     }))
 
     ui.separator()
@@ -47,7 +55,7 @@ pub fn show(edit state: Explorer) {
 fn layout_for(state: Explorer, columns: Size) -> Layout {
   energy = max(state.accounts.total.with_commas().size, "Saving nJ".size)
   scrollbar = 1
-  var spare = columns - scrollbar - least_name_width - 2 * (energy + gap)
+  var spare = columns - mark_width - scrollbar - least_name_width - 2 * (energy + gap)
   percent = reserve(edit spare, "100.0%".size)
   wakeups = reserve(edit spare, max(state.subtotal.wakeups.with_commas().size, "Count".size))
   bar = reserve(edit spare, (spare * 2 / 3).clamp(least_bar_width, widest_bar))
@@ -97,6 +105,18 @@ fn sums(state: Explorer, layout: Layout) {
   line(layout, share_cells(state, "+ Other wakeups", elsewhere))
   line(layout, share_cells(state, "+ Idle drain", accounts.idle))
   line(layout, share_cells(state, "= Total", accounts.total), strong)
+  if state.marked.wakeups > 0 {
+    name = "Marked: saves {wording.percent(state.marked.saving, accounts.total)}"
+    line(layout, Cells { ..cells_for(state, name, state.marked), marking: :wholly }, mark_style)
+  } else {
+    line(layout, Cells { name: "Nothing is marked", share: "", percent: "" }, muted)
+  }
+}
+
+table mark(marking: Marking) -> Str {
+  :unmarked => ""
+  :partly   => "◐"
+  :wholly   => "●"
 }
 
 // The whole bar is the share, and its solid part is the saving.
@@ -111,7 +131,11 @@ fn bar(figures: Figures, largest_share: Int, width: Size) -> List<Run> {
 
 fn line(layout: Layout, cells: Cells, style: Style = Style {}) {
   ui.row(gap: gap, () => {
-    ui.label(cells.name, style: style, width: :fixed(layout.name))
+    ui.row(width: :fixed(mark_width + layout.name), () => {
+      ui.label(mark(cells.marking), style: mark_style, width: :fixed(mark_width))
+      ui.label(cells.name, style: style, width: :fill)
+    })
+
     number(cells.wakeups, layout.wakeups, style)
     number(cells.share, layout.energy, style)
     number(cells.percent, layout.percent, style)

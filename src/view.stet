@@ -28,5 +28,8 @@ fn handle_keys(edit state: Explorer) {
     state.ascend()
   }
 
+  if ui.is_pressed(:char(' '), help: "mark") { state.toggle_mark() }
+  if ui.is_pressed(:char('a'), help: "mark on all") { state.toggle_mark_everywhere() }
+  if ui.is_pressed(:char('c'), help: "clear") { state.clear_marks() }
   if ui.is_pressed(:char('q'), help: "quit") { ui.quit() }
 }

@@ -85,6 +85,35 @@ test "a component that was never woken doesn't open" {
   expect cursor_after("{down}{down}\r").starts_with("gps ")
 }
 
+fn marked_after(keys: Str) -> Text {
+  lines_after(keys).first_where(line => line.starts_with("● Marked")) else "nothing"
+}
+
+test "marked apps save more together than their rows add up to" {
+  // Music alone saves 300,000 and Mail nothing. Together they leave just Chat's 15,000.
+  expect marked_after("\r {down} ") == "● Marked: saves 84.2% 4 509,000 84.6% 507,000"
+}
+
+test "marks are kept while she moves, and show on the rows above" {
+  expect cursor_after("\r{down}\r ").starts_with("● poll ")
+  expect cursor_after("\r{down}\r {left}").starts_with("◐ Mail ")
+  expect cursor_after("\r{down}\r {down} {left}").starts_with("● Mail ")
+  expect cursor_after(" \r\r\r").starts_with("● 0:00:00.000 ")
+}
+
+test "Space finishes marking a row, and then unmarks it" {
+  expect cursor_after("\r {left} ").starts_with("● radio ")
+  expect marked_after("\r {left}  ") == "nothing"
+}
+
+test "an app or a task can be marked on every component" {
+  expect marked_after("\r{down}a") == "● Marked: saves 8.3% 3 154,500 25.7% 50,000"
+  expect marked_after("{down}\r\ra") == "● Marked: saves 8.3% 2 102,000 16.9% 50,000"
+  expect marked_after("\r{down} aa") == "nothing"
+}
+
+test "c clears the marks" { expect lines_after(" {down} c") == lines_after("") }
+
 test "a narrow screen keeps every digit" {
   expect plain(ui.highlighted_text(frame_after("\r", (40, 12)))) == "Music 404,500 300,000"
 }

@@ -1,0 +1,63 @@
+import ./model { Draws, Request, Requests }
+import ./trace { Trace }
+
+type Step = move(u8) | descend | ascend | mark | mark_everywhere | clear
+
+// The positions in `requests` of those that a row stands for, going by the names that it shows.
+fn positions(loaded: Trace, requests: [Request], place: Place, is_everywhere: Bool) -> List<Size> {
+  all: List<Size> = List.filled_by(requests.size, at => at)
+  all.filter(at => {
+    request = requests[at]
+    is_here = is_everywhere or request.component == place.component_position()
+    match place {
+      :watch => true
+      :component(component) => request.component == component
+      :app(_, app) => is_here and loaded.apps[app] == "app {request.app}"
+      :task(_, task) => is_here
+        and loaded.apps[loaded.tasks[task].app] == "app {request.app}"
+        and loaded.tasks[task].name == "task {request.task}"
+      :wakeup(component, wakeup) => loaded.components[component].wakeups[wakeup].line == at + 2
+    }
+  })
+}
+
+test "whatever she marks, its saving is that of a second run" (
+  draws: [Draws; 3],
+  requests: Requests,
+  steps: List<Step>,
+) {
+  loaded = model.trace_of(draws, requests)
+  var state = Explorer.new(Ledger.new(loaded)), marked = Set<Size>()
+  for step in steps.first_items(25) {
+    if step is :mark | :mark_everywhere {
+      own = positions(loaded, requests, state.rows[state.cursor].place, step is :mark_everywhere)
+      if own.all(at => marked.has(at)) {
+        marked.retain(at => not own.has(at))
+      } else {
+        marked.extend(own)
+      }
+    }
+
+    match step {
+      :move(to) => state.move_cursor(to % state.rows.size)
+      :descend => state.descend()
+      :ascend => state.ascend()
+      :mark => state.toggle_mark()
+      :mark_everywhere => state.toggle_mark_everywhere()
+      :clear => {
+        state.clear_marks()
+        marked.clear()
+      }
+    }
+
+    rest = model.watch_energy(draws, requests, at => not marked.has(at))
+    expect state.marked.saving == state.accounts.total - rest
+      and state.marked.wakeups == marked.size
+    for row in state.rows {
+      own = positions(loaded, requests, row.place, false)
+      count = own.count(at => marked.has(at))
+      expect state.marking(row)
+        == if count == 0 { :unmarked } else if count < own.size { :partly } else { :wholly }
+    }
+  }
+}
