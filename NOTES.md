@@ -33,3 +33,4 @@
 - When a stretch of time can't be split evenly, the odd nanojoules go to the wakeup that stays
   longest, or to the earliest of those that tie. The order of the file's lines never matters.
 - Marking a row that's partly marked marks the rest of it. Marks last until she clears them or quits.
+- Rows that tie are in order of their names, or for wakeups, their times.

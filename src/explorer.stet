@@ -1,6 +1,8 @@
 // Where the user is in the breakdown, and what she has marked. It knows nothing about the screen.
+import unicode
 import ./breakdown { Place, Row }
 import ./ledger { Choice, Figures, Ledger }
+import ./wording { Units }
 
 // `rows` are the places inside `place`, and `subtotal` has their figures when taken together.
 pub type Explorer {
@@ -10,9 +12,18 @@ pub type Explorer {
   pub readonly subtotal: Figures = Figures {},
   pub readonly largest_share: Int = 0,
   pub readonly cursor: Size = 0,
+  pub readonly order: Order = :share,
+  pub units: Units = :exact,
   marks: Choice,
   pub readonly marked: Figures = Figures {},
   marked_by_row: Map<Place, Int> = Map(),
+}
+
+// Shares and savings go from the largest down. A wakeup's name is its time.
+pub table Order | next: Order {
+  share         | :saving
+  saving        | :name
+  name          | :share
 }
 
 // How many of a row's wakeups are marked.
@@ -44,6 +55,14 @@ pub fn Explorer.ascend(edit self) {
   left = @place
   @go_to(left.parent(@accounts.trace) else return)
   @put_cursor_on(left)
+}
+
+// The cursor stays on its row.
+pub fn Explorer.next_order(edit self) {
+  row = @current()
+  @order = @order.next
+  @sort_rows()
+  if row is some(kept) { @put_cursor_on(kept.place) }
 }
 
 pub fn Explorer.marking(self, row: Row) -> Marking {
@@ -101,9 +120,31 @@ fn Explorer.go_to(edit self, place: Place) {
   @rows = breakdown.rows_in(@accounts, place)
   @subtotal = breakdown.figures_of(@accounts, place)
   @largest_share = @rows.map(row => row.figures.share).max() else 0
-  @rows.sort_by_int(row => -row.figures.share)
+  @sort_rows()
   @cursor = 0
   @count_marks()
+}
+
+// The sorts are stable, so names settle a tie.
+fn Explorer.sort_rows(edit self) {
+  if @place is :task(_, _) {
+    @rows.sort_by_int(row => if row.place is :wakeup(_, at) {
+      at
+    } else {
+      panic("a task has only wakeups")
+    })
+  } else {
+    @rows.sort_by(row => {
+      name = wording.name(@accounts.trace, row.place)
+      (unicode.lower(name), name)
+    })
+  }
+
+  match @order {
+    :share => @rows.sort_by_int(row => -row.figures.share)
+    :saving => @rows.sort_by_int(row => -row.figures.saving)
+    :name => {}
+  }
 }
 
 fn Explorer.put_cursor_on(edit self, place: Place) {

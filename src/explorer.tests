@@ -1,7 +1,7 @@
 import ./model { Draws, Request, Requests }
 import ./trace { Trace }
 
-type Step = move(u8) | descend | ascend | mark | mark_everywhere | clear
+type Step = move(u8) | descend | ascend | mark | mark_everywhere | clear | sort
 
 // The positions in `requests` of those that a row stands for, going by the names that it shows.
 fn positions(loaded: Trace, requests: [Request], place: Place, is_everywhere: Bool) -> List<Size> {
@@ -44,6 +44,7 @@ test "whatever she marks, its saving is that of a second run" (
       :ascend => state.ascend()
       :mark => state.toggle_mark()
       :mark_everywhere => state.toggle_mark_everywhere()
+      :sort => state.next_order()
       :clear => {
         state.clear_marks()
         marked.clear()

@@ -29,13 +29,14 @@ const mark_style = Style { color: :yellow, bold: true }
 const mark_width = 2
 const gap = 2
 const least_name_width = 20
+const least_energy_width = 11
 const least_bar_width = 6
 const widest_bar = 40
 
 pub fn show(edit state: Explorer) {
   ui.with_size((columns, _) => {
     layout = layout_for(state, columns)
-    line(layout, heading(state.place), muted)
+    line(layout, heading(state), muted)
     state.move_cursor(ui.list("rows", state.rows.size, state.cursor, at => {
       row = state.rows[at]
       cells = cells_for(state, wording.name(state.accounts.trace, row.place), row.figures)
@@ -53,7 +54,7 @@ pub fn show(edit state: Explorer) {
 
 // On a narrow screen the lesser columns go first, so that shares and savings keep every digit.
 fn layout_for(state: Explorer, columns: Size) -> Layout {
-  energy = max(state.accounts.total.with_commas().size, "Saving nJ".size)
+  energy = max(wording.energy(state.accounts.total, state.units).size, least_energy_width)
   scrollbar = 1
   var spare = columns - mark_width - scrollbar - least_name_width - 2 * (energy + gap)
   percent = reserve(edit spare, "100.0%".size)
@@ -76,25 +77,30 @@ table rows_title(place: Place) -> Str {
   :task(_, _) or :wakeup(_, _) => "Wakeup"
 }
 
-fn heading(place: Place) -> Cells {
+fn heading(state: Explorer) -> Cells {
+  unit = if state.units is :exact { " nJ" } else { "" }
   Cells {
-    name: rows_title(place),
+    name: rows_title(state.place) + if state.order is :name { " ▴" } else { "" },
     wakeups: "Count",
-    share: "Share nJ",
+    share: "{if state.order is :share { "▾ " } else { "" }}Share{unit}",
     percent: "Total",
-    saving: "Saving nJ",
+    saving: "{if state.order is :saving { "▾ " } else { "" }}Saving{unit}",
   }
 }
 
 fn share_cells(state: Explorer, name: Str, share: Int) -> Cells {
-  Cells { name, share: share.with_commas(), percent: wording.percent(share, state.accounts.total) }
+  Cells {
+    name,
+    share: wording.energy(share, state.units),
+    percent: wording.percent(share, state.accounts.total),
+  }
 }
 
 fn cells_for(state: Explorer, name: Str, figures: Figures) -> Cells {
   Cells {
     ..share_cells(state, name, figures.share),
     wakeups: figures.wakeups.with_commas(),
-    saving: figures.saving.with_commas(),
+    saving: wording.energy(figures.saving, state.units),
   }
 }
 

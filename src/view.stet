@@ -31,5 +31,7 @@ fn handle_keys(edit state: Explorer) {
   if ui.is_pressed(:char(' '), help: "mark") { state.toggle_mark() }
   if ui.is_pressed(:char('a'), help: "mark on all") { state.toggle_mark_everywhere() }
   if ui.is_pressed(:char('c'), help: "clear") { state.clear_marks() }
+  if ui.is_pressed(:char('s'), help: "sort") { state.next_order() }
+  if ui.is_pressed(:char('u'), help: "units") { state.units = state.units.other }
   if ui.is_pressed(:char('q'), help: "quit") { ui.quit() }
 }

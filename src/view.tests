@@ -53,7 +53,7 @@ test "the first screen has each component, and sums that make the total" {
   lines = lines_after("")
   expect lines[..5] == [
     "Watch trace of 0:00:10.000",
-    "Component Count Share nJ Total Saving nJ",
+    "Component Count ▾ Share nJ Total Saving nJ",
     "radio 5 522,000 86.7% 522,000",
     "screen 1 50,000 8.3% 50,000",
     "gps 0 0 0% 0",
@@ -113,6 +113,29 @@ test "an app or a task can be marked on every component" {
 }
 
 test "c clears the marks" { expect lines_after(" {down} c") == lines_after("") }
+
+fn names_after(keys: Str) -> List<Text> { lines_after(keys)[2..5].map(line => line.cut(' ').0) }
+
+test "s sorts by saving, then by name, then by share again" {
+  expect names_after("\rs") == ["Music", "Chat", "Mail"]
+  expect names_after("\rss") == ["Chat", "Mail", "Music"]
+  expect names_after("\rsss") == ["Music", "Mail", "Chat"]
+  expect lines_after("\rs")[1] == "App Count Share nJ Total ▾ Saving nJ"
+  expect cursor_after("\r{down}s").starts_with("Mail ")
+}
+
+test "wakeups are sorted by time in place of name" {
+  state = example(
+    "{requests.lines()[0]}\n0,1,gps,a,a\n7200000,7200002,gps,a,a\n36000000,36000003,gps,a,a"
+  )
+  lines = frame_after("\r\r\rss", state: state).text().lines()
+  expect lines[2..5].map(line => line.trim().cut(':').0) == ["0", "2", "10"]
+}
+
+test "u rounds the amounts" {
+  expect cursor_after("\ru") == "Music 2 404.50 µJ 67.2% 300.00 µJ"
+  expect lines_after("uu") == lines_after("")
+}
 
 test "a narrow screen keeps every digit" {
   expect plain(ui.highlighted_text(frame_after("\r", (40, 12)))) == "Music 404,500 300,000"

@@ -37,6 +37,35 @@ type Thousandths = Decimal(3)
 
 expect [999, 1000, 1250, 100_000].map(duration) == ["999 ms", "1 s", "1.25 s", "100 s"]
 
+// Only exact amounts are sure to add up on the screen.
+pub table Units | other: Units {
+  exact         | :rounded
+  rounded       | :exact
+}
+
+pub fn energy(nanojoules: Int, units: Units) -> Text {
+  if units is :exact { return nanojoules.with_commas() }
+  if nanojoules < 1000 { return "{nanojoules} nJ" }
+
+  // This takes the first unit in which the amount rounds to less than 1,000.
+  var scale = 1000
+  for unit in ["µJ", "mJ", " J", "kJ", "MJ", "GJ"] {
+    hundredths = nanojoules.mul_div(100, scale, :half_even) else panic("it's made smaller")
+    if hundredths < 100_000 { return "{Hundredths.units(hundredths)} {unit}" }
+    scale *= 1000
+  }
+
+  panic("an Int holds less than 10 GJ")
+}
+
+type Hundredths = Decimal(2)
+
+expect energy(1_234_567, :exact) == "1,234,567"
+
+expect [0, 999, 1000, 999_994, 999_996, 2_500_000_000, Int.max_value()].map(
+  n => energy(n, :rounded)
+) == ["0 nJ", "999 nJ", "1.00 µJ", "999.99 µJ", "1.00 mJ", "2.50  J", "9.22 GJ"]
+
 // Only nothing is written as 0%.
 pub fn percent(part: Int, whole: Int) -> Text {
   require 0 <= part <= whole
