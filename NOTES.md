@@ -34,3 +34,4 @@
   longest, or to the earliest of those that tie. The order of the file's lines never matters.
 - Marking a row that's partly marked marks the rest of it. Marks last until she clears them or quits.
 - Rows that tie are in order of their names, or for wakeups, their times.
+- The details pane needs 20 rows. On a narrow screen the bar, the count and the percentage go first.

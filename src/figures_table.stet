@@ -33,23 +33,21 @@ const least_energy_width = 11
 const least_bar_width = 6
 const widest_bar = 40
 
-pub fn show(edit state: Explorer) {
-  ui.with_size((columns, _) => {
-    layout = layout_for(state, columns)
-    line(layout, heading(state), muted)
-    state.move_cursor(ui.list("rows", state.rows.size, state.cursor, at => {
-      row = state.rows[at]
-      cells = cells_for(state, wording.name(state.accounts.trace, row.place), row.figures)
-      line(layout, Cells {
-        ..cells,
-        marking: state.marking(row),
-        bar: bar(row.figures, state.largest_share, layout.bar),
-      })
-    }))
+pub fn show(edit state: Explorer, columns: Size) {
+  layout = layout_for(state, columns)
+  line(layout, heading(state), muted)
+  state.move_cursor(ui.list("rows", state.rows.size, state.cursor, at => {
+    row = state.rows[at]
+    cells = cells_for(state, wording.name(state.accounts.trace, row.place), row.figures)
+    line(layout, Cells {
+      ..cells,
+      marking: state.marking(row),
+      bar: bar(row.figures, state.largest_share, layout.bar),
+    })
+  }))
 
-    ui.separator()
-    sums(state, layout)
-  })
+  ui.separator()
+  sums(state, layout)
 }
 
 // On a narrow screen the lesser columns go first, so that shares and savings keep every digit.

@@ -7,7 +7,6 @@ import screen_io { ScreenIo }
 import system
 import terminal
 import extra/term_ui as ui
-import ./explorer { Explorer }
 import ./ledger { Ledger }
 import ./power
 import ./sheet { Mistake }
@@ -41,10 +40,10 @@ fn load(options: Options) -> Ledger {
 
 // Takes over the terminal, runs the view until it ends, and then puts the terminal back.
 fn explore(take accounts: Ledger) -> ui.Ending {
-  var state = Explorer.new(accounts)
+  var app = view.App.new(accounts)
   (ending, received) = terminal.full_screen(time_to_stop, screen => with ScreenIo = screen.io() {
     ui.run_without_undo(view: (edit provider) => with ui.View = edit provider {
-      view.show(edit state)
+      view.show(edit app)
     })
   }) catch e {
     fail Failure { message: "can't use the terminal: {e}" }

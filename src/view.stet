@@ -1,18 +1,30 @@
 // What the screen shows, and what each key does.
 import extra/term_ui as ui
+import ./details
 import ./explorer { Explorer }
 import ./figures_table { muted, strong }
+import ./ledger { Ledger }
 import ./wording
 
-// This runs again after every key, so it changes the state only inside a handler.
-pub fn show(edit state: Explorer) {
-  ui.column(height: :fill, () => {
-    title(state)
-    figures_table.show(edit state)
+pub type App { explorer: Explorer, details: details.Pane }
+
+// On a shorter screen, the table gets the details' room.
+const least_rows_for_details = 20
+
+pub fn App.new(take accounts: Ledger) -> App {
+  App { explorer: Explorer.new(accounts), details: details.Pane.new() }
+}
+
+// This runs again after every key, so it acts only inside a handler.
+pub fn show(edit app: App) {
+  ui.with_size((columns, rows) => {
+    title(app.explorer)
+    figures_table.show(edit app.explorer, columns)
+    if rows >= least_rows_for_details { app.details.show(app.explorer, columns) }
     ui.key_help()
   })
 
-  handle_keys(edit state)
+  handle_keys(edit app.explorer)
 }
 
 fn title(state: Explorer) {

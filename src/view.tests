@@ -1,6 +1,5 @@
 // A Session runs the view with no terminal.
 import extra/tui { Frame }
-import ./ledger { Ledger }
 import ./model
 import ./power
 import ./trace
@@ -26,15 +25,15 @@ const requests = """
   9000,10000,screen,Mail,send
   """
 
-fn example(trace_text: Str = requests, power_text: Str = powers) -> Explorer {
-  Explorer.new(Ledger.new(trace.read_trace(trace_text, power.read_table(power_text))))
+fn example(trace_text: Str = requests, power_text: Str = powers) -> App {
+  App.new(Ledger.new(trace.read_trace(trace_text, power.read_table(power_text))))
 }
 
-fn render(edit session: ui.Session, edit state: Explorer) -> Frame {
+fn render(edit session: ui.Session, edit state: App) -> Frame {
   session.render((edit provider) => with ui.View = edit provider { show(edit state) })
 }
 
-fn frame_after(keys: Str, size: (Int, Int) = (80, 24), take state: Explorer = example()) -> Frame {
+fn frame_after(keys: Str, size: (Int, Int) = (80, 24), take state: App = example()) -> Frame {
   var session = ui.Session.new(size)
   session.send_keys(keys)
   render(edit session, edit state)
@@ -112,7 +111,7 @@ test "an app or a task can be marked on every component" {
   expect marked_after("\r{down} aa") == "nothing"
 }
 
-test "c clears the marks" { expect lines_after(" {down} c") == lines_after("") }
+test "c clears the marks" { expect lines_after(" {down} c") == lines_after(down) }
 
 fn names_after(keys: Str) -> List<Text> { lines_after(keys)[2..5].map(line => line.cut(' ').0) }
 
@@ -137,6 +136,29 @@ test "u rounds the amounts" {
   expect lines_after("uu") == lines_after("")
 }
 
+test "the details follow the cursor" {
+  expect lines_after("")
+    .has("It draws 0.001 mW idle and 0.101 mW active, then 0.011 mW for 500 ms.")
+  expect lines_after("{down}{down}").has("Nothing woke it.")
+  expect lines_after("\r")
+    .has("Removing this row saves 49.8% of the total, which is 74.2% of its share.")
+  expect lines_after("\r{down}")
+    .has("Removing this row saves nothing: others would draw the same power anyway.")
+  expect lines_after("\r{down}").has("On all components: share 154,500 nJ, saving 50,000 nJ.")
+  expect lines_after("\r{down}u").has("On all components: share 154.50 µJ, saving 50.00 µJ.")
+}
+
+test "a wakeup's details say who else kept the component awake" {
+  expect lines_after("\r{down}{down}\r\r").has("Line 5. Overlaps Music › stream, Mail › send.")
+  expect lines_after("\r\r\r{down}").has("Line 6. Overlaps nothing.")
+}
+
+test "a name can't send codes to the terminal" {
+  state = example("{requests.lines()[0]}\n0,1,gps,\"a\x1b[2J\nb\",c")
+  text = frame_after("\r\r", state: state).text()
+  expect not text.contains("\x1b") and text.lines()[1].contains("Task")
+}
+
 test "a narrow screen keeps every digit" {
   expect plain(ui.highlighted_text(frame_after("\r", (40, 12)))) == "Music 404,500 300,000"
 }
@@ -153,14 +175,14 @@ test "no keys break the screen, at any size" (
   columns: u8,
   rows: u8,
 ) {
-  var state = Explorer.new(Ledger.new(model.trace_of(draws, made)))
+  var state = App.new(Ledger.new(model.trace_of(draws, made)))
   var session = ui.Session.new((columns, rows % 50))
   _ = render(edit session, edit state)
   for choice in choices.first_items(30) {
     events = session.active_events()
     session.send_event(events[choice % events.size])
     _ = render(edit session, edit state)
-    expect state.current() is not none
-    expect state.rows.sum(row => row.figures.share) == state.subtotal.share
+    expect state.explorer.current() is not none
+    expect state.explorer.rows.sum(row => row.figures.share) == state.explorer.subtotal.share
   }
 }

@@ -33,6 +33,10 @@ pub fn duration(ms: Int) -> Text {
   "{Thousandths.units(ms).text().without_trailing_zeros()} s"
 }
 
+pub fn draw(microwatts: Int) -> Text {
+  "{Thousandths.units(microwatts).text().without_trailing_zeros()} mW"
+}
+
 type Thousandths = Decimal(3)
 
 expect [999, 1000, 1250, 100_000].map(duration) == ["999 ms", "1 s", "1.25 s", "100 s"]
@@ -56,6 +60,11 @@ pub fn energy(nanojoules: Int, units: Units) -> Text {
   }
 
   panic("an Int holds less than 10 GJ")
+}
+
+pub fn energy_with_unit(nanojoules: Int, units: Units) -> Text {
+  amount = energy(nanojoules, units)
+  if units is :exact { "{amount} nJ" } else { amount.replace("  ", " ") }
 }
 
 type Hundredths = Decimal(2)

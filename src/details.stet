@@ -1,0 +1,116 @@
+// The pane that explains the row at the cursor.
+import extra/term_ui as ui
+import extra/tui { Style }
+import ./breakdown { Place, Row }
+import ./explorer { Explorer }
+import ./figures_table { muted, saved }
+import ./ledger { Ledger }
+import ./power { Power }
+import ./timeline { Timeline }
+import ./trace { Trace }
+import ./wording { Units }
+
+// Working out the details takes a pass over the trace, and the view runs several times for each
+// key. So they're kept until their subject changes.
+pub type Pane { shown: Details? = none }
+
+data Subject { place: Place, units: Units, columns: Size }
+data Details { subject: Subject, facts: Text, timeline: Timeline }
+
+const label_width = 10
+
+pub fn Pane.new() -> Pane { Pane {} }
+
+pub fn Pane.show(edit self, state: Explorer, columns: Size) {
+  row = state.current() else return
+  subject = Subject { place: row.place, units: state.units, columns: max(columns - label_width, 0) }
+  if @shown?.subject != subject {
+    @shown = Details {
+      subject,
+      facts: facts(state.accounts, row.place, state.units),
+      timeline: timeline.of_place(state.accounts.trace, row.place, subject.columns),
+    }
+  }
+
+  details = @shown else panic("they were just worked out")
+  ui.separator()
+  ui.label(verdict(state.accounts, row))
+  ui.label(details.facts, style: muted)
+  show_timeline(details.timeline)
+}
+
+fn verdict(accounts: Ledger, row: Row) -> Text {
+  figures = row.figures
+  if figures.wakeups == 0 { return "Nothing woke it." }
+  if figures.share == 0 { return "Removing this row saves nothing." }
+  if figures.saving == 0 {
+    return "Removing this row saves nothing: others would draw the same power anyway."
+  }
+
+  of_share = if figures.saving == figures.share {
+    "all"
+  } else {
+    wording.percent(figures.saving, figures.share)
+  }
+
+  "Removing this row saves {wording.percent(figures.saving, accounts.total)} of the total, which is {of_share} of its share."
+}
+
+fn facts(accounts: Ledger, place: Place, units: Units) -> Text {
+  loaded = accounts.trace
+  match place {
+    :watch => panic("the watch is never a row")
+    :component(at) => draws(loaded.components[at].power)
+    :app(_, _) | :task(_, _) => {
+      figures = accounts.together(breakdown.wakeups_of(loaded, place.on_every_component(loaded)))
+      share = wording.energy_with_unit(figures.share, units)
+      "On all components: share {share}, saving {wording.energy_with_unit(figures.saving, units)}."
+    }
+    :wakeup(component, at) => {
+      line = loaded.components[component].wakeups[at].line
+      others = overlapping_tasks(loaded, component, at).map(task => {
+        "{loaded.apps[loaded.tasks[task].app]} › {loaded.tasks[task].name}"
+      })
+
+      "Line {line}. Overlaps {if others.is_empty() { "nothing" } else { others.join(", ") }}."
+    }
+  }
+}
+
+fn draws(power: Power) -> Text {
+  text = "It draws {wording.draw(power.idle)} idle and {wording.draw(power.active)} active"
+  if power.linger_ms == 0 { return "{text}." }
+  "{text}, then {wording.draw(power.lingering)} for {wording.duration(power.linger_ms)}."
+}
+
+// The tasks that keep the component awake at the same time as this wakeup, if only by lingering.
+fn overlapping_tasks(loaded: Trace, position: Size, at: Size) -> List<Size> {
+  component = loaded.components[position]
+  own = component.wakeups[at]
+  linger_ms = component.power.linger_ms
+  var tasks = Set<Size>()
+  for other_at, other in component.wakeups {
+    if other_at != at and other.start < own.end + linger_ms and own.start < other.end + linger_ms {
+      tasks.add(other.task)
+    }
+  }
+
+  tasks.keys()
+}
+
+fn show_timeline(line: Timeline) {
+  lane("Everyone", line.blocks(line.everyone), Style {})
+  lane("It alone", line.blocks(line.alone), Style { color: :cyan })
+  lane("Saved", line.blocks(line.saved), saved)
+
+  from = wording.clock(line.period.from)
+  to = wording.clock(line.period.to)
+  lane("", "{from} {to.pad_start(max(line.everyone.size - from.size - 1, 0))}", muted)
+}
+
+fn lane(title: Str, content: Str, style: Style) {
+  ui.row(() => {
+    ui.label(title, style: style, width: :fixed(label_width))
+    ui.label(content, style: style, width: :fill)
+  })
+}
