@@ -6,10 +6,31 @@ import ./figures_table { muted, strong }
 import ./ledger { Ledger }
 import ./wording
 
-pub type App { explorer: Explorer, details: details.Pane }
+pub type App { explorer: Explorer, details: details.Pane, shows_help: Bool = false }
 
 // On a shorter screen, the table gets the details' room.
 const least_rows_for_details = 20
+
+const key_summary = "? help  q quit  → open  ← back  Space mark  a mark on all  s sort  u units"
+
+const help_text = """
+  Share is a row's part of the energy. Wakeups that overlap split it evenly.
+  Saving is how much less the watch would draw if that row alone vanished.
+  A bar is as long as the share, and its solid part is the saving.
+
+  The timeline shows the component's draw above idle with everyone's
+  wakeups, then with just this row's, and then what removing the row saves.
+
+  ↑ ↓ PgUp PgDn Home End  Move
+  → or Enter              Open the row
+  ←, Backspace or Esc     Go back up
+  Space                   Mark the row, to see what marked rows save together
+  a                       Mark this app or task on all components
+  c                       Clear the marks
+  s                       Sort by share, by saving, or by name or time
+  u                       Switch between exact nanojoules and rounded amounts
+  q                       Quit
+  """
 
 pub fn App.new(take accounts: Ledger) -> App {
   App { explorer: Explorer.new(accounts), details: details.Pane.new() }
@@ -21,10 +42,12 @@ pub fn show(edit app: App) {
     title(app.explorer)
     figures_table.show(edit app.explorer, columns)
     if rows >= least_rows_for_details { app.details.show(app.explorer, columns) }
-    ui.key_help()
+    ui.label(key_summary, style: muted)
   })
 
   handle_keys(edit app.explorer)
+  if ui.is_pressed(:char('?')) { app.shows_help = true }
+  if app.shows_help { help(edit app) }
 }
 
 fn title(state: Explorer) {
@@ -35,15 +58,24 @@ fn title(state: Explorer) {
 }
 
 fn handle_keys(edit state: Explorer) {
-  if ui.is_pressed(:right, help: "open") or ui.is_pressed(:enter) { state.descend() }
-  if ui.is_pressed(:left, help: "back") or ui.is_pressed(:backspace) or ui.is_pressed(:escape) {
-    state.ascend()
-  }
+  if ui.is_pressed(:right) or ui.is_pressed(:enter) { state.descend() }
+  if ui.is_pressed(:left) or ui.is_pressed(:backspace) or ui.is_pressed(:escape) { state.ascend() }
 
-  if ui.is_pressed(:char(' '), help: "mark") { state.toggle_mark() }
-  if ui.is_pressed(:char('a'), help: "mark on all") { state.toggle_mark_everywhere() }
-  if ui.is_pressed(:char('c'), help: "clear") { state.clear_marks() }
-  if ui.is_pressed(:char('s'), help: "sort") { state.next_order() }
-  if ui.is_pressed(:char('u'), help: "units") { state.units = state.units.other }
-  if ui.is_pressed(:char('q'), help: "quit") { ui.quit() }
+  if ui.is_pressed(:char(' ')) { state.toggle_mark() }
+  if ui.is_pressed(:char('a')) { state.toggle_mark_everywhere() }
+  if ui.is_pressed(:char('c')) { state.clear_marks() }
+  if ui.is_pressed(:char('s')) { state.next_order() }
+  if ui.is_pressed(:char('u')) { state.units = state.units.other }
+  if ui.is_pressed(:char('q')) { ui.quit() }
+}
+
+fn help(edit app: App) {
+  ui.dialog("help", "Who kept the watch awake (Esc closes this)", width: :fixed(80), () => {
+    ui.text(help_text)
+    if ui.is_pressed(:escape) or ui.is_pressed(:enter) or ui.is_pressed(:char('?')) {
+      app.shows_help = false
+    }
+
+    if ui.is_pressed(:char('q')) { ui.quit() }
+  })
 }

@@ -159,6 +159,11 @@ test "a name can't send codes to the terminal" {
   expect not text.contains("\x1b") and text.lines()[1].contains("Task")
 }
 
+test "? opens the help, which takes the keys until it's closed" {
+  expect frame_after("?").text().contains("Mark this app or task on all components")
+  expect lines_after("? s?") == lines_after("")
+}
+
 test "a narrow screen keeps every digit" {
   expect plain(ui.highlighted_text(frame_after("\r", (40, 12)))) == "Music 404,500 300,000"
 }
