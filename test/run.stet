@@ -1,6 +1,7 @@
 // Types into the built program, PROGRAM, on a terminal of its own, and checks what it draws.
 //
-// Keep this to starting, a key or two and quitting. Test whole screens with a ui.Session.
+// It gets a million requests, half of which overlap at once. Whole screens are tested in
+// view.tests.
 import exec
 import io
 import net
@@ -11,9 +12,43 @@ import extra/tui
 // Plays the program's output on `screen`, which is a terminal emulator, until that shows `text`.
 fn wait_for(terminal: net.Conn, edit screen: tui.Pane, text: Str) {
   while not screen.frame(0).text().contains(text) {
-    output = tasks.limit_waits(10s, () => terminal.next()) catch _ { none }
+    output = tasks.limit_waits(60s, () => terminal.next()) catch _ { none }
     _ = screen.push(output else panic("it didn't show {text}, but {screen.frame(0).text()}"))
   }
+}
+
+const half = 500_000
+
+// Nest's requests lie one inside another, in 100,000 tasks. Pulse's come later, far apart.
+fn write_files() {
+  io.save("power.csv", "component,idle_mw,active_mw,linger_mw,linger_ms\nradio,1,100,40,5000\n")
+  var rows = "start_ms,end_ms,component,app,task\n"
+  for n in reverse 0..half {
+    rows.add("{n},{2_000_000 - n},radio,Nest,task {n % 100_000}\n")
+    rows.add("{3_000_000 + 10_000 * n},{3_001_000 + 10_000 * n},radio,Pulse,beat\n")
+  }
+
+  io.save("trace.csv", rows)
+}
+
+// These are in nanojoules, and follow from the files above.
+const nest_energy = 99_000 * 2_000_000 + 39_000 * 5000
+const pulse_energy = half * (99_000 * 1000 + 39_000 * 5000)
+const idle_energy = 1000 * (3_006_000 + 10_000 * (half - 1))
+
+// Each is some keys, and what the screen has to show after them.
+fn steps() -> List<(Text, Text)> {
+  [
+    ("", (nest_energy + pulse_energy + idle_energy).with_commas()),
+    ("\r", nest_energy.with_commas()),
+    (" \r\r", "Watch › radio › Pulse › beat"),
+    ("ss\x1b[F", "Line 3. Overlaps nothing."),
+    ("\x7f\x7f\x1b[H\r", "Watch › radio › Nest"),
+    // Only the outermost request reaches the first and last milliseconds.
+    ("ss\x1b[H", "saving {(2 * 99_000).with_commas()} nJ"),
+    ("a\r", "Overlaps Nest › task 1, "),
+    ("c", "Nothing is marked"),
+  ]
 }
 
 fn main() {
@@ -22,22 +57,23 @@ fn main() {
     input: :terminal,
     output: :terminal,
     rows: 24,
-    columns: 80,
+    columns: 100,
     input_permit: exec.any_input(),
   }
 
-  io.save("power.csv", "component,idle_mw,active_mw,linger_mw,linger_ms\nradio,1,100,40,5000\n")
-  io.save("trace.csv", "start_ms,end_ms,component,app,task\n0,1000,radio,Mail,sync\n")
+  write_files()
   :started(child) =
     exec.start("{program} trace.csv power.csv", options) else panic("it didn't start")
   terminal = Exec.stream(child, :input) else panic("it has no terminal")
-  var screen = tui.Pane.new(80, 24, 0)
-  wait_for(terminal, edit screen, "radio")
-  terminal.add("\r".bytes)
-  wait_for(terminal, edit screen, "Mail")
+  var screen = tui.Pane.new(100, 24, 0)
+  for (keys, text) in steps() {
+    terminal.add(keys.bytes)
+    wait_for(terminal, edit screen, text)
+  }
+
   terminal.add("q".bytes)
 
   // Read to the end, since it can't end while the terminal's buffer is full.
-  while tasks.limit_waits(10s, () => terminal.next()) is not none {}
+  while tasks.limit_waits(60s, () => terminal.next()) is not none {}
   if not exec.wait_for_end(child) is :exited(0) { panic("it didn't end cleanly") }
 }
