@@ -103,8 +103,6 @@ pub proof fn one_more_wakeup(wakeups: [Wakeup], next: Wakeup, extra_ms: Int, len
   if length > 0 {
     one_more_wakeup(wakeups, next, extra_ms, length - 1)
     if length > next.start { held_until_last_release(wakeups, extra_ms, length - 1) }
-    prove is_held(wakeups + [next], extra_ms, length - 1)
-      == (is_held(wakeups, extra_ms, length - 1) or next.start <= length - 1 < next.end + extra_ms)
   }
 }
 

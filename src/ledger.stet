@@ -27,12 +27,7 @@ pub fn Ledger.new(take loaded: Trace) -> Ledger {
   claim identical(result.trace, loaded)
 
   var all_shares = List<List<Int>>(), idle = 0, total = 0
-  for at, component in loaded.components {
-    invariant idle == loaded.components[..at].sum(part => part.power.idle * loaded.length)
-    invariant total
-      == loaded.components[..at].sum(part => drain.energy(part.power, part.wakeups, loaded.length))
-    invariant all_shares.sum(part => part.sum()) + idle == total
-
+  for component in loaded.components {
     own_shares = shares.by_wakeup(component, loaded.length)
     own_idle = component.power.idle * loaded.length
     idle += own_idle
@@ -55,10 +50,6 @@ pub fn Ledger.by_group(self, component: Size, groups: [Size], count: Size) -> Li
   saved = savings.by_group(@trace.components[component], @trace.length, groups, count)
   var by_group = saved.map(saving => Figures { saving })
   for at, share in @shares[component] {
-    invariant by_group.size == count
-      and every group in 0..count { by_group[group].saving == saved[group] }
-    invariant by_group.sum(figures => figures.share) == @shares[component][..at].sum()
-
     edit figures = by_group[groups[at]]
     figures.wakeups += 1
     figures.share += share
@@ -89,11 +80,7 @@ pub fn Ledger.together(self, choice: Choice) -> Figures {
   claim result.saving == range_list(0, choice.size).sum(at => saving_of_chosen(@trace, choice, at))
 
   var sum = Figures {}
-  for component, is_chosen in choice {
-    invariant sum.saving == range_list(0, component).sum(at => saving_of_chosen(@trace, choice, at))
-
-    sum.add(@by_group(component, groups_of(is_chosen), 2)[1])
-  }
+  for component, is_chosen in choice { sum.add(@by_group(component, groups_of(is_chosen), 2)[1]) }
 
   sum
 }

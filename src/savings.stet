@@ -21,6 +21,8 @@ pub fn by_group(component: Component, length: Int, groups: [Size], count: Size) 
       == lower.microwatts * lower_ms[group] + upper.microwatts * upper_ms[group]
   } by {
     drain.layers_add_up(component.power, component.wakeups, length)
+
+    // The idle draw is the same without the group, so it cancels out.
     drain.layers_add_up(component.power, without(component.wakeups, groups, group), length)
   }
 

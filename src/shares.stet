@@ -91,8 +91,6 @@ fn Meter.run_until(edit self, edit shares: List<Int>, time: Int) {
 
   while @holders.peek() is some(first) and first.release <= time {
     invariant @now <= time and @last_to_go == old @last_to_go and @microwatts == old @microwatts
-    invariant shares.size == old shares.size and @committed(shares) == old @committed(shares)
-    invariant every holder in @holders.items() { (old @holders).items().has(holder) }
 
     @charge_until(edit shares, first.release)
     shares[first.at] += @reading

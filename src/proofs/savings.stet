@@ -20,7 +20,6 @@ proof fn next_in_order(wakeups: [Wakeup], at: Int, extra_ms: Int, length: Int) {
   claim is_extended(wakeups[..at], wakeups[..at + 1], wakeups[at], extra_ms, length)
 
   drain.one_more_wakeup(wakeups[..at], wakeups[at], extra_ms, length)
-  prove wakeups[..at + 1] == wakeups[..at] + [wakeups[at]]
 }
 
 spec fn is_next_without(
@@ -54,14 +53,7 @@ proof fn next_without(
   require every earlier in 0..at { wakeups[earlier].start <= wakeups[at].start }
   claim is_next_without(wakeups, at, extra_ms, length, groups, group)
 
-  starts_no_later(wakeups[..at], groups, group, wakeups[at].start)
   drain.one_more_wakeup(without(wakeups[..at], groups, group), wakeups[at], extra_ms, length)
-  prove wakeups[..at + 1][..at] == wakeups[..at]
-}
-
-proof fn starts_no_later(wakeups: [Wakeup], groups: [Size], group: Int, start: Int) {
-  require every wakeup in wakeups { wakeup.start <= start }
-  claim every wakeup in without(wakeups, groups, group) { wakeup.start <= start }
 }
 
 proof fn held_without(wakeups: [Wakeup], groups: [Size], group: Int, extra_ms: Int, ms: Int) {
@@ -86,9 +78,4 @@ proof fn covered_layer(wakeups: [Wakeup], groups: [Size], group: Int, extra_ms: 
   claim is_held(without(wakeups, groups, group), extra_ms, ms) == is_held(wakeups, extra_ms, ms)
 
   held_without(wakeups, groups, group, extra_ms, ms)
-  if wakeups.find_where(wakeup => wakeup.start <= ms < wakeup.end + extra_ms) is some(at) {
-    prove if groups.get(at) == group {
-      is_run_by_another(wakeups, groups, group, min(ms, wakeups[at].end - 1))
-    }
-  }
 }
