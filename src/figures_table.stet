@@ -81,7 +81,7 @@ fn heading(state: Explorer) -> Cells {
     name: rows_title(state.place) + if state.order is :name { " ▴" } else { "" },
     wakeups: "Count",
     share: "{if state.order is :share { "▾ " } else { "" }}Share{unit}",
-    percent: "Total",
+    percent: "%",
     saving: "{if state.order is :saving { "▾ " } else { "" }}Saving{unit}",
   }
 }
@@ -123,14 +123,15 @@ table mark(marking: Marking) -> Str {
   :wholly   => "●"
 }
 
-// The whole bar is the share, and its solid part is the saving.
+// The whole bar is the share, and its solid part is the saving. Blocks that fill their cells
+// would swap meanings on the cursor's row, which is in reverse video.
 fn bar(figures: Figures, largest_share: Int, width: Size) -> List<Run> {
   if figures.share == 0 { return [] }
   whole =
     figures.share.mul_div(width, largest_share, :up) else panic("no share is above the largest")
   solid = figures.saving.mul_div(whole, figures.share, :half_even)
     else panic("a saving is within its share")
-  [Run { text: "█".repeat(solid), style: saved }, Run { text: "░".repeat(whole - solid) }]
+  [Run { text: "■".repeat(solid), style: saved }, Run { text: "□".repeat(whole - solid) }]
 }
 
 fn line(layout: Layout, cells: Cells, style: Style = Style {}) {

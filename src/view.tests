@@ -41,7 +41,7 @@ fn frame_after(keys: Str, size: (Int, Int) = (80, 24), take state: App = example
 
 // Puts one space between words, and leaves out the bars.
 fn plain(text: Str) -> Text {
-  text.replace("█", "").replace("░", "").words().list().join(" ")
+  text.replace("■", "").replace("□", "").words().list().join(" ")
 }
 
 fn lines_after(keys: Str) -> List<Text> { frame_after(keys).text().lines().map(plain) }
@@ -52,7 +52,7 @@ test "the first screen has each component, and sums that make the total" {
   lines = lines_after("")
   expect lines[..5] == [
     "Watch trace of 0:00:10.000",
-    "Component Count ▾ Share nJ Total Saving nJ",
+    "Component Count ▾ Share nJ % Saving nJ",
     "radio 5 522,000 86.7% 522,000",
     "screen 1 50,000 8.3% 50,000",
     "gps 0 0 0% 0",
@@ -66,6 +66,11 @@ test "an app that's covered has a share but no saving" {
   expect lines[2..5]
     == ["Music 2 404,500 67.2% 300,000", "Mail 2 104,500 17.4% 0", "Chat 1 13,000 2.2% 12,000"]
   expect lines.has("+ Other wakeups 50,000 8.3%")
+}
+
+test "a bar is solid only as far as its share would be saved" {
+  bars = frame_after("\r").text().lines()[2..5].map(line => line.words().last() else "")
+  expect bars == ["■■■■■■■□□□", "□□□", "■"]
 }
 
 test "she descends to the wakeups, and no further" {
@@ -119,7 +124,7 @@ test "s sorts by saving, then by name, then by share again" {
   expect names_after("\rs") == ["Music", "Chat", "Mail"]
   expect names_after("\rss") == ["Chat", "Mail", "Music"]
   expect names_after("\rsss") == ["Music", "Mail", "Chat"]
-  expect lines_after("\rs")[1] == "App Count Share nJ Total ▾ Saving nJ"
+  expect lines_after("\rs")[1] == "App Count Share nJ % ▾ Saving nJ"
   expect cursor_after("\r{down}s").starts_with("Mail ")
 }
 
