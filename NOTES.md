@@ -30,6 +30,8 @@
 - A trace is refused if its components, all active throughout, would draw more than 2^63 - 1 nJ.
 - Columns are found by name, in any order or case, and others are ignored. Spaces around a cell are
   dropped. Otherwise the names of components, apps and tasks have to match exactly.
+- Each row is one line. A cell may be quoted, but can't hold a line break, even in a column that's
+  ignored, since a stray quote would then swallow the rows below it. Empty lines are skipped.
 - When a stretch of time can't be split evenly, the odd nanojoules go to the wakeup that stays
   longest, or to the earliest of those that tie. The order of the file's lines never matters.
 - Marking a row that's partly marked marks the rest of it. Marks last until she clears them or quits.

@@ -1,5 +1,5 @@
 // The power table, which says what each component draws.
-import ./sheet
+import ./sheet { Sheet }
 
 type Milliwatts = Decimal(3)
 
@@ -14,11 +14,14 @@ const columns = ["component", "idle_mw", "active_mw", "linger_mw", "linger_ms"]
 
 pub fn read_table(text: Str) -> PowerTable {
   var powers = PowerTable()
-  sheet.each_row(text, columns, row => {
+  var rows = Sheet.open(text, columns)
+  for line in rows.row_lines() {
+    rows.go_to(line)
+    row = rows.row()
     name = row.name("component")
     if powers.has(name) { fail row.mistake("{name} is listed twice") }
     powers[name] = read_power(row)
-  })
+  }
 
   powers
 }

@@ -31,7 +31,8 @@ test "a mistake is refused with its line" {
   expect mistake_in("{header}a,1,2,{each(0, 3)},9")
     == "2: linger_mw has to be between idle_mw and active_mw"
   expect mistake_in("{header}a,1,2,1,{each("", "-1", "1.5")}").starts_with("2: linger_ms has to be")
-  expect mistake_in("{header}a,1,2").starts_with("2: ")
+  expect mistake_in("{header}a,1,2{each("", ",,,")}").starts_with("2: ")
+  expect mistake_in("\n\nComponent,{header}").starts_with("3: ")
 }
 
 test "a draw is never rounded" {

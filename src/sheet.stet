@@ -4,30 +4,79 @@ import unicode
 
 pub data Mistake { line: Size, message: Text }
 
-pub type Row { pub readonly line: Size, reader: read csv.Reader }
+// A file whose header has been read. Each row is one line. If a quoted cell could run on, as CSV
+// usually allows, a stray quote would swallow the rows below it.
+pub unique type Sheet {
+  lines: List<[u8]>,
+  reader: csv.LineReader,
+  names: List<Text> = [],
+  line: Size = 1,
+}
 
-// Calls `handle` for each row below the header. That has to name all of `columns`, in any order,
-// and may name others too.
-pub fn each_row(text: Str, columns: [Str], handle: fn(Row) fails Mistake) {
-  {
-    var reader = csv.named_reader(text, ',')
-    reader.rename_columns(name => name.trim().lower_ascii())
-    for column in columns {
-      if not reader.names.any(name => name == column) {
-        fail Mistake { line: reader.line, message: "the header has no column called {column}" }
-      }
-    }
+pub type Row { pub readonly line: Size, names: [Text], cells: [Text] }
 
-    while reader.next() { handle(Row { line: reader.line, reader }) }
-  } catch csv.ParseError(e) {
-    fail Mistake { line: e.line, message: "{e.kind.message()}" }
+const byte_order_mark = "\u{feff}"
+
+// The header has to name all of `columns`, in any order, and may name others too.
+pub fn Sheet.open(file: [u8], columns: [Str]) -> Sheet {
+  from file
+
+  lines = (file.strip_prefix(byte_order_mark) else file).lines()
+  var sheet = Sheet { lines, reader: csv.line_reader(',') }
+  sheet.reader.max_row_bytes = Size.largest()  // The whole file is in memory already.
+  if sheet.lines.find_where(line => not line.is_empty()) is some(at) {
+    sheet.go_to(at + 1)
+    sheet.names = sheet.reader.row.map(name => name.trim().lower_ascii())
   }
+
+  named = sheet.names.filter(name => not name.is_empty())
+  if Set.of(named).size < named.size { fail malformed(sheet.line, :duplicate_column) }
+  for column in columns {
+    if not named.any(name => name == column) {
+      fail Mistake { line: sheet.line, message: "the header has no column called {column}" }
+    }
+  }
+
+  sheet
+}
+
+// The numbers of the lines below the header that aren't empty.
+pub fn Sheet.row_lines(self) -> List<Size> {
+  var numbers = List<Size>(), is_below_header = false
+  for at, line in @lines {
+    if line.is_empty() { continue }
+    if is_below_header { numbers.push(at + 1) }
+    is_below_header = true
+  }
+
+  numbers
+}
+
+// Reads a line that isn't empty.
+pub fn Sheet.go_to(edit self, line: Size) {
+  bytes = @lines[line - 1]
+  if bytes.has('\r') { fail malformed(line, :bare_cr) }
+  match @reader.add_line(bytes) {
+    :row => {}
+    :need_input => fail Mistake { line, message: "a quote isn't closed on this line" }
+    :invalid(kind) => fail malformed(line, kind)
+  }
+
+  if @names.size > 0 and @reader.row.size != @names.size { fail malformed(line, :wrong_cell_count) }
+  @line = line
+}
+
+pub fn Sheet.row(self) -> Row { Row { line: @line, names: @names, cells: @reader.row } }
+
+fn malformed(line: Size, kind: csv.ErrorKind) -> Mistake {
+  Mistake { line, message: "{kind.message()}" }
 }
 
 pub fn Row.mistake(self, message: Str) -> Mistake { Mistake { line: @line, message } }
 
 pub fn Row.cell(self, column: Str) -> Str {
-  unicode.trim(@reader.get(column) else panic("each_row has checked the header"))
+  at = @names.find_where(name => name == column) else panic("the header was checked")
+  unicode.trim(@cells[at])
 }
 
 pub fn Row.name(self, column: Str) -> Str {

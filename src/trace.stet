@@ -1,6 +1,6 @@
 // The trace: which task held which component, and when.
 import ./power { Power, PowerTable }
-import ./sheet
+import ./sheet { Sheet }
 
 // One request. It holds its component from `start` up to but not including `end`, in milliseconds
 // since the trace began. `task` is a position in the trace's tasks, and `line` is in its file.
@@ -24,7 +24,10 @@ pub fn read_trace(text: Str, powers: PowerTable) -> Trace {
   var began = Int.max_value(), ended = 0
   longest = longest_trace(powers)
 
-  sheet.each_row(text, columns, row => {
+  var rows = Sheet.open(text, columns)
+  for line in rows.row_lines() {
+    rows.go_to(line)
+    row = rows.row()
     start = row.milliseconds("start_ms")
     end = row.milliseconds("end_ms")
     if end <= start { fail row.mistake("end_ms has to be after start_ms") }
@@ -38,7 +41,7 @@ pub fn read_trace(text: Str, powers: PowerTable) -> Trace {
     app = apps.get_or_insert(row.name("app"), apps.size)
     task = tasks.get_or_insert(Task { app, name: row.name("task") }, tasks.size)
     components[at].wakeups.push(Wakeup { start, end, task, line: row.line })
-  })
+  }
 
   length = if tasks.is_empty() { 0 } else { ended - began }
   var loaded = Trace { components, apps: apps.keys(), tasks: tasks.keys(), length }

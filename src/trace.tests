@@ -44,6 +44,34 @@ test "a mistake is refused with its line" {
   expect mistake_in("-1,1,radio,a,a").starts_with("2: start_ms has to be a whole number")
 }
 
+test "a stray quote is refused on its own line, and swallows no request" {
+  last = each("v\"", "\"v\"", "v")
+  ending = each("\n", "\r\n")
+  expect mistake_in("0,10,radio,A,\"t{ending}20,30,radio,B,u{ending}40,50,radio,C,{last}")
+    == "2: a quote isn't closed on this line"
+}
+
+test "nor can a quote in the header or in an ignored column swallow one" {
+  names = header.trim()
+  expect read_trace(
+    "{names},note\n0,1,radio,a,a,\"x\n2,3,radio,b,b,y\"",
+    powers(),
+  ) fails sheet.Mistake { line: 2, .. }
+  expect read_trace("{names},\"note\n0,1,radio,a,a,x\"", powers()) fails sheet.Mistake {
+    line: 1,
+    ..,
+  }
+}
+
+test "nor can lines that end in a lone CR" {
+  quote = each("\"", "")
+  expect mistake_in("0,10,radio,A,{quote}t\r20,30,radio,B,u{quote}").starts_with("2: ")
+}
+
+test "a quoted name may have commas and quotes" {
+  expect loaded(`0,1,radio,"Maps, Inc.","a 2"" tile"`).tasks == [Task { app: 0, name: `a 2" tile` }]
+}
+
 test "a trace is refused only when its energy could overflow" {
   longest = Int.max_value() / 1000
   expect loaded("0,{longest},screen,a,a").length == longest

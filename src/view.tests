@@ -159,7 +159,7 @@ test "a wakeup's details say who else kept the component awake" {
 }
 
 test "a name can't send codes to the terminal" {
-  state = example("{requests.lines()[0]}\n0,1,gps,\"a\x1b[2J\nb\",c")
+  state = example("{requests.lines()[0]}\n0,1,gps,\"a\x1b[2J\x0b\u{85}b\",c")
   text = frame_after("\r\r", state: state).text()
   expect not text.contains("\x1b") and text.lines()[1].contains("Task")
 }
