@@ -24,8 +24,8 @@ and together they save 24.4%.
 | ? and q | Help and quit |
 
 ## The files
-Both are CSV. The trace has a line for each request, in any order, timed in whole milliseconds by any
-one clock.
+Both are CSV, in UTF-8. The trace has a line for each request, in any order, timed in whole
+milliseconds by any one clock.
 
     start_ms,end_ms,component,app,task
     0,4000,radio,Music,fetch audio

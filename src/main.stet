@@ -26,16 +26,16 @@ const time_to_stop = 5s
 
 type Failure { message: LogLine }
 
-fn read_file<T: Owned>(file: cli.File, parse: fn(Str) -> T fails Mistake) -> T {
-  text = io.read_text(file.path()) catch e { fail Failure { message: "{e}" } }
-  parse(text) catch e {
+fn read_file<T: Owned>(file: cli.File, parse: fn([u8]) -> T fails Mistake) -> T {
+  bytes = io.read(file.path()) catch e { fail Failure { message: "{e}" } }
+  parse(bytes) catch e {
     fail Failure { message: "{file}, line {e.line}: {system.unquoted_line(e.message)}" }
   }
 }
 
 fn load(options: Options) -> Ledger {
   powers = read_file(options.power, power.read_table)
-  Ledger.new(read_file(options.trace, text => trace.read_trace(text, powers)))
+  Ledger.new(read_file(options.trace, bytes => trace.read_trace(bytes, powers)))
 }
 
 // Takes over the terminal, runs the view until it ends, and then puts the terminal back.

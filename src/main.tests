@@ -58,6 +58,21 @@ test "a mistake in the trace names that file" {
   expect Log.lines == ["awake: trace.csv, line 2: gps isn't in the power table"]
 }
 
+const latin_1_name: [u8] = ['C', 'a', 'f', 0xe9]
+
+test "a name in the trace that isn't UTF-8 is reported with its line" {
+  Fs.files["trace.csv"] =
+    concat([trace_header, "0,1,radio,Café,a\n\n0,1,radio,", latin_1_name, ",a\n0,1,radio,b,b\n"])
+  expect main() == 1
+  expect Log.lines == ["awake: trace.csv, line 4: the data isn't valid UTF-8"]
+}
+
+test "and so is one in the power table" {
+  Fs.files["power.csv"] = concat([power_header, latin_1_name, ",1,2,,"])
+  expect main() == 1
+  expect Log.lines == ["awake: power.csv, line 2: the data isn't valid UTF-8"]
+}
+
 test "a missing file is reported" {
   _ = Fs.files.swap_remove("power.csv")
   expect main() == 1 and Log.lines.any(line => line.contains("no such file"))

@@ -12,9 +12,9 @@ pub type PowerTable = Map<Text, Power>
 
 const columns = ["component", "idle_mw", "active_mw", "linger_mw", "linger_ms"]
 
-pub fn read_table(text: Str) -> PowerTable {
+pub fn read_table(file: [u8]) -> PowerTable {
   var powers = PowerTable()
-  var rows = Sheet.open(text, columns)
+  var rows = Sheet.open(file, columns)
   for line in rows.row_lines() {
     rows.go_to(line)
     row = rows.row()

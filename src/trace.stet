@@ -17,14 +17,14 @@ pub data Trace { components: List<Component>, apps: List<Text>, tasks: List<Task
 const columns = ["start_ms", "end_ms", "component", "app", "task"]
 
 // The result has every component of `powers`, each with its wakeups in order of their starts.
-pub fn read_trace(text: Str, powers: PowerTable) -> Trace {
+pub fn read_trace(file: [u8], powers: PowerTable) -> Trace {
   var components = powers.map((name, draws) => Component { name, power: draws, wakeups: [] })
   positions = Map.of_pairs(List.filled_by(components.size, at => (components[at].name, at)))
   var apps = Map<Text, Size>(), tasks = Map<Task, Size>()
   var began = Int.max_value(), ended = 0
   longest = longest_trace(powers)
 
-  var rows = Sheet.open(text, columns)
+  var rows = Sheet.open(file, columns)
   for line in rows.row_lines() {
     rows.go_to(line)
     row = rows.row()
