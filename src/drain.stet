@@ -51,9 +51,9 @@ pub fn upper_layer(power: Power) -> Layer {
 }
 
 // Whether the wakeups are in order of their starts, and all let go within `length` milliseconds.
-pub fn is_in_order(wakeups: [Wakeup], extra_ms: Int, length: Int) -> Bool {
+pub spec fn is_in_order(wakeups: [Wakeup], extra_ms: Int, length: Int) -> Bool {
   length >= 0
-    and wakeups.all(wakeup => i128(wakeup.end) + extra_ms <= length)
+    and (every wakeup in wakeups { wakeup.end + extra_ms <= length })
     and every at in 1..wakeups.size { wakeups[at - 1].start <= wakeups[at].start }
 }
 

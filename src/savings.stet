@@ -7,6 +7,7 @@ import ./trace { Component, Wakeup }
 // `groups` puts each of the component's wakeups in one of `count` groups. Returns, for each group,
 // the nanojoules that would be saved if it alone vanished.
 pub fn by_group(component: Component, length: Int, groups: [Size], count: Size) -> List<Int> {
+  proved require drain.is_in_order(component.wakeups, component.power.linger_ms, length)
   claim result.size == count
   claim every group in 0..count {
     result[group] == drain.saving(component, length, groups, group)
@@ -78,7 +79,8 @@ fn time_alone(
   groups: [Size],
   count: Size,
 ) -> List<Int> {
-  require extra_ms >= 0, drain.is_in_order(wakeups, extra_ms, length), groups.size == wakeups.size
+  require extra_ms >= 0, groups.size == wakeups.size
+  proved require drain.is_in_order(wakeups, extra_ms, length)
   claim result.size == count
   claim every group in 0..count {
     result[group]

@@ -4,6 +4,7 @@ import ./trace { Component, Wakeup }
 
 // Returns each wakeup's share, in nanojoules.
 pub fn by_wakeup(component: Component, length: Int) -> List<Int> {
+  proved require drain.is_in_order(component.wakeups, component.power.linger_ms, length)
   claim result.size == component.wakeups.size
   claim result.sum() + component.power.idle * length
     == drain.energy(component.power, component.wakeups, length)
@@ -38,7 +39,7 @@ spec fn Meter.committed(self, shares: [Int]) -> Int {
 
 // Adds the energy of one layer to the shares.
 fn share_out(edit shares: List<Int>, wakeups: [Wakeup], layer: Layer, length: Int) {
-  require drain.is_in_order(wakeups, layer.extra_ms, length)
+  proved require drain.is_in_order(wakeups, layer.extra_ms, length)
   claim shares.size == old shares.size
   claim shares.sum()
     == old shares.sum() + layer.microwatts * held_ms(wakeups, layer.extra_ms, length)

@@ -1,4 +1,5 @@
 // The trace: which task held which component, and when.
+import ./drain
 import ./power { Power, PowerTable }
 import ./sheet { Sheet }
 
@@ -12,7 +13,21 @@ pub data Task { app: Size, name: Text }
 pub data Component { name: Text, power: Power, wakeups: List<Wakeup> }
 
 // It runs for `length` milliseconds, from the first request until the last lingering is over.
-pub data Trace { components: List<Component>, apps: List<Text>, tasks: List<Task>, length: Int }
+pub type Trace {
+  pub readonly components: List<Component>,
+  pub readonly apps: List<Text>,
+  pub readonly tasks: List<Task>,
+  pub readonly length: Int,
+}
+  // This is all that the shares and the savings need of a trace.
+  claim every part in @components {
+    drain.is_in_order(part.wakeups, part.power.linger_ms, @length)
+  }
+  // Every wakeup has a task, and every task has an app.
+  claim every part in @components {
+    every wakeup in part.wakeups { wakeup.task < @tasks.size }
+  }
+  claim every task in @tasks { task.app < @apps.size }
 
 const columns = ["start_ms", "end_ms", "component", "app", "task"]
 
@@ -26,6 +41,11 @@ pub fn read_trace(file: [u8], powers: PowerTable) -> Trace {
 
   var rows = Sheet.open(file, columns)
   for line in rows.row_lines() {
+    invariant tasks.size == 0 or began < ended
+    invariant every _, app in apps { app < apps.size }
+    invariant every task, position in tasks { task.app < apps.size and position < tasks.size }
+    invariant every part in components { part.is_within(began, ended, tasks.size) }
+
     rows.go_to(line)
     row = rows.row()
     start = row.milliseconds("start_ms")
@@ -44,9 +64,30 @@ pub fn read_trace(file: [u8], powers: PowerTable) -> Trace {
   }
 
   length = if tasks.is_empty() { 0 } else { ended - began }
-  var loaded = Trace { components, apps: apps.keys(), tasks: tasks.keys(), length }
-  loaded.put_in_order(began)
-  loaded
+  (app_names, task_list) = (apps.keys(), tasks.keys())
+  spec unsorted = components
+  for at, edit component in components {
+    invariant components.size == unsorted.size
+    invariant every later in at..components.size { identical(components[later], unsorted[later]) }
+    invariant every part in components[..at] {
+      part.is_within(0, length, task_list.size)
+        and drain.is_in_order(part.wakeups, part.power.linger_ms, length)
+    }
+
+    component.count_from(began)
+    prove component.is_within(0, length, task_list.size)
+    component.put_in_order(app_names, task_list)
+  }
+
+  Trace { components, apps: app_names, tasks: task_list, length }
+}
+
+// Whether each wakeup runs and lingers within the period, and has one of the first `task_count`
+// tasks.
+spec fn Component.is_within(self, from: Int, to: Int, task_count: Int) -> Bool {
+  every wakeup in @wakeups {
+    from <= wakeup.start and wakeup.end + @power.linger_ms <= to and wakeup.task < task_count
+  }
 }
 
 // Returns the most milliseconds whose energy is sure to fit in an Int. At one watt, it's 292 years.
@@ -59,17 +100,27 @@ fn too_long(row: sheet.Row) -> sheet.Mistake {
   row.mistake("this makes the trace too long for its energy to be counted in 64 bits")
 }
 
-// Counts the times from `began`, and sorts by them. Names settle a tie, so that no result depends
-// on the order of the file's lines.
-fn Trace.put_in_order(edit self, began: Int) {
-  for edit component in @components {
-    for edit wakeup in component.wakeups {
-      wakeup = Wakeup { ..wakeup, start: wakeup.start - began, end: wakeup.end - began }
-    }
-
-    component.wakeups.sort_by(wakeup => {
-      task = @tasks[wakeup.task]
-      (wakeup.start, wakeup.end, @apps[task.app][..], task.name[..])
-    })
+fn Component.count_from(edit self, began: Int) {
+  claim @power == old @power and @wakeups.size == old @wakeups.size
+  claim every at, was in old @wakeups {
+    @wakeups[at].start == was.start - began
+      and @wakeups[at].end == was.end - began
+      and @wakeups[at].task == was.task
+      and @wakeups[at].line == was.line
   }
+
+  for edit wakeup in @wakeups {
+    wakeup = Wakeup { ..wakeup, start: wakeup.start - began, end: wakeup.end - began }
+  }
+}
+
+// Names settle a tie, so that no result depends on the order of the file's lines.
+fn Component.put_in_order(edit self, apps: [Text], tasks: [Task]) {
+  claim @power == old @power and is_permutation(@wakeups, old @wakeups)
+  claim every at in 1..@wakeups.size { @wakeups[at - 1].start <= @wakeups[at].start }
+
+  @wakeups.sort_by(wakeup => {
+    task = tasks[wakeup.task]
+    (wakeup.start, wakeup.end, apps[task.app][..], task.name[..])
+  })
 }
