@@ -7,7 +7,7 @@ pub data Mistake { line: Size, message: Text }
 // A file whose header has been read. Each row is one line. If a quoted cell could run on, as CSV
 // usually allows, a stray quote would swallow the rows below it.
 pub unique type Sheet {
-  lines: List<[u8]>,
+  pub readonly lines: List<[u8]>,
   reader: csv.LineReader,
   names: List<Text> = [],
   line: Size = 1,
@@ -17,9 +17,21 @@ pub type Row { pub readonly line: Size, names: [Text], cells: [Text] }
 
 const byte_order_mark = "\u{feff}"
 
+pub spec fn lines_of(file: [u8]) -> [[u8]] {
+  (file.strip_prefix(byte_order_mark) else file).line_list()
+}
+
+// Whether the line with this number isn't empty, and is below the header: the first that isn't.
+pub spec fn is_row(lines: [[u8]], line: Int) -> Bool {
+  1 <= line <= lines.size
+    and lines[line - 1].size > 0
+    and any above in 0..line - 1 { lines[above].size > 0 }
+}
+
 // The header has to name all of `columns`, in any order, and may name others too.
 pub fn Sheet.open(file: [u8], columns: [Str]) -> Sheet {
   from file
+  claim if succeeds { result.lines == lines_of(file) }
 
   lines = (file.strip_prefix(byte_order_mark) else file).lines()
   var sheet = Sheet { lines, reader: csv.line_reader(',') }
@@ -42,8 +54,17 @@ pub fn Sheet.open(file: [u8], columns: [Str]) -> Sheet {
 
 // The numbers of the lines below the header that aren't empty.
 pub fn Sheet.row_lines(self) -> List<Size> {
+  claim every line: Size {
+    result.count_of(line) == if is_row(@lines, line) { 1 } else { 0 }
+  }
+
   var numbers = List<Size>(), is_below_header = false
   for at, line in @lines {
+    invariant is_below_header == any above in 0..at { @lines[above].size > 0 }
+    invariant every number: Size {
+      numbers.count_of(number) == if number <= at and is_row(@lines, number) { 1 } else { 0 }
+    }
+
     if line.is_empty() { continue }
     if is_below_header { numbers.push(at + 1) }
     is_below_header = true
@@ -54,6 +75,9 @@ pub fn Sheet.row_lines(self) -> List<Size> {
 
 // Reads a line that isn't empty.
 pub fn Sheet.go_to(edit self, line: Size) {
+  claim @lines == old @lines
+  claim if succeeds { @line == line }
+
   bytes = @lines[line - 1]
   if bytes.has('\r') { fail malformed(line, :bare_cr) }
   match @reader.add_line(bytes) {

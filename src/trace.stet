@@ -33,6 +33,14 @@ const columns = ["start_ms", "end_ms", "component", "app", "task"]
 
 // The result has every component of `powers`, each with its wakeups in order of their starts.
 pub fn read_trace(file: [u8], powers: PowerTable) -> Trace {
+  // No request is dropped or repeated: each row of the file becomes exactly one wakeup.
+  claim if succeeds {
+    every line: Size {
+      wakeups_from(result.components, line)
+        == if sheet.is_row(sheet.lines_of(file), line) { 1 } else { 0 }
+    }
+  }
+
   var components = powers.map((name, draws) => Component { name, power: draws, wakeups: [] })
   positions = Map.of_pairs(List.filled_by(components.size, at => (components[at].name, at)))
   var apps = Map<Text, Size>(), tasks = Map<Task, Size>()
@@ -40,7 +48,12 @@ pub fn read_trace(file: [u8], powers: PowerTable) -> Trace {
   longest = longest_trace(powers)
 
   var rows = Sheet.open(file, columns)
-  for line in rows.row_lines() {
+  lines = rows.row_lines()
+  for done, line in lines {
+    invariant every number: Size {
+      wakeups_from(components, number) == lines[..done].count_of(number)
+    }
+
     invariant tasks.size == 0 or began < ended
     invariant every _, app in apps { app < apps.size }
     invariant every task, position in tasks { task.app < apps.size and position < tasks.size }
@@ -67,6 +80,10 @@ pub fn read_trace(file: [u8], powers: PowerTable) -> Trace {
   (app_names, task_list) = (apps.keys(), tasks.keys())
   spec unsorted = components
   for at, edit component in components {
+    invariant every line: Size {
+      wakeups_from(components, line) == wakeups_from(unsorted, line)
+    }
+
     invariant components.size == unsorted.size
     invariant every later in at..components.size { identical(components[later], unsorted[later]) }
     invariant every part in components[..at] {
@@ -80,6 +97,10 @@ pub fn read_trace(file: [u8], powers: PowerTable) -> Trace {
   }
 
   Trace { components, apps: app_names, tasks: task_list, length }
+}
+
+spec fn wakeups_from(components: [Component], line: Int) -> Int {
+  components.sum(part => part.wakeups.count(wakeup => wakeup.line == line))
 }
 
 // Whether each wakeup runs and lingers within the period, and has one of the first `task_count`
