@@ -1,19 +1,44 @@
 // Splits what a component draws above idle among its wakeups.
-import ./drain { Layer, held_ms, last_release }
+import ./drain { Layer }
+import ./fair
 import ./trace { Component, Wakeup }
 
 // Returns each wakeup's share, in nanojoules.
 pub fn by_wakeup(component: Component, length: Int) -> List<Int> {
   proved require drain.is_in_order(component.wakeups, component.power.linger_ms, length)
   claim result.size == component.wakeups.size
+  claim every at, share in result { share == fair.share(component, length, at) }
   claim result.sum() + component.power.idle * length
     == drain.energy(component.power, component.wakeups, length)
 
-  var shares = List.filled(component.wakeups.size, 0)
-  share_out(edit shares, component.wakeups, drain.lower_layer(component.power), length)
-  share_out(edit shares, component.wakeups, drain.upper_layer(component.power), length)
-  proof drain.layers_add_up(component.power, component.wakeups, length)
-  shares
+  lower = share_out(component.wakeups, drain.lower_layer(component.power), length)
+  upper = share_out(component.wakeups, drain.upper_layer(component.power), length)
+  proof fair.shares_add_up(component, length)
+  List.filled_by(lower.size, at => lower[at] + upper[at])
+}
+
+// Returns what each wakeup pays for one layer.
+fn share_out(wakeups: [Wakeup], layer: Layer, length: Int) -> List<Int> {
+  proved require drain.is_in_order(wakeups, layer.extra_ms, length)
+  claim result.size == wakeups.size
+  claim every at, paid in result { paid == fair.charge(wakeups, layer, at, length) }
+
+  var meter = Meter { wakeups, layer, paid: List.filled(wakeups.size, 0) }
+  while meter.arrived < wakeups.size {
+    invariant meter.wakeups == wakeups and meter.layer == layer
+
+    meter.admit_next()
+  }
+
+  meter.settle_until(length)
+  prove every at in 0..wakeups.size {
+    meter.paid[at] == fair.charge(wakeups, layer, at, length)
+  } by {
+    fair.stops_paying(wakeups, layer, at, meter.now)
+    fair.stops_paying(wakeups, layer, at, length)
+  }
+
+  meter.paid
 }
 
 // `at` is a wakeup's position.
@@ -25,92 +50,177 @@ fn lets_go_first(a: Holder, b: Holder) -> Bool { (a.release, a.at) < (b.release,
 // the layer all along. A holder pays the difference between the readings when it comes and when it
 // goes, so the work doesn't grow with the number that overlap.
 type Meter {
-  microwatts: Int,
+  wakeups: [Wakeup],
+  layer: Layer,
+  paid: List<Int>,
+  arrived: Size = 0,
   now: Int = 0,
   reading: Int = 0,
   holders: Heap<Holder> = Heap(),
   last_to_go: Holder = Holder { at: 0, release: 0 },
 }
-
-// What's in `shares`, with what the holders still have to pay and what they're yet to draw.
-spec fn Meter.committed(self, shares: [Int]) -> Int {
-  shares.sum() + @holders.size * @reading + @microwatts * max(@last_to_go.release - @now, 0)
-}
-
-// Adds the energy of one layer to the shares.
-fn share_out(edit shares: List<Int>, wakeups: [Wakeup], layer: Layer, length: Int) {
-  proved require drain.is_in_order(wakeups, layer.extra_ms, length)
-  claim shares.size == old shares.size
-  claim shares.sum()
-    == old shares.sum() + layer.microwatts * held_ms(wakeups, layer.extra_ms, length)
-
-  var meter = Meter { microwatts: layer.microwatts }
-  for at, wakeup in wakeups {
-    invariant shares.size == old shares.size and meter.microwatts == layer.microwatts
-    invariant meter.now == if at == 0 { 0 } else { wakeups[at - 1].start }
-    invariant meter.last_to_go.release == last_release(wakeups[..at], layer.extra_ms)
-    invariant meter.last_to_go.release <= length
-    invariant every holder in meter.holders.items() { holder.release <= length }
-    invariant meter.committed(shares)
-      == old shares.sum() + layer.microwatts * held_ms(wakeups[..at], layer.extra_ms, length)
-
-    proof drain.one_more_wakeup(wakeups[..at], wakeup, layer.extra_ms, length)
-    prove wakeups[..at + 1] == wakeups[..at] + [wakeup]
-    spec added_ms =
-      max(wakeup.end + layer.extra_ms - max(wakeup.start, meter.last_to_go.release), 0)
-    prove held_ms(wakeups[..at + 1], layer.extra_ms, length)
-      == held_ms(wakeups[..at], layer.extra_ms, length) + added_ms
-    meter.run_until(edit shares, wakeup.start)
-    spec before = meter.committed(shares)
-    meter.add_holder(edit shares, Holder { at, release: wakeup.end + layer.extra_ms })
-    prove meter.committed(shares) == before + layer.microwatts * added_ms
+  claim @paid.size == @wakeups.size and @arrived <= @wakeups.size
+  claim every later, wakeup in @wakeups {
+    every at in 0..later { @wakeups[at].start <= wakeup.start }
+  }
+  // It stops only between stretches.
+  claim @now == 0 or fair.is_change(@wakeups, @layer, @now)
+  claim every at, wakeup in @wakeups {
+    if at < @arrived { wakeup.start <= @now } else { @now <= wakeup.start }
+  }
+  // The holders are those that have arrived, and haven't been settled with.
+  claim is_heap(@holders.items(), lets_go_first)
+  claim every holder in @holders.items() {
+    holder.at < @arrived
+      and @now <= holder.release
+      and holder.release == @wakeups[holder.at].end + @layer.extra_ms
+  }
+  claim every at in 0..@arrived {
+    @wakeups[at].end + @layer.extra_ms <= @now or entries(@holders.items(), at) == 1
+  }
+  claim every at in 0..@wakeups.size { entries(@holders.items(), at) <= 1 }
+  claim is_last_to_go(@last_to_go, @wakeups, @layer, @arrived)
+  // With the reading that a holder still owes, everyone has paid the fair charge so far.
+  claim every at in 0..@wakeups.size {
+    @paid[at] + (if entries(@holders.items(), at) > 0 { @reading } else { 0 })
+      == fair.charge(@wakeups, @layer, at, @now)
   }
 
-  meter.run_until(edit shares, length)
+spec fn entries(holders: [Holder], at: Int) -> Int { holders.count(holder => holder.at == at) }
+
+// Whether it's the first of those that end last, among the wakeups that have arrived.
+spec fn is_last_to_go(holder: Holder, wakeups: [Wakeup], layer: Layer, arrived: Int) -> Bool {
+  if arrived == 0 { return holder.release == 0 }
+  own = wakeups.get(holder.at) else return false
+  holder.at < arrived
+    and holder.release == own.end + layer.extra_ms
+    and every at, other in wakeups {
+      at >= arrived or other.end < own.end or (other.end == own.end and holder.at <= at)
+    }
 }
 
-fn Meter.add_holder(edit self, edit shares: List<Int>, holder: Holder) {
-  require holder.release >= @now
-  claim @committed(shares)
-    == old @committed(shares)
-      + @microwatts * max(holder.release - max(@now, old @last_to_go.release), 0)
+// Moves on to the start of the next wakeup, and makes it a holder.
+fn Meter.admit_next(edit self) {
+  require @arrived < @wakeups.size
+  claim @wakeups == old @wakeups and @layer == old @layer
 
-  shares[holder.at] -= @reading
+  wakeup = @wakeups[@arrived]
+  @settle_until(wakeup.start)
+  @charge_until(wakeup.start)
+
+  holder = Holder { at: @arrived, release: wakeup.end + @layer.extra_ms }
+  spec before = @holders.items()
+  prove entries(before, holder.at) == 0
+  @paid[holder.at] -= @reading
   @holders.push(holder, lets_go_first)
+  prove every at in 0..@wakeups.size {
+    entries(@holders.items(), at) == entries(before, at) + if at == holder.at { 1 } else { 0 }
+  }
+
   if holder.release > @last_to_go.release { @last_to_go = holder }
+  @arrived += 1
 }
 
-// Moves on to `time`, and settles with each holder that lets go on the way.
-fn Meter.run_until(edit self, edit shares: List<Int>, time: Int) {
-  require @now <= time
-  claim @now == time and @last_to_go == old @last_to_go and @microwatts == old @microwatts
-  claim shares.size == old shares.size and @committed(shares) == old @committed(shares)
-  claim every holder in @holders.items() { (old @holders).items().has(holder) }
-  claim if @holders.size > 0 {
-    any holder in @holders.items() { holder.release > time }
-  }
+// Settles with each holder that has let go by `time`.
+fn Meter.settle_until(edit self, time: Int) {
+  proved require every at in @arrived..@wakeups.size { time <= @wakeups[at].start }
+  claim @wakeups == old @wakeups and @layer == old @layer and @arrived == old @arrived
+  claim every holder in @holders.items() { holder.release > time }
 
   while @holders.peek() is some(first) and first.release <= time {
-    invariant @now <= time and @last_to_go == old @last_to_go and @microwatts == old @microwatts
+    invariant @wakeups == old @wakeups and @layer == old @layer and @arrived == old @arrived
 
-    @charge_until(edit shares, first.release)
-    shares[first.at] += @reading
-    @holders.pop(lets_go_first)
+    proof heap_root_is_minimum(@holders.items(), lets_go_first)
+    @charge_until(first.release)
+    @settle_with_first()
   }
 
-  @charge_until(edit shares, time)
+  proof heap_root_is_minimum(@holders.items(), lets_go_first)
+}
+
+fn Meter.settle_with_first(edit self) {
+  proved require @holders.size > 0 and @holders.items()[0].release == @now
+  claim @wakeups == old @wakeups and @layer == old @layer and @arrived == old @arrived
+
+  spec before = @holders.items()
+  first = @holders.pop(lets_go_first) else panic("there's a holder")
+  prove every at in 0..@wakeups.size {
+    entries(before, at) == entries(@holders.items(), at) + if at == first.at { 1 } else { 0 }
+  }
+
+  @paid[first.at] += @reading
 }
 
 // Splits a stretch of time evenly. The odd nanojoules go to the holder that stays longest.
-fn Meter.charge_until(edit self, edit shares: List<Int>, time: Int) {
-  claim @committed(shares) == old @committed(shares)
+fn Meter.charge_until(edit self, time: Int) {
+  proved require @now <= time and fair.is_change(@wakeups, @layer, time)
+  proved require every at in @arrived..@wakeups.size { time <= @wakeups[at].start }
+  proved require every holder in @holders.items() { time <= holder.release }
+  claim @wakeups == old @wakeups and @layer == old @layer and @arrived == old @arrived
+  claim @now == time and identical(@holders, old @holders)
 
+  proof if @now < time { next_stretch(self, time) }
   held = min(time, @last_to_go.release) - @now
   if held > 0 {
-    cost = @microwatts * held
+    cost = @layer.microwatts * held
     @reading += cost / @holders.size
-    shares[@last_to_go.at] += cost % @holders.size
+    @paid[@last_to_go.at] += cost % @holders.size
   }
 
-  @now = max(@now, time)
+  @now = time
+}
+
+proof fn count_holders(holders: [Holder], wakeups: [Wakeup], layer: Layer, ms: Int) {
+  require every at, wakeup in wakeups {
+    entries(holders, at) == if fair.holds(wakeup, layer, ms) { 1 } else { 0 }
+  }
+
+  claim holders.count(holder => holder.at < wakeups.size) == fair.holder_count(wakeups, layer, ms)
+
+  if wakeups.size > 0 {
+    last = wakeups.size - 1
+    count_holders(holders, wakeups[..last], layer, ms)
+    prove holders.count(holder => holder.at < wakeups.size)
+      == holders.count(holder => holder.at < last) + entries(holders, last)
+  }
+}
+
+// The meter's holders are those of the stretch that ends at `time`.
+proof fn next_stretch(meter: Meter, time: Int) {
+  require meter.now < time
+  require every at in meter.arrived..meter.wakeups.size { time <= meter.wakeups[at].start }
+  require every holder in meter.holders.items() { time <= holder.release }
+
+  spec cost = meter.layer.microwatts * (time - meter.now)
+  claim if meter.holders.size > 0 {
+    time <= meter.last_to_go.release and entries(meter.holders.items(), meter.last_to_go.at) > 0
+  } else {
+    meter.last_to_go.release <= meter.now
+  }
+
+  claim every at in 0..meter.wakeups.size {
+    fair.charge(meter.wakeups, meter.layer, at, time)
+      == fair.charge(meter.wakeups, meter.layer, at, meter.now)
+        + if meter.holders.size > 0 and entries(meter.holders.items(), at) > 0 {
+          cost / meter.holders.size
+            + if at == meter.last_to_go.at { cost % meter.holders.size } else { 0 }
+        } else {
+          0
+        }
+  }
+
+  (wakeups, layer, holders) = (meter.wakeups, meter.layer, meter.holders.items())
+  prove every at, wakeup in wakeups {
+    if entries(holders, at) > 0 { at < meter.arrived and time <= wakeup.end + layer.extra_ms }
+  }
+
+  prove fair.is_steady(wakeups, layer, meter.now, time)
+  prove fair.stretch_start(wakeups, layer, time) == meter.now
+  count_holders(holders, wakeups, layer, meter.now)
+  prove meter.holders.size == fair.holder_count(wakeups, layer, meter.now)
+  prove every at in 0..wakeups.size {
+    if entries(holders, at) > 0 {
+      fair.stays_longest(wakeups, layer, at, meter.now) == (at == meter.last_to_go.at)
+    }
+  }
 }

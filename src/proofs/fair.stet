@@ -1,0 +1,72 @@
+part of fair
+
+// The position of the holder that stays longest, or -1 if nobody holds the layer.
+spec fn longest_holder(wakeups: [Wakeup], layer: Layer, ms: Int) -> Int {
+  claim -1 <= result < wakeups.size
+  claim if result < 0 {
+    every wakeup in wakeups { not holds(wakeup, layer, ms) }
+  } else {
+    stays_longest(wakeups, layer, result, ms)
+  }
+
+  last = wakeups.last() else return -1
+  earlier = longest_holder(wakeups[..wakeups.size - 1], layer, ms)
+  if holds(last, layer, ms) and (earlier < 0 or wakeups[earlier].end < last.end) {
+    wakeups.size - 1
+  } else {
+    earlier
+  }
+}
+
+proof fn first_parts(cost: Int, wakeups: [Wakeup], layer: Layer, ms: Int, count: Int) {
+  require 0 <= count <= wakeups.size, holder_count(wakeups, layer, ms) > 0
+  claim range_list(0, count).sum(at => part_of(cost, wakeups, layer, at, ms))
+    == holder_count(wakeups[..count], layer, ms) * (cost / holder_count(wakeups, layer, ms))
+      + if longest_holder(wakeups, layer, ms) < count {
+        cost % holder_count(wakeups, layer, ms)
+      } else {
+        0
+      }
+
+  prove longest_holder(wakeups, layer, ms) >= 0
+
+  if count > 0 {
+    first_parts(cost, wakeups, layer, ms, count - 1)
+    prove stays_longest(wakeups, layer, count - 1, ms)
+      == (longest_holder(wakeups, layer, ms) == count - 1)
+    prove holder_count(wakeups[..count], layer, ms)
+      == holder_count(wakeups[..count - 1], layer, ms)
+        + if holds(wakeups[count - 1], layer, ms) { 1 } else { 0 }
+  }
+}
+
+proof fn parts_add_up(cost: Int, wakeups: [Wakeup], layer: Layer, ms: Int) {
+  claim range_list(0, wakeups.size).sum(at => part_of(cost, wakeups, layer, at, ms))
+    == if is_held(wakeups, layer.extra_ms, ms) { cost } else { 0 }
+
+  prove is_held(wakeups, layer.extra_ms, ms) == (holder_count(wakeups, layer, ms) > 0)
+
+  if is_held(wakeups, layer.extra_ms, ms) { first_parts(cost, wakeups, layer, ms, wakeups.size) }
+}
+
+proof fn held_throughout(wakeups: [Wakeup], layer: Layer, from: Int, to: Int) {
+  require 0 <= from <= to, is_steady(wakeups, layer, from, to)
+  claim held_ms(wakeups, layer.extra_ms, to)
+    == held_ms(wakeups, layer.extra_ms, from)
+      + if is_held(wakeups, layer.extra_ms, from) { to - from } else { 0 }
+
+  if from < to { held_throughout(wakeups, layer, from, to - 1) }
+}
+
+proof fn charges_add_up(wakeups: [Wakeup], layer: Layer, to: Int) {
+  decreases to
+  claim range_list(0, wakeups.size).sum(at => charge(wakeups, layer, at, to))
+    == layer.microwatts * held_ms(wakeups, layer.extra_ms, to)
+
+  if to > 0 {
+    from = stretch_start(wakeups, layer, to)
+    charges_add_up(wakeups, layer, from)
+    parts_add_up(layer.microwatts * (to - from), wakeups, layer, from)
+    held_throughout(wakeups, layer, from, to)
+  }
+}
