@@ -9,13 +9,13 @@ pub type Explorer {
   pub readonly accounts: Ledger,
   pub readonly place: Place = :watch,
   pub readonly rows: List<Row> = [],
-  pub readonly subtotal: Figures = Figures {},
+  pub readonly subtotal: Figures = Figures.zero(),
   pub readonly largest_share: Int = 0,
   pub readonly cursor: Size = 0,
   pub readonly order: Order = :share,
   pub units: Units = :exact,
   marks: Choice,
-  pub readonly marked: Figures = Figures {},
+  pub readonly marked: Figures = Figures.zero(),
   marked_by_row: Map<Place, Int> = Map(),
 }
 

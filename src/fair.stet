@@ -6,6 +6,7 @@
 part proofs/fair
 
 import ./drain { Layer, held_ms, is_held, without }
+import ./savings
 import ./trace { Component, Wakeup }
 
 pub spec fn holds(wakeup: Wakeup, layer: Layer, ms: Int) -> Bool {
@@ -68,6 +69,39 @@ pub spec fn charge(wakeups: [Wakeup], layer: Layer, at: Int, to: Int) -> Int {
 pub spec fn share(component: Component, length: Int, at: Int) -> Int {
   charge(component.wakeups, drain.lower_layer(component.power), at, length)
     + charge(component.wakeups, drain.upper_layer(component.power), at, length)
+}
+
+// `groups` has the group of each wakeup.
+pub spec fn group_share(component: Component, length: Int, groups: [Size], group: Int) -> Int {
+  range_list(0, component.wakeups.size)
+    .sum(at => if groups.get(at) == group { share(component, length, at) } else { 0 })
+}
+
+// No group saves more than it's charged.
+pub proof fn saving_is_within_share(component: Component, length: Int, groups: [Size], group: Int) {
+  require length >= 0
+  claim drain.saving(component, length, groups, group)
+    <= group_share(component, length, groups, group)
+
+  pays_for_time_alone(component.wakeups, drain.lower_layer(component.power), groups, group, length)
+  pays_for_time_alone(component.wakeups, drain.upper_layer(component.power), groups, group, length)
+  drain.layers_add_up(component.power, component.wakeups, length)
+  drain.layers_add_up(component.power, without(component.wakeups, groups, group), length)
+}
+
+// Nobody is paid for a request, or charged more than it would draw above idle by itself.
+pub proof fn nobody_is_overcharged(component: Component, length: Int, at: Int) {
+  require 0 <= at < component.wakeups.size
+
+  spec power = component.power
+  spec wakeup = component.wakeups[at]
+  claim 0 <= share(component, length, at)
+  claim share(component, length, at)
+    <= (power.active - power.idle) * (wakeup.end - wakeup.start)
+      + (power.lingering - power.idle) * power.linger_ms
+
+  pays_at_most_its_own_time(component.wakeups, drain.lower_layer(power), at, length)
+  pays_at_most_its_own_time(component.wakeups, drain.upper_layer(power), at, length)
 }
 
 // The shares and the idle drain add up to exactly what the component draws.

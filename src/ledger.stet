@@ -1,8 +1,9 @@
 // The accounts of a whole trace. All energy is in nanojoules.
 import ./drain
+import ./fair
 import ./savings
 import ./shares
-import ./trace { Trace }
+import ./trace { Component, Trace }
 
 // `shares` has a list for each component, with the share of each of its wakeups.
 pub type Ledger {
@@ -16,9 +17,63 @@ pub type Ledger {
     == @trace.components.sum(part => drain.energy(part.power, part.wakeups, @trace.length))
   claim @idle == @trace.components.sum(part => part.power.idle * @trace.length)
   claim @shares.sum(part => part.sum()) + @idle == @total
+  // Each wakeup has its own fair share.
+  claim @shares.size == @trace.components.size
+  claim every position, part in @trace.components {
+    are_fair(@shares[position], part, @trace.length)
+  }
+
+pub spec fn are_fair(charged: [Int], component: Component, length: Int) -> Bool {
+  charged.size == component.wakeups.size
+    and every at, share in charged { share == fair.share(component, length, at) }
+}
 
 // What a group of wakeups is charged, and what it would save if all of it vanished.
-pub data Figures { wakeups: Int = 0, share: Int = 0, saving: Int = 0 }
+pub type Figures { pub readonly wakeups: Int, pub readonly share: Int, pub readonly saving: Int }
+  // No saving is negative, or larger than the share beside it.
+  claim 0 <= @saving <= @share
+
+pub fn Figures.zero() -> Figures { Figures { wakeups: 0, share: 0, saving: 0 } }
+
+// Figures as a proof has them, with no limit on their size.
+pub spec data Amounts { wakeups: Int, share: Int, saving: Int }
+
+pub spec fn Figures.amounts(self) -> Amounts {
+  Amounts { wakeups: @wakeups, share: @share, saving: @saving }
+}
+
+// What the figures of one of a component's groups should be.
+pub spec fn of_group(component: Component, length: Int, groups: [Size], group: Int) -> Amounts {
+  Amounts {
+    wakeups: groups.count(own => own == group),
+    share: fair.group_share(component, length, groups, group),
+    saving: drain.saving(component, length, groups, group),
+  }
+}
+
+// The same, for the chosen wakeups of the component at this position.
+pub spec fn of_chosen(loaded: Trace, choice: [List<Bool>], position: Int) -> Amounts {
+  if loaded.components.get(position) is some(component) and choice.get(position) is some(flags) {
+    of_group(component, loaded.length, as_groups(flags), 1)
+  } else {
+    Amounts { wakeups: 0, share: 0, saving: 0 }
+  }
+}
+
+// The chosen wakeups are group 1, and the rest are group 0.
+pub spec fn as_groups(is_chosen: [Bool]) -> [Size] {
+  is_chosen.map(flag => if flag { Size(1) } else { Size(0) })
+}
+
+// The same, for those of every component.
+pub spec fn of_choice(loaded: Trace, choice: [List<Bool>]) -> Amounts {
+  positions = range_list(0, choice.size)
+  Amounts {
+    wakeups: positions.sum(at => of_chosen(loaded, choice, at).wakeups),
+    share: positions.sum(at => of_chosen(loaded, choice, at).share),
+    saving: positions.sum(at => of_chosen(loaded, choice, at).saving),
+  }
+}
 
 // Which wakeups are chosen. It has a list for each component, with a flag for each of its wakeups.
 pub type Choice = List<List<Bool>>
@@ -40,47 +95,66 @@ pub fn Ledger.new(take loaded: Trace) -> Ledger {
 
 // `groups` puts each of one component's wakeups in one of `count` groups.
 pub fn Ledger.by_group(self, component: Size, groups: [Size], count: Size) -> List<Figures> {
+  require component < @trace.components.size, groups.size == @shares[component].size
   claim result.size == count
   claim every group in 0..count {
-    result[group].saving == drain.saving(@trace.components[component], @trace.length, groups, group)
+    result[group].amounts() == of_group(@trace.components[component], @trace.length, groups, group)
   }
 
   claim result.sum(figures => figures.share) == @shares[component].sum()
 
-  saved = savings.by_group(@trace.components[component], @trace.length, groups, count)
-  var by_group = saved.map(saving => Figures { saving })
+  part = @trace.components[component]
+  saved = savings.by_group(part, @trace.length, groups, count)
+  var by_group = List.filled(count, Figures.zero())
   for at, share in @shares[component] {
-    edit figures = by_group[groups[at]]
-    figures.wakeups += 1
-    figures.share += share
+    invariant by_group.size == count
+    invariant by_group.sum(figures => figures.share) == @shares[component][..at].sum()
+    invariant every group, figures in by_group {
+      figures.wakeups == groups[..at].count(own => own == group)
+        and figures.share == fair.group_share(part, @trace.length, groups[..at], group)
+    }
+
+    proof fair.nobody_is_overcharged(part, @trace.length, at)
+    by_group[groups[at]].add(Figures { wakeups: 1, share, saving: 0 })
+  }
+
+  spec charged = by_group
+  for group, edit figures in by_group {
+    invariant by_group.size == count
+    invariant every other, each in by_group {
+      each.wakeups == charged[other].wakeups
+        and each.share == charged[other].share
+        and (other >= group or each.saving == saved[other])
+    }
+
+    proof savings.never_negative(part, @trace.length, groups, group)
+    proof fair.saving_is_within_share(part, @trace.length, groups, group)
+    figures.saving = saved[group]
   }
 
   by_group
 }
 
-// The chosen wakeups are group 1, and the rest are group 0.
 fn groups_of(is_chosen: [Bool]) -> List<Size> {
-  claim result.size == is_chosen.size
-  claim every at, group in result {
-    group == if is_chosen[at] { 1 } else { 0 }
-  }
+  claim result == as_groups(is_chosen)
 
   is_chosen.map(flag => if flag { 1 } else { 0 })
-}
-
-spec fn saving_of_chosen(loaded: Trace, choice: Choice, at: Int) -> Int {
-  component = loaded.components.get(at) else return 0
-  is_chosen = choice.get(at) else return 0
-  drain.saving(component, loaded.length, groups_of(is_chosen), 1)
 }
 
 // The figures for the chosen wakeups, with all of them gone at once.
 pub fn Ledger.together(self, choice: Choice) -> Figures {
   require choice.size == @trace.components.size
-  claim result.saving == range_list(0, choice.size).sum(at => saving_of_chosen(@trace, choice, at))
+  claim result.amounts() == of_choice(@trace, choice)
 
-  var sum = Figures {}
-  for component, is_chosen in choice { sum.add(@by_group(component, groups_of(is_chosen), 2)[1]) }
+  var sum = Figures.zero()
+  for component, is_chosen in choice {
+    invariant sum.wakeups
+      == range_list(0, component).sum(at => of_chosen(@trace, choice, at).wakeups)
+    invariant sum.share == range_list(0, component).sum(at => of_chosen(@trace, choice, at).share)
+    invariant sum.saving == range_list(0, component).sum(at => of_chosen(@trace, choice, at).saving)
+
+    sum.add(@by_group(component, groups_of(is_chosen), 2)[1])
+  }
 
   sum
 }

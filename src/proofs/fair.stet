@@ -70,3 +70,92 @@ proof fn charges_add_up(wakeups: [Wakeup], layer: Layer, to: Int) {
     held_throughout(wakeups, layer, from, to)
   }
 }
+
+proof fn part_is_within_cost(cost: Int, wakeups: [Wakeup], layer: Layer, at: Int, ms: Int) {
+  require cost >= 0
+  claim 0 <= part_of(cost, wakeups, layer, at, ms) <= cost
+}
+
+proof fn pays_at_most_its_own_time(wakeups: [Wakeup], layer: Layer, at: Int, to: Int) {
+  require 0 <= at < wakeups.size
+  decreases to
+  claim 0 <= charge(wakeups, layer, at, to)
+  claim charge(wakeups, layer, at, to)
+    <= layer.microwatts * max(min(to, wakeups[at].end + layer.extra_ms) - wakeups[at].start, 0)
+
+  if to > 0 {
+    from = stretch_start(wakeups, layer, to)
+    pays_at_most_its_own_time(wakeups, layer, at, from)
+    part_is_within_cost(layer.microwatts * (to - from), wakeups, layer, at, from)
+  }
+}
+
+// Whether the layer is held, and only by members of the group.
+spec fn is_alone(wakeups: [Wakeup], layer: Layer, groups: [Size], group: Int, ms: Int) -> Bool {
+  is_held(wakeups, layer.extra_ms, ms)
+    and every at, wakeup in wakeups { groups.get(at) == group or not holds(wakeup, layer, ms) }
+}
+
+spec fn time_alone(wakeups: [Wakeup], layer: Layer, groups: [Size], group: Int, to: Int) -> Int {
+  held_ms(wakeups, layer.extra_ms, to)
+    - held_ms(without(wakeups, groups, group), layer.extra_ms, to)
+}
+
+proof fn alone_throughout(
+  wakeups: [Wakeup],
+  layer: Layer,
+  groups: [Size],
+  group: Int,
+  from: Int,
+  to: Int,
+) {
+  require 0 <= from <= to, is_steady(wakeups, layer, from, to)
+  claim time_alone(wakeups, layer, groups, group, to)
+    == time_alone(wakeups, layer, groups, group, from)
+      + if is_alone(wakeups, layer, groups, group, from) { to - from } else { 0 }
+
+  if from < to {
+    alone_throughout(wakeups, layer, groups, group, from, to - 1)
+    savings.held_without(wakeups, groups, group, layer.extra_ms, to - 1)
+  }
+}
+
+// A group pays the whole cost of a stretch in which it's alone, and at least 0 for any other.
+proof fn pays_if_alone(
+  cost: Int,
+  wakeups: [Wakeup],
+  layer: Layer,
+  groups: [Size],
+  group: Int,
+  ms: Int,
+) {
+  require cost >= 0
+  claim range_list(0, wakeups.size)
+      .sum(at => if groups.get(at) == group { part_of(cost, wakeups, layer, at, ms) } else { 0 })
+    >= if is_alone(wakeups, layer, groups, group, ms) { cost } else { 0 }
+
+  if is_alone(wakeups, layer, groups, group, ms) {
+    parts_add_up(cost, wakeups, layer, ms)
+    prove every at in 0..wakeups.size {
+      groups.get(at) == group or part_of(cost, wakeups, layer, at, ms) == 0
+    }
+  } else {
+    prove every at in 0..wakeups.size { part_of(cost, wakeups, layer, at, ms) >= 0 } by {
+      part_is_within_cost(cost, wakeups, layer, at, ms)
+    }
+  }
+}
+
+proof fn pays_for_time_alone(wakeups: [Wakeup], layer: Layer, groups: [Size], group: Int, to: Int) {
+  decreases to
+  claim range_list(0, wakeups.size)
+      .sum(at => if groups.get(at) == group { charge(wakeups, layer, at, to) } else { 0 })
+    >= layer.microwatts * time_alone(wakeups, layer, groups, group, to)
+
+  if to > 0 {
+    from = stretch_start(wakeups, layer, to)
+    pays_for_time_alone(wakeups, layer, groups, group, from)
+    alone_throughout(wakeups, layer, groups, group, from, to)
+    pays_if_alone(layer.microwatts * (to - from), wakeups, layer, groups, group, from)
+  }
+}

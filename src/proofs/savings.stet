@@ -56,7 +56,7 @@ proof fn next_without(
   drain.one_more_wakeup(without(wakeups[..at], groups, group), wakeups[at], extra_ms, length)
 }
 
-proof fn held_without(wakeups: [Wakeup], groups: [Size], group: Int, extra_ms: Int, ms: Int) {
+pub proof fn held_without(wakeups: [Wakeup], groups: [Size], group: Int, extra_ms: Int, ms: Int) {
   claim is_held(without(wakeups, groups, group), extra_ms, ms) == any at, wakeup in wakeups {
     groups.get(at) != group and wakeup.start <= ms < wakeup.end + extra_ms
   }
