@@ -1,6 +1,10 @@
 // The tree that the user descends: the watch, its components, their apps, tasks and wakeups.
-import ./ledger { Choice, Figures, Ledger }
-import ./trace { Trace, Wakeup }
+part proofs/breakdown
+
+import ./drain
+import ./fair
+import ./ledger { Amounts, Choice, Figures, Ledger }
+import ./trace { Component, Trace, Wakeup }
 
 // Each number is a position in one of the trace's lists. An app or a task stands for its wakeups on
 // that one component.
@@ -12,6 +16,50 @@ pub type Place =
   | wakeup(component: Size, wakeup: Size)
 
 pub data Row { place: Place, figures: Figures }
+
+// Whether the trace has a wakeup at this position on this component, and it's part of the place.
+pub spec fn is_in(loaded: Trace, place: Place, component: Int, at: Int) -> Bool {
+  part = loaded.components.get(component) else return false
+  wakeup = part.wakeups.get(at) else return false
+  match place {
+    :watch => true
+    :component(own) => own == component
+    :app(own, app) => own == component and loaded.tasks.get(wakeup.task)?.app == app
+    :task(own, task) => own == component and wakeup.task == task
+    :wakeup(own, position) => own == component and position == at
+  }
+}
+
+pub spec fn members_on(loaded: Trace, place: Place, component: Int) -> List<Bool> {
+  part = loaded.components.get(component) else return []
+  range_list(0, part.wakeups.size).map(at => is_in(loaded, place, component, at))
+}
+
+pub spec fn members(loaded: Trace, place: Place) -> Choice {
+  range_list(0, loaded.components.size).map(component => members_on(loaded, place, component))
+}
+
+// What a place's figures should be: those of all its wakeups, taken together.
+pub spec fn of_place(loaded: Trace, place: Place) -> Amounts {
+  opaque
+  ledger.of_choice(loaded, members(loaded, place))
+}
+
+// Whether `row` is one level below `place`.
+pub spec fn is_below(loaded: Trace, row: Place, place: Place) -> Bool {
+  match (place, row) {
+    (:watch, :component(own)) => own < loaded.components.size
+    (:component(component), :app(own, app)) => own == component and app < loaded.apps.size
+    (:app(component, app), :task(own, task)) =>
+      own == component and loaded.tasks.get(task)?.app == app
+    (:task(_, _), :wakeup(own, at)) => is_in(loaded, place, own, at)
+    else => false
+  }
+}
+
+pub spec fn Row.is_right(self, loaded: Trace, parent: Place) -> Bool {
+  is_below(loaded, @place, parent) and @figures.amounts() == of_place(loaded, @place)
+}
 
 pub fn Place.component_position(self) -> Size? {
   match self {
@@ -30,8 +78,9 @@ pub fn Place.parent(self, loaded: Trace) -> Place? {
   }
 }
 
-// Whether the wakeup at this position on this component is part of the place.
 pub fn Place.contains(self, loaded: Trace, component: Size, at: Size) -> Bool {
+  claim result == is_in(loaded, self, component, at)
+
   task = loaded.components[component].wakeups[at].task
   match self {
     :watch => true
@@ -64,73 +113,114 @@ pub fn Place.row_with(self, loaded: Trace, component: Size, at: Size) -> Place? 
 
 // Chooses the wakeups that are in any of the places.
 pub fn wakeups_of(loaded: Trace, places: [Place]) -> Choice {
-  List.filled_by(loaded.components.size, component => {
-    here = places.filter(place => (place.component_position() else component) == component)
-    List.filled_by(loaded.components[component].wakeups.size, at => {
-      here.any(place => place.contains(loaded, component, at))
-    })
+  claim ledger.fits(result, loaded)
+  claim every component, flags in result {
+    every at, is_chosen in flags {
+      is_chosen == any place in places { is_in(loaded, place, component, at) }
+    }
+  }
+
+  List.filled_by(loaded.components.size, component => wakeups_on(loaded, places, component))
+}
+
+fn wakeups_on(loaded: Trace, places: [Place], component: Size) -> List<Bool> {
+  claim result.size == loaded.components[component].wakeups.size
+  claim every at, is_chosen in result {
+    is_chosen == any place in places { is_in(loaded, place, component, at) }
+  }
+
+  here = places.filter(place => (place.component_position() else component) == component)
+  List.filled_by(loaded.components[component].wakeups.size, at => {
+    here.any(place => place.contains(loaded, component, at))
   })
 }
 
 pub fn figures_of(accounts: Ledger, place: Place) -> Figures {
-  accounts.together(wakeups_of(accounts.trace, [place]))
+  claim result.amounts() == of_place(accounts.trace, place)
+
+  choice = wakeups_of(accounts.trace, [place])
+  prove every component, flags in choice { flags == members_on(accounts.trace, place, component) }
+  prove choice == members(accounts.trace, place)
+  accounts.together(choice)
 }
 
 // Returns the places one level down. The watch has every component, even one that was never woken.
 pub fn rows_in(accounts: Ledger, place: Place) -> List<Row> {
-  loaded = accounts.trace
+  claim every row in result { row.is_right(accounts.trace, place) }
+
   match place {
-    :watch => List.filled_by(loaded.components.size, component => {
-      one_group: List<Size> = List.filled(loaded.components[component].wakeups.size, 0)
-      Row { place: :component(component), figures: accounts.by_group(component, one_group, 1)[0] }
-    })
-    :component(component) => split(
-      accounts,
-      place,
-      component,
-      loaded.apps.size,
-      (_, wakeup) => loaded.tasks[wakeup.task].app,
-      app => :app(component, app),
-    )
-    :app(component, _) => split(
-      accounts,
-      place,
-      component,
-      loaded.tasks.size,
-      (_, wakeup) => wakeup.task,
-      task => :task(component, task),
-    )
-    :task(component, _) => split(
-      accounts,
-      place,
-      component,
-      loaded.components[component].wakeups.size,
-      (at, _) => at,
-      at => :wakeup(component, at),
-    )
+    :watch => List.filled_by(accounts.trace.components.size, at => component_row(accounts, at))
+    :component(component) | :app(component, _) | :task(component, _) =>
+      split(accounts, place, component)
     :wakeup(_, _) => []
   }
 }
 
-// Makes a row for each key, below `key_count`, that a wakeup of the place has.
-fn split(
-  accounts: Ledger,
-  place: Place,
-  component: Size,
-  key_count: Size,
-  key_of: fn(Size, Wakeup) -> Size,
-  place_of: fn(Size) -> Place,
-) -> List<Row> {
-  // The wakeups outside the place get no row, but they still cover those inside it.
-  outside = key_count
-  wakeups = accounts.trace.components[component].wakeups
-  groups: List<Size> = List.filled_by(wakeups.size, at => {
-    if place.contains(accounts.trace, component, at) { key_of(at, wakeups[at]) } else { outside }
-  })
+fn component_row(accounts: Ledger, component: Size) -> Row {
+  claim result.place == :component(component) and result.is_right(accounts.trace, :watch)
 
+  one_group: List<Size> = List.filled(accounts.trace.components[component].wakeups.size, 0)
+  proof place_is_group(accounts.trace, :component(component), component, one_group, 0)
+  Row { place: :component(component), figures: accounts.by_group(component, one_group, 1)[0] }
+}
+
+// The rows of a component, an app or a task are told apart by a key: the position of an app, a task
+// or a wakeup. This is how many keys there can be.
+fn Place.key_count(self, loaded: Trace, component: Size) -> Size {
+  match self {
+    :component(_) => loaded.apps.size
+    :app(_, _) => loaded.tasks.size
+    else => loaded.components[component].wakeups.size
+  }
+}
+
+fn Place.key_of(self, loaded: Trace, component: Size, at: Size) -> Size {
+  task = loaded.components[component].wakeups[at].task
+  match self {
+    :component(_) => loaded.tasks[task].app
+    :app(_, _) => task
+    else => at
+  }
+}
+
+fn Place.row_at(self, component: Size, key: Size) -> Place {
+  match self {
+    :component(_) => :app(component, key)
+    :app(_, _) => :task(component, key)
+    else => :wakeup(component, key)
+  }
+}
+
+// Returns the key of each of the component's wakeups, or the count of keys if it's outside the
+// place.
+fn Place.keys(self, loaded: Trace, component: Size) -> List<Size> {
+  proved require can_split(loaded, self, component)
+  claim are_keys(result, loaded, self, component)
+
+  outside = @key_count(loaded, component)
+  List.filled_by(loaded.components[component].wakeups.size, at => {
+    if @contains(loaded, component, at) { @key_of(loaded, component, at) } else { outside }
+  })
+}
+
+// Makes a row for each key that a wakeup of the place has.
+fn split(accounts: Ledger, place: Place, component: Size) -> List<Row> {
+  require component < accounts.trace.components.size
+  proved require place.component_position() == component and place is not :wakeup(_, _)
+  claim every row in result { row.is_right(accounts.trace, place) }
+
+  // The wakeups outside the place get no row, but they still cover those inside it.
+  outside = place.key_count(accounts.trace, component)
+  keys = place.keys(accounts.trace, component)
+  by_key = accounts.by_group(component, keys, outside + 1)
   var rows = List<Row>()
-  for key, figures in accounts.by_group(component, groups, key_count + 1) {
-    if key != outside and figures.wakeups > 0 { rows.push(Row { place: place_of(key), figures }) }
+  for key, figures in by_key[..outside] {
+    invariant every row in rows { row.is_right(accounts.trace, place) }
+
+    if figures.wakeups > 0 {
+      proof key_is_row(keys, accounts.trace, place, component, key)
+      rows.push(Row { place: place.row_at(component, key), figures })
+    }
   }
 
   rows

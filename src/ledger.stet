@@ -78,6 +78,11 @@ pub spec fn of_choice(loaded: Trace, choice: [List<Bool>]) -> Amounts {
 // Which wakeups are chosen. It has a list for each component, with a flag for each of its wakeups.
 pub type Choice = List<List<Bool>>
 
+pub spec fn fits(choice: Choice, loaded: Trace) -> Bool {
+  choice.size == loaded.components.size
+    and every at, part in loaded.components { choice[at].size == part.wakeups.size }
+}
+
 pub fn Ledger.new(take loaded: Trace) -> Ledger {
   claim identical(result.trace, loaded)
 

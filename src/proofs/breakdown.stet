@@ -1,0 +1,111 @@
+part of breakdown
+
+// A group's figures depend only on who is in it, and not on how the others are grouped.
+proof fn same_members(wakeups: [Wakeup], groups: [Size], group: Int, others: [Size], other: Int) {
+  require every at in 0..wakeups.size { (groups.get(at) == group) == (others.get(at) == other) }
+  claim drain.without(wakeups, groups, group) == drain.without(wakeups, others, other)
+
+  if wakeups.size > 0 {
+    same_members(wakeups[..wakeups.size - 1], groups, group, others, other)
+  }
+}
+
+proof fn same_amounts(
+  part: Component,
+  length: Int,
+  groups: [Size],
+  group: Int,
+  others: [Size],
+  other: Int,
+) {
+  require groups.size == part.wakeups.size, others.size == part.wakeups.size
+  require every at in 0..groups.size { (groups[at] == group) == (others[at] == other) }
+  claim ledger.of_group(part, length, groups, group) == ledger.of_group(part, length, others, other)
+
+  same_members(part.wakeups, groups, group, others, other)
+  prove groups.count(own => own == group) == others.count(own => own == other)
+  prove fair.group_share(part, length, groups, group)
+    == fair.group_share(part, length, others, other)
+}
+
+proof fn nobody_vanishes(wakeups: [Wakeup], groups: [Size], group: Int) {
+  require every own in groups { own != group }
+  claim drain.without(wakeups, groups, group) == wakeups
+}
+
+proof fn nothing_elsewhere(loaded: Trace, place: Place, component: Size, other: Int) {
+  require place.component_position() == component,
+    0 <= other < loaded.components.size,
+    other != component
+  claim ledger.of_chosen(loaded, members(loaded, place), other)
+    == Amounts { wakeups: 0, share: 0, saving: 0 }
+
+  nobody_vanishes(
+    loaded.components[other].wakeups,
+    ledger.as_groups(members_on(loaded, place, other)),
+    1,
+  )
+}
+
+// A place on one component has the figures of any group there that has just its wakeups.
+proof fn place_is_group(loaded: Trace, place: Place, component: Size, groups: [Size], group: Int) {
+  require place.component_position() == component, component < loaded.components.size
+  require groups.size == loaded.components[component].wakeups.size
+  require every at, own in groups { (own == group) == is_in(loaded, place, component, at) }
+  claim of_place(loaded, place)
+    == ledger.of_group(loaded.components[component], loaded.length, groups, group)
+
+  chosen = members(loaded, place)
+  own = ledger.of_chosen(loaded, chosen, component)
+  same_amounts(
+    loaded.components[component],
+    loaded.length,
+    groups,
+    group,
+    ledger.as_groups(chosen[component]),
+    1,
+  )
+  prove every other in 0..chosen.size {
+    if other != component {
+      ledger.of_chosen(loaded, chosen, other) == Amounts { wakeups: 0, share: 0, saving: 0 }
+    }
+  } by {
+    nothing_elsewhere(loaded, place, component, other)
+  }
+
+  prove ledger.of_choice(loaded, chosen).wakeups == own.wakeups
+  prove ledger.of_choice(loaded, chosen).share == own.share
+  prove ledger.of_choice(loaded, chosen).saving == own.saving
+}
+
+spec fn can_split(loaded: Trace, place: Place, component: Size) -> Bool {
+  place.component_position() == component
+    and component < loaded.components.size
+    and place is not :wakeup(_, _)
+}
+
+spec fn are_keys(keys: [Size], loaded: Trace, place: Place, component: Size) -> Bool {
+  part = loaded.components.get(component) else return false
+  outside = place.key_count(loaded, component)
+  keys.size == part.wakeups.size and every at, key in keys {
+    if is_in(loaded, place, component, at) {
+      key < outside and is_in(loaded, place.row_at(component, key), component, at)
+    } else {
+      key == outside
+    }
+  }
+}
+
+proof fn key_is_row(keys: [Size], loaded: Trace, place: Place, component: Size, key: Size) {
+  require can_split(loaded, place, component), are_keys(keys, loaded, place, component)
+  require keys.has(key), key < place.key_count(loaded, component)
+
+  spec row = place.row_at(component, key)
+  claim is_below(loaded, row, place)
+  claim every at, own in keys { (own == key) == is_in(loaded, row, component, at) }
+  claim of_place(loaded, row)
+    == ledger.of_group(loaded.components[component], loaded.length, keys, key)
+
+  prove is_below(loaded, row, place)
+  place_is_group(loaded, row, component, keys, key)
+}
