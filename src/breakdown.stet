@@ -61,6 +61,22 @@ pub spec fn Row.is_right(self, loaded: Trace, parent: Place) -> Bool {
   is_below(loaded, @place, parent) and @figures.amounts() == of_place(loaded, @place)
 }
 
+// Whether `rows`, in any order, are what she should see when she opens the place.
+pub spec fn are_rows_of(rows: [Row], loaded: Trace, place: Place) -> Bool {
+  (every row in rows { row.is_right(loaded, place) })
+    and has_each_wakeup_once(rows, loaded, place)
+    and rows.sum(row => row.figures.share) == of_place(loaded, place).share
+}
+
+pub spec fn has_each_wakeup_once(rows: [Row], loaded: Trace, place: Place) -> Bool {
+  every component, part in loaded.components {
+    every at in 0..part.wakeups.size {
+      rows.count(row => is_in(loaded, row.place, component, at))
+        == if is_in(loaded, place, component, at) { 1 } else { 0 }
+    }
+  }
+}
+
 pub fn Place.component_position(self) -> Size? {
   match self {
     :watch => none
@@ -146,14 +162,26 @@ pub fn figures_of(accounts: Ledger, place: Place) -> Figures {
 
 // Returns the places one level down. The watch has every component, even one that was never woken.
 pub fn rows_in(accounts: Ledger, place: Place) -> List<Row> {
-  claim every row in result { row.is_right(accounts.trace, place) }
+  claim if place is :wakeup(_, _) {
+    result.is_empty()
+  } else {
+    are_rows_of(result, accounts.trace, place)
+  }
 
   match place {
-    :watch => List.filled_by(accounts.trace.components.size, at => component_row(accounts, at))
+    :watch => component_rows(accounts)
     :component(component) | :app(component, _) | :task(component, _) =>
       split(accounts, place, component)
     :wakeup(_, _) => []
   }
+}
+
+fn component_rows(accounts: Ledger) -> List<Row> {
+  claim are_rows_of(result, accounts.trace, :watch)
+
+  rows = List.filled_by(accounts.trace.components.size, at => component_row(accounts, at))
+  proof components_make_the_watch(rows, accounts.trace)
+  rows
 }
 
 fn component_row(accounts: Ledger, component: Size) -> Row {
@@ -207,7 +235,7 @@ fn Place.keys(self, loaded: Trace, component: Size) -> List<Size> {
 fn split(accounts: Ledger, place: Place, component: Size) -> List<Row> {
   require component < accounts.trace.components.size
   proved require place.component_position() == component and place is not :wakeup(_, _)
-  claim every row in result { row.is_right(accounts.trace, place) }
+  claim are_rows_of(result, accounts.trace, place)
 
   // The wakeups outside the place get no row, but they still cover those inside it.
   outside = place.key_count(accounts.trace, component)
@@ -216,12 +244,20 @@ fn split(accounts: Ledger, place: Place, component: Size) -> List<Row> {
   var rows = List<Row>()
   for key, figures in by_key[..outside] {
     invariant every row in rows { row.is_right(accounts.trace, place) }
+    invariant rows.sum(row => row.figures.share) == by_key[..key].sum(each => each.share)
+    invariant every at, own in keys {
+      rows.count(row => is_in(accounts.trace, row.place, component, at))
+        == if own < key { 1 } else { 0 }
+    }
 
+    prove if figures.wakeups <= 0 { not keys.has(key) and figures.share == 0 }
     if figures.wakeups > 0 {
       proof key_is_row(keys, accounts.trace, place, component, key)
       rows.push(Row { place: place.row_at(component, key), figures })
     }
   }
 
+  proof inside_and_outside(accounts, keys, place, component)
+  prove every row in rows { row.place.component_position() == component }
   rows
 }

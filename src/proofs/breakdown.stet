@@ -109,3 +109,42 @@ proof fn key_is_row(keys: [Size], loaded: Trace, place: Place, component: Size, 
   prove is_below(loaded, row, place)
   place_is_group(loaded, row, component, keys, key)
 }
+
+// A place's share is its component's, less that of the wakeups outside it.
+proof fn inside_and_outside(accounts: Ledger, keys: [Size], place: Place, component: Size) {
+  require can_split(accounts.trace, place, component),
+    are_keys(keys, accounts.trace, place, component)
+
+  spec loaded = accounts.trace
+  claim of_place(loaded, place).share + fair.group_share(
+    loaded.components[component],
+    loaded.length,
+    keys,
+    place.key_count(loaded, component),
+  ) == accounts.shares[component].sum()
+
+  place_is_group(
+    loaded,
+    place,
+    component,
+    ledger.as_groups(members_on(loaded, place, component)),
+    1,
+  )
+}
+
+proof fn components_make_the_watch(rows: [Row], loaded: Trace) {
+  require rows.size == loaded.components.size
+  require every at, row in rows {
+    row.place is :component(own) and own == at and row.is_right(loaded, :watch)
+  }
+
+  claim are_rows_of(rows, loaded, :watch)
+
+  prove every at, row in rows {
+    row.figures.share == ledger.of_chosen(loaded, members(loaded, :watch), at).share
+  } by {
+    place_is_group(loaded, row.place, Size(at), ledger.as_groups(members_on(loaded, :watch, at)), 1)
+  }
+
+  prove has_each_wakeup_once(rows, loaded, :watch)
+}
