@@ -1,16 +1,17 @@
 // Where the user is in the breakdown, and what she has marked. It knows nothing about the screen.
 import unicode
-import ./breakdown { Place, Row }
+import ./breakdown { Place, Row, is_in }
 import ./ledger { Choice, Figures, Ledger }
+import ./trace { Trace }
 import ./wording { Units }
 
 // `rows` are the places inside `place`, and `subtotal` has their figures when taken together.
 pub type Explorer {
   pub readonly accounts: Ledger,
   pub readonly place: Place = :watch,
-  pub readonly rows: List<Row> = [],
-  pub readonly subtotal: Figures = Figures.zero(),
-  pub readonly largest_share: Int = 0,
+  pub readonly rows: List<Row>,
+  pub readonly subtotal: Figures,
+  pub readonly largest_share: Int,
   pub readonly cursor: Size = 0,
   pub readonly order: Order = :share,
   pub units: Units = :exact,
@@ -18,6 +19,13 @@ pub type Explorer {
   pub readonly marked: Figures = Figures.zero(),
   marked_by_row: Map<Place, Int> = Map(),
 }
+  // Whatever she has pressed, the rows and their subtotal are those of the place that's open.
+  claim @place is not :wakeup(_, _) and breakdown.are_rows_of(@rows, @accounts.trace, @place)
+  claim @subtotal.amounts() == breakdown.of_place(@accounts.trace, @place)
+  claim every row in @rows { row.figures.share <= @largest_share }
+  // The marks' count, share and saving are those of the marked wakeups, all taken together.
+  claim ledger.fits(@marks, @accounts.trace)
+  claim @marked.amounts() == ledger.of_choice(@accounts.trace, @marks)
 
 // Shares and savings go from the largest down. A wakeup's name is its time.
 pub table Order | next: Order {
@@ -30,8 +38,20 @@ pub table Order | next: Order {
 pub type Marking = unmarked | partly | wholly
 
 pub fn Explorer.new(take accounts: Ledger) -> Explorer {
-  var explorer = Explorer { marks: breakdown.wakeups_of(accounts.trace, []), accounts }
-  explorer.go_to(:watch)
+  claim identical(result.accounts, accounts) and result.place == :watch
+
+  rows = breakdown.rows_in(accounts, :watch)
+  marks = breakdown.wakeups_of(accounts.trace, [])
+  proof breakdown.nothing_chosen(accounts.trace, marks)
+  var explorer = Explorer {
+    subtotal: breakdown.figures_of(accounts, :watch),
+    largest_share: largest_share_of(rows),
+    rows,
+    marks,
+    accounts,
+  }
+
+  explorer.sort_rows()
   explorer
 }
 
@@ -46,6 +66,15 @@ pub fn Explorer.move_cursor(edit self, to: Size) {
 
 // Opens the row at the cursor, if there's anything inside it.
 pub fn Explorer.descend(edit self) {
+  // The shares inside a row add up to the share that it showed.
+  claim if (old self).current() is some(opened)
+      and opened.figures.wakeups > 0
+      and opened.place is not :wakeup(_, _) {
+    @place == opened.place
+      and @subtotal == opened.figures
+      and @rows.sum(inner => inner.figures.share) == opened.figures.share
+  }
+
   row = @current() else return
   if row.figures.wakeups > 0 and row.place is not :wakeup(_, _) { @go_to(row.place) }
 }
@@ -99,6 +128,8 @@ fn Explorer.toggle(edit self, places: [Place]) {
 }
 
 fn Explorer.set_marks(edit self, take marks: Choice) {
+  proved require ledger.fits(marks, @accounts.trace)
+
   @marked = @accounts.together(marks)
   @marks = marks
   @count_marks()
@@ -116,33 +147,50 @@ fn Explorer.count_marks(edit self) {
 }
 
 fn Explorer.go_to(edit self, place: Place) {
+  proved require place is not :wakeup(_, _)
+  claim @place == place and identical(@accounts, old @accounts)
+
   @place = place
   @rows = breakdown.rows_in(@accounts, place)
   @subtotal = breakdown.figures_of(@accounts, place)
-  @largest_share = @rows.map(row => row.figures.share).max() else 0
+  @largest_share = largest_share_of(@rows)
   @sort_rows()
   @cursor = 0
   @count_marks()
 }
 
-// The sorts are stable, so names settle a tie.
+fn largest_share_of(rows: [Row]) -> Int {
+  claim every row in rows { row.figures.share <= result }
+
+  rows.map(row => row.figures.share).max() else 0
+}
+
 fn Explorer.sort_rows(edit self) {
-  if @place is :task(_, _) {
-    @rows.sort_by_int(row => if row.place is :wakeup(_, at) {
+  spec unsorted = @rows
+  sort(edit @rows, @accounts.trace, @place, @order)
+  proof breakdown.in_any_order(@rows, unsorted, @accounts.trace, @place)
+}
+
+// The sorts are stable, so names settle a tie.
+fn sort(edit rows: List<Row>, loaded: Trace, place: Place, order: Order) {
+  claim is_permutation(rows, old rows)
+
+  if place is :task(_, _) {
+    rows.sort_by_int(row => if row.place is :wakeup(_, at) {
       at
     } else {
       panic("a task has only wakeups")
     })
   } else {
-    @rows.sort_by(row => {
-      name = wording.name(@accounts.trace, row.place)
+    rows.sort_by(row => {
+      name = wording.name(loaded, row.place)
       (unicode.lower(name), name)
     })
   }
 
-  match @order {
-    :share => @rows.sort_by_int(row => -row.figures.share)
-    :saving => @rows.sort_by_int(row => -row.figures.saving)
+  match order {
+    :share => rows.sort_by_int(row => -row.figures.share)
+    :saving => rows.sort_by_int(row => -row.figures.saving)
     :name => {}
   }
 }

@@ -148,3 +148,19 @@ proof fn components_make_the_watch(rows: [Row], loaded: Trace) {
 
   prove has_each_wakeup_once(rows, loaded, :watch)
 }
+
+pub proof fn in_any_order(rows: [Row], before: [Row], loaded: Trace, place: Place) {
+  require are_rows_of(before, loaded, place), is_permutation(rows, before)
+  claim are_rows_of(rows, loaded, place)
+}
+
+pub proof fn nothing_chosen(loaded: Trace, choice: Choice) {
+  require ledger.fits(choice, loaded), every flags in choice { not flags.has(true) }
+  claim ledger.of_choice(loaded, choice) == Amounts { wakeups: 0, share: 0, saving: 0 }
+
+  prove every at in 0..choice.size {
+    ledger.of_chosen(loaded, choice, at) == Amounts { wakeups: 0, share: 0, saving: 0 }
+  } by {
+    nobody_vanishes(loaded.components[at].wakeups, ledger.as_groups(choice[at]), 1)
+  }
+}
