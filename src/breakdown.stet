@@ -30,6 +30,21 @@ pub spec fn is_in(loaded: Trace, place: Place, component: Int, at: Int) -> Bool 
   }
 }
 
+pub spec fn is_in_any(loaded: Trace, places: [Place], component: Int, at: Int) -> Bool {
+  any place in places { is_in(loaded, place, component, at) }
+}
+
+// Like `is_in`, but an app or a task takes in its wakeups on every component.
+pub spec fn is_in_anywhere(loaded: Trace, place: Place, component: Int, at: Int) -> Bool {
+  part = loaded.components.get(component) else return false
+  wakeup = part.wakeups.get(at) else return false
+  match place {
+    :app(_, app) => loaded.tasks.get(wakeup.task)?.app == app
+    :task(_, task) => wakeup.task == task
+    :watch | :component(_) | :wakeup(_, _) => is_in(loaded, place, component, at)
+  }
+}
+
 pub spec fn members_on(loaded: Trace, place: Place, component: Int) -> List<Bool> {
   part = loaded.components.get(component) else return []
   range_list(0, part.wakeups.size).map(at => is_in(loaded, place, component, at))
@@ -109,6 +124,12 @@ pub fn Place.contains(self, loaded: Trace, component: Size, at: Size) -> Bool {
 
 // The same app or task on every component. For any other place, it's that place.
 pub fn Place.on_every_component(self, loaded: Trace) -> List<Place> {
+  claim every position, part in loaded.components {
+    every at in 0..part.wakeups.size {
+      is_in_any(loaded, result, position, at) == is_in_anywhere(loaded, self, position, at)
+    }
+  }
+
   count = loaded.components.size
   match self {
     :app(_, app) => List.filled_by(count, component => :app(component, app))
@@ -119,11 +140,15 @@ pub fn Place.on_every_component(self, loaded: Trace) -> List<Place> {
 
 // Returns the row of this place that has the wakeup, if any does.
 pub fn Place.row_with(self, loaded: Trace, component: Size, at: Size) -> Place? {
-  var row = Place.wakeup(component, at)
-  loop {
-    parent = try row.parent(loaded)
-    if parent == self { return row }
-    row = parent
+  claim every row: Place {
+    if is_below(loaded, row, self) { (result == row) == is_in(loaded, row, component, at) }
+  }
+
+  if self is :wakeup(_, _) or not @contains(loaded, component, at) { return none }
+  if self is :watch {
+    :component(component)
+  } else {
+    @row_at(component, @key_of(loaded, component, at))
   }
 }
 
@@ -131,9 +156,7 @@ pub fn Place.row_with(self, loaded: Trace, component: Size, at: Size) -> Place? 
 pub fn wakeups_of(loaded: Trace, places: [Place]) -> Choice {
   claim ledger.fits(result, loaded)
   claim every component, flags in result {
-    every at, is_chosen in flags {
-      is_chosen == any place in places { is_in(loaded, place, component, at) }
-    }
+    every at, is_chosen in flags { is_chosen == is_in_any(loaded, places, component, at) }
   }
 
   List.filled_by(loaded.components.size, component => wakeups_on(loaded, places, component))
@@ -141,9 +164,7 @@ pub fn wakeups_of(loaded: Trace, places: [Place]) -> Choice {
 
 fn wakeups_on(loaded: Trace, places: [Place], component: Size) -> List<Bool> {
   claim result.size == loaded.components[component].wakeups.size
-  claim every at, is_chosen in result {
-    is_chosen == any place in places { is_in(loaded, place, component, at) }
-  }
+  claim every at, is_chosen in result { is_chosen == is_in_any(loaded, places, component, at) }
 
   here = places.filter(place => (place.component_position() else component) == component)
   List.filled_by(loaded.components[component].wakeups.size, at => {

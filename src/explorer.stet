@@ -26,6 +26,43 @@ pub type Explorer {
   // The marks' count, share and saving are those of the marked wakeups, all taken together.
   claim ledger.fits(@marks, @accounts.trace)
   claim @marked.amounts() == ledger.of_choice(@accounts.trace, @marks)
+  claim are_counted(@marked_by_row, @accounts.trace, @marks, @place)
+  // Moving and sorting leave the marks alone.
+  claim every method except [toggle_mark, toggle_mark_everywhere, clear_marks, toggle, set_marks] {
+    @marks == old @marks
+  }
+
+// How many of a row's wakeups are marked.
+spec fn marked_in(loaded: Trace, marks: [List<Bool>], row: Place) -> Int {
+  range_list(0, marks.size).sum(component => marked_on(loaded, marks[component], row, component))
+}
+
+spec fn marked_on(loaded: Trace, flags: [Bool], row: Place, component: Int) -> Int {
+  range_list(0, flags.size).count(at => flags[at] and is_in(loaded, row, component, at))
+}
+
+spec fn are_counted(counts: Map<Place, Int>, loaded: Trace, marks: Choice, place: Place) -> Bool {
+  every row: Place {
+    if breakdown.is_below(loaded, row, place) {
+      (counts.get(row) else 0) == marked_in(loaded, marks, row)
+    }
+  }
+}
+
+// Whether the wakeups that pass `is_chosen` are now all marked, or all unmarked if they were all
+// marked before, while the rest are as they were.
+spec fn is_toggled(before: Choice, after: Choice, is_chosen: fn(Int, Int) -> Bool) -> Bool {
+  were_all_marked = every component, flags in before {
+    every at, was_marked in flags { was_marked or not is_chosen(component, at) }
+  }
+
+  every component, flags in before {
+    every at, was_marked in flags {
+      after.get(component)?.get(at)
+        == if is_chosen(component, at) { not were_all_marked } else { was_marked }
+    }
+  }
+}
 
 // Shares and savings go from the largest down. A wakeup's name is its time.
 pub table Order | next: Order {
@@ -39,6 +76,7 @@ pub type Marking = unmarked | partly | wholly
 
 pub fn Explorer.new(take accounts: Ledger) -> Explorer {
   claim identical(result.accounts, accounts) and result.place == :watch
+  claim every flags in result.marks { not flags.has(true) }
 
   rows = breakdown.rows_in(accounts, :watch)
   marks = breakdown.wakeups_of(accounts.trace, [])
@@ -95,55 +133,118 @@ pub fn Explorer.next_order(edit self) {
 }
 
 pub fn Explorer.marking(self, row: Row) -> Marking {
-  count = @marked_by_row.get(row.place) else return :unmarked
-  if count == row.figures.wakeups { :wholly } else { :partly }
+  spec marked = marked_in(@accounts.trace, @marks, row.place)
+  claim if @rows.has(row) {
+    result
+      == if marked == 0 {
+        :unmarked
+      } else if marked == row.figures.wakeups {
+        :wholly
+      } else {
+        :partly
+      }
+  }
+
+  count = @marked_by_row.get(row.place) else 0
+  if count == 0 { :unmarked } else if count == row.figures.wakeups { :wholly } else { :partly }
 }
 
 pub fn Explorer.toggle_mark(edit self) {
+  claim if (old self).current() is some(chosen) {
+    is_toggled(
+      old @marks,
+      @marks,
+      (component, at) => is_in(old @accounts.trace, chosen.place, component, at),
+    )
+  }
+
   if @current() is some(row) { @toggle([row.place]) }
 }
 
 // Removing an app or a task would free every component that it uses.
 pub fn Explorer.toggle_mark_everywhere(edit self) {
+  claim if (old self).current() is some(chosen) {
+    is_toggled(
+      old @marks,
+      @marks,
+      (component, at) => breakdown.is_in_anywhere(old @accounts.trace, chosen.place, component, at),
+    )
+  }
+
   if @current() is some(row) { @toggle(row.place.on_every_component(@accounts.trace)) }
 }
 
-pub fn Explorer.clear_marks(edit self) { @set_marks(breakdown.wakeups_of(@accounts.trace, [])) }
+pub fn Explorer.clear_marks(edit self) {
+  claim every flags in @marks { not flags.has(true) }
+
+  @set_marks(breakdown.wakeups_of(@accounts.trace, []))
+}
 
 // Marks the places' wakeups, or unmarks them if they're all marked already.
 fn Explorer.toggle(edit self, places: [Place]) {
-  chosen = breakdown.wakeups_of(@accounts.trace, places)
+  claim is_toggled(
+    old @marks,
+    @marks,
+    (component, at) => breakdown.is_in_any(old @accounts.trace, places, component, at),
+  )
+
+  @set_marks(toggled(@marks, breakdown.wakeups_of(@accounts.trace, places)))
+}
+
+fn toggled(marks: Choice, chosen: Choice) -> Choice {
+  proved require chosen.size == marks.size
+    and every component, flags in marks { chosen[component].size == flags.size }
+  claim result.size == marks.size
+    and every component, flags in marks { result[component].size == flags.size }
+  claim is_toggled(marks, result, (component, at) => chosen.get(component)?.get(at) == true)
+
   is_marking = any component, flags in chosen {
-    any at, is_chosen in flags { is_chosen and not @marks[component][at] }
+    any at, is_chosen in flags { is_chosen and not marks[component][at] }
   }
 
-  var marks = copy @marks
-  for component, flags in chosen {
-    for at, is_chosen in flags {
-      if is_chosen { marks[component][at] = is_marking }
-    }
-  }
-
-  @set_marks(marks)
+  List.filled_by(marks.size, component => {
+    List.filled_by(marks[component].size, at => if chosen[component][at] {
+      is_marking
+    } else {
+      marks[component][at]
+    })
+  })
 }
 
 fn Explorer.set_marks(edit self, take marks: Choice) {
   proved require ledger.fits(marks, @accounts.trace)
+  claim @marks == marks
 
   @marked = @accounts.together(marks)
+  @marked_by_row = count_marks(@accounts.trace, marks, @place)
   @marks = marks
-  @count_marks()
 }
 
-fn Explorer.count_marks(edit self) {
-  @marked_by_row.clear()
-  for component, flags in @marks {
-    for at, is_marked in flags {
-      if is_marked and @place.row_with(@accounts.trace, component, at) is some(row) {
-        @marked_by_row.increment(row)
+fn count_marks(loaded: Trace, marks: Choice, place: Place) -> Map<Place, Int> {
+  claim are_counted(result, loaded, marks, place)
+
+  var counts = Map<Place, Int>()
+  for component, flags in marks {
+    invariant every row: Place {
+      if breakdown.is_below(loaded, row, place) {
+        (counts.get(row) else 0) == marked_in(loaded, marks[..component], row)
       }
     }
+
+    for at, is_marked in flags {
+      invariant every row: Place {
+        if breakdown.is_below(loaded, row, place) {
+          (counts.get(row) else 0)
+            == marked_in(loaded, marks[..component], row)
+              + marked_on(loaded, flags[..at], row, component)
+        }
+      }
+
+      if is_marked and place.row_with(loaded, component, at) is some(row) { counts.increment(row) }
+    }
   }
+
+  counts
 }
 
 fn Explorer.go_to(edit self, place: Place) {
@@ -154,9 +255,9 @@ fn Explorer.go_to(edit self, place: Place) {
   @rows = breakdown.rows_in(@accounts, place)
   @subtotal = breakdown.figures_of(@accounts, place)
   @largest_share = largest_share_of(@rows)
-  @sort_rows()
+  @marked_by_row = count_marks(@accounts.trace, @marks, place)
   @cursor = 0
-  @count_marks()
+  @sort_rows()
 }
 
 fn largest_share_of(rows: [Row]) -> Int {
