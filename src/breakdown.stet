@@ -175,10 +175,22 @@ fn wakeups_on(loaded: Trace, places: [Place], component: Size) -> List<Bool> {
 pub fn figures_of(accounts: Ledger, place: Place) -> Figures {
   claim result.amounts() == of_place(accounts.trace, place)
 
-  choice = wakeups_of(accounts.trace, [place])
-  prove every component, flags in choice { flags == members_on(accounts.trace, place, component) }
-  prove choice == members(accounts.trace, place)
-  accounts.together(choice)
+  accounts.together(place.wakeups(accounts.trace))
+}
+
+pub fn share_outside(accounts: Ledger, place: Place) -> Int {
+  claim result >= 0
+  claim of_place(accounts.trace, place).share + result + accounts.idle == accounts.total
+
+  accounts.share_of_others(place.wakeups(accounts.trace))
+}
+
+fn Place.wakeups(self, loaded: Trace) -> Choice {
+  claim result == members(loaded, self) and ledger.fits(result, loaded)
+
+  choice = wakeups_of(loaded, [self])
+  prove every component, flags in choice { flags == members_on(loaded, self, component) }
+  choice
 }
 
 // Returns the places one level down. The watch has every component, even one that was never woken.

@@ -6,11 +6,13 @@ import ./trace { Trace }
 import ./wording { Units }
 
 // `rows` are the places inside `place`, and `subtotal` has their figures when taken together.
+// `elsewhere` is the share of all the other wakeups.
 pub type Explorer {
   pub readonly accounts: Ledger,
   pub readonly place: Place = :watch,
   pub readonly rows: List<Row>,
   pub readonly subtotal: Figures,
+  pub readonly elsewhere: Int,
   pub readonly largest_share: Int,
   pub readonly cursor: Size = 0,
   pub readonly order: Order = :share,
@@ -23,6 +25,8 @@ pub type Explorer {
   claim @place is not :wakeup(_, _) and breakdown.are_rows_of(@rows, @accounts.trace, @place)
   claim @subtotal.amounts() == breakdown.of_place(@accounts.trace, @place)
   claim every row in @rows { row.figures.share <= @largest_share }
+  // The sums below the table add up.
+  claim @elsewhere >= 0 and @subtotal.share + @elsewhere + @accounts.idle == @accounts.total
   // The marks' count, share and saving are those of the marked wakeups, all taken together.
   claim ledger.fits(@marks, @accounts.trace)
   claim @marked.amounts() == ledger.of_choice(@accounts.trace, @marks)
@@ -83,6 +87,7 @@ pub fn Explorer.new(take accounts: Ledger) -> Explorer {
   proof breakdown.nothing_chosen(accounts.trace, marks)
   var explorer = Explorer {
     subtotal: breakdown.figures_of(accounts, :watch),
+    elsewhere: breakdown.share_outside(accounts, :watch),
     largest_share: largest_share_of(rows),
     rows,
     marks,
@@ -254,6 +259,7 @@ fn Explorer.go_to(edit self, place: Place) {
   @place = place
   @rows = breakdown.rows_in(@accounts, place)
   @subtotal = breakdown.figures_of(@accounts, place)
+  @elsewhere = breakdown.share_outside(@accounts, place)
   @largest_share = largest_share_of(@rows)
   @marked_by_row = count_marks(@accounts.trace, @marks, place)
   @cursor = 0

@@ -104,9 +104,8 @@ fn cells_for(state: Explorer, name: Str, figures: Figures) -> Cells {
 
 fn sums(state: Explorer, layout: Layout) {
   accounts = state.accounts
-  elsewhere = accounts.total - accounts.idle - state.subtotal.share
   line(layout, cells_for(state, "These rows together", state.subtotal))
-  line(layout, share_cells(state, "+ Other wakeups", elsewhere))
+  line(layout, share_cells(state, "+ Other wakeups", state.elsewhere))
   line(layout, share_cells(state, "+ Idle drain", accounts.idle))
   line(layout, share_cells(state, "= Total", accounts.total), strong)
   if state.marked.wakeups > 0 {

@@ -164,6 +164,45 @@ pub fn Ledger.together(self, choice: Choice) -> Figures {
   sum
 }
 
+// Adds up the shares of the wakeups that aren't chosen. It doesn't subtract from the total, so that
+// the sums on the screen are a real check.
+pub fn Ledger.share_of_others(self, choice: Choice) -> Int {
+  proved require fits(choice, @trace)
+  claim result >= 0
+  claim of_choice(@trace, choice).share + result + @idle == @total
+
+  var others = 0
+  for component, is_chosen in choice {
+    invariant others >= 0
+    invariant range_list(0, component).sum(at => of_chosen(@trace, choice, at).share) + others
+      == @shares[..component].sum(part => part.sum())
+
+    others += @share_of_others_on(component, is_chosen)
+  }
+
+  others
+}
+
+fn Ledger.share_of_others_on(self, component: Size, is_chosen: [Bool]) -> Int {
+  require component < @trace.components.size, is_chosen.size == @shares[component].size
+  spec part = @trace.components[component]
+  claim result >= 0
+  claim fair.group_share(part, @trace.length, as_groups(is_chosen), 1) + result
+    == @shares[component].sum()
+
+  var others = 0
+  for at, share in @shares[component] {
+    invariant others >= 0
+    invariant fair.group_share(part, @trace.length, as_groups(is_chosen)[..at], 1) + others
+      == @shares[component][..at].sum()
+
+    proof fair.nobody_is_overcharged(part, @trace.length, at)
+    if not is_chosen[at] { others += share }
+  }
+
+  others
+}
+
 // Components don't affect each other, so figures from different ones can be added up. Savings on
 // the same component can't.
 pub fn Figures.add(edit self, other: Figures) {
