@@ -3,7 +3,7 @@ import ./drain
 import ./fair
 import ./savings
 import ./shares
-import ./trace { Component, Trace }
+import ./trace { Component, Trace, Wakeup }
 
 // `shares` has a list for each component, with the share of each of its wakeups.
 pub type Ledger {
@@ -81,6 +81,29 @@ pub type Choice = List<List<Bool>>
 pub spec fn fits(choice: Choice, loaded: Trace) -> Bool {
   choice.size == loaded.components.size
     and every at, part in loaded.components { choice[at].size == part.wakeups.size }
+}
+
+// A row or a set of marks shows no saving if other requests entirely cover each of its own.
+pub proof fn covered_choice_saves_nothing(loaded: Trace, choice: Choice) {
+  require fits(choice, loaded)
+  require every position, part in loaded.components { are_covered(part.wakeups, choice[position]) }
+  claim of_choice(loaded, choice).saving == 0
+
+  prove every position, part in loaded.components {
+    of_chosen(loaded, choice, position).saving == 0
+  } by {
+    savings.covered_saves_nothing(part, loaded.length, as_groups(choice[position]), 1)
+  }
+}
+
+spec fn are_covered(wakeups: [Wakeup], is_chosen: [Bool]) -> Bool {
+  every at, wakeup in wakeups {
+    is_chosen.get(at) == false or every ms in wakeup.start..wakeup.end {
+      any other_at, other in wakeups {
+        is_chosen.get(other_at) == false and other.start <= ms < other.end
+      }
+    }
+  }
 }
 
 pub fn Ledger.new(take loaded: Trace) -> Ledger {
