@@ -93,3 +93,40 @@ pub fn energy(power: Power, wakeups: [Wakeup], length: Int) -> Int {
 
   total
 }
+
+// Returns each request's share, by the rule in NOTES.md.
+pub fn shares(draws: [Draws; 3], requests: [Request]) -> List<Int> {
+  var paid = List.filled(requests.size, 0)
+  for component, own in draws {
+    here = in_time_order(requests).filter(at => requests[at].component == component)
+    charge(edit paid, requests, here, own.lingering_extra, own.linger_ms)
+    charge(edit paid, requests, here, own.active_extra, 0)
+  }
+
+  paid
+}
+
+// Returns the requests' positions.
+pub fn in_time_order(requests: [Request]) -> List<Size> {
+  all: List<Size> = List.filled_by(requests.size, at => at)
+  all.sorted_by(
+    at => (requests[at].start, requests[at].length, requests[at].app, requests[at].task)
+  )
+}
+
+// Runs up a bill, and splits it whenever those who keep the draw on change.
+fn charge(edit paid: List<Int>, requests: [Request], here: [Size], microwatts: Int, extra_ms: Int) {
+  var payers = List<Size>(), bill = 0
+  for ms in 0..long_enough {
+    holders = here.filter(at => 0 <= ms - requests[at].start < requests[at].length + extra_ms)
+    if holders != payers {
+      for rank, at in payers.sorted_by(payer => -(requests[payer].start + requests[payer].length)) {
+        paid[at] += bill / payers.size + if rank == 0 { bill % payers.size } else { 0 }
+      }
+
+      (payers, bill) = (holders, 0)
+    }
+
+    bill += microwatts
+  }
+}

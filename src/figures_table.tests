@@ -1,0 +1,247 @@
+// Presses generated keys on generated traces, and compares the numbers that are drawn with the slow
+// model's. What's expected comes from the requests and the keys alone, never from the program's
+// state.
+import arrays
+import random
+import ./ledger { Ledger }
+import ./model { Draws, Request, Requests }
+import ./view { App }
+
+table Key         | code: Str {
+  down            | "\x1b[B"
+  up              | "\x1b[A"
+  open            | "\r"
+  back            | "\x1b[D"
+  mark            | " "
+  mark_everywhere | "a"
+  clear           | "c"
+  sort            | "s"
+}
+
+// `members` are positions in the list of requests.
+data Group { name: Text, members: List<Size> }
+
+// `path` has the watch, and then each row that she has opened.
+type Expected {
+  draws: [Draws; 3],
+  requests: List<Request>,
+  shares: List<Int>,
+  total: Int,
+  path: List<Group>,
+  rows: List<Group> = [],
+  cursor: Int = 0,
+  sorts: Int = 0,
+  marked: List<Size> = [],
+}
+
+const watch_level = 1
+const component_level = 2
+const app_level = 3
+const task_level = 4
+
+fn Expected.new(draws: [Draws; 3], requests: [Request]) -> Expected {
+  var expected = Expected {
+    draws,
+    requests,
+    shares: model.shares(draws, requests),
+    total: model.watch_energy(draws, requests, _ => true),
+    path: [Group { name: "Watch", members: model.in_time_order(requests) }],
+  }
+
+  expected.list_rows()
+  expected
+}
+
+fn Expected.share(self, members: [Size]) -> Int { members.sum(at => @shares[at]) }
+
+fn Expected.saving(self, members: [Size]) -> Int {
+  @total - model.watch_energy(@draws, @requests, at => not members.has(at))
+}
+
+fn Expected.inside(self) -> [Size] { @path[@path.size - 1].members }
+
+fn Expected.name_of(self, at: Size) -> Text {
+  request = @requests[at]
+  if @path.size == component_level { return "app {request.app}" }
+  if @path.size == app_level { return "task {request.task}" }
+  began = @requests[@path[0].members[0]].start
+  "0:00:00.{(request.start - began).zero_pad(3)} {request.length} ms"
+}
+
+fn Expected.list_rows(edit self) {
+  var rows = List<Group>()
+  if @path.size == watch_level {
+    for component, name in model.component_names {
+      rows.push(Group {
+        name,
+        members: @inside().filter(at => @requests[at].component == component),
+      })
+    }
+  } else if @path.size == task_level {
+    rows = @inside().map(at => Group { name: @name_of(at), members: [at] })
+  } else {
+    rows = @inside().group_by(at => @name_of(at)).map((name, members) => Group { name, members })
+  }
+
+  if @path.size != task_level { rows.sort_by(row => row.name[..]) }
+  if @sorts % 3 == 0 { rows.sort_by(row => -@share(row.members)) }
+  if @sorts % 3 == 1 { rows.sort_by(row => -@saving(row.members)) }
+  @rows = rows
+  @cursor = 0
+}
+
+// The requests of the app or the task at the cursor, on all components.
+fn Expected.everywhere(self) -> List<Size>? {
+  if @path.size == watch_level or @path.size == task_level { return none }
+  sample = @requests[@rows[@cursor].members[0]]
+  @path[0].members.filter(at => {
+    @requests[at].app == sample.app
+      and (@path.size == component_level or @requests[at].task == sample.task)
+  })
+}
+
+fn Expected.toggle(edit self, members: [Size]) {
+  were_all_marked = members.all(at => @marked.has(at))
+  @marked.retain(at => not members.has(at))
+  if not were_all_marked { @marked.extend(members) }
+}
+
+fn Expected.list_rows_around(edit self, row: Group) {
+  @list_rows()
+  @cursor = @rows.find(row) else panic("it's one of the rows")
+}
+
+fn Expected.press(edit self, key: Key) {
+  row = @rows[@cursor]
+  match key {
+    :down => @cursor = min(@cursor + 1, @rows.size - 1)
+    :up => @cursor = max(@cursor - 1, 0)
+    :open => if @path.size < task_level and row.members.size > 0 {
+      @path.push(row)
+      @list_rows()
+    }
+    :back => if @path.size > watch_level {
+      left = @path.remove(@path.size - 1)
+      @list_rows_around(left)
+    }
+    :mark => @toggle(row.members)
+    :mark_everywhere => @toggle(@everywhere() else row.members)
+    :clear => @marked.clear()
+    :sort => {
+      @sorts += 1
+      @list_rows_around(row)
+    }
+  }
+}
+
+fn percent(part: Int, whole: Int) -> Text {
+  if part == 0 { return "0%" }
+  var tenths = part * 1000 / whole
+  twice_the_rest = 2 * (part * 1000 % whole)
+  if twice_the_rest > whole or (twice_the_rest == whole and tenths % 2 == 1) { tenths += 1 }
+  if tenths == 0 { "<0.1%" } else { "{tenths / 10}.{tenths % 10}%" }
+}
+
+fn Expected.amount(self, share: Int) -> Text { "{share.with_commas()} {percent(share, @total)}" }
+
+fn Expected.figures(self, members: [Size]) -> Text {
+  "{members.size} {@amount(@share(members))} {@saving(members).with_commas()}"
+}
+
+fn Expected.row_lines(self) -> List<Text> {
+  @rows.map(row => {
+    count = row.members.count(at => @marked.has(at))
+    sign = if count == 0 { "" } else if count < row.members.size { "◐ " } else { "● " }
+    "{sign}{row.name} {@figures(row.members)}"
+  })
+}
+
+fn Expected.sum_lines(self) -> List<Text> {
+  others = @path[0].members.filter(at => not @inside().has(at))
+  [
+    "These rows together {@figures(@inside())}",
+    "+ Other wakeups {@amount(@share(others))}",
+    "+ Idle drain {@amount(model.watch_energy(@draws, @requests, _ => false))}",
+    "= Total {@amount(@total)}",
+    if @marked.is_empty() {
+      "Nothing is marked"
+    } else {
+      "● Marked: saves {percent(@saving(@marked), @total)} {@figures(@marked)}"
+    },
+  ]
+}
+
+fn Expected.verdict(self) -> Text {
+  members = @rows[@cursor].members
+  (share, saving) = (@share(members), @saving(members))
+  if members.is_empty() { return "Nothing woke it." }
+  if saving == 0 { return "Removing this row saves nothing" }
+  of_share = if saving == share { "all" } else { percent(saving, share) }
+  "Removing this row saves {percent(saving, @total)} of the total, which is {of_share} of its share."
+}
+
+// Returns the lines that have any words, with one space between them, and no bars or rules.
+fn drawn(edit session: ui.Session, edit app: App) -> List<Text> {
+  frame = session.render((edit provider) => with ui.View = edit provider { view.show(edit app) })
+  text = frame.text().replace("■", "").replace("□", "").replace("─", "")
+  text.lines().map(each => each.words().list().join(" ")).filter(each => not each.is_empty())
+}
+
+fn Expected.check(self, lines: [Text]) {
+  expect lines[0].starts_with("{@path.map(group => group.name).join(" › ")} trace of")
+  below_heading = @row_lines() + @sum_lines()
+  expect lines[2..2 + below_heading.size] == below_heading
+  expect lines[2 + below_heading.size].starts_with(@verdict())
+  if @everywhere() is some(members) {
+    (share, saving) = (@share(members).with_commas(), @saving(members).with_commas())
+    expect lines[3 + below_heading.size]
+      == "On all components: share {share} nJ, saving {saving} nJ."
+  }
+}
+
+fn check_screens(draws: [Draws; 3], requests: [Request], keys: [Key]) {
+  var app = App.new(Ledger.new(model.trace_of(draws, requests)))
+  var session = ui.Session.new((80, 32)), expected = Expected.new(draws, requests)
+  expected.check(drawn(edit session, edit app))
+  for key in keys {
+    session.send_keys(key.code)
+    expected.press(key)
+    expected.check(drawn(edit session, edit app))
+  }
+}
+
+type Keys = List<Key> where it.size <= 16
+
+test "every number on the screen is the model's" (
+  draws: [Draws; 3],
+  requests: Requests,
+  keys: Keys,
+) {
+  check_screens(draws, requests, keys)
+}
+
+test "and so it is on a crowded trace, at every level" {
+  var rng = random.new(each(1, 2, 3))
+  draws = arrays.map([0, 3, 20], linger_ms => Draws {
+    idle: u8(rng.below(256)),
+    lingering_extra: u8(rng.below(256)),
+    active_extra: u8(rng.below(256)),
+    linger_ms,
+  })
+
+  requests = List.filled_by(90, _ => Request {
+    start: rng.below(41),
+    length: 1 + rng.below(6),
+    component: rng.below(3),
+    app: rng.below(3),
+    task: rng.below(3),
+  })
+
+  var keys = List<Key>()
+  for _ in 0..12 {
+    keys.push(:open)
+    for _ in 0..4 { keys.push(Key.all[rng.below(Key.all.size)]) }
+  }
+
+  check_screens(draws, requests, keys)
+}
