@@ -56,7 +56,8 @@ fn layout_for(state: Explorer, columns: Size) -> Layout {
   scrollbar = 1
   var spare = columns - mark_width - scrollbar - least_name_width - 2 * (energy + gap)
   percent = reserve(edit spare, "100.0%".size)
-  wakeups = reserve(edit spare, max(state.subtotal.wakeups.with_commas().size, "Count".size))
+  largest_count = max(state.subtotal.wakeups, state.marked.wakeups)
+  wakeups = reserve(edit spare, max(largest_count.with_commas().size, "Count".size))
   bar = reserve(edit spare, (spare * 2 / 3).clamp(least_bar_width, widest_bar))
   Layout { name: max(least_name_width + spare, 0), wakeups, energy, percent, bar }
 }

@@ -173,6 +173,26 @@ test "a narrow screen keeps every digit" {
   expect plain(ui.highlighted_text(frame_after("\r", (40, 12)))) == "Music 404,500 300,000"
 }
 
+test "the marks' count keeps every digit, even inside a small row" {
+  many = "0,1,radio,a,a\n".repeat(10_000)
+  state = example("{requests.lines()[0]}\n{many}0,1,screen,b,b")
+  lines = frame_after(" {down}\r", state: state).text().lines().map(plain)
+  expect lines.first_where(line => line.starts_with("● Marked"))
+    == "● Marked: saves 76.7% 10,000 5,100 76.7% 5,100"
+}
+
+test "the longest traces can be explored to the bottom" {
+  (active_mw, total) = each(("0", "0 0%"), ("0.001", "9,223,372,036,854,775,807"))
+  end = Int.max_value() - 5
+  state = example(
+    "{requests.lines()[0]}\n0,{end},radio,a,a\n1,2,radio,a,a\n{end - 1},{end},radio,a,a",
+    "{powers.lines()[0]}\nradio,0,{active_mw},{active_mw},5",
+  )
+
+  lines = frame_after("\r\ra\ru{down}{down}u", state: state).text().lines().map(plain)
+  expect lines.has("= Total {total}")
+}
+
 test "files with no rows are shown as nothing drawn" {
   empty = example(requests.lines()[0], each(powers, powers.lines()[0]))
   expect frame_after("\r{left}", state: empty).text().lines().map(plain).has("= Total 0 0%")
