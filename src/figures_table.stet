@@ -52,6 +52,8 @@ pub fn show(edit state: Explorer, columns: Size) {
 
 // On a narrow screen the lesser columns go first, so that shares and savings keep every digit.
 fn layout_for(state: Explorer, columns: Size) -> Layout {
+  claim result.bar <= widest_bar
+
   energy = max(wording.energy(state.accounts.total, state.units).size, least_energy_width)
   scrollbar = 1
   var spare = columns - mark_width - scrollbar - least_name_width - 2 * (energy + gap)
@@ -126,6 +128,9 @@ table mark(marking: Marking) -> Str {
 // The whole bar is the share, and its solid part is the saving. Blocks that fill their cells
 // would swap meanings on the cursor's row, which is in reverse video.
 fn bar(figures: Figures, largest_share: Int, width: Size) -> List<Run> {
+  proved require figures.share <= largest_share and width <= widest_bar
+  claim never panics
+
   if figures.share == 0 { return [] }
   whole =
     figures.share.mul_div(width, largest_share, :up) else panic("no share is above the largest")

@@ -23,6 +23,8 @@ pub type Trace {
   claim every part in @components {
     drain.is_in_order(part.wakeups, part.power.linger_ms, @length)
   }
+  // It's no longer than it has to be, so no idle drain is made up.
+  claim @length == 0 or spans(@components, 0, @length)
   // Every wakeup has a task, and every task has an app.
   claim every part in @components {
     every wakeup in part.wakeups { wakeup.task < @tasks.size }
@@ -54,7 +56,12 @@ pub fn read_trace(file: [u8], powers: PowerTable) -> Trace {
       wakeups_from(components, number) == lines[..done].count_of(number)
     }
 
-    invariant tasks.size == 0 or began < ended
+    invariant if tasks.size == 0 {
+      began == Int.max_value() and ended == 0
+    } else {
+      began < ended and spans(components, began, ended)
+    }
+
     invariant every _, app in apps { app < apps.size }
     invariant every task, position in tasks { task.app < apps.size and position < tasks.size }
     invariant every part in components { part.is_within(began, ended, tasks.size) }
@@ -91,6 +98,11 @@ pub fn read_trace(file: [u8], powers: PowerTable) -> Trace {
         and drain.is_in_order(part.wakeups, part.power.linger_ms, length)
     }
 
+    invariant length == 0 or every done in 0..at {
+      (components[done].starts_at(0) or not unsorted[done].starts_at(began))
+        and (components[done].sleeps_at(length) or not unsorted[done].sleeps_at(ended))
+    }
+
     component.count_from(began)
     prove component.is_within(0, length, task_list.size)
     component.put_in_order(app_names, task_list)
@@ -101,6 +113,19 @@ pub fn read_trace(file: [u8], powers: PowerTable) -> Trace {
 
 spec fn wakeups_from(components: [Component], line: Int) -> Int {
   components.sum(part => part.wakeups.count(wakeup => wakeup.line == line))
+}
+
+spec fn spans(components: [Component], from: Int, to: Int) -> Bool {
+  (any part in components { part.starts_at(from) })
+    and any part in components { part.sleeps_at(to) }
+}
+
+spec fn Component.starts_at(self, ms: Int) -> Bool {
+  any wakeup in @wakeups { wakeup.start == ms }
+}
+
+spec fn Component.sleeps_at(self, ms: Int) -> Bool {
+  any wakeup in @wakeups { wakeup.end + @power.linger_ms == ms }
 }
 
 // Whether each wakeup runs and lingers within the period, and has one of the first `task_count`
