@@ -73,6 +73,11 @@ pub spec fn last_release(wakeups: [Wakeup], extra_ms: Int) -> Int {
   max(last_release(wakeups[..wakeups.size - 1], extra_ms), last.end + extra_ms)
 }
 
+pub proof fn energy_is_bounded(power: Power, wakeups: [Wakeup], length: Int) {
+  require length >= 0
+  claim power.idle * length <= energy(power, wakeups, length) <= power.active * length
+}
+
 pub proof fn layers_add_up(power: Power, wakeups: [Wakeup], length: Int) {
   require length >= 0
   claim energy(power, wakeups, length)

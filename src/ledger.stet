@@ -108,10 +108,25 @@ spec fn are_covered(wakeups: [Wakeup], is_chosen: [Bool]) -> Bool {
 
 pub fn Ledger.new(take loaded: Trace) -> Ledger {
   claim identical(result.trace, loaded)
+  claim never panics
 
   var all_shares = List<List<Int>>(), idle = 0, total = 0
-  for component in loaded.components {
+  for done, component in loaded.components {
+    invariant 0
+      <= idle
+      <= total
+      <= loaded.components[..done].sum(part => part.power.active) * loaded.length
+
+    spec draw_so_far =
+      loaded.components[..done].sum(part => part.power.active) + component.power.active
+    prove draw_so_far <= loaded.components.sum(part => part.power.active)
+    prove draw_so_far * loaded.length <= Int.max_value()
+    proof drain.energy_is_bounded(component.power, component.wakeups, loaded.length)
     own_shares = shares.by_wakeup(component, loaded.length)
+    prove every at, share in own_shares { share >= 0 } by {
+      fair.nobody_is_overcharged(component, loaded.length, at)
+    }
+
     own_idle = component.power.idle * loaded.length
     idle += own_idle
     total += own_idle + own_shares.sum()

@@ -1,4 +1,6 @@
 // Splits what a component draws above idle among its wakeups.
+part proofs/shares
+
 import ./drain { Layer }
 import ./fair
 import ./trace { Component, Wakeup }
@@ -6,6 +8,8 @@ import ./trace { Component, Wakeup }
 // Returns each wakeup's share, in nanojoules.
 pub fn by_wakeup(component: Component, length: Int) -> List<Int> {
   proved require drain.is_in_order(component.wakeups, component.power.linger_ms, length)
+  proved require component.power.active * length <= Int.max_value()
+  claim never panics
   claim result.size == component.wakeups.size
   claim every at, share in result { share == fair.share(component, length, at) }
   claim result.sum() + component.power.idle * length
@@ -20,7 +24,10 @@ pub fn by_wakeup(component: Component, length: Int) -> List<Int> {
 // Returns what each wakeup pays for one layer.
 fn share_out(wakeups: [Wakeup], layer: Layer, length: Int) -> List<Int> {
   proved require drain.is_in_order(wakeups, layer.extra_ms, length)
+  proved require layer.microwatts * length <= Int.max_value()
+  claim never panics
   claim result.size == wakeups.size
+  claim every paid in result { 0 <= paid <= layer.microwatts * length }
   claim every at, paid in result { paid == fair.charge(wakeups, layer, at, length) }
 
   var meter = Meter { wakeups, layer, paid: List.filled(wakeups.size, 0) }
@@ -38,6 +45,7 @@ fn share_out(wakeups: [Wakeup], layer: Layer, length: Int) -> List<Int> {
     fair.stops_paying(wakeups, layer, at, length)
   }
 
+  proof fair.charges_are_bounded(wakeups, layer, length)
   meter.paid
 }
 
@@ -85,6 +93,11 @@ type Meter {
     @paid[at] + (if entries(@holders.items(), at) > 0 { @reading } else { 0 })
       == fair.charge(@wakeups, @layer, at, @now)
   }
+  // Nothing overflows.
+  claim every wakeup in @wakeups {
+    max(@layer.microwatts, 1) * (wakeup.end + @layer.extra_ms) <= Int.max_value()
+  }
+  claim 0 <= @reading <= @layer.microwatts * @now <= Int.max_value()
 
 spec fn entries(holders: [Holder], at: Int) -> Int { holders.count(holder => holder.at == at) }
 
@@ -102,6 +115,7 @@ spec fn is_last_to_go(holder: Holder, wakeups: [Wakeup], layer: Layer, arrived: 
 // Moves on to the start of the next wakeup, and makes it a holder.
 fn Meter.admit_next(edit self) {
   require @arrived < @wakeups.size
+  claim never panics
   claim @wakeups == old @wakeups and @layer == old @layer
 
   wakeup = @wakeups[@arrived]
@@ -111,6 +125,7 @@ fn Meter.admit_next(edit self) {
   holder = Holder { at: @arrived, release: wakeup.end + @layer.extra_ms }
   spec before = @holders.items()
   prove entries(before, holder.at) == 0
+  proof fair.charges_are_bounded(@wakeups, @layer, @now)
   @paid[holder.at] -= @reading
   @holders.push(holder, lets_go_first)
   prove every at in 0..@wakeups.size {
@@ -124,6 +139,7 @@ fn Meter.admit_next(edit self) {
 // Settles with each holder that has let go by `time`.
 fn Meter.settle_until(edit self, time: Int) {
   proved require every at in @arrived..@wakeups.size { time <= @wakeups[at].start }
+  claim never panics
   claim @wakeups == old @wakeups and @layer == old @layer and @arrived == old @arrived
   claim every holder in @holders.items() { holder.release > time }
 
@@ -140,6 +156,7 @@ fn Meter.settle_until(edit self, time: Int) {
 
 fn Meter.settle_with_first(edit self) {
   proved require @holders.size > 0 and @holders.items()[0].release == @now
+  claim never panics
   claim @wakeups == old @wakeups and @layer == old @layer and @arrived == old @arrived
 
   spec before = @holders.items()
@@ -148,6 +165,7 @@ fn Meter.settle_with_first(edit self) {
     entries(before, at) == entries(@holders.items(), at) + if at == first.at { 1 } else { 0 }
   }
 
+  proof fair.charges_are_bounded(@wakeups, @layer, @now)
   @paid[first.at] += @reading
 }
 
@@ -156,10 +174,13 @@ fn Meter.charge_until(edit self, time: Int) {
   proved require @now <= time and fair.is_change(@wakeups, @layer, time)
   proved require every at in @arrived..@wakeups.size { time <= @wakeups[at].start }
   proved require every holder in @holders.items() { time <= holder.release }
+  claim never panics
   claim @wakeups == old @wakeups and @layer == old @layer and @arrived == old @arrived
   claim @now == time and identical(@holders, old @holders)
 
   proof if @now < time { next_stretch(self, time) }
+  proof fair.charges_are_bounded(@wakeups, @layer, time)
+  prove @layer.microwatts * time <= Int.max_value()
   held = min(time, @last_to_go.release) - @now
   if held > 0 {
     cost = @layer.microwatts * held
@@ -168,59 +189,4 @@ fn Meter.charge_until(edit self, time: Int) {
   }
 
   @now = time
-}
-
-proof fn count_holders(holders: [Holder], wakeups: [Wakeup], layer: Layer, ms: Int) {
-  require every at, wakeup in wakeups {
-    entries(holders, at) == if fair.holds(wakeup, layer, ms) { 1 } else { 0 }
-  }
-
-  claim holders.count(holder => holder.at < wakeups.size) == fair.holder_count(wakeups, layer, ms)
-
-  if wakeups.size > 0 {
-    last = wakeups.size - 1
-    count_holders(holders, wakeups[..last], layer, ms)
-    prove holders.count(holder => holder.at < wakeups.size)
-      == holders.count(holder => holder.at < last) + entries(holders, last)
-  }
-}
-
-// The meter's holders are those of the stretch that ends at `time`.
-proof fn next_stretch(meter: Meter, time: Int) {
-  require meter.now < time
-  require every at in meter.arrived..meter.wakeups.size { time <= meter.wakeups[at].start }
-  require every holder in meter.holders.items() { time <= holder.release }
-
-  spec cost = meter.layer.microwatts * (time - meter.now)
-  claim if meter.holders.size > 0 {
-    time <= meter.last_to_go.release and entries(meter.holders.items(), meter.last_to_go.at) > 0
-  } else {
-    meter.last_to_go.release <= meter.now
-  }
-
-  claim every at in 0..meter.wakeups.size {
-    fair.charge(meter.wakeups, meter.layer, at, time)
-      == fair.charge(meter.wakeups, meter.layer, at, meter.now)
-        + if meter.holders.size > 0 and entries(meter.holders.items(), at) > 0 {
-          cost / meter.holders.size
-            + if at == meter.last_to_go.at { cost % meter.holders.size } else { 0 }
-        } else {
-          0
-        }
-  }
-
-  (wakeups, layer, holders) = (meter.wakeups, meter.layer, meter.holders.items())
-  prove every at, wakeup in wakeups {
-    if entries(holders, at) > 0 { at < meter.arrived and time <= wakeup.end + layer.extra_ms }
-  }
-
-  prove fair.is_steady(wakeups, layer, meter.now, time)
-  prove fair.stretch_start(wakeups, layer, time) == meter.now
-  count_holders(holders, wakeups, layer, meter.now)
-  prove meter.holders.size == fair.holder_count(wakeups, layer, meter.now)
-  prove every at in 0..wakeups.size {
-    if entries(holders, at) > 0 {
-      fair.stays_longest(wakeups, layer, at, meter.now) == (at == meter.last_to_go.at)
-    }
-  }
 }

@@ -25,6 +25,8 @@ pub type Trace {
   }
   // It's no longer than it has to be, so no idle drain is made up.
   claim @length == 0 or spans(@components, 0, @length)
+  // Its energy fits in an Int, even if every component is active throughout.
+  claim @components.sum(part => part.power.active) * @length <= Int.max_value()
   // Every wakeup has a task, and every task has an app.
   claim every part in @components {
     every wakeup in part.wakeups { wakeup.task < @tasks.size }
@@ -48,6 +50,8 @@ pub fn read_trace(file: [u8], powers: PowerTable) -> Trace {
   var apps = Map<Text, Size>(), tasks = Map<Task, Size>()
   var began = Int.max_value(), ended = 0
   longest = longest_trace(powers)
+  spec most_draw = components.sum(part => part.power.active)
+  prove most_draw >= 0 and most_draw * longest <= Int.max_value()
 
   var rows = Sheet.open(file, columns)
   lines = rows.row_lines()
@@ -59,9 +63,10 @@ pub fn read_trace(file: [u8], powers: PowerTable) -> Trace {
     invariant if tasks.size == 0 {
       began == Int.max_value() and ended == 0
     } else {
-      began < ended and spans(components, began, ended)
+      0 < ended - began <= longest and spans(components, began, ended)
     }
 
+    invariant components.sum(part => part.power.active) == most_draw
     invariant every _, app in apps { app < apps.size }
     invariant every task, position in tasks { task.app < apps.size and position < tasks.size }
     invariant every part in components { part.is_within(began, ended, tasks.size) }
@@ -83,8 +88,28 @@ pub fn read_trace(file: [u8], powers: PowerTable) -> Trace {
     components[at].wakeups.push(Wakeup { start, end, task, line: row.line })
   }
 
-  length = if tasks.is_empty() { 0 } else { ended - began }
-  (app_names, task_list) = (apps.keys(), tasks.keys())
+  if tasks.is_empty() { began = ended }
+  prove most_draw * (ended - began) <= Int.max_value()
+  Trace.new(components, apps.keys(), tasks.keys(), began, ended)
+}
+
+// Counts the times from `began`, and sorts the wakeups.
+fn Trace.new(
+  take components: List<Component>,
+  take apps: List<Text>,
+  take tasks: List<Task>,
+  began: Int,
+  ended: Int,
+) -> Trace {
+  proved require 0 <= began <= ended and (began == ended or spans(components, began, ended))
+  proved require every part in components { part.is_within(began, ended, tasks.size) }
+  proved require every task in tasks { task.app < apps.size }
+  proved require components.sum(part => part.power.active) * (ended - began) <= Int.max_value()
+  claim every line: Size {
+    wakeups_from(result.components, line) == wakeups_from(old components, line)
+  }
+
+  length = ended - began
   spec unsorted = components
   for at, edit component in components {
     invariant every line: Size {
@@ -93,22 +118,21 @@ pub fn read_trace(file: [u8], powers: PowerTable) -> Trace {
 
     invariant components.size == unsorted.size
     invariant every later in at..components.size { identical(components[later], unsorted[later]) }
-    invariant every part in components[..at] {
-      part.is_within(0, length, task_list.size)
+    invariant every done, part in components[..at] {
+      part.power == unsorted[done].power
+        and part.is_within(0, length, tasks.size)
         and drain.is_in_order(part.wakeups, part.power.linger_ms, length)
-    }
-
-    invariant length == 0 or every done in 0..at {
-      (components[done].starts_at(0) or not unsorted[done].starts_at(began))
-        and (components[done].sleeps_at(length) or not unsorted[done].sleeps_at(ended))
+        and (part.starts_at(0) or not unsorted[done].starts_at(began))
+        and (part.sleeps_at(length) or not unsorted[done].sleeps_at(ended))
     }
 
     component.count_from(began)
-    prove component.is_within(0, length, task_list.size)
-    component.put_in_order(app_names, task_list)
+    prove component.is_within(0, length, tasks.size)
+    component.put_in_order(apps, tasks)
   }
 
-  Trace { components, apps: app_names, tasks: task_list, length }
+  prove components.sum(part => part.power.active) == unsorted.sum(part => part.power.active)
+  Trace { components, apps, tasks, length }
 }
 
 spec fn wakeups_from(components: [Component], line: Int) -> Int {
@@ -138,6 +162,8 @@ spec fn Component.is_within(self, from: Int, to: Int, task_count: Int) -> Bool {
 
 // Returns the most milliseconds whose energy is sure to fit in an Int. At one watt, it's 292 years.
 fn longest_trace(powers: PowerTable) -> Int {
+  claim result >= 0 and powers.values().sum(draws => draws.active) * result <= Int.max_value()
+
   most_draw = powers.values().sum(draws => i128(draws.active))
   Int(i128(Int.max_value()) / max(most_draw, 1))
 }
