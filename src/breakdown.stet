@@ -188,9 +188,7 @@ pub fn share_outside(accounts: Ledger, place: Place) -> Int {
 fn Place.wakeups(self, loaded: Trace) -> Choice {
   claim result == members(loaded, self) and ledger.fits(result, loaded)
 
-  choice = wakeups_of(loaded, [self])
-  prove every component, flags in choice { flags == members_on(loaded, self, component) }
-  choice
+  wakeups_of(loaded, [self])
 }
 
 // Returns the places one level down. The watch has every component, even one that was never woken.

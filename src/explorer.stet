@@ -272,11 +272,7 @@ fn largest_share_of(rows: [Row]) -> Int {
   rows.map(row => row.figures.share).max() else 0
 }
 
-fn Explorer.sort_rows(edit self) {
-  spec unsorted = @rows
-  sort(edit @rows, @accounts.trace, @place, @order)
-  proof breakdown.in_any_order(@rows, unsorted, @accounts.trace, @place)
-}
+fn Explorer.sort_rows(edit self) { sort(edit @rows, @accounts.trace, @place, @order) }
 
 // The sorts are stable, so names settle a tie.
 fn sort(edit rows: List<Row>, loaded: Trace, place: Place, order: Order) {

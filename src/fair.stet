@@ -130,9 +130,5 @@ pub proof fn stops_paying(wakeups: [Wakeup], layer: Layer, at: Int, to: Int) {
 
 pub proof fn charges_are_bounded(wakeups: [Wakeup], layer: Layer, to: Int) {
   require to >= 0
-  claim every at in 0..wakeups.size {
-    0 <= charge(wakeups, layer, at, to) <= layer.microwatts * to
-  } by {
-    pays_at_most_its_own_time(wakeups, layer, at, to)
-  }
+  claim every at in 0..wakeups.size { 0 <= charge(wakeups, layer, at, to) <= layer.microwatts * to }
 }

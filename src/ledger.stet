@@ -150,7 +150,6 @@ pub fn Ledger.by_group(self, component: Size, groups: [Size], count: Size) -> Li
   saved = savings.by_group(part, @trace.length, groups, count)
   var by_group = List.filled(count, Figures.zero())
   for at, share in @shares[component] {
-    invariant by_group.size == count
     invariant by_group.sum(figures => figures.share) == @shares[component][..at].sum()
     invariant every group, figures in by_group {
       figures.wakeups == groups[..at].count(own => own == group)
@@ -161,15 +160,7 @@ pub fn Ledger.by_group(self, component: Size, groups: [Size], count: Size) -> Li
     by_group[groups[at]].add(Figures { wakeups: 1, share, saving: 0 })
   }
 
-  spec charged = by_group
   for group, edit figures in by_group {
-    invariant by_group.size == count
-    invariant every other, each in by_group {
-      each.wakeups == charged[other].wakeups
-        and each.share == charged[other].share
-        and (other >= group or each.saving == saved[other])
-    }
-
     proof savings.never_negative(part, @trace.length, groups, group)
     proof fair.saving_is_within_share(part, @trace.length, groups, group)
     figures.saving = saved[group]
@@ -211,7 +202,6 @@ pub fn Ledger.share_of_others(self, choice: Choice) -> Int {
 
   var others = 0
   for component, is_chosen in choice {
-    invariant others >= 0
     invariant range_list(0, component).sum(at => of_chosen(@trace, choice, at).share) + others
       == @shares[..component].sum(part => part.sum())
 
@@ -230,7 +220,6 @@ fn Ledger.share_of_others_on(self, component: Size, is_chosen: [Bool]) -> Int {
 
   var others = 0
   for at, share in @shares[component] {
-    invariant others >= 0
     invariant fair.group_share(part, @trace.length, as_groups(is_chosen)[..at], 1) + others
       == @shares[component][..at].sum()
 

@@ -98,6 +98,7 @@ fn time_alone(
         == if group == leader { others_release } else { leader_release }
     }
 
+    // The answer is right for the wakeups so far.
     invariant every group in 0..count {
       alone[group]
         == held_ms(wakeups[..at], extra_ms, length)

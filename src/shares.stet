@@ -31,18 +31,13 @@ fn share_out(wakeups: [Wakeup], layer: Layer, length: Int) -> List<Int> {
   claim every at, paid in result { paid == fair.charge(wakeups, layer, at, length) }
 
   var meter = Meter { wakeups, layer, paid: List.filled(wakeups.size, 0) }
-  while meter.arrived < wakeups.size {
-    invariant meter.wakeups == wakeups and meter.layer == layer
-
-    meter.admit_next()
-  }
+  while meter.arrived < wakeups.size { meter.admit_next() }
 
   meter.settle_until(length)
   prove every at in 0..wakeups.size {
     meter.paid[at] == fair.charge(wakeups, layer, at, length)
   } by {
     fair.stops_paying(wakeups, layer, at, meter.now)
-    fair.stops_paying(wakeups, layer, at, length)
   }
 
   proof fair.charges_are_bounded(wakeups, layer, length)
@@ -124,7 +119,6 @@ fn Meter.admit_next(edit self) {
 
   holder = Holder { at: @arrived, release: wakeup.end + @layer.extra_ms }
   spec before = @holders.items()
-  prove entries(before, holder.at) == 0
   proof fair.charges_are_bounded(@wakeups, @layer, @now)
   @paid[holder.at] -= @reading
   @holders.push(holder, lets_go_first)
@@ -144,14 +138,9 @@ fn Meter.settle_until(edit self, time: Int) {
   claim every holder in @holders.items() { holder.release > time }
 
   while @holders.peek() is some(first) and first.release <= time {
-    invariant @wakeups == old @wakeups and @layer == old @layer and @arrived == old @arrived
-
-    proof heap_root_is_minimum(@holders.items(), lets_go_first)
     @charge_until(first.release)
     @settle_with_first()
   }
-
-  proof heap_root_is_minimum(@holders.items(), lets_go_first)
 }
 
 fn Meter.settle_with_first(edit self) {

@@ -61,9 +61,6 @@ pub fn Sheet.row_lines(self) -> List<Size> {
   var numbers = List<Size>(), is_below_header = false
   for at, line in @lines {
     invariant is_below_header == any above in 0..at { @lines[above].size > 0 }
-    invariant every number: Size {
-      numbers.count_of(number) == if number <= at and is_row(@lines, number) { 1 } else { 0 }
-    }
 
     if line.is_empty() { continue }
     if is_below_header { numbers.push(at + 1) }

@@ -50,8 +50,6 @@ pub fn read_trace(file: [u8], powers: PowerTable) -> Trace {
   var apps = Map<Text, Size>(), tasks = Map<Task, Size>()
   var began = Int.max_value(), ended = 0
   longest = longest_trace(powers)
-  spec most_draw = components.sum(part => part.power.active)
-  prove most_draw >= 0 and most_draw * longest <= Int.max_value()
 
   var rows = Sheet.open(file, columns)
   lines = rows.row_lines()
@@ -66,7 +64,6 @@ pub fn read_trace(file: [u8], powers: PowerTable) -> Trace {
       0 < ended - began <= longest and spans(components, began, ended)
     }
 
-    invariant components.sum(part => part.power.active) == most_draw
     invariant every _, app in apps { app < apps.size }
     invariant every task, position in tasks { task.app < apps.size and position < tasks.size }
     invariant every part in components { part.is_within(began, ended, tasks.size) }
@@ -89,7 +86,6 @@ pub fn read_trace(file: [u8], powers: PowerTable) -> Trace {
   }
 
   if tasks.is_empty() { began = ended }
-  prove most_draw * (ended - began) <= Int.max_value()
   Trace.new(components, apps.keys(), tasks.keys(), began, ended)
 }
 
@@ -112,12 +108,6 @@ fn Trace.new(
   length = ended - began
   spec unsorted = components
   for at, edit component in components {
-    invariant every line: Size {
-      wakeups_from(components, line) == wakeups_from(unsorted, line)
-    }
-
-    invariant components.size == unsorted.size
-    invariant every later in at..components.size { identical(components[later], unsorted[later]) }
     invariant every done, part in components[..at] {
       part.power == unsorted[done].power
         and part.is_within(0, length, tasks.size)
@@ -127,11 +117,9 @@ fn Trace.new(
     }
 
     component.count_from(began)
-    prove component.is_within(0, length, tasks.size)
     component.put_in_order(apps, tasks)
   }
 
-  prove components.sum(part => part.power.active) == unsorted.sum(part => part.power.active)
   Trace { components, apps, tasks, length }
 }
 

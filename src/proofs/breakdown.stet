@@ -23,9 +23,6 @@ proof fn same_amounts(
   claim ledger.of_group(part, length, groups, group) == ledger.of_group(part, length, others, other)
 
   same_members(part.wakeups, groups, group, others, other)
-  prove groups.count(own => own == group) == others.count(own => own == other)
-  prove fair.group_share(part, length, groups, group)
-    == fair.group_share(part, length, others, other)
 }
 
 proof fn nobody_vanishes(wakeups: [Wakeup], groups: [Size], group: Int) {
@@ -106,7 +103,6 @@ proof fn key_is_row(keys: [Size], loaded: Trace, place: Place, component: Size, 
   claim of_place(loaded, row)
     == ledger.of_group(loaded.components[component], loaded.length, keys, key)
 
-  prove is_below(loaded, row, place)
   place_is_group(loaded, row, component, keys, key)
 }
 
@@ -145,13 +141,6 @@ proof fn components_make_the_watch(rows: [Row], loaded: Trace) {
   } by {
     place_is_group(loaded, row.place, Size(at), ledger.as_groups(members_on(loaded, :watch, at)), 1)
   }
-
-  prove has_each_wakeup_once(rows, loaded, :watch)
-}
-
-pub proof fn in_any_order(rows: [Row], before: [Row], loaded: Trace, place: Place) {
-  require are_rows_of(before, loaded, place), is_permutation(rows, before)
-  claim are_rows_of(rows, loaded, place)
 }
 
 pub proof fn nothing_chosen(loaded: Trace, choice: Choice) {

@@ -28,23 +28,12 @@ proof fn first_parts(cost: Int, wakeups: [Wakeup], layer: Layer, ms: Int, count:
         0
       }
 
-  prove longest_holder(wakeups, layer, ms) >= 0
-
-  if count > 0 {
-    first_parts(cost, wakeups, layer, ms, count - 1)
-    prove stays_longest(wakeups, layer, count - 1, ms)
-      == (longest_holder(wakeups, layer, ms) == count - 1)
-    prove holder_count(wakeups[..count], layer, ms)
-      == holder_count(wakeups[..count - 1], layer, ms)
-        + if holds(wakeups[count - 1], layer, ms) { 1 } else { 0 }
-  }
+  if count > 0 { first_parts(cost, wakeups, layer, ms, count - 1) }
 }
 
 proof fn parts_add_up(cost: Int, wakeups: [Wakeup], layer: Layer, ms: Int) {
   claim range_list(0, wakeups.size).sum(at => part_of(cost, wakeups, layer, at, ms))
     == if is_held(wakeups, layer.extra_ms, ms) { cost } else { 0 }
-
-  prove is_held(wakeups, layer.extra_ms, ms) == (holder_count(wakeups, layer, ms) > 0)
 
   if is_held(wakeups, layer.extra_ms, ms) { first_parts(cost, wakeups, layer, ms, wakeups.size) }
 }
@@ -71,11 +60,6 @@ proof fn charges_add_up(wakeups: [Wakeup], layer: Layer, to: Int) {
   }
 }
 
-proof fn part_is_within_cost(cost: Int, wakeups: [Wakeup], layer: Layer, at: Int, ms: Int) {
-  require cost >= 0
-  claim 0 <= part_of(cost, wakeups, layer, at, ms) <= cost
-}
-
 proof fn pays_at_most_its_own_time(wakeups: [Wakeup], layer: Layer, at: Int, to: Int) {
   require 0 <= at < wakeups.size
   decreases to
@@ -86,7 +70,6 @@ proof fn pays_at_most_its_own_time(wakeups: [Wakeup], layer: Layer, at: Int, to:
   if to > 0 {
     from = stretch_start(wakeups, layer, to)
     pays_at_most_its_own_time(wakeups, layer, at, from)
-    part_is_within_cost(layer.microwatts * (to - from), wakeups, layer, at, from)
   }
 }
 
@@ -134,16 +117,7 @@ proof fn pays_if_alone(
       .sum(at => if groups.get(at) == group { part_of(cost, wakeups, layer, at, ms) } else { 0 })
     >= if is_alone(wakeups, layer, groups, group, ms) { cost } else { 0 }
 
-  if is_alone(wakeups, layer, groups, group, ms) {
-    parts_add_up(cost, wakeups, layer, ms)
-    prove every at in 0..wakeups.size {
-      groups.get(at) == group or part_of(cost, wakeups, layer, at, ms) == 0
-    }
-  } else {
-    prove every at in 0..wakeups.size { part_of(cost, wakeups, layer, at, ms) >= 0 } by {
-      part_is_within_cost(cost, wakeups, layer, at, ms)
-    }
-  }
+  if is_alone(wakeups, layer, groups, group, ms) { parts_add_up(cost, wakeups, layer, ms) }
 }
 
 proof fn pays_for_time_alone(wakeups: [Wakeup], layer: Layer, groups: [Size], group: Int, to: Int) {

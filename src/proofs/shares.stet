@@ -40,17 +40,10 @@ proof fn next_stretch(meter: Meter, time: Int) {
   }
 
   (wakeups, layer, holders) = (meter.wakeups, meter.layer, meter.holders.items())
-  prove every at, wakeup in wakeups {
-    if entries(holders, at) > 0 { at < meter.arrived and time <= wakeup.end + layer.extra_ms }
-  }
 
-  prove fair.is_steady(wakeups, layer, meter.now, time)
   prove fair.stretch_start(wakeups, layer, time) == meter.now
   count_holders(holders, wakeups, layer, meter.now)
+
+  // So the meter divides by the same number as the definition does.
   prove meter.holders.size == fair.holder_count(wakeups, layer, meter.now)
-  prove every at in 0..wakeups.size {
-    if entries(holders, at) > 0 {
-      fair.stays_longest(wakeups, layer, at, meter.now) == (at == meter.last_to_go.at)
-    }
-  }
 }
