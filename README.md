@@ -43,29 +43,55 @@ Requests that overlap split their cost evenly. NOTES.md has the details. A milli
 about a second and 200 MB, and each key then takes under half a second.
 
 ## What's proved
-These hold for any loaded trace, against src/drain.stet, which defines the draw in each millisecond.
-- The total is what the components drew, and the wakeups' shares plus the idle drain equal it exactly.
-- Splitting a component's wakeups into groups loses none of their shares.
-- The saving worked out for any group of wakeups, on one component or several, is exactly how much
-  less would be drawn with all of them gone, lingering included.
-- That saving is never negative, and it's zero if other requests entirely cover the group's.
+The proofs rest on three short definitions: what's drawn in each millisecond (src/drain.stet), how
+that's split (src/fair.stet), and which wakeups a row stands for (`is_in`, in src/breakdown.stet).
+
+Of any trace that loads:
+- Each line below the header that isn't empty becomes exactly one wakeup.
+- Its wakeups are in order, it runs from the first request to the end of the last lingering, and its
+  energy fits in 64 bits. So all that follows holds for it.
+
+Of its accounts:
+- The total is what the components drew, and the shares plus the idle drain equal it exactly.
+  Working these out can't overflow or panic.
+- Each wakeup's share is exactly the even split that NOTES.md describes, odd nanojoules included.
+  It's never negative, or more than that request would draw above idle by itself.
+
+Of the figures that the table is given, whatever she has opened, sorted or marked:
+- The count, share and saving of each row, of the rows together and of the marks are those of just
+  their own wakeups. The saving is exactly how much less would be drawn with all of those gone at
+  once, lingering included.
+- No saving is negative or larger than its share, and it's zero if other requests entirely cover
+  those wakeups.
+- Each wakeup of a row is in exactly one of the rows inside it, and their shares add up to its own.
+- The rows together, the other wakeups and the idle drain make the total. None of them is found by
+  subtracting the rest.
+- Marking a row, here or on all components, marks just its wakeups, or unmarks them if they were all
+  marked. Only marking and clearing change the marks. A row counts as unmarked, partly or wholly
+  marked by how many of its wakeups are.
 
 ## What's only tested
-- Which wakeups belong to each row and to the marks. Every row's saving, and the marks' after any
-  keys, is compared with a slow second run of generated traces.
-- That shares are fair (they match the Shapley value, where it divides evenly), that none is
-  negative, and that no saving is larger than its share.
-- Reading the files, the timeline, and all that's put on the screen.
+- That the definitions are the right ones. The draw is compared with a state machine, and the shares
+  with the Shapley value, for up to five requests whose costs divide evenly.
+- The rest of reading: that a good file is accepted, that each cell gives the right time, name or
+  draw, and that a mistake is refused with its line.
+- All that's put on the screen, which key does what, the cursor and the order of the rows. On
+  generated traces and keys, the table's exact amounts, counts and percentages, its sums, and the
+  shares and savings in the details are read off the drawn screen and compared with a slow model.
+  Rounded amounts, the bars' lengths and the list of overlaps are checked only on fixed examples.
+- That the timeline adds up to its row's saving, and that the order of a file's lines changes no share.
 
-That nothing overflows or panics isn't proved. Arithmetic is checked as it runs, and a trace whose
-energy might not fit in 64 bits is refused when it's read.
+## What's checked as it runs
+Reading, working out savings, and the screen aren't proved free of panics, apart from making a bar.
+Their arithmetic and indexes are checked as they run, so a slip there can't wrap into a wrong number.
 
 ## The code, in src/
 | Files | What they do |
 |-|-|
 | sheet, power, trace | Read the two files |
-| drain | Defines what a component draws, for the proofs |
+| drain, fair | Define what a component draws and how that's split, for the proofs |
 | shares, savings, ledger | Work out shares, savings and totals |
 | breakdown, explorer | The tree of rows, the cursor and the marks |
 | view, figures_table, details, timeline, wording | The screen and its keys |
+| proofs/ | Lemmas |
 | model.tests | The slow version that tests compare with |

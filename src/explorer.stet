@@ -36,7 +36,6 @@ pub type Explorer {
     @marks == old @marks
   }
 
-// How many of a row's wakeups are marked.
 spec fn marked_in(loaded: Trace, marks: [List<Bool>], row: Place) -> Int {
   range_list(0, marks.size).sum(component => marked_on(loaded, marks[component], row, component))
 }

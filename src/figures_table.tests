@@ -212,7 +212,7 @@ fn check_screens(draws: [Draws; 3], requests: [Request], keys: [Key]) {
 
 type Keys = List<Key> where it.size <= 16
 
-test "every number on the screen is the model's" (
+test "the figures on the screen are the model's" (
   draws: [Draws; 3],
   requests: Requests,
   keys: Keys,
@@ -220,7 +220,7 @@ test "every number on the screen is the model's" (
   check_screens(draws, requests, keys)
 }
 
-test "and so it is on a crowded trace, at every level" {
+test "and so they are on a crowded trace, at every level" {
   var rng = random.new(each(1, 2, 3))
   draws = arrays.map([0, 3, 20], linger_ms => Draws {
     idle: u8(rng.below(256)),
