@@ -1,7 +1,6 @@
 // Presses generated keys on generated traces, and compares the numbers that are drawn with the slow
 // model's. What's expected comes from the requests and the keys alone, never from the program's
 // state.
-import arrays
 import random
 import ./ledger { Ledger }
 import ./model { Draws, Request, Requests }
@@ -222,12 +221,11 @@ test "the figures on the screen are the model's" (
 
 test "and so they are on a crowded trace, at every level" {
   var rng = random.new(each(1, 2, 3))
-  draws = arrays.map([0, 3, 20], linger_ms => Draws {
-    idle: u8(rng.below(256)),
-    lingering_extra: u8(rng.below(256)),
-    active_extra: u8(rng.below(256)),
-    linger_ms,
-  })
+  draws = [
+    Draws { idle: 7, lingering_extra: 101, active_extra: 251, linger_ms: 20 },
+    Draws { idle: 3, lingering_extra: 0, active_extra: 97, linger_ms: 0 },
+    Draws { idle: 0, lingering_extra: 1, active_extra: 2, linger_ms: 3 },
+  ]
 
   requests = List.filled_by(90, _ => Request {
     start: rng.below(41),
