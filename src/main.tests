@@ -2,6 +2,7 @@
 import sockets { FakeSignals }
 import system { FakeDisk, FakeEnv, FakeLog, FakeStdin, FakeStdout }
 import unix { FakeTerminal }
+import extra/tui
 
 const power_header = "component,idle_mw,active_mw,linger_mw,linger_ms\n"
 const trace_header = "start_ms,end_ms,component,app,task\n"
@@ -26,6 +27,26 @@ test "q quits, and the terminal is put back" {
   Stdin.after(1s, "q")
   expect main() == 0 and Terminal.mode is :normal
   expect Stdout.out.contains("radio")
+}
+
+const leave_full_screen = "\x1b[?1049l"
+
+// Runs the program while the keys arrive all at once, as they do if she types while it's busy.
+// Returns the last screen that it drew.
+fn screen_after(keys: Str) -> Text {
+  run_as_written()  // If a key were lost on its way, the screen would rightly differ.
+  Stdin.after(1s, keys)
+  Stdin.after(2s, "q")
+  expect main() == 0
+
+  var screen = tui.Pane.new(80, 24, 0)
+  _ = screen.push(Stdout.out.cut_bytes(leave_full_screen).0)
+  screen.frame(0).text()
+}
+
+test "a key that comes right after Esc isn't lost, and nor is the Esc" {
+  screen = screen_after("\r\r\x1b ")
+  expect screen.starts_with("Watch › radio  ") and screen.contains("● Mail")
 }
 
 test "Ctrl-C isn't a success" {
