@@ -49,6 +49,60 @@ test "a key that comes right after Esc isn't lost, and nor is the Esc" {
   expect screen.starts_with("Watch › radio  ") and screen.contains("● Mail")
 }
 
+// What a terminal sends for each key that the help lists, apart from q.
+table Press       | code: Str | key: tui.Key {
+  up              | "\x1b[A"  | :up
+  down            | "\x1b[B"  | :down
+  right           | "\x1b[C"  | :right
+  left            | "\x1b[D"  | :left
+  page_up         | "\x1b[5~" | :page_up
+  page_down       | "\x1b[6~" | :page_down
+  home            | "\x1b[H"  | :home
+  end             | "\x1b[F"  | :end
+  enter           | "\r"      | :enter
+  backspace       | "\x7f"    | :backspace
+  escape          | "\x1b"    | :escape
+  mark            | " "       | :char(' ')
+  mark_everywhere | "a"       | :char('a')
+  clear           | "c"       | :char('c')
+  sort            | "s"       | :char('s')
+  units           | "u"       | :char('u')
+  help            | "?"       | :char('?')
+}
+
+type Presses = List<Press> where it.size <= 12
+
+const sample_trace: [u8] = embed "../sample/trace.csv"
+const sample_power: [u8] = embed "../sample/power.csv"
+
+fn use_sample() {
+  Fs.files["trace.csv"] = copy sample_trace
+  Fs.files["power.csv"] = copy sample_power
+}
+
+// The screen once the view has been handed each key by itself, with no terminal between.
+fn screen_after_each(presses: [Press]) -> Text {
+  var app = view.App.new(Ledger.new(trace.read_trace(sample_trace, power.read_table(sample_power))))
+  var session = ui.Session.new((80, 24))
+  var screen = drawn(edit session, edit app)
+  for press in presses {
+    session.send_event(:key(press.key, :plain))
+    screen = drawn(edit session, edit app)
+  }
+
+  screen
+}
+
+fn drawn(edit session: ui.Session, edit app: view.App) -> Text {
+  session.render((edit provider) => with ui.View = edit provider { view.show(edit app) }).text()
+}
+
+test "keys that arrive together do what they'd do one at a time" (later: Presses) {
+  use_sample()
+  presses = [Press.enter, :enter] + later  // From here, she can go either up or down.
+  expect screen_after(presses.map(press => press.code).join("")) == screen_after_each(presses)
+}
+
 test "Ctrl-C isn't a success" {
   run_as_written()
   Stdin.after(1s, "\x03")
