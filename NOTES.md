@@ -37,3 +37,4 @@
 - Marking a row that's partly marked marks the rest of it. Marks last until she clears them or quits.
 - Rows that tie are in order of their names, or for wakeups, their times.
 - The details pane needs 20 rows. On a narrow screen the bar, the count and the percentage go first.
+- Esc is always a key of its own. So on most terminals, Alt with a letter acts as Esc and that letter.

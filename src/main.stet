@@ -41,8 +41,11 @@ fn load(options: Options) -> Ledger {
 // Takes over the terminal, runs the view until it ends, and then puts the terminal back.
 fn explore(take accounts: Ledger) -> ui.Ending {
   var app = view.App.new(accounts)
+
+  // Keys that are typed while it's busy arrive together, and Esc before one would be read as Alt.
+  options = ui.Options { uses_alt: false }
   (ending, received) = terminal.full_screen(time_to_stop, screen => with ScreenIo = screen.io() {
-    ui.run_without_undo(view: (edit provider) => with ui.View = edit provider {
+    ui.run_without_undo(options, view: (edit provider) => with ui.View = edit provider {
       view.show(edit app)
     })
   }) catch e {
