@@ -49,6 +49,10 @@ test "a key that comes right after Esc isn't lost, and nor is the Esc" {
   expect screen.starts_with("Watch › radio  ") and screen.contains("● Mail")
 }
 
+test "Backspace goes back up on a terminal that sends it as Ctrl-H" {
+  expect screen_after("\r\r\x08").starts_with("Watch › radio  ")
+}
+
 // What a terminal sends for each key that the help lists, apart from q.
 table Press       | code: Str | key: tui.Key {
   up              | "\x1b[A"  | :up
