@@ -53,7 +53,7 @@ test "Backspace goes back up on a terminal that sends it as Ctrl-H" {
   expect screen_after("\r\r\x08").starts_with("Watch › radio  ")
 }
 
-// What a terminal sends for each key that the help lists, apart from q.
+// What terminals send for each key that the help lists, apart from q. They differ on some.
 table Press       | code: Str | key: tui.Key {
   up              | "\x1b[A"  | :up
   down            | "\x1b[B"  | :down
@@ -72,6 +72,17 @@ table Press       | code: Str | key: tui.Key {
   sort            | "s"       | :char('s')
   units           | "u"       | :char('u')
   help            | "?"       | :char('?')
+  vt_up           | "\x1bOA"  | :up
+  vt_down         | "\x1bOB"  | :down
+  vt_right        | "\x1bOC"  | :right
+  vt_left         | "\x1bOD"  | :left
+  vt_backspace    | "\x08"    | :backspace
+  xterm_home      | "\x1bOH"  | :home
+  xterm_end       | "\x1bOF"  | :end
+  linux_home      | "\x1b[1~" | :home
+  linux_end       | "\x1b[4~" | :end
+  rxvt_home       | "\x1b[7~" | :home
+  rxvt_end        | "\x1b[8~" | :end
 }
 
 type Presses = List<Press> where it.size <= 12
@@ -101,10 +112,17 @@ fn drawn(edit session: ui.Session, edit app: view.App) -> Text {
   session.render((edit provider) => with ui.View = edit provider { view.show(edit app) }).text()
 }
 
-test "keys that arrive together do what they'd do one at a time" (later: Presses) {
+// It starts among the radio's apps, with one marked, where every key has something to do.
+fn check_keys(later: [Press]) {
   use_sample()
-  presses = [Press.enter, :enter] + later  // From here, she can go either up or down.
+  presses = [Press.enter, :down, :mark] + later
   expect screen_after(presses.map(press => press.code).join("")) == screen_after_each(presses)
+}
+
+test "each key works, however the terminal sends it" { check_keys([each(Press.all)]) }
+
+test "keys that arrive together do what they'd do one at a time" (presses: Presses) {
+  check_keys(presses)
 }
 
 test "Ctrl-C isn't a success" {
