@@ -59,7 +59,7 @@ fn title(state: Explorer) {
 
 fn handle_keys(edit state: Explorer) {
   if ui.is_pressed(:right) or ui.is_pressed(:enter) { state.descend() }
-  if ui.is_pressed(:left) or ui.is_pressed(:backspace) or ui.is_pressed(:escape) { state.ascend() }
+  if ui.is_pressed(:left) or is_backspace_pressed() or ui.is_pressed(:escape) { state.ascend() }
 
   if ui.is_pressed(:char(' ')) { state.toggle_mark() }
   if ui.is_pressed(:char('a')) { state.toggle_mark_everywhere() }
@@ -67,6 +67,11 @@ fn handle_keys(edit state: Explorer) {
   if ui.is_pressed(:char('s')) { state.next_order() }
   if ui.is_pressed(:char('u')) { state.units = state.units.other }
   if ui.is_pressed(:char('q')) { ui.quit() }
+}
+
+// Some terminals send Backspace as Ctrl-H.
+fn is_backspace_pressed() -> Bool {
+  ui.is_pressed(:backspace) or ui.is_pressed(:char('h'), mods: :ctrl)
 }
 
 fn help(edit app: App) {
