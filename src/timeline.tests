@@ -16,6 +16,13 @@ test "a close-up shows the wakeup, its lingering and what others cover" {
   expect line.blocks(line.saved) == "     ▆ ▂    "
 }
 
+test "a steady draw is level to the end, though the last column is shorter" {
+  powers = power.read_table("component,idle_mw,active_mw,linger_mw,linger_ms\nscreen,1,55,,")
+  loaded = trace.read_trace("start_ms,end_ms,component,app,task\n0,13,screen,a,a", powers)
+  line = of_place(loaded, :component(0), 4)
+  expect line.blocks(line.everyone) == "████"
+}
+
 fn check_rows_in(accounts: Ledger, place: Place, columns: Size) {
   for row in breakdown.rows_in(accounts, place) {
     line = of_place(accounts.trace, row.place, columns)
