@@ -35,3 +35,58 @@ fn check_rows_in(accounts: Ledger, place: Place, columns: Size) {
 test "a row's timeline adds up to its saving" (draws: [Draws; 3], requests: Requests, columns: u8) {
   check_rows_in(Ledger.new(model.trace_of(draws, requests)), :watch, columns)
 }
+
+// One block of a lane, and the nanojoules above idle that the model finds in its milliseconds.
+data Block { height: Size, energy: Int, ms: Int }
+
+const heights = " ▁▂▃▄▅▆▇█"
+
+fn blocks_of(line: Timeline, lane: [Int], drawn_by: fn(Int) -> Int) -> List<Block> {
+  period = line.period
+  drawn = line.blocks(lane).char_list()
+  expect drawn.size == (period.to - period.from).ceil_div(period.step)
+  List.filled_by(drawn.size, at => {
+    from = period.from + at * period.step
+    to = min(from + period.step, period.to)
+    energy = drawn_by(to) - drawn_by(from)
+    expect lane[at] == energy
+    height = heights.char_list().find(drawn[at]) else panic("it isn't a block")
+    Block { height, energy, ms: to - from }
+  })
+}
+
+type Columns = Size where 1 <= it <= 12
+
+test "the more is drawn, the higher the block, in any lane and column" (
+  draws: model.Draws,
+  requests: Requests,
+  is_close_up: Bool,
+  columns: Columns,
+) {
+  first = model.Request { start: 20, length: 3, component: 0, app: 0, task: 0 }
+  all = [first] + requests.map(request => model.Request { ..request, component: 0 })
+  loaded = model.trace_of([draws; 3], all)
+  radio = loaded.components[0]
+  at = radio.wakeups.find_where(wakeup => wakeup.line == 2) else panic("it was loaded")
+  line = of_place(loaded, if is_close_up { :wakeup(0, at) } else { :task(0, 0) }, columns)
+
+  own = radio.wakeups.filter(one => if is_close_up { one.line == 2 } else { one.task == 0 })
+  rest = radio.wakeups.filter(one => not own.has(one))
+  everyone = blocks_of(line, line.everyone, ms => above_idle(radio, radio.wakeups, ms))
+  alone = blocks_of(line, line.alone, ms => above_idle(radio, own, ms))
+  saved = blocks_of(line, line.saved, ms => {
+    above_idle(radio, radio.wakeups, ms) - above_idle(radio, rest, ms)
+  })
+
+  blocks = everyone + alone + saved
+  for block in blocks {
+    expect (block.height == 0) == (block.energy == 0)
+    no_higher = blocks.filter(other => other.energy * block.ms <= block.energy * other.ms)
+    expect no_higher.all(other => other.height <= block.height)
+    if block.energy > 0 and no_higher.size == blocks.size { expect block.height == 8 }
+  }
+}
+
+fn above_idle(component: Component, wakeups: [trace.Wakeup], length: Int) -> Int {
+  model.energy(component.power, wakeups, length) - component.power.idle * length
+}
