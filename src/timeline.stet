@@ -66,12 +66,21 @@ fn by_column(component: Component, period: Period, is_kept: fn(Size) -> Bool) ->
 // Draws one of the lists as a line of blocks, on the scale of the highest column of `everyone`.
 // Only a column with no energy at all is blank.
 pub fn Timeline.blocks(self, energy: [Int]) -> Text {
-  highest = @everyone.max() else 0
-  energy
+  highest = @period.levels(@everyone).max() else 0
+  @period.levels(energy)
     .map(amount => {
       if amount == 0 { return " " }
       eighths = amount.mul_div(8, highest, :up) else panic("no list is above everyone's")
       ["▁", "▂", "▃", "▄", "▅", "▆", "▇", "█"][eighths - 1]
     })
     .join("")
+}
+
+// What each column would hold if it lasted a whole step, so that a short one doesn't look like a
+// dip.
+fn Period.levels(self, energy: [Int]) -> List<Int> {
+  List.filled_by(energy.size, at => {
+    ms = min(@to - @from - at * @step, @step)
+    energy[at].mul_div(@step, ms, :up) else panic("a step is no longer than the trace")
+  })
 }
