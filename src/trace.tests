@@ -72,6 +72,18 @@ test "a quoted name may have commas and quotes" {
   expect loaded(`0,1,radio,"Maps, Inc.","a 2"" tile"`).tasks == [Task { app: 0, name: `a 2" tile` }]
 }
 
+test "spaces around a quoted cell are dropped too" {
+  expect loaded(`0, 1, radio, "Maps, Inc." , tile`).apps == ["Maps, Inc."]
+}
+
+test "the header's names lose the same spaces as other cells" {
+  expect read_trace("{header.trim()}\u{a0}\n0,1,radio,a\u{a0},t", powers()).apps == ["a"]
+}
+
+test "columns that are ignored may have the same name" {
+  expect read_trace("note,{header.trim()},Note\nx,0,1,radio,a,t,y", powers()).apps == ["a"]
+}
+
 test "a trace is refused only when its energy could overflow" {
   longest = Int.max_value() / 1000
   expect loaded("0,{longest},screen,a,a").length == longest
