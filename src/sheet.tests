@@ -1,0 +1,100 @@
+// Writes files in all the ways that NOTES.md allows, and checks what's read from them.
+import random
+import ./model { Draws, Requests }
+import ./power
+import ./trace
+
+const names = ["radio", "Maps, Inc.", `a 2" tile`, "Café ⌚", `"x"`, "Radio"]
+const spaces = ["", "", " ", "\t ", "\u{a0}"]
+const ignored_names = ["note", "Note", "", "pid"]
+
+fn pick(edit rng: random.Rng, choices: [Str]) -> Text { choices[rng.below(choices.size)] }
+
+fn written_cell(edit rng: random.Rng, value: Str) -> Text {
+  padded = "{pick(edit rng, spaces)}{value}{pick(edit rng, spaces)}"
+  if not value.has(',') and not value.has('"') and rng.below(2) == 0 { return padded }
+  blanks = ["", " ", "\t"]
+  "{pick(edit rng, blanks)}\"{padded.replace(`"`, `""`)}\"{pick(edit rng, blanks)}"
+}
+
+// `lines` has the number of each row's line.
+data File { text: Text, lines: List<Size> }
+
+fn written(edit rng: random.Rng, header: [Str], rows: [List<Text>]) -> File {
+  var order: List<Size> = List.filled_by(header.size + rng.below(4), at => at)
+  rng.shuffle(edit order)
+  titles: List<Text> =
+    header.map(title => if rng.below(2) == 0 { Text(title) } else { title.upper_ascii() })
+
+  var lines = List<Text>(), numbers = List<Size>()
+  for row in [titles] + rows {
+    while rng.below(4) == 0 { lines.push("") }
+    cells = order.map(at => {
+      value = if at < row.size { row[at] } else { pick(edit rng, ignored_names) }
+      written_cell(edit rng, value)
+    })
+
+    lines.push(cells.join(","))
+    numbers.push(lines.size)
+  }
+
+  ending = pick(edit rng, ["\n", "\r\n"])
+  File {
+    text: "{pick(edit rng, ["", "\u{feff}"])}{lines.join(ending)}{pick(edit rng, ["", ending])}",
+    lines: numbers[1..],
+  }
+}
+
+fn milliwatts(microwatts: Int) -> Text { "{microwatts / 1000}.{(microwatts % 1000).zero_pad(3)}" }
+
+const power_header = ["component", "idle_mw", "active_mw", "linger_mw", "linger_ms"]
+
+test "a power table is read rightly, however it's written" (draws: [Draws; 6], seed: Int) {
+  var rng = random.new(seed), rows = List<List<Text>>(), expected = power.PowerTable()
+  for at, name in names {
+    small = draws[at].power()
+    (idle, lingering, active) = (small.idle * 37, small.lingering * 37, small.active * 37)
+    linger_ms = small.linger_ms + 1
+    expected[name] = power.Power { idle, lingering, active, linger_ms }
+    rows.push([name, milliwatts(idle), milliwatts(active), milliwatts(lingering), "{linger_ms}"])
+  }
+
+  expect power.read_table(written(edit rng, power_header, rows).text) == expected
+}
+
+const trace_header = ["start_ms", "end_ms", "component", "app", "task"]
+
+test "and so is a trace" (requests: Requests, clock: u32, seed: Int) {
+  var rng = random.new(seed)
+  rows: List<List<Text>> = requests.map(request => {
+    start = Int(clock) * 1000 + request.start
+    [
+      "{start}",
+      "{start + request.length}",
+      names[request.component],
+      names[request.app + 1],
+      names[request.task + 3],
+    ]
+  })
+
+  file = written(edit rng, trace_header, rows)
+  draws = power.Power { idle: 1, lingering: 2, active: 3, linger_ms: 4 }
+  loaded = trace.read_trace(file.text, Map.of(names, name => (Text(name), draws)))
+
+  began = Int(clock) * 1000 + (requests.map(request => request.start).min() else 0)
+  var found = Map<Size, List<Text>>()
+  for component in loaded.components {
+    for wakeup in component.wakeups {
+      task = loaded.tasks[wakeup.task]
+      found[wakeup.line] = [
+        "{began + wakeup.start}",
+        "{began + wakeup.end}",
+        component.name,
+        loaded.apps[task.app],
+        task.name,
+      ]
+    }
+  }
+
+  expect found == Map.of_pairs(List.filled_by(rows.size, at => (file.lines[at], rows[at])))
+}
