@@ -28,8 +28,9 @@
 - A component's draws have to rise from idle to lingering to active, or removing a request could
   cost energy.
 - A trace is refused if its components, all active throughout, would draw more than 2^63 - 1 nJ.
-- Columns are found by name, in any order or case, and others are ignored. Spaces around a cell are
-  dropped. Otherwise the names of components, apps and tasks have to match exactly.
+- Columns are found by name, in any order or case, and others are ignored. One that's needed can't
+  be there twice. Spaces around a cell are dropped, as are plain spaces and tabs outside its quotes.
+  Otherwise the names of components, apps and tasks have to match exactly.
 - Each row is one line. A cell may be quoted, but can't hold a line break, even in a column that's
   ignored, since a stray quote would then swallow the rows below it. Empty lines are skipped.
 - When a stretch of time can't be split evenly, the odd nanojoules go to the wakeup that stays

@@ -17,6 +17,11 @@ pub type Row { pub readonly line: Size, names: [Text], cells: [Text] }
 
 const byte_order_mark = "\u{feff}"
 
+const csv_options = csv.Options {
+  leniency: csv.Leniency { trim_around_quotes: true },
+  max_row_bytes: Size.largest(),  // The whole file is in memory already.
+}
+
 pub spec fn lines_of(file: [u8]) -> [[u8]] {
   (file.strip_prefix(byte_order_mark) else file).line_list()
 }
@@ -28,25 +33,25 @@ pub spec fn is_row(lines: [[u8]], line: Int) -> Bool {
     and any above in 0..line - 1 { lines[above].size > 0 }
 }
 
-// The header has to name all of `columns`, in any order, and may name others too.
+// The header has to name each of `columns` once, in any order, and may name others too.
 pub fn Sheet.open(file: [u8], columns: [Str]) -> Sheet {
   from file
   claim if succeeds { result.lines == lines_of(file) }
 
   lines = (file.strip_prefix(byte_order_mark) else file).lines()
-  var sheet = Sheet { lines, reader: csv.line_reader(',') }
-  sheet.reader.max_row_bytes = Size.largest()  // The whole file is in memory already.
+  var sheet = Sheet { lines, reader: csv.line_reader_with(csv_options) }
   if sheet.lines.find_where(line => not line.is_empty()) is some(at) {
     sheet.go_to(at + 1)
-    sheet.names = sheet.reader.row.map(name => name.trim().lower_ascii())
+    sheet.names = sheet.reader.row.map(name => unicode.trim(name).lower_ascii())
   }
 
-  named = sheet.names.filter(name => not name.is_empty())
-  if Set.of(named).size < named.size { fail malformed(sheet.line, :duplicate_column) }
   for column in columns {
-    if not named.any(name => name == column) {
+    count = sheet.names.count(name => name == column)
+    if count == 0 {
       fail Mistake { line: sheet.line, message: "the header has no column called {column}" }
     }
+
+    if count > 1 { fail malformed(sheet.line, :duplicate_column) }
   }
 
   sheet

@@ -84,6 +84,20 @@ test "columns that are ignored may have the same name" {
   expect read_trace("note,{header.trim()},Note\nx,0,1,radio,a,t,y", powers()).apps == ["a"]
 }
 
+test "a column that's needed can't be there twice" {
+  expect read_trace("{header.trim()}, App", powers()) fails sheet.Mistake {
+    line: 1,
+    message: "two columns have the same name",
+  }
+}
+
+test "a stray quote after a space is refused on its own line too" {
+  expect mistake_in("0,10,radio,A, \"t\n20,30,radio,B,u\"")
+    == "2: a quote isn't closed on this line"
+  expect mistake_in("0,10,radio,A,{each(`a "b"`, `"a" b`, `"a" "b"`, `2" tile`)}")
+    .starts_with("2: ")
+}
+
 test "a trace is refused only when its energy could overflow" {
   longest = Int.max_value() / 1000
   expect loaded("0,{longest},screen,a,a").length == longest
