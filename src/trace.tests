@@ -106,6 +106,11 @@ test "a trace is refused only when its energy could overflow" {
     .starts_with("2: this makes")
 }
 
+test "a first line that's timed in the wrong unit is named, and not just the good line below it" {
+  rows = "17000000000000000,17000000000005000,radio,a,a\n1700000000000,1700000000005,radio,a,a"
+  expect mistake_in(rows).ends_with("from line 3 to line 2")
+}
+
 test "no request is dropped" (requests: List<(u8, u8, Bool)>) {
   rows = requests.map(((start, extra, is_radio)) => {
     "{start},{Int(start) + extra + 1},{if is_radio { "radio" } else { "screen" }},a,a\n"
