@@ -111,6 +111,31 @@ test "a first line that's timed in the wrong unit is named, and not just the goo
   expect mistake_in(rows).ends_with("from line 3 to line 2")
 }
 
+const good_clock: Int = 100_000_000_000_000_000
+
+test "a wrong line is named, wherever it is among good ones" (
+  first: u8,
+  others: List<u8>,
+  position: u8,
+) {
+  var rows = ([first] + others).map(ms => "{good_clock + ms},{good_clock + ms + 1},radio,a,a")
+  at = position % (rows.size + 1)
+  wrong = each(
+    "0,1,radio,a,a",
+    "{2 * good_clock},{2 * good_clock + 1},screen,a,a",
+    "0,{good_clock},radio,a,a",
+    "{good_clock},{Int.max_value()},radio,a,a",
+    "{good_clock},{good_clock},radio,a,a",
+    "{good_clock},{good_clock + 1},gps,a,a",
+    "{good_clock},{good_clock + 1},radio,a",
+    "{good_clock},{good_clock + 1},radio,a,\"a",
+  )
+
+  rows.insert(at, wrong)
+  message = "line {mistake_in(rows.join("\n"))} "
+  expect message.starts_with("line {at + 2}:") or message.contains("line {at + 2} ")
+}
+
 test "no request is dropped" (requests: List<(u8, u8, Bool)>) {
   rows = requests.map(((start, extra, is_radio)) => {
     "{start},{Int(start) + extra + 1},{if is_radio { "radio" } else { "screen" }},a,a\n"
