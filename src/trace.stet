@@ -48,7 +48,7 @@ pub fn read_trace(file: [u8], powers: PowerTable) -> Trace {
   var components = powers.map((name, draws) => Component { name, power: draws, wakeups: [] })
   positions = Map.of_pairs(List.filled_by(components.size, at => (components[at].name, at)))
   var apps = Map<Text, Size>(), tasks = Map<Task, Size>()
-  var began = Int.max_value(), ended = 0
+  var began = Int.max_value(), ended = 0, began_on = 0, ended_on = 0
   longest = longest_trace(powers)
 
   var rows = Sheet.open(file, columns)
@@ -76,9 +76,10 @@ pub fn read_trace(file: [u8], powers: PowerTable) -> Trace {
 
     name = row.name("component")
     at = positions.get(name) else fail row.mistake("{name} isn't in the power table")
-    asleep = end.checked_add(components[at].power.linger_ms) else fail too_long(row)
-    (began, ended) = (min(began, start), max(ended, asleep))
-    if ended - began > longest { fail too_long(row) }
+    asleep = end.checked_add(components[at].power.linger_ms) else fail row.mistake(too_long)
+    if start < began { (began, began_on) = (start, line) }
+    if asleep > ended { (ended, ended_on) = (asleep, line) }
+    if ended - began > longest { fail too_long_between(row, began_on, ended_on) }
 
     app = apps.get_or_insert(row.name("app"), apps.size)
     task = tasks.get_or_insert(Task { app, name: row.name("task") }, tasks.size)
@@ -156,8 +157,12 @@ fn longest_trace(powers: PowerTable) -> Int {
   Int(i128(Int.max_value()) / max(most_draw, 1))
 }
 
-fn too_long(row: sheet.Row) -> sheet.Mistake {
-  row.mistake("this makes the trace too long for its energy to be counted in 64 bits")
+const too_long = "this makes the trace too long for its energy to be counted in 64 bits"
+
+// The mistake may be at either end, so it names both.
+fn too_long_between(row: sheet.Row, began_on: Int, ended_on: Int) -> sheet.Mistake {
+  if began_on == ended_on { return row.mistake(too_long) }
+  row.mistake("{too_long}. It would run from line {began_on} to line {ended_on}")
 }
 
 fn Component.count_from(edit self, began: Int) {
