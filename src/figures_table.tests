@@ -179,14 +179,50 @@ fn Expected.verdict(self) -> Text {
   "Removing this row saves {percent(saving, @total)} of the total, which is {of_share} of its share."
 }
 
+fn Expected.is_awake(self, at: Size, ms: Int) -> Bool {
+  request = @requests[at]
+  0 <= ms - request.start < request.length + @draws[request.component].linger_ms
+}
+
+// Names each task that keeps the component awake in some millisecond that this request does.
+fn Expected.overlaps(self, own: Size) -> Text {
+  awake_ms = List.filled_by(model.long_enough, ms => ms).filter(ms => @is_awake(own, ms))
+  var names = List<Text>()
+  for at in @path[component_level - 1].members {
+    if at != own and awake_ms.any(ms => @is_awake(at, ms)) {
+      names.push_unique("app {@requests[at].app} › task {@requests[at].task}")
+    }
+  }
+
+  "Line {own + 2}. Overlaps {if names.is_empty() { "nothing" } else { names.join(", ") }}."
+}
+
+// A bar's length is rounded up to a whole cell, and its solid part to the nearest.
+fn Expected.check_bars(self, lines: [Text]) {
+  lengths = lines.map(each => each.count("■") + each.count("□"))
+  longest = lengths.max() else 0
+  largest_share = @rows.map(row => @share(row.members)).max() else 0
+  expect (longest == 0) == (largest_share == 0)
+  for at, row in @rows {
+    (share, saving) = (@share(row.members), @saving(row.members))
+    expect lengths[at] == if share == 0 { 0 } else { (share * longest).ceil_div(largest_share) }
+    expect 2 * (lines[at].count("■") * share - lengths[at] * saving).abs() <= share
+  }
+}
+
+fn drawn(edit session: ui.Session, edit app: App) -> Text {
+  session.render((edit provider) => with ui.View = edit provider { view.show(edit app) }).text()
+}
+
 // Returns the lines that have any words, with one space between them, and no bars or rules.
-fn drawn(edit session: ui.Session, edit app: App) -> List<Text> {
-  frame = session.render((edit provider) => with ui.View = edit provider { view.show(edit app) })
-  text = frame.text().replace("■", "").replace("□", "").replace("─", "")
+fn plain_lines(screen: Str) -> List<Text> {
+  text = screen.replace("■", "").replace("□", "").replace("─", "")
   text.lines().map(each => each.words().list().join(" ")).filter(each => not each.is_empty())
 }
 
-fn Expected.check(self, lines: [Text]) {
+fn Expected.check(self, screen: Str) {
+  @check_bars(screen.lines()[2..2 + @rows.size].map(each => Text(each)))
+  lines = plain_lines(screen)
   expect lines[0].starts_with("{@path.map(group => group.name).join(" › ")} trace of")
   below_heading = @row_lines() + @sum_lines()
   expect lines[2..2 + below_heading.size] == below_heading
@@ -195,6 +231,10 @@ fn Expected.check(self, lines: [Text]) {
     (share, saving) = (@share(members).with_commas(), @saving(members).with_commas())
     expect lines[3 + below_heading.size]
       == "On all components: share {share} nJ, saving {saving} nJ."
+  } else if @path.size == task_level {
+    // A long list is cut off at the edge of the screen.
+    (shown, whole) = (lines[3 + below_heading.size], @overlaps(@rows[@cursor].members[0]))
+    expect shown == whole or (whole.char_count() > 80 and whole.starts_with(shown.trim_suffix("…")))
   }
 }
 
@@ -217,6 +257,11 @@ test "the figures on the screen are the model's" (
   keys: Keys,
 ) {
   check_screens(draws, requests, keys)
+}
+
+test "and so are the details of each wakeup of a task" (draws: [Draws; 3], requests: Requests) {
+  crowded = requests.map(request => Request { ..request, component: 0, app: 0 })
+  check_screens(draws, crowded, List.filled(3, Key.open) + List.filled(6, Key.down))
 }
 
 test "and so they are on a crowded trace, at every level" {

@@ -158,6 +158,20 @@ test "a wakeup's details say who else kept the component awake" {
   expect lines_after("\r\r\r{down}").has("Line 6. Overlaps nothing.")
 }
 
+test "a wakeup that starts just as another's lingering ends doesn't overlap it" {
+  (start, overlaps) = each((509, "a › a."), (510, "nothing."))
+  state = example("{requests.lines()[0]}\n0,10,radio,a,a\n{start},520,radio,a,a")
+  expect frame_after("\r\r\r{each("", down)}", state: state).text().contains("Overlaps {overlaps}")
+}
+
+test "each lane of the timeline is beside its own title, above the times at its ends" {
+  // Chat's ping runs while Music and Mail are lingering, and lingers for 300 ms after them.
+  lines = frame_after("\r{down}{down}\r\r", (28, 24)).text().lines()
+  expect lines[19..22].map(line => line.trim_end())
+    == ["Everyone  ████▁▁█▁▁▁▁▁", "It alone        █▁▁▁▁▁", "Saved           █  ▁▁▁"]
+  expect lines_after("\r{down}{down}\r\r").has("0:00:03.600 0:00:05.400")
+}
+
 test "a name can't send codes to the terminal" {
   state = example("{requests.lines()[0]}\n0,1,gps,\"a\x1b[2J\x0b\u{85}b\",c")
   text = frame_after("\r\r", state: state).text()
