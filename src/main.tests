@@ -125,6 +125,14 @@ test "keys that arrive together do what they'd do one at a time" (presses: Press
   check_keys(presses)
 }
 
+test "the sample shows what the README says it does" {
+  use_sample()
+  screen = screen_after("\r \x1b[B\x1b[B\x1b[B \x1b[H").words().list().join(" ")
+  expect screen.contains("● Analytics 7 2,360,261,066 5.6% 0 ")
+  expect screen.contains("Removing this row saves 15.7% of the total")
+  expect screen.contains("Marked: saves 24.4%")
+}
+
 test "Ctrl-C isn't a success" {
   run_as_written()
   Stdin.after(1s, "\x03")

@@ -85,6 +85,11 @@ test "going back puts the cursor on the row that was open" {
   expect cursor_after("{down}{left}").starts_with("screen ")
 }
 
+test "→ opens a row as Enter does, and Backspace and Esc go back as ← does" {
+  expect lines_after("\x1b[C") == lines_after("\r")
+  expect lines_after("\r\r{each("\x7f", "\x1b")}") == lines_after("\r\r{left}")
+}
+
 test "a component that was never woken doesn't open" {
   expect cursor_after("{down}{down}\r").starts_with("gps ")
 }
@@ -126,6 +131,12 @@ test "s sorts by saving, then by name, then by share again" {
   expect names_after("\rsss") == ["Music", "Mail", "Chat"]
   expect lines_after("\rs")[1] == "App Count Share nJ % ▾ Saving nJ"
   expect cursor_after("\r{down}s").starts_with("Mail ")
+}
+
+test "names are sorted whatever their case" {
+  state = example("{requests.lines()[0]}\n0,1,gps,Zoo,a\n0,1,gps,mail,a\n0,1,gps,Chat,a")
+  lines = frame_after("\rss", state: state).text().lines()
+  expect lines[2..5].map(line => line.trim().cut(' ').0) == ["Chat", "mail", "Zoo"]
 }
 
 test "wakeups are sorted by time in place of name" {
@@ -181,6 +192,7 @@ test "a name can't send codes to the terminal" {
 test "? opens the help, which takes the keys until it's closed" {
   expect frame_after("?").text().contains("Mark this app or task on all components")
   expect lines_after("? s?") == lines_after("")
+  expect lines_after("\r?{each("\x1b", "\r")}") == lines_after("\r")
 }
 
 test "a narrow screen keeps every digit" {
