@@ -4,13 +4,22 @@
 - **How is a shared cost split?** The spec doesn't say. We split it evenly, moment by moment. The
   lingering draw is split among the wakeups that would each have kept the component awake at that
   moment, whether running or lingering. The rest of the active draw is split among those that are
-  running. This is the Shapley value, so starting first or finishing last costs nothing extra.
+  running. Apart from odd nanojoules, this is the Shapley value.
+- **Who should get the odd nanojoules?** When a stretch of time can't be split evenly, we give them
+  all to the wakeup that stays longest, or to the earliest of those that tie. That moves no app on
+  the sample's radio by more than 2 nJ. But they add up where many requests overlap and the draw is
+  small. If a 2.1 s request on the sample's heart sensor outlasts 2,000 of 100 ms that start 1 ms
+  apart, it's charged 198,866 nJ, which is 57% more than an exact split. Savings and totals aren't
+  affected. We could deal them out in turn instead, which needs a new meter and new proofs of shares.
 - **What is idle drain?** We take it as each component's idle draw over the whole trace, even while
   the component is awake. Wakeups pay only for what's drawn above that, so one that overlaps nothing
   saves exactly its share.
 - **When does a trace begin and end?** We begin it at its first request, and end it when the last
   component stops lingering. That period stays the same when a saving is worked out.
 - **Would the other requests move if one vanished?** We assume that they wouldn't.
+- **Do real traces have line breaks inside quoted cells?** CSV allows them, but we refuse the file,
+  even if the column is ignored, since a stray quote would then swallow the rows below it. We could
+  allow them, and accept that risk.
 
 ## Rules that must always hold
 1. The shares and the idle drain add up to exactly what the watch drew, in whole energy units.
@@ -26,16 +35,17 @@
 - A request holds its component up to but not including `end_ms`, so it lasts at least 1 ms. One
   with no length is refused.
 - A component's draws have to rise from idle to lingering to active, or removing a request could
-  cost energy.
+  cost energy. If `linger_ms` is 0, `linger_mw` isn't used, and may be any draw.
 - A trace is refused if its components, all active throughout, would draw more than 2^63 - 1 nJ.
+  The message names the lines at both ends, since either may be the wrong one.
 - Columns are found by name, in any order or case, and others are ignored. One that's needed can't
   be there twice. Spaces around a cell are dropped, as are plain spaces and tabs outside its quotes.
   Otherwise the names of components, apps and tasks have to match exactly.
-- Each row is one line. A cell may be quoted, but can't hold a line break, even in a column that's
-  ignored, since a stray quote would then swallow the rows below it. Empty lines are skipped.
-- When a stretch of time can't be split evenly, the odd nanojoules go to the wakeup that stays
-  longest, or to the earliest of those that tie. The order of the file's lines never matters.
+- Each row is one line, and a cell may be quoted. Empty lines are skipped, but one that has only
+  spaces or commas is refused.
+- The order of the file's lines never changes a share or a saving.
 - Marking a row that's partly marked marks the rest of it. Marks last until she clears them or quits.
 - Rows that tie are in order of their names, or for wakeups, their times.
 - The details pane needs 20 rows. On a narrow screen the bar, the count and the percentage go first.
+  A name that's too long for its column is cut off at its end.
 - Esc is always a key of its own. So on most terminals, Alt with a letter acts as Esc and that letter.

@@ -26,6 +26,15 @@ test "the odd nanojoule goes to the wakeup that stays longest" {
   expect shares_of(screen, [(0, 1), (0, 1), (0, 2)]) == [2, 2, 3 + 7]
 }
 
+// This is the example in NOTES.md's open question. An exact split would charge it 126,320.5 nJ.
+test "a long request collects the odd nanojoules of all the short ones that it outlasts" {
+  sensor = Power { idle: 20, lingering: 20, active: 4500, linger_ms: 0 }
+  long = Wakeup { start: 0, end: 2100, task: 0, line: 0 }
+  short = List.filled_by(2000, start => Wakeup { start, end: start + 100, task: 1, line: 0 })
+  component = Component { name: "heart sensor", power: sensor, wakeups: [long] + short }
+  expect by_wakeup(component, 2100)[0] == 198_866
+}
+
 // The Shapley value by its definition: what a wakeup adds to those before it, averaged over every
 // order in which they could have been added.
 fn fair_share(component: Component, at: Size) -> Int {
