@@ -39,12 +39,14 @@ idle. Leave the last two cells blank if it doesn't linger.
     radio,0.4,180,60,5000
     screen,0.9,55,,
 
-Requests that overlap split their cost evenly. NOTES.md has the details. A million requests load in
-about a second and 200 MB, and each key then takes under half a second.
+Requests that overlap split their cost evenly, apart from odd nanojoules. NOTES.md has the details.
+A million requests load in about a second and 200 MB, and each key then takes under half a second.
+If every one has an app or a task of its own, allow 400 MB and a second for a key.
 
 ## What's proved
 The proofs rest on three short definitions: what's drawn in each millisecond (src/drain.stet), how
-that's split (src/fair.stet), and which wakeups a row stands for (`is_in`, in src/breakdown.stet).
+that's split (src/fair.stet), and which wakeups a row stands for (`is_in` and `is_in_anywhere`, in
+src/breakdown.stet).
 
 Of any trace that loads:
 - Each line below the header that isn't empty becomes exactly one wakeup.
@@ -64,22 +66,25 @@ Of the figures that the table is given, whatever she has opened, sorted or marke
 - No saving is negative or larger than its share, and it's zero if other requests entirely cover
   those wakeups.
 - Each wakeup of a row is in exactly one of the rows inside it, and their shares add up to its own.
-- The rows together, the other wakeups and the idle drain make the total. None of them is found by
-  subtracting the rest.
+- The rows together, the other wakeups and the idle drain make the total.
 - Marking a row, here or on all components, marks just its wakeups, or unmarks them if they were all
   marked. Only marking and clearing change the marks. A row counts as unmarked, partly or wholly
   marked by how many of its wakeups are.
 
 ## What's only tested
 - That the definitions are the right ones. The draw is compared with a state machine, and the shares
-  with the Shapley value, for up to five requests whose costs divide evenly.
+  with the Shapley value, for up to five requests whose costs divide evenly. Where they don't, a
+  share can be well off that value, as NOTES.md shows.
 - The rest of reading: that a good file is accepted, that each cell gives the right time, name or
-  draw, and that a mistake is refused with its line.
+  draw, and that a mistake is refused with its line. Good files are generated, and so is the place
+  of a mistake in a trace.
 - All that's put on the screen, which key does what, the cursor and the order of the rows. On
-  generated traces and keys, the table's exact amounts, counts and percentages, its sums, and the
-  shares and savings in the details are read off the drawn screen and compared with a slow model.
-  Rounded amounts, the bars' lengths and the list of overlaps are checked only on fixed examples.
-- That the timeline adds up to its row's saving, and that the order of a file's lines changes no share.
+  generated traces and keys, the table's exact amounts, counts, percentages, bars and sums, and the
+  shares, savings and overlaps in the details are read off the drawn screen and compared with a slow
+  model. Rounding is tried on generated amounts.
+- That each column of the timeline has the model's energy, that a higher draw never has a lower
+  block, and that the timeline adds up to its row's saving.
+- That the order of a file's lines changes no share.
 
 ## What's checked as it runs
 Reading, working out savings, and the screen aren't proved free of panics, apart from making a bar.
