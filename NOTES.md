@@ -1,25 +1,7 @@
 # Notes
 
 ## Open questions about the spec
-- **How is a shared cost split?** The spec doesn't say. We split it evenly, moment by moment. The
-  lingering draw is split among the wakeups that would each have kept the component awake at that
-  moment, whether running or lingering. The rest of the active draw is split among those that are
-  running. Apart from odd nanojoules, this is the Shapley value.
-- **Who should get the odd nanojoules?** When a stretch of time can't be split evenly, we give them
-  all to the wakeup that stays longest, or to the earliest of those that tie. That moves no app on
-  the sample's radio by more than 2 nJ. But they add up where many requests overlap and the draw is
-  small. If a 2.1 s request on the sample's heart sensor outlasts 2,000 of 100 ms that start 1 ms
-  apart, it's charged 198,866 nJ, which is 57% more than an exact split. Savings and totals aren't
-  affected. We could deal them out in turn instead, which needs a new meter and new proofs of shares.
-- **What is idle drain?** We take it as each component's idle draw over the whole trace, even while
-  the component is awake. Wakeups pay only for what's drawn above that, so one that overlaps nothing
-  saves exactly its share.
-- **When does a trace begin and end?** We begin it at its first request, and end it when the last
-  component stops lingering. That period stays the same when a saving is worked out.
-- **Would the other requests move if one vanished?** We assume that they wouldn't.
-- **Do real traces have line breaks inside quoted cells?** CSV allows them, but we refuse the file,
-  even if the column is ignored, since a stray quote would then swallow the rows below it. We could
-  allow them, and accept that risk.
+None.
 
 ## Rules that must always hold
 1. The shares and the idle drain add up to exactly what the watch drew, in whole energy units.
@@ -31,6 +13,20 @@
 6. A file with a mistake is refused, with the line that's wrong. No request is silently dropped.
 
 ## Other rules
+- A shared cost is split evenly, moment by moment. The lingering draw is split among the wakeups that
+  would each have kept the component awake at that moment, whether running or lingering. The rest of
+  the active draw is split among those that are running. Apart from odd nanojoules, this is the
+  Shapley value.
+- When a stretch of time can't be split evenly, the odd nanojoules all go to the wakeup that stays
+  longest, or to the earliest of those that tie. That moves no app on the sample's radio by more than
+  2 nJ. But they add up where many requests overlap and the draw is small. If a 2.1 s request on the
+  sample's heart sensor outlasts 2,000 of 100 ms that start 1 ms apart, it's charged 198,866 nJ,
+  which is 57% more than an exact split. Savings and totals aren't affected.
+- Idle drain is each component's idle draw over the whole trace, even while the component is awake.
+  Wakeups pay only for what's drawn above that, so one that overlaps nothing saves exactly its share.
+- A trace begins at its first request, and ends when the last component stops lingering. That period
+  stays the same when a saving is worked out.
+- When a request vanishes, the others don't move.
 - Times are whole milliseconds and draws are whole microwatts, so the energy unit is the nanojoule.
 - A request holds its component up to but not including `end_ms`, so it lasts at least 1 ms. One
   with no length is refused.
@@ -43,6 +39,8 @@
   Otherwise the names of components, apps and tasks have to match exactly.
 - Each row is one line, and a cell may be quoted. Empty lines are skipped, but one that has only
   spaces or commas is refused.
+- A line break inside a quoted cell is refused, even if the column is ignored, since a stray quote
+  would otherwise swallow the rows below it.
 - The order of the file's lines never changes a share or a saving.
 - Marking a row that's partly marked marks the rest of it. Marks last until she clears them or quits.
 - Rows that tie are in order of their names, or for wakeups, their times.
