@@ -242,3 +242,41 @@ test "no keys break the screen, at any size" (
     expect state.explorer.rows.sum(row => row.figures.share) == state.explorer.subtotal.share
   }
 }
+
+const sample_powers: Str = embed "../sample/power.csv"
+
+const sync_steps = "*job*/com.google.android.apps.fitness/androidx.work.impl.background.SyncSteps"
+
+const android_requests = """
+  start_ms,end_ms,component,app,task
+  0,4000,radio,com.google.android.apps.fitness,{sync_steps}
+  1000,2000,radio,com.google.android.apps.maps,tiles
+  1500,2500,radio,com.google.android.apps.messaging,poll
+  20000,22000,radio,com.google.android.apps.fitness,*job*/com.google.android.apps.fitness/androidx.work.impl.background.SyncSleep
+  """
+
+fn android_lines(keys: Str, size: (Int, Int) = (80, 24)) -> List<Text> {
+  frame_after(keys, size, example(android_requests, sample_powers)).text().lines().map(plain)
+}
+
+test "long names that begin alike are told apart by their ends" {
+  expect android_lines("\r")[2..5].map(line => line.cut(' ').0)
+    == ["com.goo…d.apps.fitness", "com.goo…roid.apps.maps", "com.goo…apps.messaging"]
+  expect android_lines("\r\r")[2..4].map(line => line.cut(' ').0)
+    == ["*job*/c…ound.SyncSteps", "*job*/c…ound.SyncSleep"]
+}
+
+test "a long path loses its middle too" {
+  expect android_lines("\r\r\r")[0]
+    == "Watch › radio › com…ndroidx.work.impl.background.SyncSteps trace of 0:00:27.000"
+}
+
+test "a name's room is counted in columns, and its figures stay in line" {
+  apps = ["abcdefghijklmnopqrstuv", "abcdefghijklmnopqrstuvw", "一二三四五六七八九十甲乙丙丁戊"]
+  added = apps.map(app => "\n0,10,radio,{app},t").join("")
+  state = example(android_requests + added, sample_powers)
+  rows = frame_after("\r", state: state).text().lines()[2..8]
+  expect rows[3..].map(line => line.trim().cut(' ').0)
+    == ["abcdefghijklmnopqrstuv", "abcdefg…jklmnopqrstuvw", "一二三…九十甲乙丙丁戊"]
+  expect rows.map(line => tui.display_width(line.cut('%').0)) == List.filled(6, 53)
+}
