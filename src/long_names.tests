@@ -1,0 +1,123 @@
+// Draws generated names on screens of generated sizes. What's expected comes from the widths in the
+// table below, and never from the program's own way of measuring.
+import random
+import extra/term_ui as ui
+import ./ledger { Ledger }
+import ./power
+import ./trace
+import ./view { App }
+
+// One character as she sees it. A tab is drawn as spaces, up to the next multiple of 8 columns.
+table Glyph | written: Str | drawn: Str | width: Size {
+  capital   | "W"          | "W"        | 1
+  a         | "a"          | "a"        | 1
+  t         | "t"          | "t"        | 1
+  c         | "c"          | "c"        | 1
+  h         | "h"          | "h"        | 1
+  digit     | "7"          | "7"        | 1
+  slash     | "/"          | "/"        | 1
+  space     | " "          | " "        | 1
+  arrow     | "›"          | "›"        | 1
+  wide      | "漢"         | "漢"       | 2
+  accented  | "e\u{301}"   | "e\u{301}" | 1
+  flag      | "🇩🇪"         | "🇩🇪"       | 2
+  thumb     | "👍🏽"         | "👍🏽"       | 2
+  escape    | "\x1b"       | "?"        | 1
+  separator | "\u{2028}"   | "?"        | 1
+  tab       | "\t"         | " "        | 1
+}
+
+// Spaces around a cell are dropped, so a name begins and ends with something else. A generated list
+// would seldom be long enough.
+fn any_name(edit rng: random.Rng, longest: Size) -> List<Glyph> {
+  middle = List.filled_by(rng.below(longest), _ => Glyph.all[rng.below(Glyph.all.size)])
+  [Glyph.c] + middle + [Glyph.digit]
+}
+
+fn written(name: [Glyph]) -> Text { name.map(glyph => glyph.written).join("") }
+
+fn drawn(name: [Glyph]) -> Text { name.map(glyph => glyph.drawn).join("") }
+
+fn width(name: [Glyph]) -> Int { name.sum(glyph => glyph.width) }
+
+fn without_tabs(name: [Glyph]) -> List<Glyph> {
+  var glyphs = List<Glyph>()
+  for glyph in name {
+    glyphs += if glyph is :tab { List.filled(8 - width(glyphs) % 8, Glyph.space) } else { [glyph] }
+  }
+
+  glyphs
+}
+
+// What a column this wide should hold, with spaces to fill it.
+fn in_column(name: [Glyph], columns: Int) -> Text {
+  whole = without_tabs(name)
+  if width(whole) <= columns { return drawn(whole) + " ".repeat(columns - width(whole)) }
+
+  room = columns - 1
+  var start = copy whole, end = copy whole
+  while width(start) > room / 3 { start.remove(start.size - 1) }
+  while width(end) > room - room / 3 { end.remove(0) }
+  "{drawn(start)}…{drawn(end)}{" ".repeat(room - width(start) - width(end))}"
+}
+
+data Names { component: Text = "c", app: Text = "a", task: Text = "t" }
+
+// Each request is on the first one's component, and overlaps all the others.
+fn app_with(requests: [Names]) -> App {
+  powers = "component,idle_mw,active_mw,linger_mw,linger_ms\n{requests[0].component},1,900,,"
+  var text = "start_ms,end_ms,component,app,task\n"
+  for at, names in requests {
+    text.add("{at},{9000 - at},{requests[0].component},{names.app},{names.task}\n")
+  }
+
+  App.new(Ledger.new(trace.read_trace(text, power.read_table(powers))))
+}
+
+fn press(edit session: ui.Session, edit app: App, keys: Str) -> Text {
+  session.send_keys(keys, uses_alt: false)
+  session.render((edit provider) => with ui.View = edit provider { view.show(edit app) }).text()
+}
+
+fn line_after(keys: Str, names: Names, columns: Int, line: Size) -> Text {
+  var session = ui.Session.new((columns, 12)), app = app_with([names])
+  press(edit session, edit app, keys).lines()[line]
+}
+
+// Opening this many rows shows the row of the component, the app or the task that has the name.
+fn row_named(name: Str, depth: Size, columns: Int) -> Text {
+  names = [Names { component: name }, Names { app: name }, Names { task: name }][depth]
+  line_after("\r".repeat(depth), names, columns, 2)
+}
+
+// Beside these figures, a narrower screen has no column for names.
+type Columns = Int where 34 <= it <= 130
+
+test "a row's name is whole or loses its middle, and the figures stay as they are" (
+  seed: u32,
+  columns: Columns,
+) {
+  depth = each(0..3)
+
+  // A name that's far too long shows how wide the column is, and what follows it.
+  filled = row_named("x".repeat(500), depth, columns)
+  room = filled.count("x") + filled.count("…")
+  figures = filled.replace("x", "").replace("…", "")[2..]
+  expect figures.count("8,091,000,000") == 2
+
+  var rng = random.new(seed)
+  for _ in 0..6 {
+    name = any_name(edit rng, 40)
+    expect row_named(written(name), depth, columns) == "  {in_column(name, room)}{figures}"
+  }
+}
+
+test "and so does the path, as one text" (seed: u32, columns: Columns) {
+  var rng = random.new(seed)
+  (app, task) = (any_name(edit rng, 30), any_name(edit rng, 30))
+  step = [Glyph.space, :arrow, :space]
+  path = [Glyph.capital, :a, :t, :c, :h][..] + step + [Glyph.c] + step + app + step + task
+  length = "  trace of 0:00:09.000"
+  expect line_after("\r\r\r", Names { app: written(app), task: written(task) }, columns, 0)
+    == in_column(path, columns - length.size) + length
+}
