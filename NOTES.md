@@ -11,6 +11,7 @@ None.
 4. No saving is negative, or larger than the share beside it.
 5. When I open a row, the shares inside it add up to that row's share.
 6. A file with a mistake is refused, with the line that's wrong. No request is silently dropped.
+7. A long name never pushes a figure out of its column or costs it a digit.
 
 ## Other rules
 - A shared cost is split evenly, moment by moment. The lingering draw is split among the wakeups that
@@ -45,5 +46,9 @@ None.
 - Marking a row that's partly marked marks the rest of it. Marks last until she clears them or quits.
 - Rows that tie are in order of their names, or for wakeups, their times.
 - The details pane needs 20 rows. On a narrow screen the bar, the count and the percentage go first.
-  A name that's too long for its column is cut off at its end.
+- A name that's too wide for its column loses its middle to `…`, and so does the path, as one text.
+  Of the room beside the `…`, a third, rounded down, goes to the start and the rest to the end. Room
+  is counted in screen columns. A character is never split, even from its accents, so either part may
+  fall short.
+- A wakeup's time and length aren't a name, and are cut off at their end if they don't fit.
 - Esc is always a key of its own. So on most terminals, Alt with a letter acts as Esc and that letter.

@@ -23,6 +23,9 @@ and together they save 24.4%.
 | u | Switch between exact nanojoules and rounded amounts |
 | ? and q | Help and quit |
 
+A name that's too wide for its column loses its middle, as in `com.goo…d.apps.fitness`. So names that
+differ only in the middle may still look alike.
+
 ## The files
 Both are CSV, in UTF-8. The trace has a line for each request, in any order, timed in whole
 milliseconds by any one clock.

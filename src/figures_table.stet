@@ -38,7 +38,7 @@ pub fn show(edit state: Explorer, columns: Size) {
   line(layout, heading(state), muted)
   state.move_cursor(ui.list("rows", state.rows.size, state.cursor, at => {
     row = state.rows[at]
-    cells = cells_for(state, wording.name(state.accounts.trace, row.place), row.figures)
+    cells = cells_for(state, row_name(state, row.place, layout.name), row.figures)
     line(layout, Cells {
       ..cells,
       marking: state.marking(row),
@@ -87,6 +87,13 @@ fn heading(state: Explorer) -> Cells {
     percent: "%",
     saving: "{if state.order is :saving { "▾ " } else { "" }}Saving{unit}",
   }
+}
+
+// A wakeup's row has its time in place of a name. That's left to be cut at its end, since its start
+// is what tells it from the others.
+fn row_name(state: Explorer, place: Place, width: Size) -> Text {
+  name = wording.name(state.accounts.trace, place)
+  if place is :wakeup(_, _) { name } else { wording.shortened(name, width) }
 }
 
 fn share_cells(state: Explorer, name: Str, share: Int) -> Cells {

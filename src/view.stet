@@ -39,7 +39,7 @@ pub fn App.new(take accounts: Ledger) -> App {
 // This runs again after every key, so it acts only inside a handler.
 pub fn show(edit app: App) {
   ui.with_size((columns, rows) => {
-    title(app.explorer)
+    title(app.explorer, columns)
     figures_table.show(edit app.explorer, columns)
     if rows >= least_rows_for_details { app.details.show(app.explorer, columns) }
     ui.label(key_summary, style: muted)
@@ -50,10 +50,17 @@ pub fn show(edit app: App) {
   if app.shows_help { help(edit app) }
 }
 
-fn title(state: Explorer) {
-  ui.row(gap: 2, () => {
-    ui.label(wording.path(state.accounts.trace, state.place), style: strong, width: :fill)
-    ui.label("trace of {wording.clock(state.accounts.trace.length)}", style: muted)
+fn title(state: Explorer, columns: Size) {
+  gap = 2
+  length = "trace of {wording.clock(state.accounts.trace.length)}"
+  path = wording.path(state.accounts.trace, state.place)
+  ui.row(gap: gap, () => {
+    ui.label(
+      wording.shortened(path, max(columns - gap - length.size, 0)),
+      style: strong,
+      width: :fill,
+    )
+    ui.label(length, style: muted)
   })
 }
 

@@ -280,3 +280,8 @@ test "a name's room is counted in columns, and its figures stay in line" {
     == ["abcdefghijklmnopqrstuv", "abcdefg…jklmnopqrstuvw", "一二三…九十甲乙丙丁戊"]
   expect rows.map(line => tui.display_width(line.cut('%').0)) == List.filled(6, 53)
 }
+
+test "a wakeup's row keeps the whole of its start, though its length doesn't fit" {
+  state = example("{requests.lines()[0]}\n0,1234567,gps,a,a")
+  expect frame_after("\r\r\r", (50, 12), state).text().lines()[2].starts_with("  0:00:00.000 1")
+}

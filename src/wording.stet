@@ -1,4 +1,6 @@
 // How places, times and amounts are written.
+import unicode
+import extra/tui
 import ./breakdown { Place }
 import ./trace { Trace }
 
@@ -18,6 +20,58 @@ pub fn name(loaded: Trace, place: Place) -> Text {
 pub fn path(loaded: Trace, place: Place) -> Text {
   parent = place.parent(loaded) else return name(loaded, place)
   "{path(loaded, parent)} › {name(loaded, place)}"
+}
+
+// Text that's wider than `columns` loses its middle. Long names tend to begin alike, so the end
+// gets two thirds of the room.
+pub fn shortened(text: Str, columns: Size) -> Text {
+  if tui.display_width(text) <= columns { return text }
+  if columns == 0 { return "" }
+
+  spaced = without_tabs(text)
+  room = columns - 1
+  "{start_within(spaced, room / 3)}…{end_within(spaced, room - room / 3)}"
+}
+
+expect [0, 1, 2, 4, 5].map(n => shortened("abcde", n)) == ["", "…", "…e", "a…de", "abcde"]
+
+const tab_width = 8
+
+// A tab's width depends on what's before it, so it's settled before any of that is left out.
+fn without_tabs(text: Str) -> Text {
+  var spaced = "", padding = 0
+  for part in text.split('\t') {
+    spaced.add(" ".repeat(padding))
+    spaced.add(part)
+    padding = tab_width - tui.display_width(part) % tab_width
+  }
+
+  spaced
+}
+
+// These measure as the screen does. unicode.truncate gives no room to a control character, but it's
+// drawn as a question mark.
+fn start_within(text: Str, columns: Size) -> Str {
+  var end = 0, width = 0
+  for character in unicode.graphemes(text) {
+    width += tui.display_width(character)
+    if width > columns { break }
+    end += character.size
+  }
+
+  text[..end]
+}
+
+fn end_within(text: Str, columns: Size) -> Str {
+  var start = text.size, width = 0
+  while start > 0 {
+    previous = unicode.grapheme_start(text, start - 1)
+    width += tui.display_width(text[previous..start])
+    if width > columns { break }
+    start = previous
+  }
+
+  text[start..]
 }
 
 // A time since the trace began.
