@@ -285,3 +285,15 @@ test "a wakeup's row keeps the whole of its start, though its length doesn't fit
   state = example("{requests.lines()[0]}\n0,1234567,gps,a,a")
   expect frame_after("\r\r\r", (50, 12), state).text().lines()[2].starts_with("  0:00:00.000 1")
 }
+
+// The lines inside the box that i opens, without its scrollbar.
+fn box_in(lines: [Text]) -> List<Text> {
+  lines
+    .filter(line => line.starts_with("│"))
+    .map(line => { Text(line.replace("│", "").replace("┃", "").trim()) })
+}
+
+test "i shows a row's whole names, even where there's no room for the details" {
+  expect box_in(android_lines("\r\ri", (60, 12))).join("")
+    == "Component: radioApp: com.google.android.apps.fitnessTask: {sync_steps}"
+}
