@@ -121,3 +121,55 @@ test "and so does the path, as one text" (seed: u32, columns: Columns) {
   expect line_after("\r\r\r", Names { app: written(app), task: written(task) }, columns, 0)
     == in_column(path, columns - length.size) + length
 }
+
+// Rows may be broken anywhere, and a line separator in a name starts a new one.
+fn without_spaces(text: Str) -> Text { text.words().list().join("") }
+
+fn in_box(name: [Glyph]) -> Text { drawn(name.filter(glyph => glyph is not :separator)) }
+
+fn box_rows(screen: Str) -> List<Text> {
+  screen.lines()
+    .filter(line => line.starts_with("│"))
+    .map(line => { without_spaces(line.replace("│", "").replace("┃", "")) })
+}
+
+// Opens the box, and reads it to its end a row at a time, as she would. It has to have a scrollbar
+// just if there's more than she can see at first.
+fn read_box(edit session: ui.Session, edit app: App) -> Text {
+  first = press(edit session, edit app, "i")
+  last = press(edit session, edit app, "\x1b[F")
+  expect first.contains("┃") == (last != first)
+
+  var screen = press(edit session, edit app, "\x1b[H")
+  var rows = box_rows(screen)
+  while screen != last {
+    screen = press(edit session, edit app, "\x1b[B")
+    rows.push(box_rows(screen).last() else panic("the box has closed"))
+  }
+
+  rows.join("")
+}
+
+// The box's border and scrollbar take 5 columns and 2 rows.
+type BoxColumns = Int where 7 <= it <= 100
+type BoxRows = Int where 3 <= it <= 26
+
+test "any row's names can be read whole, on a screen of any size" (
+  seed: u32,
+  columns: BoxColumns,
+  rows: BoxRows,
+) {
+  var rng = random.new(seed)
+  [component, app_name, task] =
+    [0; 3].map(_ => any_name(edit rng, 120)) else panic("there are three")
+  var session = ui.Session.new((columns, rows))
+  var app =
+    app_with([Names { component: written(component), app: written(app_name), task: written(task) }])
+
+  var expected = ""
+  for (title, name) in [("Component", component), ("App", app_name), ("Task", task)] {
+    expected.add(without_spaces("{title}: {in_box(name)}"))
+    expect read_box(edit session, edit app) == expected
+    _ = press(edit session, edit app, "i\r")
+  }
+}
