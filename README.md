@@ -16,6 +16,7 @@ and together they save 24.4%.
 | ↑ ↓ PgUp PgDn Home End | Move |
 | → or Enter | Open the row |
 | ←, Backspace or Esc | Go back up |
+| i | Open a box with the row's whole names. The keys that move scroll it, and Esc, Enter or i closes it |
 | Space | Mark or unmark the row. Marks can be on any levels and components |
 | a | Mark or unmark this app or task on all components |
 | c | Clear the marks |
@@ -24,7 +25,8 @@ and together they save 24.4%.
 | ? and q | Help and quit |
 
 A name that's too wide for its column loses its middle, as in `com.goo…d.apps.fitness`. So names that
-differ only in the middle may still look alike.
+differ only in the middle may still look alike. Press `i` to read them whole. Its box needs a screen of
+at least 7 columns and 3 rows.
 
 ## The files
 Both are CSV, in UTF-8. The trace has a line for each request, in any order, timed in whole
@@ -100,6 +102,6 @@ Their arithmetic and indexes are checked as they run, so a slip there can't wrap
 | drain, fair | Define what a component draws and how that's split, for the proofs |
 | shares, savings, ledger | Work out shares, savings and totals |
 | breakdown, explorer | The tree of rows, the cursor and the marks |
-| view, figures_table, details, timeline, wording | The screen and its keys |
+| view, figures_table, details, names_box, timeline, wording | The screen and its keys |
 | proofs/ | Lemmas |
 | model.tests | The slow version that tests compare with |

@@ -134,7 +134,7 @@ fn box_rows(screen: Str) -> List<Text> {
 }
 
 // Opens the box, and reads it to its end a row at a time, as she would. It has to have a scrollbar
-// just if there's more than she can see at first.
+// just if there's more than she can see at first. Its last row mustn't look like an earlier one.
 fn read_box(edit session: ui.Session, edit app: App) -> Text {
   first = press(edit session, edit app, "i")
   last = press(edit session, edit app, "\x1b[F")
@@ -160,15 +160,14 @@ test "any row's names can be read whole, on a screen of any size" (
   rows: BoxRows,
 ) {
   var rng = random.new(seed)
-  [component, app_name, task] =
-    [0; 3].map(_ => any_name(edit rng, 120)) else panic("there are three")
+  names = List.filled_by(3, _ => any_name(edit rng, 120))
+  cells = List.filled_by(3, level => "{written(names[level])}{level}")
   var session = ui.Session.new((columns, rows))
-  var app =
-    app_with([Names { component: written(component), app: written(app_name), task: written(task) }])
+  var app = app_with([Names { component: cells[0], app: cells[1], task: cells[2] }])
 
   var expected = ""
-  for (title, name) in [("Component", component), ("App", app_name), ("Task", task)] {
-    expected.add(without_spaces("{title}: {in_box(name)}"))
+  for level, title in ["Component", "App", "Task"] {
+    expected.add(without_spaces("{title}: {in_box(names[level])}{level}"))
     expect read_box(edit session, edit app) == expected
     _ = press(edit session, edit app, "i\r")
   }

@@ -71,6 +71,7 @@ table Press       | code: Str | key: tui.Key {
   clear           | "c"       | :char('c')
   sort            | "s"       | :char('s')
   units           | "u"       | :char('u')
+  names           | "i"       | :char('i')
   help            | "?"       | :char('?')
   vt_up           | "\x1bOA"  | :up
   vt_down         | "\x1bOB"  | :down

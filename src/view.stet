@@ -4,14 +4,20 @@ import ./details
 import ./explorer { Explorer }
 import ./figures_table { muted, strong }
 import ./ledger { Ledger }
+import ./names_box { NamesBox }
 import ./wording
 
-pub type App { explorer: Explorer, details: details.Pane, shows_help: Bool = false }
+pub type App {
+  explorer: Explorer,
+  details: details.Pane,
+  shows_help: Bool = false,
+  names: NamesBox? = none,
+}
 
 // On a shorter screen, the table gets the details' room.
 const least_rows_for_details = 20
 
-const key_summary = "? help  q quit  → open  ← back  Space mark  a mark on all  s sort  u units"
+const key_summary = "? help  q quit  → open  ← back  Space mark  a on all  i names  s sort  u units"
 
 const help_text = """
   Share is a row's part of the energy. Wakeups that overlap split it evenly.
@@ -24,6 +30,7 @@ const help_text = """
   ↑ ↓ PgUp PgDn Home End  Move
   → or Enter              Open the row
   ←, Backspace or Esc     Go back up
+  i                       Show the row's whole names
   Space                   Mark the row, to see what marked rows save together
   a                       Mark this app or task on all components
   c                       Clear the marks
@@ -48,6 +55,12 @@ pub fn show(edit app: App) {
   handle_keys(edit app.explorer)
   if ui.is_pressed(:char('?')) { app.shows_help = true }
   if app.shows_help { help(edit app) }
+
+  if ui.is_pressed(:char('i')) and app.explorer.current() is some(row) {
+    app.names = NamesBox.new(app.explorer.accounts.trace, row.place)
+  }
+
+  names(edit app.names)
 }
 
 fn title(state: Explorer, columns: Size) {
@@ -88,6 +101,16 @@ fn help(edit app: App) {
       app.shows_help = false
     }
 
+    if ui.is_pressed(:char('q')) { ui.quit() }
+  })
+}
+
+// While a dialog is open, the keys outside it do nothing.
+fn names(edit open: NamesBox?) {
+  if open is none { return }
+  ui.dialog("names", "Names (Esc closes this)", width: :fill, () => {
+    if open is some(box) { box.show() }
+    if ui.is_pressed(:escape) or ui.is_pressed(:enter) or ui.is_pressed(:char('i')) { open = none }
     if ui.is_pressed(:char('q')) { ui.quit() }
   })
 }

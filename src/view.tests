@@ -297,3 +297,82 @@ test "i shows a row's whole names, even where there's no room for the details" {
   expect box_in(android_lines("\r\ri", (60, 12))).join("")
     == "Component: radioApp: com.google.android.apps.fitnessTask: {sync_steps}"
 }
+
+test "Esc, Enter or i closes the box and does nothing else, and the table's keys do nothing in it" {
+  ignored = each("", " s", "a", "c", "u", "?", "\t", "\x7f", "\x08", left, "\x1b[C", down, "\x1b[F")
+  before = "\r\r{each("", " ")}"
+  expect android_lines("{before}i{ignored}") == android_lines("{before}i")
+  expect android_lines("{before}i{ignored}{each("\x1b", "\r", "i")}", (60, 12))
+    == android_lines(before, (60, 12))
+}
+
+test "q quits from the box" {
+  var session = ui.Session.new((80, 24)), state = example()
+  session.send_keys("iq")
+  _ = render(edit session, edit state)
+  expect session.has_quit()
+}
+
+test "i does nothing where there's no row, or in the help" {
+  empty = example(requests.lines()[0], powers.lines()[0])
+  expect frame_after("iu", state: empty).text() == frame_after("u", state: empty).text()
+  expect lines_after("?i?") == lines_after("")
+}
+
+test "the box opens at its top, however it was left" {
+  expect android_lines("\r\ri\x1b[F", (30, 5)) != android_lines("\r\ri", (30, 5))
+  expect android_lines("\r\ri\x1b[F{each("i", "\r")}i", (30, 5)) == android_lines("\r\ri", (30, 5))
+}
+
+test "the help and the bottom line give the key i, and the line fits in 80 columns" {
+  expect lines_after("?").any(line => line.contains("i Show the row's whole names"))
+  expect lines_after("")[23]
+    == "? help q quit → open ← back Space mark a on all i names s sort u units"
+}
+
+// Every key but those that close the box or quit, and then the wheel and a click on the table.
+const keys_in_box = [
+  "\x1b[A",
+  down,
+  "\x1b[C",
+  left,
+  "\x1b[5~",
+  "\x1b[6~",
+  "\x1b[H",
+  "\x1b[F",
+  "\x7f",
+  "\t",
+  " ",
+  "a",
+  "c",
+  "s",
+  "u",
+  "?",
+  "\x1b[<64;9;3M",
+  "\x1b[<65;9;3M",
+  "\x1b[<0;9;3M",
+]
+
+test "whatever she presses in the box, the screen is as it was once it's closed" (
+  draws: [model.Draws; 3],
+  made: model.Requests,
+  before: List<u8>,
+  inside: List<u8>,
+  rows: u8,
+) {
+  var state = App.new(Ledger.new(model.trace_of(draws, made)))
+  var session = ui.Session.new((80, 3 + rows % 24))
+  for choice in before.first_items(12) {
+    session.send_keys(["\r", "\r", down, " ", "s"][choice % 5])
+  }
+
+  was = render(edit session, edit state).runs()
+  session.send_keys("i")
+  for choice in inside.first_items(12) {
+    session.send_keys(keys_in_box[choice % keys_in_box.size])
+    expect render(edit session, edit state).text().contains("Names (")
+  }
+
+  session.send_keys("\x1b")
+  expect render(edit session, edit state).runs() == was
+}
