@@ -376,3 +376,37 @@ test "whatever she presses in the box, the screen is as it was once it's closed"
   session.send_keys("\x1b")
   expect render(edit session, edit state).runs() == was
 }
+
+const to_maps_wakeup = "\r{down}\r\r"
+
+test "overlaps that don't fit in the details are counted" {
+  expect android_lines(to_maps_wakeup).has("Line 3. Overlaps 2 tasks: press i.")
+  expect android_lines(to_maps_wakeup, (200, 24)).has(
+    "Line 3. Overlaps com.google.android.apps.fitness › {sync_steps}, com.google.android.apps.messaging › poll."
+  )
+  expect android_lines("\r\r{down}\r").has("Line 5. Overlaps nothing.")
+}
+
+test "a wakeup's box has its line, and each task that overlaps it" {
+  expect box_in(android_lines("{to_maps_wakeup}i"))[3..].join("")
+    == "Line 3. Overlaps 2 tasks:• com.google.android.apps.fitness › {sync_steps}• com.google.android.apps.messaging › poll"
+  expect box_in(android_lines("\r\r{down}\ri")).last() == "Line 5. Overlaps nothing."
+}
+
+fn beside_a_hundred(keys: Str) -> List<Text> {
+  shorts = List.filled_by(100, at => "\n{at + 1},{at + 2},radio,Short,t{at + 1}").join("")
+  state = example("{requests.lines()[0]}\n0,1000,radio,Long,hold{shorts}", sample_powers)
+  frame_after("\rss\x1b[H\r\r{keys}", state: state).text().lines().map(plain)
+}
+
+test "a hundred overlaps are counted, and the box scrolls through them" {
+  expect beside_a_hundred("").has("Line 2. Overlaps 100 tasks: press i.")
+  top = box_in(beside_a_hundred("i"))
+  expect top.has("• Short › t1") and not top.has("• Short › t100")
+  expect box_in(beside_a_hundred("i\x1b[F")).has("• Short › t100")
+  expect box_in(beside_a_hundred("i\x1b[Fii")) == top
+
+  expect box_in(beside_a_hundred("i\x1b[6~")).has("• Short › t30")
+  expect box_in(beside_a_hundred("i{each("\x1b[6~\x1b[5~", "{down}\x1b[A", "\x1b[F\x1b[H")}"))
+    == top
+}
