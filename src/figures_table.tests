@@ -185,7 +185,7 @@ fn Expected.is_awake(self, at: Size, ms: Int) -> Bool {
 }
 
 // Names each task that keeps the component awake in some millisecond that this request does.
-fn Expected.overlaps(self, own: Size) -> Text {
+fn Expected.overlaps(self, own: Size) -> List<Text> {
   awake_ms = List.filled_by(model.long_enough, ms => ms).filter(ms => @is_awake(own, ms))
   var names = List<Text>()
   for at in @path[component_level - 1].members {
@@ -194,7 +194,31 @@ fn Expected.overlaps(self, own: Size) -> Text {
     }
   }
 
-  "Line {own + 2}. Overlaps {if names.is_empty() { "nothing" } else { names.join(", ") }}."
+  names
+}
+
+fn tasks(count: Int) -> Text {
+  if count == 1 { "1 task" } else { "{count} tasks" }
+}
+
+fn Expected.overlaps_in_details(self, own: Size) -> Text {
+  (opening, names) = ("Line {own + 2}. Overlaps", @overlaps(own))
+  if names.is_empty() { return "{opening} nothing." }
+  whole = "{opening} {names.join(", ")}."
+  if whole.char_count() <= 80 { whole } else { "{opening} {tasks(names.size)}: press i." }
+}
+
+fn Expected.box_lines(self) -> List<Text> {
+  row = @rows[@cursor]
+  var lines = List<Text>()
+  for level, group in (@path[1..] + [row]).first_items(3) {
+    lines.push("{["Component", "App", "Task"][level]}: {group.name}")
+  }
+
+  if @path.size != task_level { return lines }
+  (opening, names) = ("Line {row.members[0] + 2}. Overlaps", @overlaps(row.members[0]))
+  lines.push(if names.is_empty() { "{opening} nothing." } else { "{opening} {tasks(names.size)}:" })
+  lines + names.map(name => "• {name}")
 }
 
 // A bar's length is rounded up to a whole cell, and its solid part to the nearest.
@@ -232,10 +256,16 @@ fn Expected.check(self, screen: Str) {
     expect lines[3 + below_heading.size]
       == "On all components: share {share} nJ, saving {saving} nJ."
   } else if @path.size == task_level {
-    // A long list is cut off at the edge of the screen.
-    (shown, whole) = (lines[3 + below_heading.size], @overlaps(@rows[@cursor].members[0]))
-    expect shown == whole or (whole.char_count() > 80 and whole.starts_with(shown.trim_suffix("…")))
+    expect lines[3 + below_heading.size] == @overlaps_in_details(@rows[@cursor].members[0])
   }
+}
+
+// Opens the box and closes it again.
+fn Expected.check_box(self, edit session: ui.Session, edit app: App) {
+  session.send_keys("i")
+  inside = drawn(edit session, edit app).lines().filter(each => each.starts_with("│"))
+  expect plain_lines(inside.join("\n").replace("│", "")) == @box_lines()
+  session.send_keys("i")
 }
 
 fn check_screens(draws: [Draws; 3], requests: [Request], keys: [Key]) {
@@ -245,6 +275,7 @@ fn check_screens(draws: [Draws; 3], requests: [Request], keys: [Key]) {
   for key in keys {
     session.send_keys(key.code)
     expected.press(key)
+    expected.check_box(edit session, edit app)
     expected.check(drawn(edit session, edit app))
   }
 }

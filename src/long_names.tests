@@ -172,3 +172,46 @@ test "any row's names can be read whole, on a screen of any size" (
     _ = press(edit session, edit app, "i\r")
   }
 }
+
+type FewOthers = Int where 1 <= it <= 4
+
+// The first request is the longest, so its app, its task and its wakeup are each the top row. Each
+// of the other tasks overlaps it twice.
+fn at_overlapped_wakeup(edit session: ui.Session, others: [List<Glyph>]) -> App {
+  once = List.filled_by(others.size, at => Names { app: "b", task: "{written(others[at])}{at}" })
+  var app = app_with([Names {}] + once + once)
+  _ = press(edit session, edit app, "\rss\x1b[H\r\r")
+  app
+}
+
+test "the details name every overlap if they all fit, and otherwise count them" (
+  seed: u32,
+  count: FewOthers,
+) {
+  var rng = random.new(seed), session = ui.Session.new((80, 24))
+  others = List.filled_by(count, _ => any_name(edit rng, 40).filter(glyph => glyph is not :tab))
+  var app = at_overlapped_wakeup(edit session, others)
+
+  listed = List.filled_by(count, at => "b › {drawn(others[at])}{at}").join(", ")
+  needed = "Line 2. Overlaps .".size + others.sum(name => 5 + width(name)) + 2 * (count - 1)
+  counted = "Line 2. Overlaps {count} task{if count == 1 { "" } else { "s" }}: press i."
+  for columns in [needed + 1, needed, needed - 1].filter(each => each >= counted.size) {
+    session.resize((columns, 24))
+    expect press(edit session, edit app, "").lines()[18]
+      == if columns >= needed { "Line 2. Overlaps {listed}." } else { counted }
+  }
+}
+
+test "every task that overlaps a wakeup can be read whole, on a screen of any size" (
+  seed: u32,
+  count: FewOthers,
+  columns: BoxColumns,
+  rows: BoxRows,
+) {
+  var rng = random.new(seed), session = ui.Session.new((columns, rows))
+  others = List.filled_by(count, _ => any_name(edit rng, 120))
+  var app = at_overlapped_wakeup(edit session, others)
+
+  listed = List.filled_by(count, at => "• b › {in_box(others[at])}{at}").join("")
+  expect read_box(edit session, edit app).ends_with(without_spaces(":{listed}"))
+}
