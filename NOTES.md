@@ -12,7 +12,8 @@ None.
 5. When I open a row, the shares inside it add up to that row's share.
 6. A file with a mistake is refused, with the line that's wrong. No request is silently dropped.
 7. A long name never pushes a figure out of its column or costs it a digit.
-8. For any row, I can read the whole of its names, however long they are.
+8. For any row, I can read the whole of its names, however long they are, and for any wakeup, every
+   task that overlaps it.
 9. Opening, scrolling and closing the box of names never changes the marks, the cursor or a figure.
 
 ## Other rules
@@ -53,7 +54,10 @@ None.
   is counted in screen columns. A character is never split, even from its accents, so either part may
   fall short.
 - A wakeup's time and length aren't a name, and are cut off at their end if they don't fit.
+- A wakeup overlaps each task that keeps its component awake at the same time, if only by lingering.
+  That may be its own task. Each is listed once, in order of time. If they don't all fit on their line
+  in the details, it counts them instead, as in `Line 3. Overlaps 2 tasks: press i.`
 - The box that `i` opens has the row's component, app and task, as far as it has them, and a wakeup's
-  line. Names wrap there. It opens at its top, and has a scrollbar if there's more. While it's open,
-  `q` quits and the table's other keys do nothing. Where there's no row, `i` does nothing.
+  line and overlaps. Names wrap there. It opens at its top, and has a scrollbar if there's more. While
+  it's open, `q` quits and the table's other keys do nothing. Where there's no row, `i` does nothing.
 - Esc is always a key of its own. So on most terminals, Alt with a letter acts as Esc and that letter.

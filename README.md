@@ -16,7 +16,7 @@ and together they save 24.4%.
 | ↑ ↓ PgUp PgDn Home End | Move |
 | → or Enter | Open the row |
 | ←, Backspace or Esc | Go back up |
-| i | Open a box with the row's whole names. The keys that move scroll it, and Esc, Enter or i closes it |
+| i | Open a box with the row's whole names, and every task that overlaps a wakeup. The keys that move scroll it, and Esc, Enter or i closes it |
 | Space | Mark or unmark the row. Marks can be on any levels and components |
 | a | Mark or unmark this app or task on all components |
 | c | Clear the marks |
@@ -102,6 +102,6 @@ Their arithmetic and indexes are checked as they run, so a slip there can't wrap
 | drain, fair | Define what a component draws and how that's split, for the proofs |
 | shares, savings, ledger | Work out shares, savings and totals |
 | breakdown, explorer | The tree of rows, the cursor and the marks |
-| view, figures_table, details, names_box, timeline, wording | The screen and its keys |
+| view, figures_table, details, names_box, overlaps, timeline, wording | The screen and its keys |
 | proofs/ | Lemmas |
 | model.tests | The slow version that tests compare with |

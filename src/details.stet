@@ -5,9 +5,9 @@ import ./breakdown { Place, Row }
 import ./explorer { Explorer }
 import ./figures_table { muted, saved }
 import ./ledger { Ledger }
+import ./overlaps
 import ./power { Power }
 import ./timeline { Timeline }
-import ./trace { Trace }
 import ./wording { Units }
 
 // Working out the details takes a pass over the trace, and the view runs several times for each
@@ -23,12 +23,12 @@ pub fn Pane.new() -> Pane { Pane {} }
 
 pub fn Pane.show(edit self, state: Explorer, columns: Size) {
   row = state.current() else return
-  subject = Subject { place: row.place, units: state.units, columns: max(columns - label_width, 0) }
+  subject = Subject { place: row.place, units: state.units, columns }
   if @shown?.subject != subject {
     @shown = Details {
       subject,
-      facts: facts(state.accounts, row.place, state.units),
-      timeline: timeline.of_place(state.accounts.trace, row.place, subject.columns),
+      facts: facts(state.accounts, row.place, state.units, columns),
+      timeline: timeline.of_place(state.accounts.trace, row.place, max(columns - label_width, 0)),
     }
   }
 
@@ -56,7 +56,7 @@ fn verdict(accounts: Ledger, row: Row) -> Text {
   "Removing this row saves {wording.percent(figures.saving, accounts.total)} of the total, which is {of_share} of its share."
 }
 
-fn facts(accounts: Ledger, place: Place, units: Units) -> Text {
+fn facts(accounts: Ledger, place: Place, units: Units, columns: Size) -> Text {
   loaded = accounts.trace
   match place {
     :watch => panic("the watch is never a row")
@@ -66,14 +66,7 @@ fn facts(accounts: Ledger, place: Place, units: Units) -> Text {
       share = wording.energy_with_unit(figures.share, units)
       "On all components: share {share}, saving {wording.energy_with_unit(figures.saving, units)}."
     }
-    :wakeup(component, at) => {
-      line = loaded.components[component].wakeups[at].line
-      others = overlapping_tasks(loaded, component, at).map(task => {
-        "{loaded.apps[loaded.tasks[task].app]} › {loaded.tasks[task].name}"
-      })
-
-      "Line {line}. Overlaps {if others.is_empty() { "nothing" } else { others.join(", ") }}."
-    }
+    :wakeup(component, at) => overlaps.of_wakeup(loaded, component, at).on_one_line(loaded, columns)
   }
 }
 
@@ -81,21 +74,6 @@ fn draws(power: Power) -> Text {
   text = "It draws {wording.draw(power.idle)} idle and {wording.draw(power.active)} active"
   if power.linger_ms == 0 { return "{text}." }
   "{text}, then {wording.draw(power.lingering)} for {wording.duration(power.linger_ms)}."
-}
-
-// The tasks that keep the component awake at the same time as this wakeup, if only by lingering.
-fn overlapping_tasks(loaded: Trace, position: Size, at: Size) -> List<Size> {
-  component = loaded.components[position]
-  own = component.wakeups[at]
-  linger_ms = component.power.linger_ms
-  var tasks = Set<Size>()
-  for other_at, other in component.wakeups {
-    if other_at != at and other.start < own.end + linger_ms and own.start < other.end + linger_ms {
-      tasks.add(other.task)
-    }
-  }
-
-  tasks.keys()
 }
 
 fn show_timeline(line: Timeline) {

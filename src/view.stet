@@ -30,7 +30,7 @@ const help_text = """
   ↑ ↓ PgUp PgDn Home End  Move
   → or Enter              Open the row
   ←, Backspace or Esc     Go back up
-  i                       Show the row's whole names
+  i                       Show the row's whole names, and a wakeup's overlaps
   Space                   Mark the row, to see what marked rows save together
   a                       Mark this app or task on all components
   c                       Clear the marks
@@ -60,7 +60,7 @@ pub fn show(edit app: App) {
     app.names = NamesBox.new(app.explorer.accounts.trace, row.place)
   }
 
-  names(edit app.names)
+  if app.names is not none { names(edit app) }
 }
 
 fn title(state: Explorer, columns: Size) {
@@ -106,11 +106,13 @@ fn help(edit app: App) {
 }
 
 // While a dialog is open, the keys outside it do nothing.
-fn names(edit open: NamesBox?) {
-  if open is none { return }
+fn names(edit app: App) {
   ui.dialog("names", "Names (Esc closes this)", width: :fill, () => {
-    if open is some(box) { box.show() }
-    if ui.is_pressed(:escape) or ui.is_pressed(:enter) or ui.is_pressed(:char('i')) { open = none }
+    if app.names is some(box) { box.show(app.explorer.accounts.trace) }
+    if ui.is_pressed(:escape) or ui.is_pressed(:enter) or ui.is_pressed(:char('i')) {
+      app.names = none
+    }
+
     if ui.is_pressed(:char('q')) { ui.quit() }
   })
 }

@@ -46,7 +46,10 @@ fn steps() -> List<(Text, Text)> {
     ("\x7f\x7f\x1b[H\r", "Watch › radio › Nest"),
     // Only the outermost request reaches the first and last milliseconds.
     ("ss\x1b[H", "saving {(2 * 99_000).with_commas()} nJ"),
-    ("a\r", "Overlaps Nest › task 1, "),
+    ("a\r", "Overlaps 100,000 tasks: press i."),
+    ("i", "• Nest › task 1 "),
+    ("\x1b[F", "• Nest › task 99999 "),
+    ("i", "Overlaps 100,000 tasks: press i."),
     ("c", "Nothing is marked"),
   ]
 }
