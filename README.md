@@ -25,8 +25,8 @@ and together they save 24.4%.
 | ? and q | Help and quit |
 
 A name that's too wide for its column loses its middle, as in `com.goo…d.apps.fitness`. So names that
-differ only in the middle may still look alike. Press `i` to read them whole. Its box needs a screen of
-at least 7 columns and 3 rows.
+differ only in the middle may still look alike. Press `i` to read them whole. Its box needs a screen with
+3 rows, and 5 columns more than the name's widest character.
 
 ## The files
 Both are CSV, in UTF-8. The trace has a line for each request, in any order, timed in whole
@@ -86,7 +86,10 @@ Of the figures that the table is given, whatever she has opened, sorted or marke
 - All that's put on the screen, which key does what, the cursor and the order of the rows. On
   generated traces and keys, the table's exact amounts, counts, percentages, bars and sums, and the
   shares, savings and overlaps in the details are read off the drawn screen and compared with a slow
-  model. Rounding is tried on generated amounts.
+  model, and so is the box of names. Rounding is tried on generated amounts.
+- That a long name loses just its middle and moves no figure, that every name and overlap can be read
+  whole in the box, and that the box leaves the screen as it was. These are tried on generated names,
+  screen sizes and keys.
 - That each column of the timeline has the model's energy, that a higher draw never has a lower
   block, and that the timeline adds up to its row's saving.
 - That the order of a file's lines changes no share.
