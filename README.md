@@ -25,8 +25,8 @@ and together they save 24.4%.
 | ? and q | Help and quit |
 
 A name that's too wide for its column loses its middle, as in `com.goo…d.apps.fitness`. So names that
-differ only in the middle may still look alike. Press `i` to read them whole. Its box needs a screen with
-3 rows, and 5 columns more than the name's widest character.
+differ only in the middle may still look alike. Press `i` to read them whole. Its box needs a screen
+of at least 3 rows, and 5 columns more than the name's widest character.
 
 ## The files
 Both are CSV, in UTF-8. The trace has a line for each request, in any order, timed in whole

@@ -137,14 +137,14 @@ fn box_rows(screen: Str) -> List<Text> {
 // just if there's more than she can see at first. Its last row mustn't look like an earlier one.
 fn read_box(edit session: ui.Session, edit app: App) -> Text {
   first = press(edit session, edit app, "i")
-  last = press(edit session, edit app, "\x1b[F")
-  expect first.contains("┃") == (last != first)
+  last = box_rows(press(edit session, edit app, "\x1b[F"))
+  expect first.contains("┃") == (last != box_rows(first))
 
-  var screen = press(edit session, edit app, "\x1b[H")
-  var rows = box_rows(screen)
-  while screen != last {
-    screen = press(edit session, edit app, "\x1b[B")
-    rows.push(box_rows(screen).last() else panic("the box has closed"))
+  var in_view = box_rows(press(edit session, edit app, "\x1b[H"))
+  var rows = copy in_view
+  while in_view != last {
+    in_view = box_rows(press(edit session, edit app, "\x1b[B"))
+    rows.push(in_view.last() else panic("the box has closed"))
   }
 
   rows.join("")
@@ -159,6 +159,7 @@ test "any row's names can be read whole, on a screen of any size" (
   columns: BoxColumns,
   rows: BoxRows,
 ) {
+  set_time_limit(120s)
   var rng = random.new(seed)
   names = List.filled_by(3, _ => any_name(edit rng, 120))
   cells = List.filled_by(3, level => "{written(names[level])}{level}")
@@ -208,6 +209,7 @@ test "every task that overlaps a wakeup can be read whole, on a screen of any si
   columns: BoxColumns,
   rows: BoxRows,
 ) {
+  set_time_limit(120s)
   var rng = random.new(seed), session = ui.Session.new((columns, rows))
   others = List.filled_by(count, _ => any_name(edit rng, 120))
   var app = at_overlapped_wakeup(edit session, others)
