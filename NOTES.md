@@ -15,6 +15,11 @@ None.
 8. For any row, I can read the whole of its names, however long they are, and for any wakeup, every
    task that overlaps it.
 9. Opening, scrolling and closing the box of names never changes the marks, the cursor or a figure.
+10. A gain is exactly what I'd get if the trace had been recorded with those moves, idle drain aside.
+    It's never more than the saving beside it.
+11. Waiting loses no work. Every wakeup keeps its length, never starts earlier, and never starts more
+    than the wait later.
+12. Setting a wait never changes a mark, a share, a saving or the total.
 
 ## Other rules
 - A shared cost is split evenly, moment by moment. The lingering draw is split among the wakeups that
@@ -48,7 +53,8 @@ None.
 - The order of the file's lines never changes a share or a saving.
 - Marking a row that's partly marked marks the rest of it. Marks last until she clears them or quits.
 - Rows that tie are in order of their names, or for wakeups, their times.
-- The details pane needs 20 rows. On a narrow screen the bar, the count and the percentage go first.
+- The details pane needs 20 rows. On a narrow screen the bar, the count and the percentage go first,
+  and then the names. Share, Saving and Gain are kept, with their signs and every digit.
 - A name that's too wide for its column loses its middle to `…`, and so does the path, as one text.
   Of the room beside the `…`, a third, rounded down, goes to the start and the rest to the end. Room
   is counted in screen columns. A character is never split, even from its accents, so either part may
@@ -61,3 +67,14 @@ None.
   line and overlaps. Names wrap there. It opens at its top, and has a scrollbar if there's more. While
   it's open, `q` quits and the table's other keys do nothing. Where there's no row, `i` does nothing.
 - Esc is always a key of its own. So on most terminals, Alt with a letter acts as Esc and that letter.
+- The prompt that `w` opens takes digits with at most one point, as in `30`, `0.5` or `.5`. A sign, a
+  space or a fourth decimal is refused, even if that's a 0. What was refused stays there to be edited.
+  While the prompt is open, the table's keys do nothing, and nor does `q`.
+- The wait lasts until she changes it or quits. It's written in seconds, as in `wait 0.5 s`, and so is
+  the longest move in the details. Changing it keeps the cursor on its row, and the rows sorted.
+  Turning it off while they're sorted by gain sorts them by saving.
+- Each row waits as a group of its own, and "These rows together" and "Marked" each wait as one group.
+  A wakeup only counts as moved if its start changes, so the last of a batch doesn't.
+- A gain counts what's drawn past the trace's end, but the trace's length and idle drain stay the same.
+- While a wait is set, the box that `i` opens ends with each of the row's wakeups that moves, in order
+  of their recorded times.
