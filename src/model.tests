@@ -130,3 +130,31 @@ fn charge(edit paid: List<Int>, requests: [Request], here: [Size], microwatts: I
     bill += microwatts
   }
 }
+
+// Returns when each request would start if those at the positions in `group` waited, by the three
+// rules in README.md.
+pub fn starts_after_waiting(requests: [Request], group: [Size], wait: Int) -> List<Int> {
+  var starts: List<Int> = requests.map(request => request.start)
+  for component in 0..3 {
+    here = in_time_order(requests).filter(at => requests[at].component == component)
+    outside = here.filter(at => not group.has(at)).map(at => requests[at])
+    var rest = List<Size>()
+    for at in here.filter(each => group.has(each)) {
+      start = requests[at].start
+      if outside.any(other => 0 <= start - other.start < other.length) { continue }
+      if outside.first_where(other => 0 <= other.start - start <= wait) is some(joined) {
+        starts[at] = joined.start
+      } else {
+        rest.push(at)
+      }
+    }
+
+    while rest.first() is some(earliest) {
+      batch = rest.filter(at => requests[at].start - requests[earliest].start <= wait)
+      for at in batch { starts[at] = requests[batch[batch.size - 1]].start }
+      rest.retain(at => not batch.has(at))
+    }
+  }
+
+  starts
+}
