@@ -1,7 +1,8 @@
 // What it would save if a group of wakeups vanished.
 part proofs/savings
 
-import ./drain { held_ms, is_held, last_release, without }
+import ./drain { held_ms, is_held, without }
+import ./sweep { Sweep }
 import ./trace { Component, Wakeup }
 
 // `groups` puts each of the component's wakeups in one of `count` groups. Returns, for each group,
@@ -69,9 +70,6 @@ pub proof fn never_negative(component: Component, length: Int, groups: [Size], g
 }
 
 // Returns the milliseconds for which each group is the only one that holds a layer.
-//
-// It takes the wakeups in order of their starts. Of those so far, only two can matter to the next:
-// the one that lets go last, whose group is the `leader`, and the last from any other group.
 fn time_alone(
   wakeups: [Wakeup],
   extra_ms: Int,
@@ -88,42 +86,7 @@ fn time_alone(
         - held_ms(without(wakeups, groups, group), extra_ms, length)
   }
 
-  var alone = List.filled(count, 0)
-  var leader: Size = 0, leader_release = 0, others_release = 0
-  for at, wakeup in wakeups {
-    invariant alone.size == count and 0 <= others_release <= leader_release
-    invariant leader_release == last_release(wakeups[..at], extra_ms)
-    invariant every group in 0..count {
-      last_release(without(wakeups[..at], groups, group), extra_ms)
-        == if group == leader { others_release } else { leader_release }
-    }
-
-    // The answer is right for the wakeups so far.
-    invariant every group in 0..count {
-      alone[group]
-        == held_ms(wakeups[..at], extra_ms, length)
-          - held_ms(without(wakeups[..at], groups, group), extra_ms, length)
-    }
-
-    proof next_in_order(wakeups, at, extra_ms, length)
-    prove every group in 0..count {
-      is_next_without(wakeups, at, extra_ms, length, groups, group)
-    } by {
-      next_without(wakeups, at, extra_ms, length, groups, group)
-    }
-
-    own = groups[at]
-    release = wakeup.end + extra_ms
-    alone[own] += max(release - max(wakeup.start, leader_release), 0)
-    if own != leader {
-      // The leader isn't alone after all, for as long as this wakeup overlaps it.
-      alone[leader] -= max(min(release, leader_release) - max(wakeup.start, others_release), 0)
-      others_release = max(others_release, min(release, leader_release))
-      if release > leader_release { leader = own }
-    }
-
-    leader_release = max(leader_release, release)
-  }
-
-  alone
+  var holders = Sweep.new(wakeups, extra_ms, length, groups, count)
+  while holders.done < wakeups.size { holders.take_next() }
+  holders.alone
 }
