@@ -158,3 +158,24 @@ pub fn starts_after_waiting(requests: [Request], group: [Size], wait: Int) -> Li
 
   starts
 }
+
+// Records the trace again with those moves, and compares what's drawn over the same long period.
+pub fn gain(draws: [Draws; 3], requests: [Request], group: [Size], wait: Int) -> Int {
+  starts = starts_after_waiting(requests, group, wait)
+  var gained = 0
+  for component, own in draws {
+    var before = List<Request>(), after = List<Request>()
+    for at, request in requests {
+      if request.component == component {
+        before.push(request)
+        after.push(Request { ..request, start: starts[at] })
+      }
+    }
+
+    power = own.power()
+    gained += energy(power, component_of(power, before).wakeups, long_enough)
+    gained -= energy(power, component_of(power, after).wakeups, long_enough)
+  }
+
+  gained
+}

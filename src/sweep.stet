@@ -5,7 +5,7 @@ import ./drain { held_ms, last_release, without }
 import ./trace { Wakeup }
 
 // It has taken the first `done` wakeups. `alone` has the milliseconds for which each group is the
-// only one of those that holds the layer.
+// only one of those that holds the layer, and `held` has those for which any does.
 //
 // Of the wakeups so far, only two can matter to the next: the one that lets go last, whose group is
 // the `leader`, and the last from any other group.
@@ -16,6 +16,7 @@ pub type Sweep {
   pub readonly length: Int,
   pub readonly done: Size = 0,
   pub readonly alone: List<Int>,
+  held: Int = 0,
   leader: Size = 0,
   leader_release: Int = 0,
   others_release: Int = 0,
@@ -69,7 +70,9 @@ pub fn Sweep.take_next(edit self) {
   wakeup = @wakeups[@done]
   own = @groups[@done]
   release = wakeup.end + @extra_ms
-  @alone[own] += max(release - max(wakeup.start, @leader_release), 0)
+  added = max(release - max(wakeup.start, @leader_release), 0)
+  @held += added
+  @alone[own] += added
   if own != @leader {
     // The leader isn't alone after all, for as long as this wakeup overlaps it.
     @alone[@leader] -= max(min(release, @leader_release) - max(wakeup.start, @others_release), 0)
@@ -79,4 +82,11 @@ pub fn Sweep.take_next(edit self) {
 
   @leader_release = max(@leader_release, release)
   @done += 1
+}
+
+// Moves on to `ms`, and returns for how long before then wakeups outside the group hold the layer.
+pub fn Sweep.held_by_others(edit self, group: Size, ms: Int) -> Int {
+  while @done < @wakeups.size and @wakeups[@done].start <= ms { @take_next() }
+  release = if group == @leader { @others_release } else { @leader_release }
+  @held - @alone[group] - max(release - ms, 0)
 }
