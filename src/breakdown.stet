@@ -5,6 +5,7 @@ import ./drain
 import ./fair
 import ./ledger { Amounts, Choice, Figures, Ledger }
 import ./trace { Component, Trace, Wakeup }
+import ./waiting { Wait }
 
 // Each number is a position in one of the trace's lists. An app or a task stands for its wakeups on
 // that one component.
@@ -172,10 +173,10 @@ fn wakeups_on(loaded: Trace, places: [Place], component: Size) -> List<Bool> {
   })
 }
 
-pub fn figures_of(accounts: Ledger, place: Place) -> Figures {
+pub fn figures_of(accounts: Ledger, place: Place, wait: Wait) -> Figures {
   claim result.amounts() == of_place(accounts.trace, place)
 
-  accounts.together(place.wakeups(accounts.trace))
+  accounts.together(place.wakeups(accounts.trace), wait)
 }
 
 pub fn share_outside(accounts: Ledger, place: Place) -> Int {
@@ -192,7 +193,7 @@ fn Place.wakeups(self, loaded: Trace) -> Choice {
 }
 
 // Returns the places one level down. The watch has every component, even one that was never woken.
-pub fn rows_in(accounts: Ledger, place: Place) -> List<Row> {
+pub fn rows_in(accounts: Ledger, place: Place, wait: Wait) -> List<Row> {
   claim if place is :wakeup(_, _) {
     result.is_empty()
   } else {
@@ -200,27 +201,27 @@ pub fn rows_in(accounts: Ledger, place: Place) -> List<Row> {
   }
 
   match place {
-    :watch => component_rows(accounts)
+    :watch => component_rows(accounts, wait)
     :component(component) | :app(component, _) | :task(component, _) =>
-      split(accounts, place, component)
+      split(accounts, place, component, wait)
     :wakeup(_, _) => []
   }
 }
 
-fn component_rows(accounts: Ledger) -> List<Row> {
+fn component_rows(accounts: Ledger, wait: Wait) -> List<Row> {
   claim are_rows_of(result, accounts.trace, :watch)
 
-  rows = List.filled_by(accounts.trace.components.size, at => component_row(accounts, at))
+  rows = List.filled_by(accounts.trace.components.size, at => component_row(accounts, at, wait))
   proof components_make_the_watch(rows, accounts.trace)
   rows
 }
 
-fn component_row(accounts: Ledger, component: Size) -> Row {
+fn component_row(accounts: Ledger, component: Size, wait: Wait) -> Row {
   claim result.place == :component(component) and result.is_right(accounts.trace, :watch)
 
   one_group: List<Size> = List.filled(accounts.trace.components[component].wakeups.size, 0)
   proof place_is_group(accounts.trace, :component(component), component, one_group, 0)
-  Row { place: :component(component), figures: accounts.by_group(component, one_group, 1)[0] }
+  Row { place: :component(component), figures: accounts.by_group(component, one_group, 1, wait)[0] }
 }
 
 // The rows of a component, an app or a task are told apart by a key: the position of an app, a task
@@ -263,7 +264,7 @@ fn Place.keys(self, loaded: Trace, component: Size) -> List<Size> {
 }
 
 // Makes a row for each key that a wakeup of the place has.
-fn split(accounts: Ledger, place: Place, component: Size) -> List<Row> {
+fn split(accounts: Ledger, place: Place, component: Size, wait: Wait) -> List<Row> {
   require component < accounts.trace.components.size
   proved require place.component_position() == component and place is not :wakeup(_, _)
   claim are_rows_of(result, accounts.trace, place)
@@ -271,7 +272,7 @@ fn split(accounts: Ledger, place: Place, component: Size) -> List<Row> {
   // The wakeups outside the place get no row, but they still cover those inside it.
   outside = place.key_count(accounts.trace, component)
   keys = place.keys(accounts.trace, component)
-  by_key = accounts.by_group(component, keys, outside + 1)
+  by_key = accounts.by_group(component, keys, outside + 1, wait)
   var rows = List<Row>()
   for key, figures in by_key[..outside] {
     invariant every row in rows { row.is_right(accounts.trace, place) }

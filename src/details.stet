@@ -8,6 +8,7 @@ import ./ledger { Ledger }
 import ./overlaps
 import ./power { Power }
 import ./timeline { Timeline }
+import ./waiting
 import ./wording { Units }
 
 // Working out the details takes a pass over the trace, and the view runs several times for each
@@ -62,7 +63,8 @@ fn facts(accounts: Ledger, place: Place, units: Units, columns: Size) -> Text {
     :watch => panic("the watch is never a row")
     :component(at) => draws(loaded.components[at].power)
     :app(_, _) | :task(_, _) => {
-      figures = accounts.together(breakdown.wakeups_of(loaded, place.on_every_component(loaded)))
+      everywhere = breakdown.wakeups_of(loaded, place.on_every_component(loaded))
+      figures = accounts.together(everywhere, waiting.off)
       share = wording.energy_with_unit(figures.share, units)
       "On all components: share {share}, saving {wording.energy_with_unit(figures.saving, units)}."
     }

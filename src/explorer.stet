@@ -3,6 +3,7 @@ import unicode
 import ./breakdown { Place, Row, is_in }
 import ./ledger { Choice, Figures, Ledger }
 import ./trace { Trace }
+import ./waiting { Wait }
 import ./wording { Units }
 
 // `rows` are the places inside `place`, and `subtotal` has their figures when taken together.
@@ -16,6 +17,7 @@ pub type Explorer {
   pub readonly largest_share: Int,
   pub readonly cursor: Size = 0,
   pub readonly order: Order = :share,
+  pub readonly wait: Wait = waiting.off,
   pub units: Units = :exact,
   marks: Choice,
   pub readonly marked: Figures = Figures.zero(),
@@ -31,7 +33,7 @@ pub type Explorer {
   claim ledger.fits(@marks, @accounts.trace)
   claim @marked.amounts() == ledger.of_choice(@accounts.trace, @marks)
   claim are_counted(@marked_by_row, @accounts.trace, @marks, @place)
-  // Moving and sorting leave the marks alone.
+  // Moving, sorting and setting a wait leave the marks alone.
   claim every method except [toggle_mark, toggle_mark_everywhere, clear_marks, toggle, set_marks] {
     @marks == old @marks
   }
@@ -81,11 +83,11 @@ pub fn Explorer.new(take accounts: Ledger) -> Explorer {
   claim identical(result.accounts, accounts) and result.place == :watch
   claim every flags in result.marks { not flags.has(true) }
 
-  rows = breakdown.rows_in(accounts, :watch)
+  rows = breakdown.rows_in(accounts, :watch, waiting.off)
   marks = breakdown.wakeups_of(accounts.trace, [])
   proof breakdown.nothing_chosen(accounts.trace, marks)
   var explorer = Explorer {
-    subtotal: breakdown.figures_of(accounts, :watch),
+    subtotal: breakdown.figures_of(accounts, :watch, waiting.off),
     elsewhere: breakdown.share_outside(accounts, :watch),
     largest_share: largest_share_of(rows),
     rows,
@@ -132,6 +134,17 @@ pub fn Explorer.ascend(edit self) {
 pub fn Explorer.next_order(edit self) {
   row = @current()
   @order = @order.next
+  @sort_rows()
+  if row is some(kept) { @put_cursor_on(kept.place) }
+}
+
+// The cursor stays on its row.
+pub fn Explorer.set_wait(edit self, wait: Wait) {
+  row = @current()
+  @wait = wait
+  @marked = @accounts.together(@marks, wait)
+  @rows = breakdown.rows_in(@accounts, @place, wait)
+  @subtotal = breakdown.figures_of(@accounts, @place, wait)
   @sort_rows()
   if row is some(kept) { @put_cursor_on(kept.place) }
 }
@@ -219,7 +232,7 @@ fn Explorer.set_marks(edit self, take marks: Choice) {
   proved require ledger.fits(marks, @accounts.trace)
   claim @marks == marks
 
-  @marked = @accounts.together(marks)
+  @marked = @accounts.together(marks, @wait)
   @marked_by_row = count_marks(@accounts.trace, marks, @place)
   @marks = marks
 }
@@ -256,8 +269,8 @@ fn Explorer.go_to(edit self, place: Place) {
   claim @place == place and identical(@accounts, old @accounts)
 
   @place = place
-  @rows = breakdown.rows_in(@accounts, place)
-  @subtotal = breakdown.figures_of(@accounts, place)
+  @rows = breakdown.rows_in(@accounts, place, @wait)
+  @subtotal = breakdown.figures_of(@accounts, place, @wait)
   @elsewhere = breakdown.share_outside(@accounts, place)
   @largest_share = largest_share_of(@rows)
   @marked_by_row = count_marks(@accounts.trace, @marks, place)

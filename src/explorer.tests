@@ -1,7 +1,7 @@
 import ./model { Draws, Request, Requests }
 import ./trace { Trace }
 
-type Step = move(u8) | descend | ascend | mark | mark_everywhere | clear | sort
+type Step = move(u8) | descend | ascend | mark | mark_everywhere | clear | sort | wait(model.Start)
 
 // The positions in `requests` of those that a row stands for, going by the names that it shows.
 fn positions(loaded: Trace, requests: [Request], place: Place, is_everywhere: Bool) -> List<Size> {
@@ -21,13 +21,13 @@ fn positions(loaded: Trace, requests: [Request], place: Place, is_everywhere: Bo
   })
 }
 
-test "whatever she marks, its saving is that of a second run" (
+test "whatever she marks, its saving and gain are those of a second run" (
   draws: [Draws; 3],
   requests: Requests,
   steps: List<Step>,
 ) {
   loaded = model.trace_of(draws, requests)
-  var state = Explorer.new(Ledger.new(loaded)), marked = Set<Size>()
+  var state = Explorer.new(Ledger.new(loaded)), marked = Set<Size>(), wait = 0
   for step in steps.first_items(25) {
     if step is :mark | :mark_everywhere {
       own = positions(loaded, requests, state.rows[state.cursor].place, step is :mark_everywhere)
@@ -45,6 +45,10 @@ test "whatever she marks, its saving is that of a second run" (
       :mark => state.toggle_mark()
       :mark_everywhere => state.toggle_mark_everywhere()
       :sort => state.next_order()
+      :wait(ms) => {
+        state.set_wait(ms)
+        wait = ms
+      }
       :clear => {
         state.clear_marks()
         marked.clear()
@@ -54,6 +58,7 @@ test "whatever she marks, its saving is that of a second run" (
     rest = model.watch_energy(draws, requests, at => not marked.has(at))
     expect state.marked.saving == state.accounts.total - rest
       and state.marked.wakeups == marked.size
+    expect state.marked.gain == model.gain(draws, requests, marked.keys(), wait)
     for row in state.rows {
       own = positions(loaded, requests, row.place, false)
       count = own.count(at => marked.has(at))

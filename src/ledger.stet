@@ -1,9 +1,11 @@
 // The accounts of a whole trace. All energy is in nanojoules.
 import ./drain
 import ./fair
+import ./gains
 import ./savings
 import ./shares
 import ./trace { Component, Trace, Wakeup }
+import ./waiting { Wait }
 
 // `shares` has a list for each component, with the share of each of its wakeups.
 pub type Ledger {
@@ -28,12 +30,20 @@ pub spec fn are_fair(charged: [Int], component: Component, length: Int) -> Bool 
     and every at, share in charged { share == fair.share(component, length, at) }
 }
 
-// What a group of wakeups is charged, and what it would save if all of it vanished.
-pub type Figures { pub readonly wakeups: Int, pub readonly share: Int, pub readonly saving: Int }
+// What a group of wakeups is charged, what it would save if all of it vanished, and what it would
+// gain if all of it waited.
+pub type Figures {
+  pub readonly wakeups: Int,
+  pub readonly share: Int,
+  pub readonly saving: Int,
+  pub readonly gain: Int,
+}
   // No saving is negative, or larger than the share beside it.
   claim 0 <= @saving <= @share
+  // A gain may be negative, but it's never more than the saving beside it.
+  claim @gain <= @saving
 
-pub fn Figures.zero() -> Figures { Figures { wakeups: 0, share: 0, saving: 0 } }
+pub fn Figures.zero() -> Figures { Figures { wakeups: 0, share: 0, saving: 0, gain: 0 } }
 
 // Figures as a proof has them, with no limit on their size.
 pub spec data Amounts { wakeups: Int, share: Int, saving: Int }
@@ -137,7 +147,13 @@ pub fn Ledger.new(take loaded: Trace) -> Ledger {
 }
 
 // `groups` puts each of one component's wakeups in one of `count` groups.
-pub fn Ledger.by_group(self, component: Size, groups: [Size], count: Size) -> List<Figures> {
+pub fn Ledger.by_group(
+  self,
+  component: Size,
+  groups: [Size],
+  count: Size,
+  wait: Wait,
+) -> List<Figures> {
   require component < @trace.components.size, groups.size == @shares[component].size
   claim result.size == count
   claim every group in 0..count {
@@ -148,6 +164,7 @@ pub fn Ledger.by_group(self, component: Size, groups: [Size], count: Size) -> Li
 
   part = @trace.components[component]
   saved = savings.by_group(part, @trace.length, groups, count)
+  gained = gains.by_group(part, @trace.length, groups, saved, wait)
   var by_group = List.filled(count, Figures.zero())
   for at, share in @shares[component] {
     invariant by_group.sum(figures => figures.share) == @shares[component][..at].sum()
@@ -157,13 +174,14 @@ pub fn Ledger.by_group(self, component: Size, groups: [Size], count: Size) -> Li
     }
 
     proof fair.nobody_is_overcharged(part, @trace.length, at)
-    by_group[groups[at]].add(Figures { wakeups: 1, share, saving: 0 })
+    by_group[groups[at]].add(Figures { wakeups: 1, share, saving: 0, gain: 0 })
   }
 
   for group, edit figures in by_group {
     proof savings.never_negative(part, @trace.length, groups, group)
     proof fair.saving_is_within_share(part, @trace.length, groups, group)
     figures.saving = saved[group]
+    figures.gain = gained[group]
   }
 
   by_group
@@ -175,8 +193,8 @@ fn groups_of(is_chosen: [Bool]) -> List<Size> {
   is_chosen.map(flag => if flag { 1 } else { 0 })
 }
 
-// The figures for the chosen wakeups, with all of them gone at once.
-pub fn Ledger.together(self, choice: Choice) -> Figures {
+// The figures for the chosen wakeups, with all of them gone at once, or all waiting as one group.
+pub fn Ledger.together(self, choice: Choice, wait: Wait) -> Figures {
   require choice.size == @trace.components.size
   claim result.amounts() == of_choice(@trace, choice)
 
@@ -187,7 +205,7 @@ pub fn Ledger.together(self, choice: Choice) -> Figures {
     invariant sum.share == range_list(0, component).sum(at => of_chosen(@trace, choice, at).share)
     invariant sum.saving == range_list(0, component).sum(at => of_chosen(@trace, choice, at).saving)
 
-    sum.add(@by_group(component, groups_of(is_chosen), 2)[1])
+    sum.add(@by_group(component, groups_of(is_chosen), 2, wait)[1])
   }
 
   sum
@@ -230,10 +248,11 @@ fn Ledger.share_of_others_on(self, component: Size, is_chosen: [Bool]) -> Int {
   others
 }
 
-// Components don't affect each other, so figures from different ones can be added up. Savings on
-// the same component can't.
+// Components don't affect each other, so figures from different ones can be added up. Savings and
+// gains on the same component can't.
 pub fn Figures.add(edit self, other: Figures) {
   @wakeups += other.wakeups
   @share += other.share
   @saving += other.saving
+  @gain += other.gain
 }

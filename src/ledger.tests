@@ -15,10 +15,24 @@ test "any choice saves what a second run would" (
 ) {
   accounts = Ledger.new(model.trace_of(draws, requests))
   choice = accounts.trace.components.map(part => part.wakeups.map(one => flags[one.line - 2]))
-  figures = accounts.together(choice)
+  figures = accounts.together(choice, waiting.off)
   expect figures.saving == accounts.total - model.watch_energy(draws, requests, at => not flags[at])
   expect figures.saving <= figures.share
   expect figures.wakeups == flags[..requests.size].count(flag => flag)
+}
+
+test "any choice gains what a second run would, and keeps its share and saving" (
+  draws: [Draws; 3],
+  requests: Requests,
+  flags: [Bool; 14],
+  wait: model.Start,
+) {
+  accounts = Ledger.new(model.trace_of(draws, requests))
+  choice = accounts.trace.components.map(part => part.wakeups.map(one => flags[one.line - 2]))
+  figures = accounts.together(choice, wait)
+  group = model.in_time_order(requests).filter(at => flags[at])
+  expect figures.gain == model.gain(draws, requests, group, wait) and figures.gain <= figures.saving
+  expect Figures { ..figures, gain: 0 } == accounts.together(choice, waiting.off)
 }
 
 fn named_shares(take loaded: Trace) -> List<Text> {
@@ -46,5 +60,6 @@ test "the largest energy that a trace may have is counted exactly" {
   rows = "0,{end},radio,a,a\n1,{end - 1},radio,b,b\n{end - 1},{end},radio,c,c"
   accounts = Ledger.new(trace.read_trace("start_ms,end_ms,component,app,task\n{rows}", powers))
   expect accounts.total == end * 1_000_000 + 9 * 500_000
-  expect accounts.together([[true, true, true]]).saving == accounts.total - accounts.idle
+  expect accounts.together([[true, true, true]], waiting.off).saving
+    == accounts.total - accounts.idle
 }

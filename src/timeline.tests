@@ -1,6 +1,7 @@
 import ./ledger { Ledger }
 import ./model { Draws, Requests }
 import ./power
+import ./waiting
 
 test "a close-up shows the wakeup, its lingering and what others cover" {
   powers = power.read_table("component,idle_mw,active_mw,linger_mw,linger_ms\nradio,0,8,2,2")
@@ -24,7 +25,7 @@ test "a steady draw is level to the end, though the last column is shorter" {
 }
 
 fn check_rows_in(accounts: Ledger, place: Place, columns: Size) {
-  for row in breakdown.rows_in(accounts, place) {
+  for row in breakdown.rows_in(accounts, place, waiting.off) {
     line = of_place(accounts.trace, row.place, columns)
     expect line.saved.sum() == row.figures.saving and line.alone.sum() >= row.figures.share
     expect line.blocks(line.saved).char_count() <= max(columns, 1)
