@@ -15,6 +15,7 @@ pub type Explorer {
   pub readonly subtotal: Figures,
   pub readonly elsewhere: Int,
   pub readonly largest_share: Int,
+  pub readonly lowest_gain: Int = 0,
   pub readonly cursor: Size = 0,
   pub readonly order: Order = :share,
   pub readonly wait: Wait = waiting.off,
@@ -69,10 +70,11 @@ spec fn is_toggled(before: Choice, after: Choice, is_chosen: fn(Int, Int) -> Boo
   }
 }
 
-// Shares and savings go from the largest down. A wakeup's name is its time.
+// Shares, savings and gains go from the largest down. A wakeup's name is its time.
 pub table Order | next: Order {
   share         | :saving
-  saving        | :name
+  saving        | :gain
+  gain          | :name
   name          | :share
 }
 
@@ -134,6 +136,7 @@ pub fn Explorer.ascend(edit self) {
 pub fn Explorer.next_order(edit self) {
   row = @current()
   @order = @order.next
+  if @order is :gain and @wait == waiting.off { @order = @order.next }
   @sort_rows()
   if row is some(kept) { @put_cursor_on(kept.place) }
 }
@@ -142,9 +145,11 @@ pub fn Explorer.next_order(edit self) {
 pub fn Explorer.set_wait(edit self, wait: Wait) {
   row = @current()
   @wait = wait
+  if @order is :gain and wait == waiting.off { @order = :saving }
   @marked = @accounts.together(@marks, wait)
   @rows = breakdown.rows_in(@accounts, @place, wait)
   @subtotal = breakdown.figures_of(@accounts, @place, wait)
+  @lowest_gain = lowest_gain_of(@rows)
   @sort_rows()
   if row is some(kept) { @put_cursor_on(kept.place) }
 }
@@ -273,6 +278,7 @@ fn Explorer.go_to(edit self, place: Place) {
   @subtotal = breakdown.figures_of(@accounts, place, @wait)
   @elsewhere = breakdown.share_outside(@accounts, place)
   @largest_share = largest_share_of(@rows)
+  @lowest_gain = lowest_gain_of(@rows)
   @marked_by_row = count_marks(@accounts.trace, @marks, place)
   @cursor = 0
   @sort_rows()
@@ -283,6 +289,8 @@ fn largest_share_of(rows: [Row]) -> Int {
 
   rows.map(row => row.figures.share).max() else 0
 }
+
+fn lowest_gain_of(rows: [Row]) -> Int { rows.min_by(row => row.figures.gain)?.figures.gain else 0 }
 
 fn Explorer.sort_rows(edit self) { sort(edit @rows, @accounts.trace, @place, @order) }
 
@@ -306,6 +314,7 @@ fn sort(edit rows: List<Row>, loaded: Trace, place: Place, order: Order) {
   match order {
     :share => rows.sort_by_int(row => -row.figures.share)
     :saving => rows.sort_by_int(row => -row.figures.saving)
+    :gain => rows.sort_by_int(row => -row.figures.gain)
     :name => {}
   }
 }

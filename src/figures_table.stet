@@ -1,9 +1,10 @@
-// The table of shares and savings, with the sums below it.
+// The table of shares, savings and gains, with the sums below it.
 import extra/term_ui as ui
 import extra/tui { Run, Style }
 import ./breakdown { Place }
 import ./explorer { Explorer, Marking }
 import ./ledger { Figures }
+import ./waiting
 import ./wording
 
 pub const muted = Style { dim: true }
@@ -11,7 +12,7 @@ pub const strong = Style { bold: true }
 pub const saved = Style { color: :green }
 
 // The columns' widths. One that's 0 is left out.
-data Layout { name: Size, wakeups: Size, energy: Size, percent: Size, bar: Size }
+data Layout { name: Size, wakeups: Size, energy: Size, percent: Size, gain: Size, bar: Size }
 
 // The text of one line.
 data Cells {
@@ -21,6 +22,7 @@ data Cells {
   share: Text,
   percent: Text,
   saving: Text = "",
+  gain: Text = "",
   bar: List<Run> = [],
 }
 
@@ -29,7 +31,9 @@ const mark_style = Style { color: :yellow, bold: true }
 const mark_width = 2
 const gap = 2
 const least_name_width = 20
-const least_energy_width = 11
+const scrollbar = 1
+const heading_width = 11
+const rounded_width = 9  // as in 999.99 mJ
 const least_bar_width = 6
 const widest_bar = 40
 
@@ -50,18 +54,36 @@ pub fn show(edit state: Explorer, columns: Size) {
   sums(state, layout)
 }
 
-// On a narrow screen the lesser columns go first, so that shares and savings keep every digit.
+// On a narrow screen the lesser columns go first, so that shares, savings and gains keep every
+// digit.
 fn layout_for(state: Explorer, columns: Size) -> Layout {
   claim result.bar <= widest_bar
 
-  energy = max(wording.energy(state.accounts.total, state.units).size, least_energy_width)
-  scrollbar = 1
+  energy = energy_width(state, columns)
   var spare = columns - mark_width - scrollbar - least_name_width - 2 * (energy + gap)
+  gain = gain_width(state, energy)
+  if gain > 0 { spare -= gain + gap }
   percent = reserve(edit spare, "100.0%".size)
   largest_count = max(state.subtotal.wakeups, state.marked.wakeups)
   wakeups = reserve(edit spare, max(largest_count.with_commas().size, "Count".size))
   bar = reserve(edit spare, (spare * 2 / 3).clamp(least_bar_width, widest_bar))
-  Layout { name: max(least_name_width + spare, 0), wakeups, energy, percent, bar }
+  Layout { name: max(least_name_width + spare, 0), wakeups, energy, percent, gain, bar }
+}
+
+// The headings are cut off if that's what it takes to keep the gains.
+fn energy_width(state: Explorer, columns: Size) -> Size {
+  is_cramped =
+    state.wait != waiting.off and columns < mark_width + scrollbar + 3 * (heading_width + gap)
+  least = if is_cramped { rounded_width } else { heading_width }
+  max(wording.energy(state.accounts.total, state.units).size, least)
+}
+
+// No gain is above the total, so only a negative one can need more room than the other amounts.
+fn gain_width(state: Explorer, energy: Size) -> Size {
+  if state.wait == waiting.off { return 0 }
+  if state.units is :rounded { return max("-".size + rounded_width, energy) }
+  lowest = min(state.lowest_gain, min(state.subtotal.gain, state.marked.gain))
+  max(wording.energy(lowest, state.units).size, energy)
 }
 
 // Returns `width` if there's room for one more column that wide, and otherwise 0.
@@ -86,6 +108,7 @@ fn heading(state: Explorer) -> Cells {
     share: "{if state.order is :share { "▾ " } else { "" }}Share{unit}",
     percent: "%",
     saving: "{if state.order is :saving { "▾ " } else { "" }}Saving{unit}",
+    gain: "{if state.order is :gain { "▾ " } else { "" }}Gain{unit}",
   }
 }
 
@@ -109,6 +132,7 @@ fn cells_for(state: Explorer, name: Str, figures: Figures) -> Cells {
     ..share_cells(state, name, figures.share),
     wakeups: figures.wakeups.with_commas(),
     saving: wording.energy(figures.saving, state.units),
+    gain: wording.energy(figures.gain, state.units),
   }
 }
 
@@ -157,6 +181,7 @@ fn line(layout: Layout, cells: Cells, style: Style = Style {}) {
     number(cells.share, layout.energy, style)
     number(cells.percent, layout.percent, style)
     number(cells.saving, layout.energy, style)
+    number(cells.gain, layout.gain, style)
     if layout.bar > 0 {
       ui.styled_text(cells.bar, wraps: false, width: :fixed(layout.bar))
     }

@@ -15,6 +15,9 @@ table Key         | code: Str {
   mark_everywhere | "a"
   clear           | "c"
   sort            | "s"
+  short_wait      | "w0.004\r"
+  long_wait       | "w0.015\r"
+  no_wait         | "w\r"
 }
 
 // `members` are positions in the list of requests.
@@ -29,7 +32,8 @@ type Expected {
   path: List<Group>,
   rows: List<Group> = [],
   cursor: Int = 0,
-  sorts: Int = 0,
+  order: Text = "share",
+  wait: Int = 0,
   marked: List<Size> = [],
 }
 
@@ -57,6 +61,8 @@ fn Expected.saving(self, members: [Size]) -> Int {
   @total - model.watch_energy(@draws, @requests, at => not members.has(at))
 }
 
+fn Expected.gain(self, members: [Size]) -> Int { model.gain(@draws, @requests, members, @wait) }
+
 fn Expected.inside(self) -> [Size] { @path[@path.size - 1].members }
 
 fn Expected.name_of(self, at: Size) -> Text {
@@ -83,8 +89,9 @@ fn Expected.list_rows(edit self) {
   }
 
   if @path.size != task_level { rows.sort_by(row => row.name[..]) }
-  if @sorts % 3 == 0 { rows.sort_by(row => -@share(row.members)) }
-  if @sorts % 3 == 1 { rows.sort_by(row => -@saving(row.members)) }
+  if @order == "share" { rows.sort_by(row => -@share(row.members)) }
+  if @order == "saving" { rows.sort_by(row => -@saving(row.members)) }
+  if @order == "gain" { rows.sort_by(row => -@gain(row.members)) }
   @rows = rows
   @cursor = 0
 }
@@ -127,7 +134,13 @@ fn Expected.press(edit self, key: Key) {
     :mark_everywhere => @toggle(@everywhere() else row.members)
     :clear => @marked.clear()
     :sort => {
-      @sorts += 1
+      orders = ["share", "saving", "gain", "name"].filter(each => each != "gain" or @wait > 0)
+      @order = orders[(1 + (orders.find(@order) else panic("it's an order"))) % orders.size]
+      @list_rows_around(row)
+    }
+    :short_wait | :long_wait | :no_wait => {
+      @wait = if key is :short_wait { 4 } else if key is :long_wait { 15 } else { 0 }
+      if @wait == 0 and @order == "gain" { @order = "saving" }
       @list_rows_around(row)
     }
   }
@@ -144,7 +157,8 @@ fn percent(part: Int, whole: Int) -> Text {
 fn Expected.amount(self, share: Int) -> Text { "{share.with_commas()} {percent(share, @total)}" }
 
 fn Expected.figures(self, members: [Size]) -> Text {
-  "{members.size} {@amount(@share(members))} {@saving(members).with_commas()}"
+  gain = if @wait > 0 { " {@gain(members).with_commas()}" } else { "" }
+  "{members.size} {@amount(@share(members))} {@saving(members).with_commas()}{gain}"
 }
 
 fn Expected.row_lines(self) -> List<Text> {
@@ -201,11 +215,16 @@ fn tasks(count: Int) -> Text {
   if count == 1 { "1 task" } else { "{count} tasks" }
 }
 
+// The column of gains takes 13 more, which leaves room for the counts and the bars.
+fn Expected.columns(self) -> Int {
+  if @wait > 0 { 93 } else { 80 }
+}
+
 fn Expected.overlaps_in_details(self, own: Size) -> Text {
   (opening, names) = ("Line {own + 2}. Overlaps", @overlaps(own))
   if names.is_empty() { return "{opening} nothing." }
   whole = "{opening} {names.join(", ")}."
-  if whole.char_count() <= 80 { whole } else { "{opening} {tasks(names.size)}: press i." }
+  if whole.char_count() <= @columns() { whole } else { "{opening} {tasks(names.size)}: press i." }
 }
 
 fn Expected.box_lines(self) -> List<Text> {
@@ -247,7 +266,8 @@ fn plain_lines(screen: Str) -> List<Text> {
 fn Expected.check(self, screen: Str) {
   @check_bars(screen.lines()[2..2 + @rows.size].map(each => Text(each)))
   lines = plain_lines(screen)
-  expect lines[0].starts_with("{@path.map(group => group.name).join(" › ")} trace of")
+  wait = if @wait > 0 { " wait 0.{@wait.zero_pad(3)} s" } else { "" }
+  expect lines[0].starts_with("{@path.map(group => group.name).join(" › ")}{wait} trace of")
   below_heading = @row_lines() + @sum_lines()
   expect lines[2..2 + below_heading.size] == below_heading
   expect lines[2 + below_heading.size].starts_with(@verdict())
@@ -275,6 +295,7 @@ fn check_screens(draws: [Draws; 3], requests: [Request], keys: [Key]) {
   for key in keys {
     session.send_keys(key.code)
     expected.press(key)
+    session.resize((expected.columns(), 32))
     expected.check_box(edit session, edit app)
     expected.check(drawn(edit session, edit app))
   }
@@ -288,6 +309,11 @@ test "the figures on the screen are the model's" (
   keys: Keys,
 ) {
   check_screens(draws, requests, keys)
+}
+
+test "and so they are while a wait is set" (draws: [Draws; 3], requests: Requests, keys: Keys) {
+  crowded = requests.map(request => Request { ..request, component: request.component / 2 })
+  check_screens(draws, crowded, [Key.long_wait, :open, :mark, :sort, :sort] + keys)
 }
 
 test "and so are the details of each wakeup of a task" (draws: [Draws; 3], requests: Requests) {

@@ -32,12 +32,12 @@ test "q quits, and the terminal is put back" {
 const leave_full_screen = "\x1b[?1049l"
 
 // Runs the program while the keys arrive all at once, as they do if she types while it's busy.
-// Returns the last screen that it drew.
-fn screen_after(keys: Str) -> Text {
+// Returns the last screen that it drew. q doesn't quit from the prompt, so there it takes Ctrl-C.
+fn screen_after(keys: Str, ends_in_prompt: Bool = false) -> Text {
   run_as_written()  // If a key were lost on its way, the screen would rightly differ.
   Stdin.after(1s, keys)
-  Stdin.after(2s, "q")
-  expect main() == 0
+  Stdin.after(2s, if ends_in_prompt { "\x03" } else { "q" })
+  expect main() == if ends_in_prompt { 130 } else { 0 }
 
   var screen = tui.Pane.new(80, 24, 0)
   _ = screen.push(Stdout.out.cut_bytes(leave_full_screen).0)
@@ -72,6 +72,7 @@ table Press       | code: Str | key: tui.Key {
   sort            | "s"       | :char('s')
   units           | "u"       | :char('u')
   names           | "i"       | :char('i')
+  wait            | "w"       | :char('w')
   help            | "?"       | :char('?')
   vt_up           | "\x1bOA"  | :up
   vt_down         | "\x1bOB"  | :down
@@ -117,7 +118,9 @@ fn drawn(edit session: ui.Session, edit app: view.App) -> Text {
 fn check_keys(later: [Press]) {
   use_sample()
   presses = [Press.enter, :down, :mark] + later
-  expect screen_after(presses.map(press => press.code).join("")) == screen_after_each(presses)
+  expected = screen_after_each(presses)
+  keys = presses.map(press => press.code).join("")
+  expect screen_after(keys, ends_in_prompt: expected.contains("(Esc cancels)")) == expected
 }
 
 test "each key works, however the terminal sends it" { check_keys([each(Press.all)]) }

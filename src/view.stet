@@ -5,6 +5,8 @@ import ./explorer { Explorer }
 import ./figures_table { muted, strong }
 import ./ledger { Ledger }
 import ./names_box { NamesBox }
+import ./wait_prompt { WaitPrompt }
+import ./waiting
 import ./wording
 
 pub type App {
@@ -12,16 +14,20 @@ pub type App {
   details: details.Pane,
   shows_help: Bool = false,
   names: NamesBox? = none,
+  prompt: WaitPrompt? = none,
 }
 
 // On a shorter screen, the table gets the details' room.
 const least_rows_for_details = 20
 
-const key_summary = "? help  q quit  → open  ← back  Space mark  a on all  i names  s sort  u units"
+const key_summary =
+  "? help  q quit  → in  ← out  Space mark  a all  i names  s sort  u units  w wait"
 
 const help_text = """
   Share is a row's part of the energy. Wakeups that overlap split it evenly.
   Saving is how much less the watch would draw if that row alone vanished.
+  Gain is how much less it would draw if that row's wakeups only waited, to
+  share their component. It's shown while a wait is set, and may be negative.
   A bar is as long as the share, and its solid part is the saving.
 
   The timeline shows the component's draw above idle with everyone's
@@ -34,8 +40,9 @@ const help_text = """
   Space                   Mark the row, to see what marked rows save together
   a                       Mark this app or task on all components
   c                       Clear the marks
-  s                       Sort by share, by saving, or by name or time
+  s                       Sort by share, saving, gain, or name or time
   u                       Switch between exact nanojoules and rounded amounts
+  w                       Set the longest wait in seconds, or 0 for none
   q                       Quit
   """
 
@@ -61,19 +68,23 @@ pub fn show(edit app: App) {
   }
 
   if app.names is not none { names(edit app) }
+
+  if ui.is_pressed(:char('w')) { app.prompt = WaitPrompt.new() }
+  if app.prompt is not none { prompt(edit app) }
 }
 
 fn title(state: Explorer, columns: Size) {
   gap = 2
-  length = "trace of {wording.clock(state.accounts.trace.length)}"
+  wait = if state.wait == waiting.off { "" } else { "wait {wording.in_seconds(state.wait)}  " }
+  times = "{wait}trace of {wording.clock(state.accounts.trace.length)}"
   path = wording.path(state.accounts.trace, state.place)
   ui.row(gap: gap, () => {
     ui.label(
-      wording.shortened(path, max(columns - gap - length.size, 0)),
+      wording.shortened(path, max(columns - gap - times.size, 0)),
       style: strong,
       width: :fill,
     )
-    ui.label(length, style: muted)
+    ui.label(times, style: muted)
   })
 }
 
@@ -114,5 +125,16 @@ fn names(edit app: App) {
     }
 
     if ui.is_pressed(:char('q')) { ui.quit() }
+  })
+}
+
+fn prompt(edit app: App) {
+  ui.dialog("wait", "Longest wait in seconds (Esc cancels)", width: :fixed(60), () => {
+    if edit app.prompt is some(open) and open.show() is some(wait) {
+      app.explorer.set_wait(wait)
+      app.prompt = none
+    }
+
+    if ui.is_pressed(:escape) { app.prompt = none }
   })
 }

@@ -324,10 +324,11 @@ test "the box opens at its top, however it was left" {
   expect android_lines("\r\ri\x1b[F{each("i", "\r")}i", (30, 5)) == android_lines("\r\ri", (30, 5))
 }
 
-test "the help and the bottom line give the key i, and the line fits in 80 columns" {
+test "the help and the bottom line give the keys i and w, and the line fits in 80 columns" {
   expect lines_after("?").any(line => line.contains("i Show the row's whole names"))
+  expect lines_after("?").any(line => line.contains("w Set the longest wait"))
   expect lines_after("")[23]
-    == "? help q quit → open ← back Space mark a on all i names s sort u units"
+    == "? help q quit → in ← out Space mark a all i names s sort u units w wait"
 }
 
 // Every key but those that close the box or quit, and then the wheel and a click on the table.
@@ -347,6 +348,7 @@ const keys_in_box = [
   "c",
   "s",
   "u",
+  "w",
   "?",
   "\x1b[<64;9;3M",
   "\x1b[<65;9;3M",

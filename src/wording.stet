@@ -84,8 +84,10 @@ expect clock(0) == "0:00:00.000" and clock(90_061_007) == "25:01:01.007"
 
 pub fn duration(ms: Int) -> Text {
   if ms < 1000 { return "{ms} ms" }
-  "{Thousandths.units(ms).text().without_trailing_zeros()} s"
+  in_seconds(ms)
 }
+
+pub fn in_seconds(ms: Int) -> Text { "{Thousandths.units(ms).text().without_trailing_zeros()} s" }
 
 pub fn draw(microwatts: Int) -> Text {
   "{Thousandths.units(microwatts).text().without_trailing_zeros()} mW"
@@ -102,6 +104,7 @@ pub table Units | other: Units {
 }
 
 pub fn energy(nanojoules: Int, units: Units) -> Text {
+  if nanojoules < 0 { return "-{energy(-nanojoules, units)}" }
   if units is :exact { return nanojoules.with_commas() }
   if nanojoules < 1000 { return "{nanojoules} nJ" }
 
@@ -124,6 +127,7 @@ pub fn energy_with_unit(nanojoules: Int, units: Units) -> Text {
 type Hundredths = Decimal(2)
 
 expect energy(1_234_567, :exact) == "1,234,567"
+expect Units.all.map(units => energy(-1_234_567, units)) == ["-1,234,567", "-1.23 mJ"]
 
 expect [0, 999, 1000, 999_994, 999_996, 2_500_000_000, Int.max_value()].map(
   n => energy(n, :rounded)

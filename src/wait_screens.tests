@@ -1,0 +1,202 @@
+// What she sees as she sets a wait. All of these use the sample's power table.
+import extra/term_ui as ui
+import extra/tui { Frame }
+import ./ledger { Ledger }
+import ./power
+import ./trace
+import ./view { App }
+
+const up = "\x1b[A"
+const down = "\x1b[B"
+const left = "\x1b[D"
+const escape = "\x1b"
+
+const powers: Str = embed "../sample/power.csv"
+
+const pings = """
+  start_ms,end_ms,component,app,task
+  0,1000,radio,Mail,poll
+  20000,24000,radio,Music,fetch
+  60000,61000,radio,Chat,ping
+  70000,72000,radio,Chat,ping
+  85000,86000,radio,Chat,ping
+  """
+
+// It opens the radio first. None of these keys may quit.
+fn frame_after(keys: Str, requests: Str = pings, size: (Int, Int) = (80, 24)) -> Frame {
+  var app = App.new(Ledger.new(trace.read_trace(requests, power.read_table(powers))))
+  var session = ui.Session.new(size)
+  session.send_keys("\r{keys}", uses_alt: false)
+  frame = session.render((edit provider) => with ui.View = edit provider { view.show(edit app) })
+  expect not session.has_quit()
+  frame
+}
+
+// Puts one space between words, and leaves out the bars and the sides of a box.
+fn plain(text: Str) -> Text {
+  text.replace("■", "").replace("□", "").replace("│", "").words().list().join(" ")
+}
+
+fn lines_after(keys: Str, requests: Str = pings, size: (Int, Int) = (80, 24)) -> List<Text> {
+  frame_after(keys, requests, size).text().lines().map(plain)
+}
+
+test "the top line gives the wait, in seconds, until she changes it" {
+  expect lines_after("w20\r")[0] == "Watch › radio wait 20 s trace of 0:01:31.000"
+  expect lines_after("w20\r c{left}")[0] == "Watch wait 20 s trace of 0:01:31.000"
+  expect lines_after("w20\rw0.25\r")[0].contains(" wait 0.25 s ")
+}
+
+test "Backspace edits the prompt, which always opens empty" {
+  expect lines_after("w219{each("\x7f\x7f", "\x08\x08")}0\r") == lines_after("w20\r")
+  expect lines_after("w1{each("\r", escape, "x\r{escape}")}w20\r") == lines_after("w20\r")
+}
+
+test "nothing, or zero, turns waiting off" {
+  expect lines_after("w20\rw{each("", "0", "0.000")}\r") == lines_after("")
+}
+
+test "anything else leaves the prompt open, saying what's allowed" {
+  refused = "w25\rw{each("1.2345", "86400.001", "-1", "q")}\r"
+  expect lines_after(refused)
+    .join(" ")
+    .contains("seconds from 0 to 86400, with up to three decimals")
+  expect lines_after("{refused}{escape}") == lines_after("w25\r")
+}
+
+test "what was refused can be mended" {
+  expect lines_after("w1.2345\r\x7f\r") == lines_after("w1.234\r")
+}
+
+test "the table's keys don't act in the prompt" {
+  key = each(
+    "q",
+    " ",
+    "a",
+    "c",
+    "s",
+    "u",
+    "i",
+    "?",
+    "w",
+    "\x7f",
+    "\t",
+    up,
+    down,
+    left,
+    "\x1b[C",
+    "\x1b[F",
+    "\x1b[6~",
+  )
+  before = "w25\r {down}"
+  expect frame_after("{before}w{key}{escape}").runs() == frame_after(before).runs()
+}
+
+test "w does nothing in the help" { expect lines_after("?w?") == lines_after("") }
+
+test "a wait can be set where there are no rows" {
+  expect lines_after("w5\r", pings.lines()[0])[0] == "Watch wait 5 s trace of 0:00:00.000"
+}
+
+// The name and the last figure of each row of the table, from the top.
+fn gains_after(keys: Str, requests: Str = pings) -> List<Text> {
+  lines_after(keys, requests)[2..]
+    .split_where(line => line.is_empty() or line.starts_with("─"))
+    .list()[0]
+    .map(line => "{line.cut(' ').0} {line.cut_last(' ').1 else ""}")
+}
+
+fn line_with(start: Str, keys: Str, requests: Str = pings) -> Text {
+  lines_after(keys, requests).first_where(line => line.starts_with(start)) else "nothing"
+}
+
+const together = "These rows together"
+const total = "= Total 3,282,030,000 100.0%"
+
+test "a wakeup joins a request that's just the wait away, or others of its own row" {
+  expect lines_after("w20\r")[1] == "App ▾ Share nJ % Saving nJ Gain nJ"
+  expect gains_after("w20\r") == ["Chat 477,600,000", "Music 0", "Mail 477,600,000"]
+  expect line_with("Mail", "w20\r").ends_with(" 477,600,000 477,600,000")
+  expect line_with(together, "w20\r").ends_with(" 955,200,000")
+  expect gains_after("w19.999\r") == ["Chat 477,600,000", "Music 0", "Mail 0"]
+  expect lines_after("w20\r").has(total)
+}
+
+test "a gain counts lingering past the trace's end, and the marks wait as one group" {
+  expect line_with("Chat", "w25\r").ends_with(" 1,612,400,000 955,200,000")
+  expect lines_after("w25\r")[0].ends_with("trace of 0:01:31.000")
+  marking = " {down}{down} "
+  expect line_with("● Marked", each("w25\r{marking}", "{marking}w25\r")).ends_with(" 1,432,800,000")
+  expect lines_after("w25\r{marking}").has(total)
+  expect lines_after("w25\r{marking}c")[0].contains(" wait 25 s ")
+}
+
+test "each wakeup waits alone in its own row" {
+  expect gains_after("w25\r\r\rsss")
+    == ["0:01:00.000 477,600,000", "0:01:10.000 477,600,000", "0:01:25.000 0"]
+  expect line_with(together, "w25\r\r\r").ends_with(" 955,200,000")
+}
+
+fn names_after(keys: Str, requests: Str = pings) -> List<Text> {
+  gains_after(keys, requests).map(row => row.cut(' ').0)
+}
+
+test "s sorts by gain after saving, and turning the wait off goes back to saving" {
+  expect names_after("w25\r") == ["Chat", "Music", "Mail"]
+  expect names_after("w25\rss") == ["Chat", "Mail", "Music"]
+  expect lines_after("w25\rss")[1].ends_with("▾ Gain nJ")
+  expect lines_after("w25\rsss")[1].starts_with("App ▴")
+
+  turned_off = "w25\rss{down}w\r"
+  expect lines_after(turned_off)[1] == "App Count Share nJ % ▾ Saving nJ"
+  expect names_after(turned_off) == ["Chat", "Music", "Mail"]
+  expect plain(ui.highlighted_text(frame_after(turned_off))).starts_with("Mail ")
+}
+
+fn three_in_a_row(mail_starts: Int = 1000) -> Text {
+  mail = "{mail_starts},{mail_starts + 3000},radio,Mail,a"
+  "{pings.lines()[0]}\n0,1000,radio,Music,a\n{mail}\n5000,5100,radio,Chat,a"
+}
+
+test "a gain may be negative" {
+  expect gains_after("w10\rss", three_in_a_row())
+    == ["Music 179,600,000", "Chat 0", "Mail -160,840,000"]
+  expect line_with("Mail", "w10\r", three_in_a_row()).ends_with(" 360,000,000 -160,840,000")
+  expect line_with("Mail", "w10\ru", three_in_a_row()).ends_with(" -160.84 mJ")
+  expect gains_after("w10\r", three_in_a_row(999)).has("Mail 0")
+}
+
+// The figures below take 40 columns with their gaps, and the marks and the scrollbar take 3.
+type Columns = Int where 43 <= it <= 130
+
+test "a narrow screen keeps a gain's sign and every digit" (columns: Columns) {
+  // The total has 11 characters, so the negative gain is the widest figure.
+  requests = "{pings.lines()[0]}\n0,1,radio,Music,a\n1,2400,radio,Mail,a\n4000,4001,radio,Chat,a"
+  lines = lines_after("w10\r", requests, (columns, 12))
+  expect lines[2].ends_with(" 287,880,000 -142,800,800")
+}
+
+test "rounded gains are kept on a narrower screen still" {
+  size = (each(37..60), 12)
+  lines = lines_after("w10\russ", three_in_a_row(), size)
+  expect lines[2].ends_with(" 179.60 mJ") and lines[4].ends_with(" 360.00 mJ -160.84 mJ")
+}
+
+const sample: Str = embed "../sample/trace.csv"
+
+test "the sample's gains are those in the README" {
+  expect gains_after("w30\rss", sample) == [
+    "Chat 1,904,844,000",
+    "Mail 1,755,149,200",
+    "Workout 314,523,200",
+    "Music 124,444,800",
+    "Analytics 0",
+    "Watch 0",
+    "Weather -2,384,000",
+  ]
+
+  marking = "w30\rss\x1b[H {down} "
+  expect line_with("● Marked", marking, sample).ends_with(" 6,525,762,000 4,215,033,600")
+  expect line_with(together, "{marking}{left}", sample).ends_with(" 6,300,106,200")
+  expect lines_after("{marking}{left}", sample).has("= Total 41,785,404,600 100.0%")
+}
