@@ -5,18 +5,19 @@ import ./breakdown { Place, Row }
 import ./explorer { Explorer }
 import ./figures_table { muted, saved }
 import ./ledger { Ledger }
+import ./moves
 import ./overlaps
 import ./power { Power }
 import ./timeline { Timeline }
-import ./waiting
+import ./waiting { Wait }
 import ./wording { Units }
 
 // Working out the details takes a pass over the trace, and the view runs several times for each
 // key. So they're kept until their subject changes.
 pub type Pane { shown: Details? = none }
 
-data Subject { place: Place, units: Units, columns: Size }
-data Details { subject: Subject, facts: Text, timeline: Timeline }
+data Subject { place: Place, units: Units, wait: Wait, columns: Size }
+data Details { subject: Subject, facts: Text, moves: Text, timeline: Timeline }
 
 const label_width = 10
 
@@ -24,11 +25,15 @@ pub fn Pane.new() -> Pane { Pane {} }
 
 pub fn Pane.show(edit self, state: Explorer, columns: Size) {
   row = state.current() else return
-  subject = Subject { place: row.place, units: state.units, columns }
+  subject = Subject { place: row.place, units: state.units, wait: state.wait, columns }
   if @shown?.subject != subject {
     @shown = Details {
       subject,
       facts: facts(state.accounts, row.place, state.units, columns),
+      moves: moves.summary(
+        moves.of_place(state.accounts.trace, row.place, state.wait),
+        row.figures.wakeups,
+      ),
       timeline: timeline.of_place(state.accounts.trace, row.place, max(columns - label_width, 0)),
     }
   }
@@ -37,6 +42,7 @@ pub fn Pane.show(edit self, state: Explorer, columns: Size) {
   ui.separator()
   ui.label(verdict(state.accounts, row))
   ui.label(details.facts, style: muted)
+  if state.wait != waiting.off { ui.label(details.moves) }
   show_timeline(details.timeline)
 }
 

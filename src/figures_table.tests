@@ -69,8 +69,12 @@ fn Expected.name_of(self, at: Size) -> Text {
   request = @requests[at]
   if @path.size == component_level { return "app {request.app}" }
   if @path.size == app_level { return "task {request.task}" }
+  "{@clock(request.start)} {request.length} ms"
+}
+
+fn Expected.clock(self, ms: Int) -> Text {
   began = @requests[@path[0].members[0]].start
-  "0:00:00.{(request.start - began).zero_pad(3)} {request.length} ms"
+  "0:00:00.{(ms - began).zero_pad(3)}"
 }
 
 fn Expected.list_rows(edit self) {
@@ -227,6 +231,25 @@ fn Expected.overlaps_in_details(self, own: Size) -> Text {
   if whole.char_count() <= @columns() { whole } else { "{opening} {tasks(names.size)}: press i." }
 }
 
+// The requests at the cursor that move, in order of time, each with its new start.
+fn Expected.moves(self) -> List<(Size, Int)> {
+  members = @rows[@cursor].members
+  starts = model.starts_after_waiting(@requests, members, @wait)
+  members.filter(at => starts[at] != @requests[at].start).map(at => (at, starts[at]))
+}
+
+fn Expected.moves_in_details(self) -> Text {
+  delays = @moves().map(((at, start)) => start - @requests[at].start)
+  longest = (delays.max() else return "Waiting moves nothing.").zero_pad(3).trim_suffix("0")
+  "Waiting moves {delays.size} of {@rows[@cursor].members.size}, by 0.{longest} s at most."
+}
+
+fn Expected.moves_in_box(self) -> List<Text> {
+  @moves().map(((at, start)) => {
+    "Line {at + 2} moves from {@clock(@requests[at].start)} to {@clock(start)}."
+  })
+}
+
 fn Expected.box_lines(self) -> List<Text> {
   row = @rows[@cursor]
   var lines = List<Text>()
@@ -278,13 +301,16 @@ fn Expected.check(self, screen: Str) {
   } else if @path.size == task_level {
     expect lines[3 + below_heading.size] == @overlaps_in_details(@rows[@cursor].members[0])
   }
+
+  expect lines.filter(each => each.starts_with("Waiting"))
+    == if @wait > 0 { [@moves_in_details()] } else { [] }
 }
 
 // Opens the box and closes it again.
 fn Expected.check_box(self, edit session: ui.Session, edit app: App) {
   session.send_keys("i")
   inside = drawn(edit session, edit app).lines().filter(each => each.starts_with("│"))
-  expect plain_lines(inside.join("\n").replace("│", "")) == @box_lines()
+  expect plain_lines(inside.join("\n").replace("│", "")) == @box_lines() + @moves_in_box()
   session.send_keys("i")
 }
 

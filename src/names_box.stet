@@ -1,16 +1,30 @@
-// What's in the box that gives a row's names whole, and the tasks that overlap a wakeup.
+// What's in the box that gives a row's names whole, the tasks that overlap a wakeup, and what
+// waiting moves.
 import extra/term_ui as ui
 import ./breakdown { Place }
+import ./moves { Move }
 import ./overlaps
 import ./trace { Trace }
+import ./waiting { Wait }
 import ./wording
 
-// The overlapping tasks come after the paragraphs. Only those in view are written out.
-pub type NamesBox { paragraphs: List<Text> = [], overlapping: List<Size> = [] }
+// The overlapping tasks come after the paragraphs, and then the moves. Only those in view are
+// written out.
+pub type NamesBox {
+  paragraphs: List<Text> = [],
+  overlapping: List<Size> = [],
+  moved: List<Move> = [],
+}
+
+pub fn NamesBox.new(loaded: Trace, place: Place, wait: Wait) -> NamesBox {
+  var box = names_of(loaded, place)
+  box.moved = moves.of_place(loaded, place, wait)
+  box
+}
 
 // It starts from the parent's box, so the names run from the component down.
-pub fn NamesBox.new(loaded: Trace, place: Place) -> NamesBox {
-  var box = NamesBox.new(loaded, place.parent(loaded) else return NamesBox {})
+fn names_of(loaded: Trace, place: Place) -> NamesBox {
+  var box = names_of(loaded, place.parent(loaded) else return NamesBox {})
   name = wording.name(loaded, place)
   match place {
     :watch => panic("the watch has no parent")
@@ -28,11 +42,14 @@ pub fn NamesBox.new(loaded: Trace, place: Place) -> NamesBox {
 }
 
 pub fn NamesBox.show(self, loaded: Trace) {
-  ui.scroll_list("paragraphs", @paragraphs.size + @overlapping.size, at => {
+  first_move = @paragraphs.size + @overlapping.size
+  ui.scroll_list("paragraphs", first_move + @moved.size, at => {
     if at < @paragraphs.size {
       ui.text(@paragraphs[at])
-    } else {
+    } else if at < first_move {
       ui.text("• {overlaps.task_name(loaded, @overlapping[at - @paragraphs.size])}")
+    } else {
+      ui.text(@moved[at - first_move].sentence())
     }
   })
 }

@@ -36,7 +36,7 @@ const help_text = """
   ↑ ↓ PgUp PgDn Home End  Move
   → or Enter              Open the row
   ←, Backspace or Esc     Go back up
-  i                       Show the row's whole names, and a wakeup's overlaps
+  i                       Show the row's whole names, overlaps and moves
   Space                   Mark the row, to see what marked rows save together
   a                       Mark this app or task on all components
   c                       Clear the marks
@@ -64,7 +64,7 @@ pub fn show(edit app: App) {
   if app.shows_help { help(edit app) }
 
   if ui.is_pressed(:char('i')) and app.explorer.current() is some(row) {
-    app.names = NamesBox.new(app.explorer.accounts.trace, row.place)
+    app.names = NamesBox.new(app.explorer.accounts.trace, row.place, app.explorer.wait)
   }
 
   if app.names is not none { names(edit app) }

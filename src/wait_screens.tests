@@ -195,8 +195,45 @@ test "the sample's gains are those in the README" {
     "Weather -2,384,000",
   ]
 
+  expect lines_after("w30\rss\x1b[H", sample).has("Waiting moves 7 of 8, by 27.798 s at most.")
+
   marking = "w30\rss\x1b[H {down} "
   expect line_with("● Marked", marking, sample).ends_with(" 6,525,762,000 4,215,033,600")
   expect line_with(together, "{marking}{left}", sample).ends_with(" 6,300,106,200")
   expect lines_after("{marking}{left}", sample).has("= Total 41,785,404,600 100.0%")
+}
+
+test "the details say what waiting moves, and follow the wait" {
+  expect lines_after("w20\r{down}").has("Waiting moves nothing.")
+  expect lines_after("w20\r").has("Waiting moves 1 of 3, by 10 s at most.")
+  expect lines_after("w20\rw25\r").has("Waiting moves 2 of 3, by 25 s at most.")
+  expect lines_after("w25\r{left}{down}").has("Waiting moves nothing.")
+}
+
+fn box_after(keys: Str, requests: Str = pings) -> List<Text> {
+  inside = frame_after(keys, requests).text().lines().filter(line => line.starts_with("│"))
+  inside.map(line => plain(line.replace("┃", ""))).filter(line => not line.is_empty())
+}
+
+test "the box ends with each of the row's wakeups that moves" {
+  expect box_after("w25\ri") == [
+    "Component: radio",
+    "App: Chat",
+    "Line 4 moves from 0:01:00.000 to 0:01:25.000.",
+    "Line 5 moves from 0:01:10.000 to 0:01:25.000.",
+  ]
+
+  expect box_after("w25\r{down}i") == ["Component: radio", "App: Music"]
+  expect box_after("w10\r{down}i", three_in_a_row()).last()
+    == "Line 2 moves from 0:00:00.000 to 0:00:01.000."
+  expect box_after("w10\ri", three_in_a_row()).last()
+    == "Line 3 moves from 0:00:01.000 to 0:00:05.000."
+}
+
+test "a wakeup's box has its own move, after its overlaps" {
+  by_time = "w25\r\r\rsss\x1b[H"
+  expect box_after("{by_time}i")[3..]
+    == ["Line 4. Overlaps nothing.", "Line 4 moves from 0:01:00.000 to 0:01:10.000."]
+  expect box_after("{by_time}{down}i").last() == "Line 5 moves from 0:01:10.000 to 0:01:25.000."
+  expect box_after("{by_time}{down}{down}i").last() == "Line 6. Overlaps nothing."
 }
