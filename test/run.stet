@@ -1,7 +1,7 @@
 // Types into the built program, PROGRAM, on a terminal of its own, and checks what it draws.
 //
-// It gets a million requests, half of which overlap at once. Whole screens are tested in
-// view.tests.
+// It gets a million requests, half of which overlap at once, and then a million that each have a
+// task of their own. Whole screens are tested in view.tests.
 import exec
 import io
 import net
@@ -54,7 +54,34 @@ fn steps() -> List<(Text, Text)> {
   ]
 }
 
-fn main() {
+// The requests are 10 s apart, and last for 1 s.
+fn write_own_tasks() {
+  var rows = "start_ms,end_ms,component,app,task\n"
+  for n in 0..2 * half {
+    rows.add("{10_000 * n},{10_000 * n + 1000},radio,Pulse,beat {n}\n")
+  }
+
+  io.save("trace.csv", rows)
+}
+
+// As one group they pair up. By itself, each but the last joins the next.
+fn waiting_steps() -> List<(Text, Text)> {
+  beat_energy = pulse_energy / half
+  [
+    ("", "Nothing is marked"),
+    ("w10\r", "Waiting moves 500,000 of 1,000,000, by 10 s at most."),
+    (" ", "{(2 * pulse_energy).with_commas()}  {pulse_energy.with_commas().pad_start(19)}"),
+    ("i\x1b[F", "Line 1000000 moves from 2777:46:20.000 to 2777:46:30.000."),
+    ("i\r\r", "{beat_energy.with_commas()}  {beat_energy.with_commas().pad_start(19)}"),
+    ("ss\x1b[F", "Waiting moves nothing."),
+    ("i", "Task: beat 999999 "),
+    ("iw86400\r", "wait 86400 s"),
+    ("\x1b[H", "Waiting moves 1 of 1, by 10 s at most."),
+    ("w\r", "▾ Saving"),
+  ]
+}
+
+fn play(script: [(Text, Text)]) {
   program = settings.program("PROGRAM") else panic("PROGRAM isn't set")
   options = exec.Start {
     input: :terminal,
@@ -64,12 +91,11 @@ fn main() {
     input_permit: exec.any_input(),
   }
 
-  write_files()
   :started(child) =
     exec.start("{program} trace.csv power.csv", options) else panic("it didn't start")
   terminal = Exec.stream(child, :input) else panic("it has no terminal")
   var screen = tui.Pane.new(100, 24, 0)
-  for (keys, text) in steps() {
+  for (keys, text) in script {
     terminal.add(keys.bytes)
     wait_for(terminal, edit screen, text)
   }
@@ -79,4 +105,11 @@ fn main() {
   // Read to the end, since it can't end while the terminal's buffer is full.
   while tasks.limit_waits(60s, () => terminal.next()) is not none {}
   if not exec.wait_for_end(child) is :exited(0) { panic("it didn't end cleanly") }
+}
+
+fn main() {
+  write_files()
+  play(steps())
+  write_own_tasks()
+  play(waiting_steps())
 }
