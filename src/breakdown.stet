@@ -3,6 +3,7 @@ part proofs/breakdown
 
 import ./drain
 import ./fair
+import ./gains
 import ./ledger { Amounts, Choice, Figures, Ledger }
 import ./trace { Component, Trace, Wakeup }
 import ./waiting { Wait }
@@ -56,9 +57,9 @@ pub spec fn members(loaded: Trace, place: Place) -> Choice {
 }
 
 // What a place's figures should be: those of all its wakeups, taken together.
-pub spec fn of_place(loaded: Trace, place: Place) -> Amounts {
+pub spec fn of_place(loaded: Trace, place: Place, wait: Wait) -> Amounts {
   opaque
-  ledger.of_choice(loaded, members(loaded, place))
+  ledger.of_choice(loaded, members(loaded, place), wait)
 }
 
 // Whether `row` is one level below `place`.
@@ -73,15 +74,15 @@ pub spec fn is_below(loaded: Trace, row: Place, place: Place) -> Bool {
   }
 }
 
-pub spec fn Row.is_right(self, loaded: Trace, parent: Place) -> Bool {
-  is_below(loaded, @place, parent) and @figures.amounts() == of_place(loaded, @place)
+pub spec fn Row.is_right(self, loaded: Trace, parent: Place, wait: Wait) -> Bool {
+  is_below(loaded, @place, parent) and @figures.amounts() == of_place(loaded, @place, wait)
 }
 
 // Whether `rows`, in any order, are what she should see when she opens the place.
-pub spec fn are_rows_of(rows: [Row], loaded: Trace, place: Place) -> Bool {
-  (every row in rows { row.is_right(loaded, place) })
+pub spec fn are_rows_of(rows: [Row], loaded: Trace, place: Place, wait: Wait) -> Bool {
+  (every row in rows { row.is_right(loaded, place, wait) })
     and has_each_wakeup_once(rows, loaded, place)
-    and rows.sum(row => row.figures.share) == of_place(loaded, place).share
+    and rows.sum(row => row.figures.share) == of_place(loaded, place, wait).share
 }
 
 pub spec fn has_each_wakeup_once(rows: [Row], loaded: Trace, place: Place) -> Bool {
@@ -174,14 +175,15 @@ fn wakeups_on(loaded: Trace, places: [Place], component: Size) -> List<Bool> {
 }
 
 pub fn figures_of(accounts: Ledger, place: Place, wait: Wait) -> Figures {
-  claim result.amounts() == of_place(accounts.trace, place)
+  claim result.amounts() == of_place(accounts.trace, place, wait)
 
   accounts.together(place.wakeups(accounts.trace), wait)
 }
 
 pub fn share_outside(accounts: Ledger, place: Place) -> Int {
   claim result >= 0
-  claim of_place(accounts.trace, place).share + result + accounts.idle == accounts.total
+  claim of_place(accounts.trace, place, waiting.off).share + result + accounts.idle
+    == accounts.total
 
   accounts.share_of_others(place.wakeups(accounts.trace))
 }
@@ -197,7 +199,7 @@ pub fn rows_in(accounts: Ledger, place: Place, wait: Wait) -> List<Row> {
   claim if place is :wakeup(_, _) {
     result.is_empty()
   } else {
-    are_rows_of(result, accounts.trace, place)
+    are_rows_of(result, accounts.trace, place, wait)
   }
 
   match place {
@@ -209,18 +211,18 @@ pub fn rows_in(accounts: Ledger, place: Place, wait: Wait) -> List<Row> {
 }
 
 fn component_rows(accounts: Ledger, wait: Wait) -> List<Row> {
-  claim are_rows_of(result, accounts.trace, :watch)
+  claim are_rows_of(result, accounts.trace, :watch, wait)
 
   rows = List.filled_by(accounts.trace.components.size, at => component_row(accounts, at, wait))
-  proof components_make_the_watch(rows, accounts.trace)
+  proof components_make_the_watch(rows, accounts.trace, wait)
   rows
 }
 
 fn component_row(accounts: Ledger, component: Size, wait: Wait) -> Row {
-  claim result.place == :component(component) and result.is_right(accounts.trace, :watch)
+  claim result.place == :component(component) and result.is_right(accounts.trace, :watch, wait)
 
   one_group: List<Size> = List.filled(accounts.trace.components[component].wakeups.size, 0)
-  proof place_is_group(accounts.trace, :component(component), component, one_group, 0)
+  proof place_is_group(accounts.trace, :component(component), component, one_group, 0, wait)
   Row { place: :component(component), figures: accounts.by_group(component, one_group, 1, wait)[0] }
 }
 
@@ -267,7 +269,7 @@ fn Place.keys(self, loaded: Trace, component: Size) -> List<Size> {
 fn split(accounts: Ledger, place: Place, component: Size, wait: Wait) -> List<Row> {
   require component < accounts.trace.components.size
   proved require place.component_position() == component and place is not :wakeup(_, _)
-  claim are_rows_of(result, accounts.trace, place)
+  claim are_rows_of(result, accounts.trace, place, wait)
 
   // The wakeups outside the place get no row, but they still cover those inside it.
   outside = place.key_count(accounts.trace, component)
@@ -275,7 +277,7 @@ fn split(accounts: Ledger, place: Place, component: Size, wait: Wait) -> List<Ro
   by_key = accounts.by_group(component, keys, outside + 1, wait)
   var rows = List<Row>()
   for key, figures in by_key[..outside] {
-    invariant every row in rows { row.is_right(accounts.trace, place) }
+    invariant every row in rows { row.is_right(accounts.trace, place, wait) }
     invariant rows.sum(row => row.figures.share) == by_key[..key].sum(each => each.share)
     invariant every at, own in keys {
       rows.count(row => is_in(accounts.trace, row.place, component, at))
@@ -284,12 +286,12 @@ fn split(accounts: Ledger, place: Place, component: Size, wait: Wait) -> List<Ro
 
     prove if figures.wakeups <= 0 { not keys.has(key) and figures.share == 0 }
     if figures.wakeups > 0 {
-      proof key_is_row(keys, accounts.trace, place, component, key)
+      proof key_is_row(keys, accounts.trace, place, component, key, wait)
       rows.push(Row { place: place.row_at(component, key), figures })
     }
   }
 
-  proof inside_and_outside(accounts, keys, place, component)
+  proof inside_and_outside(accounts, keys, place, component, wait)
   prove every row in rows { row.place.component_position() == component }
   rows
 }

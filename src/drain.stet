@@ -37,6 +37,50 @@ pub spec fn saving(component: Component, length: Int, groups: [Size], group: Int
     - energy(component.power, without(component.wakeups, groups, group), length)
 }
 
+// Whether a wakeup would hold its component at `ms`, or would have within the `extra_ms` before, if
+// it were made at `start`.
+pub spec fn holds_from(wakeup: Wakeup, start: Int, extra_ms: Int, ms: Int) -> Bool {
+  start <= ms < start + (wakeup.end - wakeup.start) + extra_ms
+}
+
+// Like `energy`, with each wakeup moved to its time in `starts`. They aren't made into new wakeups,
+// since one may then end too late for an Int.
+pub spec fn energy_from(power: Power, wakeups: [Wakeup], starts: [Int], length: Int) -> Int {
+  if length <= 0 { return 0 }
+  energy_from(power, wakeups, starts, length - 1)
+    + if is_held_from(wakeups, starts, 0, length - 1) {
+      power.active
+    } else if is_held_from(wakeups, starts, power.linger_ms, length - 1) {
+      power.lingering
+    } else {
+      power.idle
+    }
+}
+
+pub spec fn is_held_from(wakeups: [Wakeup], starts: [Int], extra_ms: Int, ms: Int) -> Bool {
+  any at, wakeup in wakeups {
+    starts.get(at) is some(start) and holds_from(wakeup, start, extra_ms, ms)
+  }
+}
+
+// That's just what would be drawn if the trace had been recorded with those starts.
+pub proof fn as_if_recorded(
+  power: Power,
+  wakeups: [Wakeup],
+  starts: [Int],
+  again: [Wakeup],
+  length: Int,
+) {
+  require again.size == wakeups.size == starts.size
+  require every at, wakeup in wakeups {
+    again[at].start == starts[at] and again[at].end - again[at].start == wakeup.end - wakeup.start
+  }
+
+  claim energy_from(power, wakeups, starts, length) == energy(power, again, length)
+
+  if length > 0 { as_if_recorded(power, wakeups, starts, again, length - 1) }
+}
+
 // The fast code treats the draw above idle as two layers. A wakeup holds the lower one until it has
 // finished lingering, and the upper one only while it runs. Each is simply on or off, so its energy
 // is its draw times the milliseconds for which anyone holds it.
@@ -89,7 +133,7 @@ pub proof fn layers_add_up(power: Power, wakeups: [Wakeup], length: Int) {
 }
 
 // Once all the wakeups have started, a layer is held without a break until the last one lets go.
-proof fn held_until_last_release(wakeups: [Wakeup], extra_ms: Int, ms: Int) {
+pub proof fn held_until_last_release(wakeups: [Wakeup], extra_ms: Int, ms: Int) {
   require ms >= 0, every wakeup in wakeups { wakeup.start <= ms }
   claim is_held(wakeups, extra_ms, ms) == (ms < last_release(wakeups, extra_ms))
 

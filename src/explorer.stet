@@ -25,14 +25,14 @@ pub type Explorer {
   marked_by_row: Map<Place, Int> = Map(),
 }
   // Whatever she has pressed, the rows and their subtotal are those of the place that's open.
-  claim @place is not :wakeup(_, _) and breakdown.are_rows_of(@rows, @accounts.trace, @place)
-  claim @subtotal.amounts() == breakdown.of_place(@accounts.trace, @place)
+  claim @place is not :wakeup(_, _) and breakdown.are_rows_of(@rows, @accounts.trace, @place, @wait)
+  claim @subtotal.amounts() == breakdown.of_place(@accounts.trace, @place, @wait)
   claim every row in @rows { row.figures.share <= @largest_share }
   // The sums below the table add up.
   claim @elsewhere >= 0 and @subtotal.share + @elsewhere + @accounts.idle == @accounts.total
-  // The marks' count, share and saving are those of the marked wakeups, all taken together.
+  // The marks' count, share, saving and gain are those of the marked wakeups, all taken together.
   claim ledger.fits(@marks, @accounts.trace)
-  claim @marked.amounts() == ledger.of_choice(@accounts.trace, @marks)
+  claim @marked.amounts() == ledger.of_choice(@accounts.trace, @marks, @wait)
   claim are_counted(@marked_by_row, @accounts.trace, @marks, @place)
   // Moving, sorting and setting a wait leave the marks alone.
   claim every method except [toggle_mark, toggle_mark_everywhere, clear_marks, toggle, set_marks] {
@@ -87,7 +87,7 @@ pub fn Explorer.new(take accounts: Ledger) -> Explorer {
 
   rows = breakdown.rows_in(accounts, :watch, waiting.off)
   marks = breakdown.wakeups_of(accounts.trace, [])
-  proof breakdown.nothing_chosen(accounts.trace, marks)
+  proof breakdown.nothing_chosen(accounts.trace, marks, waiting.off)
   var explorer = Explorer {
     subtotal: breakdown.figures_of(accounts, :watch, waiting.off),
     elsewhere: breakdown.share_outside(accounts, :watch),
@@ -143,12 +143,36 @@ pub fn Explorer.next_order(edit self) {
 
 // The cursor stays on its row.
 pub fn Explorer.set_wait(edit self, wait: Wait) {
+  claim @wait == wait and @place == old @place
+
+  // Setting a wait never changes a count, a share, a saving or the total.
+  claim identical(@accounts, old @accounts)
+  claim @subtotal.amounts().without_gain() == (old @subtotal).amounts().without_gain()
+  claim @marked.amounts().without_gain() == (old @marked).amounts().without_gain()
+  claim every row in @rows {
+    every was in old @rows {
+      row.place != was.place
+        or row.figures.amounts().without_gain() == was.figures.amounts().without_gain()
+    }
+  }
+
+  proof ledger.only_gain_depends_on_wait(@accounts.trace, @marks, wait)
+  proof ledger.only_gain_depends_on_wait(@accounts.trace, @marks, @wait)
+  prove every place: Place {
+    breakdown.of_place(@accounts.trace, place, wait).without_gain()
+      == breakdown.of_place(@accounts.trace, place, @wait).without_gain()
+  } by {
+    breakdown.only_gain_depends_on_wait(@accounts.trace, place, wait)
+    breakdown.only_gain_depends_on_wait(@accounts.trace, place, @wait)
+  }
+
   row = @current()
   @wait = wait
   if @order is :gain and wait == waiting.off { @order = :saving }
   @marked = @accounts.together(@marks, wait)
   @rows = breakdown.rows_in(@accounts, @place, wait)
   @subtotal = breakdown.figures_of(@accounts, @place, wait)
+  @largest_share = largest_share_of(@rows)
   @lowest_gain = lowest_gain_of(@rows)
   @sort_rows()
   if row is some(kept) { @put_cursor_on(kept.place) }
@@ -277,6 +301,7 @@ fn Explorer.go_to(edit self, place: Place) {
   @rows = breakdown.rows_in(@accounts, place, @wait)
   @subtotal = breakdown.figures_of(@accounts, place, @wait)
   @elsewhere = breakdown.share_outside(@accounts, place)
+  proof breakdown.only_gain_depends_on_wait(@accounts.trace, place, @wait)
   @largest_share = largest_share_of(@rows)
   @lowest_gain = lowest_gain_of(@rows)
   @marked_by_row = count_marks(@accounts.trace, @marks, place)

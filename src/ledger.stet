@@ -46,27 +46,40 @@ pub type Figures {
 pub fn Figures.zero() -> Figures { Figures { wakeups: 0, share: 0, saving: 0, gain: 0 } }
 
 // Figures as a proof has them, with no limit on their size.
-pub spec data Amounts { wakeups: Int, share: Int, saving: Int }
+pub spec data Amounts { wakeups: Int, share: Int, saving: Int, gain: Int }
 
 pub spec fn Figures.amounts(self) -> Amounts {
-  Amounts { wakeups: @wakeups, share: @share, saving: @saving }
+  Amounts { wakeups: @wakeups, share: @share, saving: @saving, gain: @gain }
 }
 
+pub spec fn Amounts.without_gain(self) -> Amounts { Amounts { ..self, gain: 0 } }
+
 // What the figures of one of a component's groups should be.
-pub spec fn of_group(component: Component, length: Int, groups: [Size], group: Int) -> Amounts {
+pub spec fn of_group(
+  component: Component,
+  length: Int,
+  groups: [Size],
+  group: Int,
+  wait: Wait,
+) -> Amounts {
   Amounts {
     wakeups: groups.count(own => own == group),
     share: fair.group_share(component, length, groups, group),
     saving: drain.saving(component, length, groups, group),
+    gain: gains.gain(
+      component.power,
+      length,
+      waiting.group_of(component.wakeups, groups, group, wait),
+    ),
   }
 }
 
 // The same, for the chosen wakeups of the component at this position.
-pub spec fn of_chosen(loaded: Trace, choice: [List<Bool>], position: Int) -> Amounts {
+pub spec fn of_chosen(loaded: Trace, choice: [List<Bool>], position: Int, wait: Wait) -> Amounts {
   if loaded.components.get(position) is some(component) and choice.get(position) is some(flags) {
-    of_group(component, loaded.length, as_groups(flags), 1)
+    of_group(component, loaded.length, as_groups(flags), 1, wait)
   } else {
-    Amounts { wakeups: 0, share: 0, saving: 0 }
+    Amounts { wakeups: 0, share: 0, saving: 0, gain: 0 }
   }
 }
 
@@ -76,12 +89,13 @@ pub spec fn as_groups(is_chosen: [Bool]) -> [Size] {
 }
 
 // The same, for those of every component.
-pub spec fn of_choice(loaded: Trace, choice: [List<Bool>]) -> Amounts {
+pub spec fn of_choice(loaded: Trace, choice: [List<Bool>], wait: Wait) -> Amounts {
   positions = range_list(0, choice.size)
   Amounts {
-    wakeups: positions.sum(at => of_chosen(loaded, choice, at).wakeups),
-    share: positions.sum(at => of_chosen(loaded, choice, at).share),
-    saving: positions.sum(at => of_chosen(loaded, choice, at).saving),
+    wakeups: positions.sum(at => of_chosen(loaded, choice, at, wait).wakeups),
+    share: positions.sum(at => of_chosen(loaded, choice, at, wait).share),
+    saving: positions.sum(at => of_chosen(loaded, choice, at, wait).saving),
+    gain: positions.sum(at => of_chosen(loaded, choice, at, wait).gain),
   }
 }
 
@@ -93,14 +107,20 @@ pub spec fn fits(choice: Choice, loaded: Trace) -> Bool {
     and every at, part in loaded.components { choice[at].size == part.wakeups.size }
 }
 
+// The wait makes no difference to a count, a share or a saving.
+pub proof fn only_gain_depends_on_wait(loaded: Trace, choice: [List<Bool>], wait: Wait) {
+  claim of_choice(loaded, choice, wait).without_gain()
+    == of_choice(loaded, choice, waiting.off).without_gain()
+}
+
 // A row or a set of marks shows no saving if other requests entirely cover each of its own.
-pub proof fn covered_choice_saves_nothing(loaded: Trace, choice: Choice) {
+pub proof fn covered_choice_saves_nothing(loaded: Trace, choice: Choice, wait: Wait) {
   require fits(choice, loaded)
   require every position, part in loaded.components { are_covered(part.wakeups, choice[position]) }
-  claim of_choice(loaded, choice).saving == 0
+  claim of_choice(loaded, choice, wait).saving == 0
 
   prove every position, part in loaded.components {
-    of_chosen(loaded, choice, position).saving == 0
+    of_chosen(loaded, choice, position, wait).saving == 0
   } by {
     savings.covered_saves_nothing(part, loaded.length, as_groups(choice[position]), 1)
   }
@@ -157,7 +177,8 @@ pub fn Ledger.by_group(
   require component < @trace.components.size, groups.size == @shares[component].size
   claim result.size == count
   claim every group in 0..count {
-    result[group].amounts() == of_group(@trace.components[component], @trace.length, groups, group)
+    result[group].amounts()
+      == of_group(@trace.components[component], @trace.length, groups, group, wait)
   }
 
   claim result.sum(figures => figures.share) == @shares[component].sum()
@@ -180,6 +201,7 @@ pub fn Ledger.by_group(
   for group, edit figures in by_group {
     proof savings.never_negative(part, @trace.length, groups, group)
     proof fair.saving_is_within_share(part, @trace.length, groups, group)
+    proof gains.is_within_saving(part, @trace.length, groups, group, wait)
     figures.saving = saved[group]
     figures.gain = gained[group]
   }
@@ -196,14 +218,18 @@ fn groups_of(is_chosen: [Bool]) -> List<Size> {
 // The figures for the chosen wakeups, with all of them gone at once, or all waiting as one group.
 pub fn Ledger.together(self, choice: Choice, wait: Wait) -> Figures {
   require choice.size == @trace.components.size
-  claim result.amounts() == of_choice(@trace, choice)
+  claim result.amounts() == of_choice(@trace, choice, wait)
 
   var sum = Figures.zero()
   for component, is_chosen in choice {
     invariant sum.wakeups
-      == range_list(0, component).sum(at => of_chosen(@trace, choice, at).wakeups)
-    invariant sum.share == range_list(0, component).sum(at => of_chosen(@trace, choice, at).share)
-    invariant sum.saving == range_list(0, component).sum(at => of_chosen(@trace, choice, at).saving)
+      == range_list(0, component).sum(at => of_chosen(@trace, choice, at, wait).wakeups)
+    invariant sum.share
+      == range_list(0, component).sum(at => of_chosen(@trace, choice, at, wait).share)
+    invariant sum.saving
+      == range_list(0, component).sum(at => of_chosen(@trace, choice, at, wait).saving)
+    invariant sum.gain
+      == range_list(0, component).sum(at => of_chosen(@trace, choice, at, wait).gain)
 
     sum.add(@by_group(component, groups_of(is_chosen), 2, wait)[1])
   }
@@ -216,11 +242,12 @@ pub fn Ledger.together(self, choice: Choice, wait: Wait) -> Figures {
 pub fn Ledger.share_of_others(self, choice: Choice) -> Int {
   proved require fits(choice, @trace)
   claim result >= 0
-  claim of_choice(@trace, choice).share + result + @idle == @total
+  claim of_choice(@trace, choice, waiting.off).share + result + @idle == @total
 
   var others = 0
   for component, is_chosen in choice {
-    invariant range_list(0, component).sum(at => of_chosen(@trace, choice, at).share) + others
+    invariant range_list(0, component).sum(at => of_chosen(@trace, choice, at, waiting.off).share)
+        + others
       == @shares[..component].sum(part => part.sum())
 
     others += @share_of_others_on(component, is_chosen)

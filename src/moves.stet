@@ -16,7 +16,7 @@ pub fn of_place(loaded: Trace, place: Place, wait: Wait) -> List<Move> {
   groups: List<Size> =
     List.filled_by(wakeups.size, at => if place.contains(loaded, position, at) { 1 } else { 0 })
   var found = List<Move>()
-  for at, to in waiting.starts(wakeups, groups, wait) {
+  for at, to in waiting.starts(wakeups, loaded.length, groups, 2, wait) {
     wakeup = wakeups[at]
     if groups[at] == 1 and to != wakeup.start {
       found.push(Move { line: wakeup.line, from: wakeup.start, to })

@@ -2,6 +2,7 @@
 part proofs/sweep
 
 import ./drain { held_ms, last_release, without }
+import ./savings
 import ./trace { Wakeup }
 
 // It has taken the first `done` wakeups. `alone` has the milliseconds for which each group is the
@@ -25,6 +26,7 @@ pub type Sweep {
   claim drain.is_in_order(@wakeups, @extra_ms, @length)
   claim 0 <= @others_release <= @leader_release
   claim @leader_release == last_release(@wakeups[..@done], @extra_ms)
+  claim @held == held_ms(@wakeups[..@done], @extra_ms, @length)
   claim every group in 0..@alone.size {
     last_release(without(@wakeups[..@done], @groups, group), @extra_ms)
       == if group == @leader { @others_release } else { @leader_release }
@@ -84,9 +86,29 @@ pub fn Sweep.take_next(edit self) {
   @done += 1
 }
 
+// When the last of the wakeups so far from outside the group lets go.
+pub fn Sweep.release_by_others(self, group: Size) -> Int {
+  require group < @alone.size
+  claim result == last_release(without(@wakeups[..@done], @groups, group), @extra_ms)
+
+  if group == @leader { @others_release } else { @leader_release }
+}
+
+pub spec fn Sweep.has_not_passed(self, ms: Int) -> Bool {
+  0 <= ms <= @length and (@done == 0 or @wakeups[@done - 1].start <= ms)
+}
+
 // Moves on to `ms`, and returns for how long before then wakeups outside the group hold the layer.
 pub fn Sweep.held_by_others(edit self, group: Size, ms: Int) -> Int {
-  while @done < @wakeups.size and @wakeups[@done].start <= ms { @take_next() }
-  release = if group == @leader { @others_release } else { @leader_release }
-  @held - @alone[group] - max(release - ms, 0)
+  proved require @has_not_passed(ms)
+  claim result == held_ms(without(@wakeups, @groups, group), @extra_ms, ms) and @has_not_passed(ms)
+
+  while @done < @wakeups.size and @wakeups[@done].start <= ms {
+    invariant @has_not_passed(ms)
+
+    @take_next()
+  }
+
+  proof held_so_far(@wakeups, @done, @extra_ms, @length, @groups, group, ms)
+  @held - @alone[group] - max(@release_by_others(group) - ms, 0)
 }

@@ -4,7 +4,7 @@ import ./power { Power }
 // Each span is a start, an end and a group.
 fn starts_of(spans: [(Int, Int, Size)], wait: Wait) -> List<Int> {
   wakeups = spans.map(((start, end, task)) => Wakeup { start, end, task, line: 0 })
-  starts(wakeups, spans.map(span => span.2), wait)
+  starts(wakeups, model.long_enough, spans.map(span => span.2), 3, wait)
 }
 
 test "a wakeup stays while another group's request is running, but not once that has ended" {
@@ -46,7 +46,7 @@ test "each group moves as the model's does, and no wakeup is early or too late" 
   wakeups =
     model.component_of(Power { idle: 0, lingering: 0, active: 1, linger_ms: 0 }, in_order).wakeups
   groups: List<Size> = wakeups.map(wakeup => if is_sparse { wakeup.task / 2 } else { wakeup.task })
-  for at, start in starts(wakeups, groups, wait) {
+  for at, start in starts(wakeups, model.long_enough, groups, 3, wait) {
     members = model.in_time_order(in_order).filter(other => groups[other] == groups[at])
     expect start == model.starts_after_waiting(in_order, members, wait)[at]
     expect wakeups[at].start <= start <= wakeups[at].start + wait

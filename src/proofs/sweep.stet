@@ -55,3 +55,76 @@ proof fn next_without(
 
   drain.one_more_wakeup(without(wakeups[..at], groups, group), wakeups[at], extra_ms, length)
 }
+
+// Once all the wakeups have started, all that's left is the time until the last one lets go.
+proof fn held_after(wakeups: [Wakeup], extra_ms: Int, ms: Int, later: Int) {
+  require 0 <= ms <= later, every wakeup in wakeups { wakeup.start <= ms }
+  claim held_ms(wakeups, extra_ms, later)
+    == held_ms(wakeups, extra_ms, ms) + max(min(last_release(wakeups, extra_ms), later) - ms, 0)
+  decreases later
+
+  if later > ms {
+    held_after(wakeups, extra_ms, ms, later - 1)
+    drain.held_until_last_release(wakeups, extra_ms, later - 1)
+  }
+}
+
+proof fn bounds_without(
+  wakeups: [Wakeup],
+  groups: [Size],
+  group: Int,
+  extra_ms: Int,
+  ms: Int,
+  length: Int,
+) {
+  require length >= 0,
+    every wakeup in wakeups { wakeup.start <= ms and wakeup.end + extra_ms <= length }
+  claim every wakeup in without(wakeups, groups, group) { wakeup.start <= ms }
+  claim last_release(without(wakeups, groups, group), extra_ms) <= length
+
+  if wakeups.size > 0 {
+    bounds_without(wakeups[..wakeups.size - 1], groups, group, extra_ms, ms, length)
+  }
+}
+
+proof fn not_yet_started(
+  wakeups: [Wakeup],
+  done: Int,
+  extra_ms: Int,
+  groups: [Size],
+  group: Int,
+  ms: Int,
+) {
+  require 0 <= done <= wakeups.size, every at in done..wakeups.size { wakeups[at].start >= ms }
+  claim held_ms(without(wakeups, groups, group), extra_ms, ms)
+    == held_ms(without(wakeups[..done], groups, group), extra_ms, ms)
+
+  if ms > 0 {
+    not_yet_started(wakeups, done, extra_ms, groups, group, ms - 1)
+    savings.held_without(wakeups, groups, group, extra_ms, ms - 1)
+    savings.held_without(wakeups[..done], groups, group, extra_ms, ms - 1)
+  }
+}
+
+// The first `done` wakeups are those that have started by `ms`.
+proof fn held_so_far(
+  wakeups: [Wakeup],
+  done: Int,
+  extra_ms: Int,
+  length: Int,
+  groups: [Size],
+  group: Int,
+  ms: Int,
+) {
+  require drain.is_in_order(wakeups, extra_ms, length), 0 <= done <= wakeups.size, 0 <= ms <= length
+  require done == 0 or wakeups[done - 1].start <= ms
+  require done == wakeups.size or wakeups[done].start > ms
+
+  spec started = without(wakeups[..done], groups, group)
+  claim held_ms(without(wakeups, groups, group), extra_ms, ms)
+    == held_ms(started, extra_ms, length) - max(last_release(started, extra_ms) - ms, 0)
+
+  not_yet_started(wakeups, done, extra_ms, groups, group, ms)
+  bounds_without(wakeups[..done], groups, group, extra_ms, ms, length)
+  held_after(started, extra_ms, ms, length)
+}
