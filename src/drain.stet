@@ -133,7 +133,7 @@ pub proof fn layers_add_up(power: Power, wakeups: [Wakeup], length: Int) {
 }
 
 // Once all the wakeups have started, a layer is held without a break until the last one lets go.
-pub proof fn held_until_last_release(wakeups: [Wakeup], extra_ms: Int, ms: Int) {
+proof fn held_until_last_release(wakeups: [Wakeup], extra_ms: Int, ms: Int) {
   require ms >= 0, every wakeup in wakeups { wakeup.start <= ms }
   claim is_held(wakeups, extra_ms, ms) == (ms < last_release(wakeups, extra_ms))
 

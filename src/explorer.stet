@@ -157,13 +157,9 @@ pub fn Explorer.set_wait(edit self, wait: Wait) {
   }
 
   proof ledger.only_gain_depends_on_wait(@accounts.trace, @marks, wait)
-  proof ledger.only_gain_depends_on_wait(@accounts.trace, @marks, @wait)
   prove every place: Place {
     breakdown.of_place(@accounts.trace, place, wait).without_gain()
       == breakdown.of_place(@accounts.trace, place, @wait).without_gain()
-  } by {
-    breakdown.only_gain_depends_on_wait(@accounts.trace, place, wait)
-    breakdown.only_gain_depends_on_wait(@accounts.trace, place, @wait)
   }
 
   row = @current()

@@ -92,7 +92,6 @@ fn time_added(
   var added = List.filled(count, i128(0)), counted_until = List.filled(count, i128(0))
   var edges = List<Edge>()
   for at, wakeup in wakeups {
-    invariant added.size == count and counted_until.size == count
     invariant every edge in edges { 0 <= edge.ms <= length }
     invariant every each in 0..count {
       counted_until[each]

@@ -2,7 +2,6 @@
 part proofs/sweep
 
 import ./drain { held_ms, last_release, without }
-import ./savings
 import ./trace { Wakeup }
 
 // It has taken the first `done` wakeups. `alone` has the milliseconds for which each group is the
@@ -103,11 +102,7 @@ pub fn Sweep.held_by_others(edit self, group: Size, ms: Int) -> Int {
   proved require @has_not_passed(ms)
   claim result == held_ms(without(@wakeups, @groups, group), @extra_ms, ms) and @has_not_passed(ms)
 
-  while @done < @wakeups.size and @wakeups[@done].start <= ms {
-    invariant @has_not_passed(ms)
-
-    @take_next()
-  }
+  while @done < @wakeups.size and @wakeups[@done].start <= ms { @take_next() }
 
   proof held_so_far(@wakeups, @done, @extra_ms, @length, @groups, group, ms)
   @held - @alone[group] - max(@release_by_others(group) - ms, 0)

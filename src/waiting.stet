@@ -121,10 +121,6 @@ pub fn starts(
   var moved = List<Int>(), running = Sweep.new(wakeups, 0, length, groups, count)
   while moved.size < wakeups.size {
     invariant are_starts(moved, wakeups, groups, wait) and running.done <= moved.size
-    invariant if 0 < moved.size < wakeups.size {
-      groups[moved.size - 1] != groups[moved.size]
-        and moved[moved.size - 1] <= wakeups[moved.size].start
-    }
 
     while running.done < moved.size { running.take_next() }
     busy_until = running.release_by_others(groups[moved.size])
@@ -150,8 +146,8 @@ fn add_run(edit moved: List<Int>, wakeups: [Wakeup], groups: [Size], busy_until:
   to = from + (groups[from..].find_where(own => own != groups[from]) else groups.size - from)
   next = wakeups.get(to)?.start
   spec group = group_of(wakeups, groups, groups[from], wait)
-  prove is_run(group, from, to, busy_until)
   while moved.size < to {
+    // The starts so far are right, and none is later than the next will be.
     invariant from <= moved.size <= to and are_starts(moved, wakeups, groups, wait)
     invariant if moved.size > 0 and moved.size < wakeups.size {
       moved[moved.size - 1]
@@ -164,6 +160,7 @@ fn add_run(edit moved: List<Int>, wakeups: [Wakeup], groups: [Size], busy_until:
             }
     }
 
+    // No batch is left open for the next to join.
     invariant if moved.size < to and not is_within_wait(wakeups[moved.size].start, next, wait) {
       are_closed(group, from, moved.size)
     }

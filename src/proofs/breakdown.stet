@@ -25,8 +25,6 @@ proof fn same_amounts(
     == ledger.of_group(part, length, others, other, wait)
 
   same_members(part.wakeups, groups, group, others, other)
-  prove waiting.group_of(part.wakeups, groups, group, wait)
-    == waiting.group_of(part.wakeups, others, other, wait)
 }
 
 proof fn nobody_vanishes(wakeups: [Wakeup], groups: [Size], group: Int) {

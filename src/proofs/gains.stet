@@ -60,7 +60,6 @@ proof fn idle_after_end(
 
   if ms > length {
     idle_after_end(wakeups, groups, group, extra_ms, length, ms - 1)
-    savings.held_without(wakeups, groups, group, extra_ms, ms - 1)
   }
 }
 
@@ -104,8 +103,6 @@ proof fn one_more(moved: Moved, at: Int, length: Int) {
   }
 }
 
-proof fn no_members(moved: Moved, length: Int) { claim alone_ms(moved, 0, length) == 0 }
-
 proof fn added_is_alone(moved: Moved, done: Int, length: Int) {
   require moved.is_in_order(), done >= 0
   require every at in 0..done { not moved.is_member(at) or moved.release(at) <= length }
@@ -114,8 +111,6 @@ proof fn added_is_alone(moved: Moved, done: Int, length: Int) {
   if done > 0 {
     added_is_alone(moved, done - 1, length)
     one_more(moved, done - 1, length)
-  } else {
-    no_members(moved, length)
   }
 }
 
@@ -159,8 +154,6 @@ proof fn held_by_either(moved: Moved, all_starts: [Int], ms: Int) {
   claim drain.is_held_from(wakeups, all_starts, moved.extra_ms, ms)
     == (is_held_by_members(moved, wakeups.size, ms)
       or drain.is_held(without(wakeups, moved.groups, moved.group), moved.extra_ms, ms))
-
-  savings.held_without(wakeups, moved.groups, moved.group, moved.extra_ms, ms)
 }
 
 proof fn no_saving_after_end(
@@ -177,7 +170,6 @@ proof fn no_saving_after_end(
 
   if later > length {
     no_saving_after_end(component, length, groups, group, later - 1)
-    savings.held_without(component.wakeups, groups, group, 0, later - 1)
     savings.held_without(component.wakeups, groups, group, component.power.linger_ms, later - 1)
   }
 }
@@ -204,10 +196,6 @@ proof fn saving_less_cost(
     == drain.saving(component, length, groups, group)
       - (power.lingering - power.idle) * added_ms(lower, wakeups.size)
       - (power.active - power.lingering) * added_ms(upper, wakeups.size)
-
-  prove every at, wakeup in wakeups {
-    members.starts()[at] == if groups[at] == group { starts[at] } else { wakeup.start }
-  }
 
   no_saving_after_end(component, length, groups, group, length + wait)
   others_and_members(power, wakeups, groups, group, starts, members.starts(), length + wait)
@@ -244,6 +232,4 @@ pub proof fn is_within_saving(
 pub proof fn nothing_moves(power: Power, length: Int, group: Group) {
   require group.wait == 0 or not group.is_member.has(true)
   claim gain(power, length, group) == 0
-
-  drain.as_if_recorded(power, group.wakeups, group.starts(), group.wakeups, length + group.wait)
 }

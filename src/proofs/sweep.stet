@@ -63,10 +63,7 @@ proof fn held_after(wakeups: [Wakeup], extra_ms: Int, ms: Int, later: Int) {
     == held_ms(wakeups, extra_ms, ms) + max(min(last_release(wakeups, extra_ms), later) - ms, 0)
   decreases later
 
-  if later > ms {
-    held_after(wakeups, extra_ms, ms, later - 1)
-    drain.held_until_last_release(wakeups, extra_ms, later - 1)
-  }
+  if later > ms { held_after(wakeups, extra_ms, ms, later - 1) }
 }
 
 proof fn bounds_without(
@@ -84,25 +81,6 @@ proof fn bounds_without(
 
   if wakeups.size > 0 {
     bounds_without(wakeups[..wakeups.size - 1], groups, group, extra_ms, ms, length)
-  }
-}
-
-proof fn not_yet_started(
-  wakeups: [Wakeup],
-  done: Int,
-  extra_ms: Int,
-  groups: [Size],
-  group: Int,
-  ms: Int,
-) {
-  require 0 <= done <= wakeups.size, every at in done..wakeups.size { wakeups[at].start >= ms }
-  claim held_ms(without(wakeups, groups, group), extra_ms, ms)
-    == held_ms(without(wakeups[..done], groups, group), extra_ms, ms)
-
-  if ms > 0 {
-    not_yet_started(wakeups, done, extra_ms, groups, group, ms - 1)
-    savings.held_without(wakeups, groups, group, extra_ms, ms - 1)
-    savings.held_without(wakeups[..done], groups, group, extra_ms, ms - 1)
   }
 }
 
@@ -124,7 +102,6 @@ proof fn held_so_far(
   claim held_ms(without(wakeups, groups, group), extra_ms, ms)
     == held_ms(started, extra_ms, length) - max(last_release(started, extra_ms) - ms, 0)
 
-  not_yet_started(wakeups, done, extra_ms, groups, group, ms)
   bounds_without(wakeups[..done], groups, group, extra_ms, ms, length)
   held_after(started, extra_ms, ms, length)
 }
