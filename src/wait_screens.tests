@@ -1,4 +1,4 @@
-// What she sees as she sets a wait. All of these use the sample's power table.
+// What she sees as she sets a wait.
 import extra/term_ui as ui
 import extra/tui { Frame }
 import ./ledger { Ledger }
@@ -22,12 +22,20 @@ const pings = """
   85000,86000,radio,Chat,ping
   """
 
+fn app_with(requests: Str, power_text: Str = powers) -> App {
+  App.new(Ledger.new(trace.read_trace(requests, power.read_table(power_text))))
+}
+
+fn render(edit session: ui.Session, edit app: App) -> Frame {
+  session.render((edit provider) => with ui.View = edit provider { view.show(edit app) })
+}
+
 // It opens the radio first. None of these keys may quit.
 fn frame_after(keys: Str, requests: Str = pings, size: (Int, Int) = (80, 24)) -> Frame {
-  var app = App.new(Ledger.new(trace.read_trace(requests, power.read_table(powers))))
+  var app = app_with(requests)
   var session = ui.Session.new(size)
   session.send_keys("\r{keys}", uses_alt: false)
-  frame = session.render((edit provider) => with ui.View = edit provider { view.show(edit app) })
+  frame = render(edit session, edit app)
   expect not session.has_quit()
   frame
 }
@@ -236,4 +244,29 @@ test "a wakeup's box has its own move, after its overlaps" {
     == ["Line 4. Overlaps nothing.", "Line 4 moves from 0:01:00.000 to 0:01:10.000."]
   expect box_after("{by_time}{down}i").last() == "Line 5 moves from 0:01:10.000 to 0:01:25.000."
   expect box_after("{by_time}{down}{down}i").last() == "Line 6. Overlaps nothing."
+}
+
+test "a gain keeps every digit on the longest trace, though a wakeup then ends too late for an Int" {
+  end = Int.max_value() - 5
+  requests = "{pings.lines()[0]}\n0,1,radio,a,a\n1,{end},radio,b,b\n1000,1001,radio,a,a"
+  var app = app_with(requests, "{powers.lines()[0]}\nradio,0,0.001,0.001,5")
+  var session = ui.Session.new((100, 24))
+  session.send_keys("\rw1\r")
+  frame = render(edit session, edit app)
+  lines = frame.text().lines().map(plain)
+  expect lines[2].starts_with("b ") and lines[2].ends_with(" 9,223,372,036,854,775,795 -5")
+  expect lines.has("Waiting moves 1 of 1, by 0.999 s at most.")
+}
+
+test "the prompt works on a screen of any size" (columns: u8, rows: u8) {
+  var app = app_with(pings)
+  var session = ui.Session.new((columns, rows % 30))
+  for keys in ["\r", "w", "25q\r", "\x7f\r", "i", "\x1b[Fi"] {
+    session.send_keys(keys)
+    _ = render(edit session, edit app)
+  }
+
+  session.resize((80, 24))
+  frame = render(edit session, edit app)
+  expect frame.text() == frame_after("w25\r").text()
 }
