@@ -54,7 +54,9 @@ None.
 - Marking a row that's partly marked marks the rest of it. Marks last until she clears them or quits.
 - Rows that tie are in order of their names, or for wakeups, their times.
 - The details pane needs 20 rows. On a narrow screen the bar, the count and the percentage go first,
-  and then the names. Share, Saving and Gain are kept, with their signs and every digit.
+  and then the names. Share, Saving and Gain are kept, with their signs and every digit. A figure is
+  only cut off, with `…`, if those columns alone don't fit. With rounded amounts, the three need 37
+  columns.
 - A name that's too wide for its column loses its middle to `…`, and so does the path, as one text.
   Of the room beside the `…`, a third, rounded down, goes to the start and the rest to the end. Room
   is counted in screen columns. A character is never split, even from its accents, so either part may

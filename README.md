@@ -16,17 +16,40 @@ and together they save 24.4%.
 | ↑ ↓ PgUp PgDn Home End | Move |
 | → or Enter | Open the row |
 | ←, Backspace or Esc | Go back up |
-| i | Open a box with the row's whole names, and every task that overlaps a wakeup. The keys that move scroll it, and Esc, Enter or i closes it |
+| i | Open a box with the row's whole names, every task that overlaps a wakeup, and what waiting moves. The keys that move scroll it, and Esc, Enter or i closes it |
 | Space | Mark or unmark the row. Marks can be on any levels and components |
 | a | Mark or unmark this app or task on all components |
 | c | Clear the marks |
-| s | Sort by share, by saving, or by name or time |
+| s | Sort by share, by saving, by gain while a wait is set, or by name or time |
 | u | Switch between exact nanojoules and rounded amounts |
+| w | Set the longest wait, in seconds from 0 to 86400 with up to three decimals. Enter accepts it, and Esc cancels. Nothing, or 0, turns waiting off |
 | ? and q | Help and quit |
 
 A name that's too wide for its column loses its middle, as in `com.goo…d.apps.fitness`. So names that
 differ only in the middle may still look alike. Press `i` to read them whole. Its box needs a screen
 of at least 3 rows, and 5 columns more than the name's widest character.
+
+## If the work only waited
+A task can rarely be removed, but it can often wait and share the radio with another. While a wait is
+set, each row shows its **gain**, which is how much less would be drawn if that row alone waited.
+
+On the sample, open the radio, press `w` and enter `30`. Chat gains 1,904,844,000 nJ by moving 7 of its
+8 wakeups, and `i` lists them. Mail gains 1,755,149,200. Mark both, and they gain 4,215,033,600, which
+is more than the two added, since they now wait as one group. Weather's gain is -2,384,000, so waiting
+can cost energy.
+
+A group waits on each component by itself, and requests outside the group never move.
+1. A wakeup stays if a request outside the group is running at its start. Lingering doesn't count.
+2. Otherwise, if a request outside the group starts no more than the wait after it, it moves to the
+   first such start.
+3. The rest are batched. The earliest, and all of the rest that start no more than the wait after it,
+   start with the last of them. That's repeated until none is left.
+
+The gain is what's drawn above idle as recorded, less what's drawn after those moves, lingering
+included, even past the trace's end. It has these limits:
+- This is one simple way to wait, which may not be the best.
+- Requests that run together are taken to last no longer.
+- Work that depends on a moved request doesn't follow it.
 
 ## The files
 Both are CSV, in UTF-8. The trace has a line for each request, in any order, timed in whole
@@ -46,12 +69,13 @@ idle. Leave the last two cells blank if it doesn't linger.
 
 Requests that overlap split their cost evenly, apart from odd nanojoules. NOTES.md has the details.
 A million requests load in about a second and 200 MB, and each key then takes under half a second.
-If every one has an app or a task of its own, allow 400 MB and a second for a key.
+If every one has an app or a task of its own, allow 400 MB and a second and a half for a key.
+While a wait is set, a key takes under a second, or about two if every request has its own task.
 
 ## What's proved
-The proofs rest on three short definitions: what's drawn in each millisecond (src/drain.stet), how
-that's split (src/fair.stet), and which wakeups a row stands for (`is_in` and `is_in_anywhere`, in
-src/breakdown.stet).
+The proofs rest on short definitions: what's drawn in each millisecond (src/drain.stet), how that's
+split (src/fair.stet), which wakeups a row stands for (`is_in` and `is_in_anywhere`, in
+src/breakdown.stet), and the three rules of waiting (`Group`, in src/waiting.stet).
 
 Of any trace that loads:
 - Each line below the header that isn't empty becomes exactly one wakeup.
@@ -64,12 +88,17 @@ Of its accounts:
 - Each wakeup's share is exactly the even split that NOTES.md describes, odd nanojoules included.
   It's never negative, or more than that request would draw above idle by itself.
 
-Of the figures that the table is given, whatever she has opened, sorted or marked:
+Of the figures that the table is given, whatever she has opened, sorted or marked, and for any wait:
 - The count, share and saving of each row, of the rows together and of the marks are those of just
   their own wakeups. The saving is exactly how much less would be drawn with all of those gone at
   once, lingering included.
 - No saving is negative or larger than its share, and it's zero if other requests entirely cover
   those wakeups.
+- The gain of each row, of the rows together and of the marks is exactly how much less would be drawn
+  if the trace had been recorded with just their own wakeups moved by the three rules, idle drain
+  aside. It's never more than the saving beside it.
+- In those moves, every wakeup keeps its length, and starts no earlier and no more than the wait later.
+- Setting a wait changes no mark, count, share or saving, nor the total.
 - Each wakeup of a row is in exactly one of the rows inside it, and their shares add up to its own.
 - The rows together, the other wakeups and the idle drain make the total.
 - Marking a row, here or on all components, marks just its wakeups, or unmarks them if they were all
@@ -79,14 +108,16 @@ Of the figures that the table is given, whatever she has opened, sorted or marke
 ## What's only tested
 - That the definitions are the right ones. The draw is compared with a state machine, and the shares
   with the Shapley value, for up to five requests whose costs divide evenly. Where they don't, a
-  share can be well off that value, as NOTES.md shows.
+  share can be well off that value, as NOTES.md shows. The moves and gains are compared with a model
+  that follows the three rules step by step, and runs the state machine again.
 - The rest of reading: that a good file is accepted, that each cell gives the right time, name or
   draw, and that a mistake is refused with its line. Good files are generated, and so is the place
   of a mistake in a trace.
 - All that's put on the screen, which key does what, the cursor and the order of the rows. On
   generated traces and keys, the table's exact amounts, counts, percentages, bars and sums, and the
-  shares, savings and overlaps in the details are read off the drawn screen and compared with a slow
-  model, and so is the box of names. Rounding is tried on generated amounts.
+  shares, savings, overlaps and moves in the details are read off the drawn screen and compared with a
+  slow model, and so is the box of names. Rounding is tried on generated amounts.
+- What the prompt accepts, and that a narrow screen keeps a gain's sign and digits.
 - That a long name loses just its middle and moves no figure, that every name and overlap can be read
   whole in the box, and that the box leaves the screen as it was. These are tried on generated names,
   screen sizes and keys.
@@ -95,7 +126,7 @@ Of the figures that the table is given, whatever she has opened, sorted or marke
 - That the order of a file's lines changes no share.
 
 ## What's checked as it runs
-Reading, working out savings, and the screen aren't proved free of panics, apart from making a bar.
+Reading, working out savings and gains, and the screen aren't proved free of panics, apart from making a bar.
 Their arithmetic and indexes are checked as they run, so a slip there can't wrap into a wrong number.
 
 ## The code, in src/
@@ -103,8 +134,9 @@ Their arithmetic and indexes are checked as they run, so a slip there can't wrap
 |-|-|
 | sheet, power, trace | Read the two files |
 | drain, fair | Define what a component draws and how that's split, for the proofs |
-| shares, savings, ledger | Work out shares, savings and totals |
+| shares, savings, gains, sweep, ledger | Work out shares, savings, gains and totals |
+| waiting | Defines how a group waits, and works out its moves |
 | breakdown, explorer | The tree of rows, the cursor and the marks |
-| view, figures_table, details, names_box, overlaps, timeline, wording | The screen and its keys |
+| view, figures_table, details, names_box, overlaps, moves, wait_prompt, timeline, wording | The screen and its keys |
 | proofs/ | Lemmas |
 | model.tests | The slow version that tests compare with |
