@@ -20,6 +20,10 @@ None.
 11. Waiting loses no work. Every wakeup keeps its length, never starts earlier, and never starts more
     than the wait later.
 12. Setting a wait never changes a mark, a share, a saving or the total.
+13. Every line number that the program gives is that line's own number in my file, with the comments
+    counted.
+14. Only a line that begins with `#` is a comment. A file with none is read just as it would be if
+    comments weren't allowed.
 
 ## Other rules
 - A shared cost is split evenly, moment by moment. The lingering draw is split among the wakeups that
@@ -46,8 +50,14 @@ None.
 - Columns are found by name, in any order or case, and others are ignored. One that's needed can't
   be there twice. Spaces around a cell are dropped, as are plain spaces and tabs outside its quotes.
   Otherwise the names of components, apps and tasks have to match exactly.
-- Each row is one line, and a cell may be quoted. Empty lines are skipped, but one that has only
-  spaces or commas is refused.
+- Each row is one line, and a cell may be quoted. Empty lines and comments are skipped, but a line
+  that has only spaces or commas is refused.
+- A line that begins with `#` is a comment even if it would make a good header or row. So a first cell
+  that begins with `#` needs quotes, or a space before it.
+- A comment that isn't UTF-8 is refused at its line. So is one that goes on after a lone CR, since an
+  editor may show what follows as a row, which would be silently dropped. Of several mistakes, in
+  comments or rows, the first is reported.
+- A file with no header is refused at line 1, whether it's empty or has only comments.
 - A line break inside a quoted cell is refused, even if the column is ignored, since a stray quote
   would otherwise swallow the rows below it.
 - The order of the file's lines never changes a share or a saving.
