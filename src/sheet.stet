@@ -26,12 +26,19 @@ pub spec fn lines_of(file: [u8]) -> [[u8]] {
   (file.strip_prefix(byte_order_mark) else file).line_list()
 }
 
-// Whether the line with this number isn't empty, and is below the header: the first that isn't.
+// Whether a line is neither empty nor a comment.
+spec fn has_cells(line: [u8]) -> Bool { line.size > 0 and line[0] != '#' }
+
+// Whether the line with this number has cells, and is below the header: the first that has.
 pub spec fn is_row(lines: [[u8]], line: Int) -> Bool {
   1 <= line <= lines.size
-    and lines[line - 1].size > 0
-    and any above in 0..line - 1 { lines[above].size > 0 }
+    and has_cells(lines[line - 1])
+    and any above in 0..line - 1 { has_cells(lines[above]) }
 }
+
+fn is_comment(line: [u8]) -> Bool { line.first() == '#' }
+
+fn is_skipped(line: [u8]) -> Bool { line.is_empty() or is_comment(line) }
 
 // The header has to name each of `columns` once, in any order, and may name others too.
 pub fn Sheet.open(file: [u8], columns: [Str]) -> Sheet {
@@ -40,7 +47,7 @@ pub fn Sheet.open(file: [u8], columns: [Str]) -> Sheet {
 
   lines = (file.strip_prefix(byte_order_mark) else file).lines()
   var sheet = Sheet { lines, reader: csv.line_reader_with(csv_options) }
-  if sheet.lines.find_where(line => not line.is_empty()) is some(at) {
+  if sheet.lines.find_where(line => not is_skipped(line)) is some(at) {
     sheet.go_to(at + 1)
     sheet.names = sheet.reader.row.map(name => unicode.trim(name).lower_ascii())
   }
@@ -57,7 +64,7 @@ pub fn Sheet.open(file: [u8], columns: [Str]) -> Sheet {
   sheet
 }
 
-// The numbers of the lines below the header that aren't empty.
+// The numbers of the lines below the header that aren't empty or comments.
 pub fn Sheet.row_lines(self) -> List<Size> {
   claim every line: Size {
     result.count_of(line) == if is_row(@lines, line) { 1 } else { 0 }
@@ -65,9 +72,9 @@ pub fn Sheet.row_lines(self) -> List<Size> {
 
   var numbers = List<Size>(), is_below_header = false
   for at, line in @lines {
-    invariant is_below_header == any above in 0..at { @lines[above].size > 0 }
+    invariant is_below_header == any above in 0..at { has_cells(@lines[above]) }
 
-    if line.is_empty() { continue }
+    if is_skipped(line) { continue }
     if is_below_header { numbers.push(at + 1) }
     is_below_header = true
   }
@@ -75,7 +82,7 @@ pub fn Sheet.row_lines(self) -> List<Size> {
   numbers
 }
 
-// Reads a line that isn't empty.
+// Reads a line that isn't empty or a comment.
 pub fn Sheet.go_to(edit self, line: Size) {
   claim @lines == old @lines
   claim if succeeds { @line == line }

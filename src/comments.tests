@@ -1,0 +1,128 @@
+// Files with comments in them, from their bytes to the screen.
+import extra/term_ui as ui
+import ./ledger { Ledger }
+import ./power
+import ./trace { Trace }
+import ./view { App }
+
+const down = "\x1b[B"
+
+const requests = """
+  # recorder 4.2, 1.4" watch
+  #
+  start_ms,end_ms,component,app,task
+  0,1000,radio,Mail,poll
+  # Pressed play here
+  20000,24000,radio,Music,fetch
+  21000,22000,radio,Mail,poll
+  # end of recording
+
+  """
+
+const powers = """
+  # Measured on the bench, at 3.85 V
+  component,idle_mw,active_mw,linger_mw,linger_ms
+  # the modem's "tail" is 5 s
+  radio,0.4,180,60,5000
+
+  """
+
+fn loaded(trace_file: [u8], power_file: [u8] = powers) -> Trace {
+  trace.read_trace(trace_file, power.read_table(power_file))
+}
+
+fn mistake_in(trace_file: [u8], power_file: [u8] = powers) -> Text {
+  _ = loaded(trace_file, power_file) catch e { return "{e.line}: {e.message}" }
+  "no mistake"
+}
+
+// Puts one space between words, and leaves out the bars and the sides of a box.
+fn plain(text: Str) -> Text {
+  text.replace("■", "").replace("□", "").replace("│", "").words().list().join(" ")
+}
+
+fn lines_after(keys: Str, trace_file: Str = requests) -> List<Text> {
+  var app = App.new(Ledger.new(loaded(trace_file)))
+  var session = ui.Session.new((80, 24))
+  session.send_keys(keys)
+  frame = session.render((edit provider) => with ui.View = edit provider { view.show(edit app) })
+  frame.text().lines().map(plain)
+}
+
+test "files with comments load, and give the figures of their rows" {
+  watch = lines_after("")
+  expect watch[0] == "Watch trace of 0:00:29.000" and watch[2].starts_with("radio 3 ")
+  expect watch.has("+ Idle drain 11,600,000 0.8%") and watch.has("= Total 1,505,600,000 100.0%")
+  expect lines_after("\r")[2..4]
+    == ["Music 1 777,600,000 51.6% 538,800,000", "Mail 2 716,400,000 47.6% 477,600,000"]
+}
+
+const open_poll = "\r{down}\r\r"
+
+test "the details count comments as lines" {
+  expect lines_after(open_poll).has("Line 4. Overlaps nothing.")
+  expect lines_after("{open_poll}{down}").has("Line 7. Overlaps Music › fetch.")
+}
+
+test "and so does the box" {
+  expect lines_after("{open_poll}{down}i").join(" ").contains("Line 7. Overlaps 1 task:")
+  expect lines_after("{open_poll}w20\ri")
+    .any(line => line.contains("Line 4 moves from 0:00:00.000 to 0:00:20.000."))
+}
+
+fn from_windows(file: Str) -> Text { "\u{feff}{file.lines().join("\r\n")}" }
+
+test "a byte order mark may come before a comment, and the last needs no line break" {
+  expect loaded(from_windows(requests), from_windows(powers)) == loaded(requests)
+}
+
+test "a refusal counts comments as lines" {
+  expect mistake_in(requests.replace("24000", "2400")) == "6: end_ms has to be after start_ms"
+  expect mistake_in(requests.replace("end_ms", "stop_ms"))
+    == "3: the header has no column called end_ms"
+  expect mistake_in(requests, powers.replace("180", "high")).starts_with("4: active_mw has to be")
+  expect mistake_in(requests, powers.replace("linger_mw", "idle_mw"))
+    == "2: two columns have the same name"
+}
+
+test "and so does one that names both ends of a trace that's too long" {
+  expect mistake_in(requests.replace("24000", "{Int.max_value() / 2}"))
+    .ends_with("It would run from line 4 to line 6")
+}
+
+test "a # later in a line is ordinary text" {
+  numbered = requests.replace("fetch", "fetch #2")
+  expect loaded(numbered).tasks.map(task => task.name) == ["poll", "fetch #2"]
+  keys = each("", "\r")
+  expect lines_after(keys, numbered) == lines_after(keys)
+}
+
+test "even if only spaces come before it" {
+  expect mistake_in(requests.replace("# Pressed", "{each(" ", "\t", "\u{feff}")}# Pressed"))
+    == "5: a row has a different number of cells than the header"
+}
+
+test "so a first cell that begins with # needs quotes or a space" {
+  rows = [
+    "task,app,component,start_ms,end_ms",
+    "#1,a,radio,0,1",
+    each(` #2`, `"#2"`) + ",a,radio,0,1",
+  ]
+  expect loaded(rows.join("\n")).tasks.map(task => task.name) == ["#2"]
+}
+
+test "a comment doesn't close a row's stray quote" {
+  expect mistake_in(requests.replace("Mail,poll\n# Pressed", "Mail,\"poll\n# Pressed\""))
+    == "4: a quote isn't closed on this line"
+}
+
+test "a trace may have only comments and a header" {
+  lines = lines_after("", requests.lines()[..3].join("\n"))
+  expect lines[2] == "radio 0 0 0% 0" and lines.any(line => line.starts_with("= Total 0 "))
+}
+
+test "a file that has only comments is refused as an empty one is" {
+  comments = requests.lines()[..2].join("\n") + each("", "\n", "\n\n#\n")
+  expect mistake_in(comments) == "1: the header has no column called start_ms"
+  expect mistake_in(requests, comments) == "1: the header has no column called component"
+}
