@@ -57,7 +57,7 @@ None.
 - A comment that isn't UTF-8 is refused at its line. So is one that goes on after a lone CR, since an
   editor may show what follows as a row, which would be silently dropped. Of several mistakes, in
   comments or rows, the first is reported.
-- A file with no header is refused at line 1, whether it's empty or has only comments.
+- A file that has only comments is refused at line 1, unless one of them has a mistake of its own.
 - A line break inside a quoted cell is refused, even if the column is ignored, since a stray quote
   would otherwise swallow the rows below it.
 - The order of the file's lines never changes a share or a saving.

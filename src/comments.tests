@@ -1,4 +1,5 @@
 // Files with comments in them, from their bytes to the screen.
+import csv
 import extra/term_ui as ui
 import ./ledger { Ledger }
 import ./power
@@ -125,4 +126,50 @@ test "a file that has only comments is refused as an empty one is" {
   comments = requests.lines()[..2].join("\n") + each("", "\n", "\n\n#\n")
   expect mistake_in(comments) == "1: the header has no column called start_ms"
   expect mistake_in(requests, comments) == "1: the header has no column called component"
+}
+
+// Returns the file with one more line, whose number is `line`.
+fn with_line(file: Str, line: Int, added: [u8]) -> List<u8> {
+  lines = file.lines()
+  concat([
+    lines[..line - 1].map(above => "{above}\n").join(""),
+    added,
+    "\n",
+    lines[line - 1..].join("\n"),
+  ])
+}
+
+const latin_1_comment: [u8] = ['#', 'C', 'a', 'f', 0xe9]
+const not_utf8 = "the data isn't valid UTF-8"
+
+test "a comment that isn't UTF-8 is refused at its line, wherever it is in the trace" {
+  line = each(1..10)
+  expect mistake_in(with_line(requests, line, latin_1_comment)) == "{line}: {not_utf8}"
+}
+
+test "or in the power table" {
+  line = each(1..6)
+  expect mistake_in(requests, with_line(powers, line, latin_1_comment)) == "{line}: {not_utf8}"
+}
+
+test "of a mistake in a comment and one in a row, the first is reported" {
+  wrong = requests.replace("24000", "2400")
+  expect mistake_in(with_line(wrong, 6, latin_1_comment)) == "6: {not_utf8}"
+  expect mistake_in(with_line(wrong, 7, latin_1_comment)) == "6: end_ms has to be after start_ms"
+}
+
+const lone_cr = "{csv.ErrorKind.bare_cr.message()}"
+
+test "a comment that ends in a lone CR can't swallow the request below it" {
+  line = each(1..10)
+  expect mistake_in(with_line(requests, line, "# paused\r5,6,radio,Chat,ping"))
+    == "{line}: {lone_cr}"
+}
+
+test "nor a whole file of such lines" {
+  expect mistake_in(requests.replace("\n", "\r")) == "1: {lone_cr}"
+}
+
+test "but a CR with nothing after it hides nothing" {
+  expect loaded("{requests}# the end{each("\r", "\r\r\n")}") == loaded(requests)
 }

@@ -23,6 +23,7 @@ pub fn read_table(file: [u8]) -> PowerTable {
     powers[name] = read_power(row)
   }
 
+  rows.finish()
   powers
 }
 

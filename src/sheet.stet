@@ -50,6 +50,8 @@ pub fn Sheet.open(file: [u8], columns: [Str]) -> Sheet {
   if sheet.lines.find_where(line => not is_skipped(line)) is some(at) {
     sheet.go_to(at + 1)
     sheet.names = sheet.reader.row.map(name => unicode.trim(name).lower_ascii())
+  } else {
+    sheet.finish()
   }
 
   for column in columns {
@@ -82,11 +84,12 @@ pub fn Sheet.row_lines(self) -> List<Size> {
   numbers
 }
 
-// Reads a line that isn't empty or a comment.
+// Reads a line that isn't empty or a comment, after checking the comments on the way down to it.
 pub fn Sheet.go_to(edit self, line: Size) {
   claim @lines == old @lines
   claim if succeeds { @line == line }
 
+  @check_comments_above(line)
   bytes = @lines[line - 1]
   if bytes.has('\r') { fail malformed(line, :bare_cr) }
   match @reader.add_line(bytes) {
@@ -97,6 +100,21 @@ pub fn Sheet.go_to(edit self, line: Size) {
 
   if @names.size > 0 and @reader.row.size != @names.size { fail malformed(line, :wrong_cell_count) }
   @line = line
+}
+
+// Checks the comments below the last row.
+pub fn Sheet.finish(self) { @check_comments_above(@lines.size + 1) }
+
+// Starts from the line that was read last, so that mistakes are found in the file's order.
+fn Sheet.check_comments_above(self, end: Size) {
+  for line in @line..end {
+    bytes = @lines[line - 1]
+    if not is_comment(bytes) { continue }
+
+    // An editor may show what follows a lone CR as a row, which the comment would swallow.
+    if bytes.trim_end_chars("\r").has('\r') { fail malformed(line, :bare_cr) }
+    if bytes.utf8() is none { fail malformed(line, :invalid_utf8) }
+  }
 }
 
 pub fn Sheet.row(self) -> Row { Row { line: @line, names: @names, cells: @reader.row } }

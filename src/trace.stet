@@ -86,6 +86,7 @@ pub fn read_trace(file: [u8], powers: PowerTable) -> Trace {
     components[at].wakeups.push(Wakeup { start, end, task, line: row.line })
   }
 
+  rows.finish()
   if tasks.is_empty() { began = ended }
   Trace.new(components, apps.keys(), tasks.keys(), began, ended)
 }
