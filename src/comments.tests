@@ -173,3 +173,42 @@ test "nor a whole file of such lines" {
 test "but a CR with nothing after it hides nothing" {
   expect loaded("{requests}# the end{each("\r", "\r\r\n")}") == loaded(requests)
 }
+
+table Line      | text: Str {
+  header        | "start_ms,end_ms,component,app,task"
+  poll          | "0,1000,radio,Mail,poll"
+  fetch         | "500,4000,radio,#Music,fetch #2"
+  backwards     | "9,1,radio,Mail,poll"
+  stray_quote   | `0,1,radio,Mail,"poll`
+  indented_hash | " # note"
+  empty         | ""
+}
+
+type Entry = line(Line) | comment(Text)
+
+// The trace that's read, or else its mistake.
+fn outcome(file: Str) -> (Trace?, Text) {
+  (loaded(file) catch _ { none }, mistake_in(file))
+}
+
+test "a file is read or refused just as if its comments were empty lines" (
+  above: List<Text>,
+  below: List<Entry>,
+) {
+  entries = above.map(note => Entry.comment(note)) + [Entry.line(:header)] + below
+  var commented = "", emptied = ""
+  for entry in entries {
+    match entry {
+      :line(line) => {
+        commented.add("{line.text}\n")
+        emptied.add("{line.text}\n")
+      }
+      :comment(note) => {
+        commented.add("#{note.replace("\r", "").replace("\n", "")}\n")
+        emptied.add("\n")
+      }
+    }
+  }
+
+  expect outcome(commented) == outcome(emptied)
+}

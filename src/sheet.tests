@@ -17,6 +17,17 @@ fn written_cell(edit rng: random.Rng, value: Str) -> Text {
   "{pick(edit rng, blanks)}\"{padded.replace(`"`, `""`)}\"{pick(edit rng, blanks)}"
 }
 
+const comment_parts = ["#", " ", ",", `"`, "Café ⌚", "\u{feff}", "0,1,radio,a,a", "component"]
+
+// Adds any number of empty lines and comments.
+fn add_skipped(edit rng: random.Rng, edit lines: List<Text>) {
+  while rng.below(2) == 0 {
+    var comment = "#"
+    for _ in 0..rng.below(5) { comment.add(pick(edit rng, comment_parts)) }
+    lines.push(pick(edit rng, ["", comment]))
+  }
+}
+
 // `lines` has the number of each row's line.
 data File { text: Text, lines: List<Size> }
 
@@ -28,7 +39,7 @@ fn written(edit rng: random.Rng, header: [Str], rows: [List<Text>]) -> File {
 
   var lines = List<Text>(), numbers = List<Size>()
   for row in [titles] + rows {
-    while rng.below(4) == 0 { lines.push("") }
+    add_skipped(edit rng, edit lines)
     cells = order.map(at => {
       value = if at < row.size { row[at] } else { pick(edit rng, ignored_names) }
       written_cell(edit rng, value)
@@ -38,6 +49,7 @@ fn written(edit rng: random.Rng, header: [Str], rows: [List<Text>]) -> File {
     numbers.push(lines.size)
   }
 
+  add_skipped(edit rng, edit lines)
   ending = pick(edit rng, ["\n", "\r\n"])
   File {
     text: "{pick(edit rng, ["", "\u{feff}"])}{lines.join(ending)}{pick(edit rng, ["", ending])}",
