@@ -1,7 +1,7 @@
 // Types into the built program, PROGRAM, on a terminal of its own, and checks what it draws.
 //
-// It gets a million requests, half of which overlap at once, and then a million that each have a
-// task of their own. Whole screens are tested in view.tests.
+// It gets a million requests, half of which overlap at once, then a million that each have a task
+// of their own, and then a million among comments. Whole screens are tested in view.tests.
 import exec
 import io
 import net
@@ -81,6 +81,24 @@ fn waiting_steps() -> List<(Text, Text)> {
   ]
 }
 
+// Half a million comments come above the header, and one below each request.
+fn write_comments() {
+  var rows = "# recorder 4.2\n".repeat(half) + "start_ms,end_ms,component,app,task\n"
+  for n in 0..2 * half {
+    rows.add("{10_000 * n},{10_000 * n + 1000},radio,Pulse,beat\n# beat {n}, on a 1.4\" watch\n")
+  }
+
+  io.save("trace.csv", rows)
+}
+
+fn comment_steps() -> List<(Text, Text)> {
+  [
+    ("", (2 * pulse_energy).with_commas()),
+    ("\r\r\r", "Line 500002. Overlaps nothing."),
+    ("\x1b[F", "Line 2500000. Overlaps nothing."),
+  ]
+}
+
 fn play(script: [(Text, Text)]) {
   program = settings.program("PROGRAM") else panic("PROGRAM isn't set")
   options = exec.Start {
@@ -112,4 +130,6 @@ fn main() {
   play(steps())
   write_own_tasks()
   play(waiting_steps())
+  write_comments()
+  play(comment_steps())
 }
