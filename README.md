@@ -55,7 +55,9 @@ included, even past the trace's end. It has these limits:
 Both are CSV, in UTF-8. The trace has a line for each request, in any order, timed in whole
 milliseconds by any one clock.
 
+    # recorder 4.2
     start_ms,end_ms,component,app,task
+    # Pressed play here
     0,4000,radio,Music,fetch audio
     1000,2000,radio,Mail,poll
 
@@ -64,8 +66,12 @@ is active while any request holds it, lingers for `linger_ms` after the last one
 idle. Leave the last two cells blank if it doesn't linger.
 
     component,idle_mw,active_mw,linger_mw,linger_ms
+    # Measured on the bench, at 3.85 V
     radio,0.4,180,60,5000
     screen,0.9,55,,
+
+In both, a line whose first character is `#` is a comment. It may come anywhere, and counts in every
+line number that the program gives. A `#` anywhere else is ordinary text, even after only spaces.
 
 Requests that overlap split their cost evenly, apart from odd nanojoules. NOTES.md has the details.
 A million requests load in about a second and 200 MB, and each key then takes under half a second.
@@ -78,7 +84,8 @@ split (src/fair.stet), which wakeups a row stands for (`is_in` and `is_in_anywhe
 src/breakdown.stet), and the three rules of waiting (`Group`, in src/waiting.stet).
 
 Of any trace that loads:
-- Each line below the header that isn't empty becomes exactly one wakeup.
+- Each line below the header that isn't empty or a comment becomes exactly one wakeup, which carries
+  that line's number in the file, comments counted. No other line becomes one.
 - Its wakeups are in order, it runs from the first request to the end of the last lingering, and its
   energy fits in 64 bits. So all that follows holds for it.
 
@@ -113,6 +120,9 @@ Of the figures that the table is given, whatever she has opened, sorted or marke
 - The rest of reading: that a good file is accepted, that each cell gives the right time, name or
   draw, and that a mistake is refused with its line. Good files are generated, and so is the place
   of a mistake in a trace.
+- That a trace is read or refused just as if its comments were empty lines, on generated files. That
+  a comment is refused if it isn't UTF-8 or goes on after a lone CR, and that the details and the box
+  count comments as lines, on examples.
 - All that's put on the screen, which key does what, the cursor and the order of the rows. On
   generated traces and keys, the table's exact amounts, counts, percentages, bars and sums, and the
   shares, savings, overlaps and moves in the details are read off the drawn screen and compared with a
