@@ -79,38 +79,40 @@ If every one has an app or a task of its own, allow 400 MB and a second and a ha
 While a wait is set, a key takes under a second, or about two if every request has its own task.
 
 ## What's proved
-The proofs rest on short definitions: what's drawn in each millisecond (src/drain.stet), how that's
-split (src/fair.stet), which wakeups a row stands for (`is_in` and `is_in_anywhere`, in
-src/breakdown.stet), and the three rules of waiting (`Group`, in src/waiting.stet).
+When a trace loads:
+- Each line below the header that isn't empty or a comment becomes exactly one wakeup, with that
+  line's number in the file, comments counted. No other line becomes one.
+- The trace runs from its first request to the end of the last lingering.
+- The total is what the components drew in that time, and the shares plus the idle drain equal it
+  exactly. Working these out can't overflow or panic.
+- Each wakeup's share is the even split that NOTES.md describes, odd nanojoules included. It's never
+  negative, or more than that request would draw above idle by itself.
 
-Of any trace that loads:
-- Each line below the header that isn't empty or a comment becomes exactly one wakeup, which carries
-  that line's number in the file, comments counted. No other line becomes one.
-- Its wakeups are in order, it runs from the first request to the end of the last lingering, and its
-  energy fits in 64 bits. So all that follows holds for it.
-
-Of its accounts:
-- The total is what the components drew, and the shares plus the idle drain equal it exactly.
-  Working these out can't overflow or panic.
-- Each wakeup's share is exactly the even split that NOTES.md describes, odd nanojoules included.
-  It's never negative, or more than that request would draw above idle by itself.
-
-Of the figures that the table is given, whatever she has opened, sorted or marked, and for any wait:
-- The count, share and saving of each row, of the rows together and of the marks are those of just
-  their own wakeups. The saving is exactly how much less would be drawn with all of those gone at
-  once, lingering included.
-- No saving is negative or larger than its share, and it's zero if other requests entirely cover
-  those wakeups.
-- The gain of each row, of the rows together and of the marks is exactly how much less would be drawn
-  if the trace had been recorded with just their own wakeups moved by the three rules, idle drain
-  aside. It's never more than the saving beside it.
-- In those moves, every wakeup keeps its length, and starts no earlier and no more than the wait later.
+Below, a *group* is the wakeups of one row, of "These rows together" or of "Marked". Whatever you have
+opened, sorted or marked, and for any wait:
+- A group's count and share are those of its own wakeups, and no others.
+- Its saving is exactly how much less would be drawn with the whole group gone, lingering included.
+  That's over the same period, so idle drain is never saved.
+- No saving is negative or larger than its share. It's zero if requests outside the group are running
+  on the same component whenever the group's are.
+- A group's gain is exactly how much less would be drawn if it alone moved by the three rules above,
+  idle drain aside. It's never more than its saving.
+- Under those rules, every wakeup keeps its length, never starts earlier, and never starts more than
+  the wait later.
 - Setting a wait changes no mark, count, share or saving, nor the total.
-- Each wakeup of a row is in exactly one of the rows inside it, and their shares add up to its own.
-- The rows together, the other wakeups and the idle drain make the total.
+- When you open a row, each of its wakeups is in exactly one of the rows inside, and their shares add
+  up to its own.
+- "These rows together", "Other wakeups" and "Idle drain" add up to the total.
 - Marking a row, here or on all components, marks just its wakeups, or unmarks them if they were all
-  marked. Only marking and clearing change the marks. A row counts as unmarked, partly or wholly
-  marked by how many of its wakeups are.
+  marked. Only marking and clearing change the marks. A row is unmarked, partly marked or wholly
+  marked as none, some or all of its wakeups are.
+
+The proofs cover the figures as they're worked out. Reading the times, names and draws from their
+cells, handling keys and drawing the screen are only tested.
+
+The proofs also rest on a few short definitions: what's drawn in each millisecond (src/drain.stet), how
+that's split (src/fair.stet), which wakeups a row stands for (`is_in` and `is_in_anywhere`, in
+src/breakdown.stet), and the three rules of waiting (`Group`, in src/waiting.stet).
 
 ## What's only tested
 - That the definitions are the right ones. The draw is compared with a state machine, and the shares
