@@ -212,3 +212,58 @@ test "a file is read or refused just as if its comments were empty lines" (
 
   expect outcome(commented) == outcome(emptied)
 }
+
+const row_or_comment = `this could be a row or a comment: quote its first cell to keep it, or put "#," before it to skip it`
+
+const radio_powers = "component,idle_mw,active_mw,linger_mw,linger_ms\nradio,0.4,180,60,5000\n"
+
+fn total_of(trace_file: Str, power_file: Str = radio_powers) -> Int {
+  Ledger.new(loaded(trace_file, power_file)).total
+}
+
+fn above_poll(line: Str) -> Text {
+  "task,app,component,start_ms,end_ms\n{line}\npoll,Mail,radio,1000,2000\n"
+}
+
+test "a request whose first cell begins with # is refused, and doesn't vanish" {
+  expect mistake_in(above_poll("#general,Chat,radio,0,4000")) == "2: {row_or_comment}"
+}
+
+test "quoting that cell keeps the request" {
+  quoted = above_poll(`"#general",Chat,radio,0,4000`)
+  expect total_of(quoted) == 1_020_000_000
+  expect lines_after("\r", quoted)[2..4]
+    == ["Chat 1 777,600,000 76.2% 538,800,000", "Mail 1 238,800,000 23.4% 0"]
+}
+
+test "#, before it skips it, and a comment may have as many commas as a row" {
+  file = above_poll(
+    each("#,#general,Chat,radio,0,4000", "# Opened Mail, Chat, Music, Maps, and Weather")
+  )
+
+  expect loaded(file).components[0].wakeups.size == 1 and total_of(file) == 480_000_000
+}
+
+test "it's refused if the # is in an ignored column too, but a mistake above it comes first" {
+  file = "id,start_ms,end_ms,component,app,task\n1,0,1000,radio,Mail,poll\n#2,20000,21000,radio,Mail,poll"
+  expect mistake_in(file) == "3: {row_or_comment}"
+  expect mistake_in(file.replace("0,1000", "1000,0")) == "2: end_ms has to be after start_ms"
+}
+
+test "a request that's commented out is skipped if the # spoils its first cell" {
+  file = "start_ms,end_ms,component,app,task\n#0,1000,radio,Mail,poll\n20000,21000,radio,Mail,poll"
+  expect loaded(file).components[0].wakeups.size == 1 and total_of(file) == 480_000_000
+}
+
+const one_poll = "start_ms,end_ms,component,app,task\n0,1000,radio,Mail,poll"
+
+test "a row of the power table doesn't vanish either" {
+  expect mistake_in(one_poll, radio_powers + each("#1,2,5,,", "# gps,0.01,32,8,2000"))
+    == "3: {row_or_comment}"
+}
+
+test "and it's kept or skipped in the same ways" {
+  kept = Ledger.new(loaded(one_poll, radio_powers + `"#1",2,5,,`))
+  expect kept.total == 492_000_000 and kept.idle == 14_400_000
+  expect total_of(one_poll, radio_powers + "#,gps,0.01,32,8,2000") == 480_000_000
+}
