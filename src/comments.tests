@@ -1,5 +1,6 @@
 // Files with comments in them, from their bytes to the screen.
 import csv
+import random
 import extra/term_ui as ui
 import ./ledger { Ledger }
 import ./power
@@ -266,4 +267,59 @@ test "and it's kept or skipped in the same ways" {
   kept = Ledger.new(loaded(one_poll, radio_powers + `"#1",2,5,,`))
   expect kept.total == 492_000_000 and kept.idle == 14_400_000
   expect total_of(one_poll, radio_powers + "#,gps,0.01,32,8,2000") == 480_000_000
+}
+
+// Each has a cell for every column, of which the last is ignored.
+const trace_cells = [
+  ("start_ms", "0"),
+  ("end_ms", "9"),
+  ("component", "radio"),
+  ("app", "Chat"),
+  ("task", "ping"),
+  ("id", "7"),
+]
+
+const power_cells = [
+  ("component", "gps"),
+  ("idle_mw", "1"),
+  ("active_mw", "3"),
+  ("linger_mw", "2"),
+  ("linger_ms", "9"),
+  ("id", "7"),
+]
+
+const odd_cells = ["", " ", "0", "x", "a,b", `"a,b"`, `"`, `a"b`, "gps", "9223372036854775807"]
+
+// Puts the columns in any order, and tries a line that begins with #, with a few odd cells, between
+// two rows. With a space before it, the # is ordinary text, which shows whether it's a good row.
+fn check_hash_line(seed: Int, good: [(Str, Str)], mistake: fn(Str) -> Text) {
+  var rng = random.new(seed), columns = copy good
+  rng.shuffle(edit columns)
+  header = columns.map(column => column.0).join(",")
+  row = columns.map(column => column.1).join(",")
+  line = "#"
+    + columns
+      .map(column => if rng.below(6) == 0 {
+        odd_cells[rng.below(odd_cells.size)]
+      } else {
+        column.1
+      })
+      .join(",")
+
+  is_good_row = mistake("{header}\n {line}") == "no mistake"
+  around = "{line}\n{header}\n{row}\n\n"
+  below = each("", row.replace("gps", "cpu"), "wrong")
+  expect mistake("{around}{line}\n{below}")
+    == if is_good_row { "5: {row_or_comment}" } else { mistake("{around}\n{below}") }
+  expect mistake("{around}#,{line}\n{below}") == mistake("{around}\n{below}")
+}
+
+test "a line that begins with # is refused if it would be a good request, or else skipped" (
+  seed: Int,
+) {
+  check_hash_line(seed, trace_cells, file => mistake_in(file, radio_powers + `"#gps",1,2,,`))
+}
+
+test "and so it is in the power table" (seed: Int) {
+  check_hash_line(seed, power_cells, file => mistake_in(one_poll.lines()[0], file))
 }

@@ -13,9 +13,24 @@ pub type PowerTable = Map<Text, Power>
 const columns = ["component", "idle_mw", "active_mw", "linger_mw", "linger_ms"]
 
 pub fn read_table(file: [u8]) -> PowerTable {
+  // No row is dropped: there's a component for each line below the header that isn't empty or a
+  // comment, and any line there that would be a good row is one of those.
+  spec lines = sheet.lines_of(file)
+  claim if succeeds { result.size == sheet.row_count(lines) }
+  claim if succeeds {
+    every line: Size {
+      if sheet.is_below_header(lines, line)
+          and Sheet.open(file, columns).would_be_row(line, is_component) returns true {
+        sheet.is_row(lines, line)
+      }
+    }
+  }
+
   var powers = PowerTable()
   var rows = Sheet.open(file, columns)
-  for line in rows.row_lines() {
+  for done, line in rows.row_lines() {
+    invariant powers.size == done
+
     rows.go_to(line)
     row = rows.row()
     name = row.name("component")
@@ -25,6 +40,12 @@ pub fn read_table(file: [u8]) -> PowerTable {
 
   rows.finish()
   powers
+}
+
+// Whether the row would be accepted if it were the only one.
+fn is_component(row: sheet.Row) -> Bool {
+  _ = (row.name("component"), read_power(row)) catch _ { return false }
+  true
 }
 
 fn read_power(row: sheet.Row) -> Power {

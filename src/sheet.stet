@@ -29,12 +29,16 @@ pub spec fn lines_of(file: [u8]) -> [[u8]] {
 // Whether a line is neither empty nor a comment.
 spec fn has_cells(line: [u8]) -> Bool { line.size > 0 and line[0] != '#' }
 
-// Whether the line with this number has cells, and is below the header: the first that has.
-pub spec fn is_row(lines: [[u8]], line: Int) -> Bool {
-  1 <= line <= lines.size
-    and has_cells(lines[line - 1])
-    and any above in 0..line - 1 { has_cells(lines[above]) }
+// Whether the line with this number is below the header, which is the first that has cells.
+pub spec fn is_below_header(lines: [[u8]], line: Int) -> Bool {
+  1 <= line <= lines.size and any above in 0..line - 1 { has_cells(lines[above]) }
 }
+
+pub spec fn is_row(lines: [[u8]], line: Int) -> Bool {
+  is_below_header(lines, line) and has_cells(lines[line - 1])
+}
+
+pub spec fn row_count(lines: [[u8]]) -> Int { max(lines.count(line => has_cells(line)) - 1, 0) }
 
 fn is_comment(line: [u8]) -> Bool { line.first() == '#' }
 
@@ -68,17 +72,20 @@ pub fn Sheet.open(file: [u8], columns: [Str]) -> Sheet {
 
 // The numbers of the lines below the header that aren't empty or comments.
 pub fn Sheet.row_lines(self) -> List<Size> {
+  claim result.size == row_count(@lines)
   claim every line: Size {
     result.count_of(line) == if is_row(@lines, line) { 1 } else { 0 }
   }
 
-  var numbers = List<Size>(), is_below_header = false
+  var numbers = List<Size>(), has_header = false
   for at, line in @lines {
-    invariant is_below_header == any above in 0..at { has_cells(@lines[above]) }
+    invariant has_header == any above in 0..at { has_cells(@lines[above]) }
+    invariant numbers.size + Int(has_header) == @lines[..at].count(above => has_cells(above))
+    invariant has_header or numbers.is_empty()
 
     if is_skipped(line) { continue }
-    if is_below_header { numbers.push(at + 1) }
-    is_below_header = true
+    if has_header { numbers.push(at + 1) }
+    has_header = true
   }
 
   numbers
@@ -90,16 +97,31 @@ pub fn Sheet.go_to(edit self, line: Size) {
   claim if succeeds { @line == line }
 
   @check_comments_above(line)
-  bytes = @lines[line - 1]
+  read_cells(edit @reader, @lines[line - 1], line, @names)
+  @line = line
+}
+
+// Leaves the cells in `reader.row`. There are no `names` until the header has been read.
+fn read_cells(edit reader: csv.LineReader, bytes: [u8], line: Size, names: [Text]) {
   if bytes.has('\r') { fail malformed(line, :bare_cr) }
-  match @reader.add_line(bytes) {
+  match reader.add_line(bytes) {
     :row => {}
     :need_input => fail Mistake { line, message: "a quote isn't closed on this line" }
     :invalid(kind) => fail malformed(line, kind)
   }
 
-  if @names.size > 0 and @reader.row.size != @names.size { fail malformed(line, :wrong_cell_count) }
-  @line = line
+  if names.size > 0 and reader.row.size != names.size { fail malformed(line, :wrong_cell_count) }
+}
+
+// Whether the line would be a good row, with any # as part of its first cell.
+pub fn Sheet.would_be_row(self, line: Size, is_good: fn(Row) -> Bool) -> Bool {
+  bytes = @lines[line - 1]
+  if bytes.is_empty() { return false }
+
+  // It has a reader of its own, since a stray quote would leave that waiting for the next line.
+  var reader = csv.line_reader_with(csv_options)
+  read_cells(edit reader, bytes, line, @names) catch _ { return false }
+  is_good(Row { line, names: @names, cells: reader.row })
 }
 
 // Checks the comments below the last row.

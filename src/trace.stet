@@ -45,10 +45,19 @@ pub fn read_trace(file: [u8], powers: PowerTable) -> Trace {
     }
   }
 
+  // So does any line below the header that would be a good row, whatever it begins with.
+  claim if succeeds {
+    every line: Size {
+      if sheet.is_below_header(sheet.lines_of(file), line)
+          and Sheet.open(file, columns)
+            .would_be_row(line, row => is_request(row, powers, longest_trace(powers))) {
+        wakeups_from(result.components, line) == 1
+      }
+    }
+  }
+
   var components = powers.map((name, draws) => Component { name, power: draws, wakeups: [] })
-  positions = Map.of_pairs(List.filled_by(components.size, at => (components[at].name, at)))
-  var apps = Map<Text, Size>(), tasks = Map<Task, Size>()
-  var began = Int.max_value(), ended = 0, began_on = 0, ended_on = 0
+  var apps = Map<Text, Size>(), tasks = Map<Task, Size>(), span = Span {}
   longest = longest_trace(powers)
 
   var rows = Sheet.open(file, columns)
@@ -59,36 +68,55 @@ pub fn read_trace(file: [u8], powers: PowerTable) -> Trace {
     }
 
     invariant if tasks.size == 0 {
-      began == Int.max_value() and ended == 0
+      span == Span {}
     } else {
-      0 < ended - began <= longest and spans(components, began, ended)
+      0 < span.ended - span.began <= longest and spans(components, span.began, span.ended)
     }
 
     invariant every _, app in apps { app < apps.size }
     invariant every task, position in tasks { task.app < apps.size and position < tasks.size }
-    invariant every part in components { part.is_within(began, ended, tasks.size) }
+    invariant every part in components { part.is_within(span.began, span.ended, tasks.size) }
 
     rows.go_to(line)
-    row = rows.row()
-    start = row.milliseconds("start_ms")
-    end = row.milliseconds("end_ms")
-    if end <= start { fail row.mistake("end_ms has to be after start_ms") }
-
-    name = row.name("component")
-    at = positions.get(name) else fail row.mistake("{name} isn't in the power table")
-    asleep = end.checked_add(components[at].power.linger_ms) else fail row.mistake(too_long)
-    if start < began { (began, began_on) = (start, line) }
-    if asleep > ended { (ended, ended_on) = (asleep, line) }
-    if ended - began > longest { fail too_long_between(row, began_on, ended_on) }
-
-    app = apps.get_or_insert(row.name("app"), apps.size)
-    task = tasks.get_or_insert(Task { app, name: row.name("task") }, tasks.size)
-    components[at].wakeups.push(Wakeup { start, end, task, line: row.line })
+    Request { start, end, component, app, task } =
+      read_request(rows.row(), powers, longest, edit span)
+    app_at = apps.get_or_insert(app, apps.size)
+    task_at = tasks.get_or_insert(Task { app: app_at, name: task }, tasks.size)
+    components[component].wakeups.push(Wakeup { start, end, task: task_at, line })
   }
 
   rows.finish()
-  if tasks.is_empty() { began = ended }
-  Trace.new(components, apps.keys(), tasks.keys(), began, ended)
+  if tasks.is_empty() { span.began = span.ended }
+  Trace.new(components, apps.keys(), tasks.keys(), span.began, span.ended)
+}
+
+// A row of the file, by the file's clock. `component` is a position in the power table.
+data Request { start: Int, end: Int, component: Size, app: Text, task: Text }
+
+// When the requests so far began and stopped lingering, and the lines that did so.
+data Span { began: Int = Int.max_value(), ended: Int = 0, began_on: Size = 0, ended_on: Size = 0 }
+
+// Widens `span` to take in the request, which mustn't make it more than `longest` milliseconds.
+fn read_request(row: sheet.Row, powers: PowerTable, longest: Int, edit span: Span) -> Request {
+  start = row.milliseconds("start_ms")
+  end = row.milliseconds("end_ms")
+  if end <= start { fail row.mistake("end_ms has to be after start_ms") }
+
+  name = row.name("component")
+  component = powers.position(name) else fail row.mistake("{name} isn't in the power table")
+  asleep = end.checked_add(powers.value_at(component).linger_ms) else fail row.mistake(too_long)
+  if start < span.began { (span.began, span.began_on) = (start, row.line) }
+  if asleep > span.ended { (span.ended, span.ended_on) = (asleep, row.line) }
+  if span.ended - span.began > longest { fail too_long_between(row, span.began_on, span.ended_on) }
+
+  Request { start, end, component, app: row.name("app"), task: row.name("task") }
+}
+
+// Whether the row would be accepted if it were the only one.
+fn is_request(row: sheet.Row, powers: PowerTable, longest: Int) -> Bool {
+  var span = Span {}
+  _ = read_request(row, powers, longest, edit span) catch _ { return false }
+  true
 }
 
 // Counts the times from `began`, and sorts the wakeups.
