@@ -24,6 +24,7 @@ None.
     counted.
 14. Only a line that begins with `#` is a comment. A file with none is read just as it would be if
     comments weren't allowed.
+15. A line below the header that would be a good row is counted, or the file is refused.
 
 ## Other rules
 - A shared cost is split evenly, moment by moment. The lingering draw is split among the wakeups that
@@ -52,8 +53,10 @@ None.
   Otherwise the names of components, apps and tasks have to match exactly.
 - Each row is one line, and a cell may be quoted. Empty lines and comments are skipped, but a line
   that has only spaces or commas is refused.
-- A line that begins with `#` is a comment even if it would make a good header or row. So a first cell
-  that begins with `#` needs quotes, or a space before it.
+- A line that begins with `#` would be a good row if the file would load with it as the only row. So
+  it's refused even if, as a row, it would list a component twice, or be too far from other requests.
+- Above the header, a line that begins with `#` is a comment even if it would make a good header. So
+  any first cell that begins with `#` needs quotes, or a space before it.
 - A comment that isn't UTF-8 is refused at its line. So is one that goes on after a lone CR, since an
   editor may show what follows as a row, which would be silently dropped. Of several mistakes, in
   comments or rows, the first is reported.

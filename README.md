@@ -73,6 +73,11 @@ idle. Leave the last two cells blank if it doesn't linger.
 In both, a line whose first character is `#` is a comment. It may come anywhere, and counts in every
 line number that the program gives. A `#` anywhere else is ordinary text, even after only spaces.
 
+But below the header, such a line is refused if it would be a good row, with the `#` as part of its
+first cell, as `#general,Chat,radio,0,4000` is when the task comes first. Quote that cell to keep the
+row, or put `#,` before it to skip it. Every other line that begins with `#` is a comment. So a row
+that begins with `#` and also has a mistake is skipped without a word.
+
 Requests that overlap split their cost evenly, apart from odd nanojoules. NOTES.md has the details.
 A million requests load in about a second and 200 MB, and each key then takes under half a second.
 If every one has an app or a task of its own, allow 400 MB and a second and a half for a key.
@@ -82,6 +87,8 @@ While a wait is set, a key takes under a second, or about two if every request h
 When a trace loads:
 - Each line below the header that isn't empty or a comment becomes exactly one wakeup, with that
   line's number in the file, comments counted. No other line becomes one.
+- No line below the header that would be a good row is skipped as a comment, in either file, and the
+  power table has one component for each of its rows. What makes a row good is only tested.
 - The trace runs from its first request to the end of the last lingering.
 - The total is what the components drew in that time, and the shares plus the idle drain equal it
   exactly. Working these out can't overflow or panic.
@@ -122,7 +129,8 @@ src/breakdown.stet), and the three rules of waiting (`Group`, in src/waiting.ste
 - The rest of reading: that a good file is accepted, that each cell gives the right time, name or
   draw, and that a mistake is refused with its line. Good files are generated, and so is the place
   of a mistake in a trace.
-- That a trace is read or refused just as if its comments were empty lines, on generated files. That
+- That a trace is read or refused just as if its comments were empty lines, on generated files, and
+  that a line that begins with `#` is refused just when it would load with a space before it. That
   a comment is refused if it isn't UTF-8 or goes on after a lone CR, and that the details and the box
   count comments as lines, on examples.
 - All that's put on the screen, which key does what, the cursor and the order of the rows. On

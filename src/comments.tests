@@ -107,7 +107,7 @@ test "even if only spaces come before it" {
 test "so a first cell that begins with # needs quotes or a space" {
   rows = [
     "task,app,component,start_ms,end_ms",
-    "#1,a,radio,0,1",
+    "#,#1,a,radio,0,1",
     each(` #2`, `"#2"`) + ",a,radio,0,1",
   ]
   expect loaded(rows.join("\n")).tasks.map(task => task.name) == ["#2"]
@@ -267,6 +267,13 @@ test "and it's kept or skipped in the same ways" {
   kept = Ledger.new(loaded(one_poll, radio_powers + `"#1",2,5,,`))
   expect kept.total == 492_000_000 and kept.idle == 14_400_000
   expect total_of(one_poll, radio_powers + "#,gps,0.01,32,8,2000") == 480_000_000
+}
+
+test "a line is judged as if it were the only row, so the rows around it can't excuse it" {
+  expect mistake_in(one_poll, radio_powers + "\"#1\",2,5,,\n#1,2,5,,") == "4: {row_or_comment}"
+  far = Int.max_value() / 2
+  expect mistake_in(above_poll("a,b,radio,0,1") + "#a,b,radio,{far},{far + 1}")
+    == "4: {row_or_comment}"
 }
 
 // Each has a cell for every column, of which the last is ignored.

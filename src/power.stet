@@ -28,7 +28,9 @@ pub fn read_table(file: [u8]) -> PowerTable {
 
   var powers = PowerTable()
   var rows = Sheet.open(file, columns)
-  for done, line in rows.row_lines() {
+  numbers = rows.row_lines(is_component)
+  for done, line in numbers {
+    invariant every number in numbers[..done] { sheet.is_row(lines, number) }
     invariant powers.size == done
 
     rows.go_to(line)

@@ -70,33 +70,49 @@ pub fn Sheet.open(file: [u8], columns: [Str]) -> Sheet {
   sheet
 }
 
-// The numbers of the lines below the header that aren't empty or comments.
-pub fn Sheet.row_lines(self) -> List<Size> {
-  claim result.size == row_count(@lines)
+// The numbers of the lines below the header that aren't empty or comments. A line that begins
+// with # is only a comment there if it wouldn't be a good row.
+pub fn Sheet.row_lines(self, is_good: fn(Row) -> Bool) -> List<Size> {
   claim every line: Size {
-    result.count_of(line) == if is_row(@lines, line) { 1 } else { 0 }
+    result.count_of(line)
+      == if is_row(@lines, line)
+          or (is_below_header(@lines, line) and @would_be_row(line, is_good)) {
+            1
+          } else {
+            0
+          }
   }
+
+  claim if every line in result { is_row(@lines, line) } { result.size == row_count(@lines) }
 
   var numbers = List<Size>(), has_header = false
   for at, line in @lines {
     invariant has_header == any above in 0..at { has_cells(@lines[above]) }
-    invariant numbers.size + Int(has_header) == @lines[..at].count(above => has_cells(above))
+    invariant if every number in numbers { is_row(@lines, number) } {
+      numbers.size + Int(has_header) == @lines[..at].count(above => has_cells(above))
+    }
+
     invariant has_header or numbers.is_empty()
 
-    if is_skipped(line) { continue }
-    if has_header { numbers.push(at + 1) }
-    has_header = true
+    if has_header {
+      if not is_skipped(line) or @would_be_row(at + 1, is_good) { numbers.push(at + 1) }
+    } else {
+      has_header = not is_skipped(line)
+    }
   }
 
   numbers
 }
 
-// Reads a line that isn't empty or a comment, after checking the comments on the way down to it.
+const row_or_comment = `this could be a row or a comment: quote its first cell to keep it, or put "#," before it to skip it`
+
+// Reads the header or one of the `row_lines`, after checking the comments on the way down to it.
 pub fn Sheet.go_to(edit self, line: Size) {
   claim @lines == old @lines
-  claim if succeeds { @line == line }
+  claim if succeeds { @line == line and not is_comment(@lines[line - 1]) }
 
   @check_comments_above(line)
+  if is_comment(@lines[line - 1]) { fail Mistake { line, message: row_or_comment } }
   read_cells(edit @reader, @lines[line - 1], line, @names)
   @line = line
 }

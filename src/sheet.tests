@@ -19,11 +19,13 @@ fn written_cell(edit rng: random.Rng, value: Str) -> Text {
 
 const comment_parts = ["#", " ", ",", `"`, "Café ⌚", "\u{feff}", "0,1,radio,a,a", "component"]
 
-// Adds any number of empty lines and comments.
-fn add_skipped(edit rng: random.Rng, edit lines: List<Text>) {
+// Adds any number of empty lines and comments. One with as many cells as a row could be a good row,
+// so it gets another.
+fn add_skipped(edit rng: random.Rng, edit lines: List<Text>, cells: Size) {
   while rng.below(2) == 0 {
     var comment = "#"
     for _ in 0..rng.below(5) { comment.add(pick(edit rng, comment_parts)) }
+    if comment.count(",") + 1 == cells { comment.insert(0, "#,") }
     lines.push(pick(edit rng, ["", comment]))
   }
 }
@@ -39,7 +41,7 @@ fn written(edit rng: random.Rng, header: [Str], rows: [List<Text>]) -> File {
 
   var lines = List<Text>(), numbers = List<Size>()
   for row in [titles] + rows {
-    add_skipped(edit rng, edit lines)
+    add_skipped(edit rng, edit lines, order.size)
     cells = order.map(at => {
       value = if at < row.size { row[at] } else { pick(edit rng, ignored_names) }
       written_cell(edit rng, value)
@@ -49,7 +51,7 @@ fn written(edit rng: random.Rng, header: [Str], rows: [List<Text>]) -> File {
     numbers.push(lines.size)
   }
 
-  add_skipped(edit rng, edit lines)
+  add_skipped(edit rng, edit lines, order.size)
   ending = pick(edit rng, ["\n", "\r\n"])
   File {
     text: "{pick(edit rng, ["", "\u{feff}"])}{lines.join(ending)}{pick(edit rng, ["", ending])}",

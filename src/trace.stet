@@ -61,8 +61,9 @@ pub fn read_trace(file: [u8], powers: PowerTable) -> Trace {
   longest = longest_trace(powers)
 
   var rows = Sheet.open(file, columns)
-  lines = rows.row_lines()
+  lines = rows.row_lines(row => is_request(row, powers, longest))
   for done, line in lines {
+    invariant every number in lines[..done] { sheet.is_row(rows.lines, number) }
     invariant every number: Size {
       wakeups_from(components, number) == lines[..done].count_of(number)
     }
