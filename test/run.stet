@@ -2,20 +2,8 @@
 //
 // It gets a million requests, half of which overlap at once, then a million that each have a task
 // of their own, and then a million among comments. Whole screens are tested in view.tests.
-import exec
 import io
-import net
-import settings
-import tasks
-import extra/tui
-
-// Plays the program's output on `screen`, which is a terminal emulator, until that shows `text`.
-fn wait_for(terminal: net.Conn, edit screen: tui.Pane, text: Str) {
-  while not screen.frame(0).text().contains(text) {
-    output = tasks.limit_waits(60s, () => terminal.next()) catch _ { none }
-    _ = screen.push(output else panic("it didn't show {text}, but {screen.frame(0).text()}"))
-  }
-}
+import ./player { Player }
 
 const half = 500_000
 
@@ -100,29 +88,13 @@ fn comment_steps() -> List<(Text, Text)> {
 }
 
 fn play(script: [(Text, Text)]) {
-  program = settings.program("PROGRAM") else panic("PROGRAM isn't set")
-  options = exec.Start {
-    input: :terminal,
-    output: :terminal,
-    rows: 24,
-    columns: 100,
-    input_permit: exec.any_input(),
-  }
-
-  :started(child) =
-    exec.start("{program} trace.csv power.csv", options) else panic("it didn't start")
-  terminal = Exec.stream(child, :input) else panic("it has no terminal")
-  var screen = tui.Pane.new(100, 24, 0)
+  var program = Player.start(100)
   for (keys, text) in script {
-    terminal.add(keys.bytes)
-    wait_for(terminal, edit screen, text)
+    program.press(keys)
+    program.wait_for(text)
   }
 
-  terminal.add("q".bytes)
-
-  // Read to the end, since it can't end while the terminal's buffer is full.
-  while tasks.limit_waits(60s, () => terminal.next()) is not none {}
-  if not exec.wait_for_end(child) is :exited(0) { panic("it didn't end cleanly") }
+  program.quit("q", 0)
 }
 
 fn main() {

@@ -1,0 +1,72 @@
+// Checks that the built program keeps up with the keys, on a million requests from 1,000 apps.
+import io
+import ./player { Player }
+
+const sample_powers: Str = embed "../sample/power.csv"
+
+const down = "\x1b[B"
+const ctrl_c = "\x03"
+
+// These limits come from the requirements.
+const longest_still = 500ms
+const time_to_stop = 1s
+
+fn write_files() {
+  io.save("power.csv", sample_powers)
+  var rows = "start_ms,end_ms,component,app,task\n"
+  for n in 0..1_000_000 {
+    rows.add("{600 * n},{600 * n + 900},radio,app{n % 1000},sync\n")
+  }
+
+  io.save("trace.csv", rows)
+}
+
+// `wait` is in seconds.
+fn started(wait: Int) -> Player {
+  var program = Player.start(80)
+  program.wait_for("It draws")
+  if wait > 0 {
+    program.press("w{wait}\r")
+    program.wait_for("Waiting moves")
+  }
+
+  program
+}
+
+// Sends ↓ 30 times a second, and checks that the cursor is seen to move meanwhile.
+fn hold_down(edit program: Player, presses: Int) {
+  began = Clock.monotonic()
+  var cursor = program.cursor(), moved = began
+  for sent in 0..presses {
+    while program.watch(began + 1s * sent / 30) {
+      if program.cursor() != cursor { (cursor, moved) = (program.cursor(), Clock.monotonic()) }
+    }
+
+    if Clock.monotonic() - moved > longest_still { panic("the cursor stuck on {cursor}") }
+    program.press(down)
+  }
+}
+
+fn check_held_key(wait: Int) {
+  var program = started(wait)
+  program.press("\r")
+  program.wait_for("On all components")
+
+  hold_down(edit program, 300)
+  last = if wait > 0 {
+    "app356 107,760,000,000 36,000,000,000 0"
+  } else {
+    "app356 107,760,000,000 0.1% 36,000,000,000"
+  }
+
+  program.wait_until(time_to_stop, last, seen => seen.cursor().starts_with(last))
+  program.wait_for("On all components: share 107,760,000,000 nJ, saving 36,000,000,000 nJ.")
+
+  hold_down(edit program, 60)
+  program.quit(ctrl_c, 130, time_to_stop)
+}
+
+fn main() {
+  write_files()
+  for wait in [0, 30] { check_held_key(wait) }
+}
