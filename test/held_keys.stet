@@ -66,7 +66,42 @@ fn check_held_key(wait: Int) {
   program.quit(ctrl_c, 130, time_to_stop)
 }
 
+table Moving | forth: Str      | back: Str {
+  arrows     | down            | "\x1b[A"
+  pages      | "\x1b[6~"       | "\x1b[5~"
+  ends       | "\x1b[F"        | "\x1b[H"
+  wheel      | "\x1b[<65;9;3M" | "\x1b[<64;9;3M"
+}
+
+// Sends 600 keys at once, which lead back to the top row. The help opens once they're all handled.
+fn check_burst(edit program: Player, keys: Moving) {
+  before = program.text()
+  top = program.cursor()
+  program.press(keys.forth)
+  program.wait_until(time_to_stop, "another row", seen => seen.cursor() != top)
+
+  program.press(keys.back + (keys.forth.repeat(3) + keys.back.repeat(3)).repeat(100) + "?")
+  program.wait_until(time_to_stop, "the help", seen => seen.text().contains("(Esc closes this)"))
+  program.press("?")
+  program.wait_until(player.patience, before, seen => seen.text() == before)
+}
+
+// The levels are the components, the apps and the wakeups. An app has only one task.
+fn check_every_way_to_move(wait: Int) {
+  var program = started(wait)
+  for (opening, details) in [("", "It draws"), ("\r", "On all components"), ("\r\r", "Overlaps")] {
+    program.press(opening)
+    program.wait_for(details)
+    for keys in Moving.all { check_burst(edit program, keys) }
+  }
+
+  program.quit("q", 0)
+}
+
 fn main() {
   write_files()
-  for wait in [0, 30] { check_held_key(wait) }
+  for wait in [0, 30] {
+    check_every_way_to_move(wait)
+    check_held_key(wait)
+  }
 }

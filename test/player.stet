@@ -37,11 +37,17 @@ pub fn Player.cursor(self) -> Text {
   ui.highlighted_text(@screen.frame(0)).words().list().join(" ")
 }
 
-// Plays the next output, or returns false if there's none by the deadline.
+// Plays the next output to the end of a frame, or returns false if that's not there by the
+// deadline.
 pub fn Player.watch(edit self, deadline: MonotonicTime) -> Bool {
-  output = tasks.limit_waits(deadline - Clock.monotonic(), () => @terminal.next()) catch _ { none }
-  _ = @screen.push(output else return false)
-  true
+  loop {
+    output = tasks.limit_waits(deadline - Clock.monotonic(), () => @terminal.next()) catch _ {
+      none
+    }
+
+    _ = @screen.push(output else return false)
+    if not @screen.is_updating() { return true }
+  }
 }
 
 pub fn Player.wait_until(edit self, limit: Duration, what: Str, is_shown: fn(Player) -> Bool) {
