@@ -25,6 +25,7 @@ None.
 14. Only a line that begins with `#` is a comment. A file with none is read just as it would be if
     comments weren't allowed.
 15. A line below the header that would be a good row is counted, or the file is refused.
+16. However fast I press keys, I end on the same screen.
 
 ## Other rules
 - A shared cost is split evenly, moment by moment. The lingering draw is split among the wakeups that
@@ -70,6 +71,8 @@ None.
   and then the names. Share, Saving and Gain are kept, with their signs and every digit. A figure is
   only cut off, with `…`, if those columns alone don't fit. With rounded amounts, the three need 37
   columns.
+- On a trace of 20,000 requests or more, moving the cursor blanks the details below their first line,
+  until it has rested for a tenth of a second. They never show another row's figures.
 - A name that's too wide for its column loses its middle to `…`, and so does the path, as one text.
   Of the room beside the `…`, a third, rounded down, goes to the start and the rest to the end. Room
   is counted in screen columns. A character is never split, even from its accents, so either part may

@@ -82,6 +82,8 @@ Requests that overlap split their cost evenly, apart from odd nanojoules. NOTES.
 A million requests load in about a second and 200 MB, and each key then takes under half a second.
 If every one has an app or a task of its own, allow 400 MB and a second and a half for a key.
 While a wait is set, a key takes under a second, or about two if every request has its own task.
+The keys that move, and the mouse wheel, keep up even when they're held. On a large trace, the details
+are filled in once the cursor rests.
 
 ## What's proved
 When a trace loads:
@@ -137,6 +139,8 @@ src/breakdown.stet), and the three rules of waiting (`Group`, in src/waiting.ste
   generated traces and keys, the table's exact amounts, counts, percentages, bars and sums, and the
   shares, savings, overlaps and moves in the details are read off the drawn screen and compared with a
   slow model, and so is the box of names. Rounding is tried on generated amounts.
+- That keys lead to the same screen at any pace, on generated keys and pauses, and that the built
+  program keeps up with every way of moving, on a million requests.
 - What the prompt accepts, and that a narrow screen keeps a gain's sign and digits.
 - That a long name loses just its middle and moves no figure, that every name and overlap can be read
   whole in the box, and that the box leaves the screen as it was. These are tried on generated names,

@@ -8,42 +8,82 @@ import ./ledger { Ledger }
 import ./moves
 import ./overlaps
 import ./power { Power }
-import ./timeline { Timeline }
+import ./timeline
 import ./waiting { Wait }
 import ./wording { Units }
 
 // Working out the details takes a pass over the trace, and the view runs several times for each
-// key. So they're kept until their subject changes.
-pub type Pane { shown: Details? = none }
+// key. So they're kept until their subject changes. On a large trace, keys can come faster than
+// that pass, so there the details are blank while the cursor is moving.
+pub type Pane { is_large: Bool, subject: Subject? = none, details: Details = Details {} }
 
-data Subject { place: Place, units: Units, wait: Wait, columns: Size }
-data Details { subject: Subject, facts: Text, moves: Text, timeline: Timeline }
+// `row` is one of the rows inside `opened`.
+data Subject { opened: Place, row: Place, units: Units, wait: Wait, columns: Size }
+
+// Blank details have the same lines, so that a page of the table is as long either way.
+data Details {
+  facts: Text = "",
+  moves: Text = "",
+  everyone: Text = "",
+  alone: Text = "",
+  saved: Text = "",
+  times: Text = "",
+}
 
 const label_width = 10
 
-pub fn Pane.new() -> Pane { Pane {} }
+// With this many requests, a pass takes a few milliseconds.
+const large_trace = 20_000
+
+// How long the cursor has to stay on a row. A key that's held repeats sooner.
+const rest = 100ms
+
+pub fn Pane.new(requests: Int) -> Pane { Pane { is_large: requests >= large_trace } }
 
 pub fn Pane.show(edit self, state: Explorer, columns: Size) {
   row = state.current() else return
-  subject = Subject { place: row.place, units: state.units, wait: state.wait, columns }
-  if @shown?.subject != subject {
-    @shown = Details {
-      subject,
-      facts: facts(state.accounts, row.place, state.units, columns),
-      moves: moves.summary(
-        moves.of_place(state.accounts.trace, row.place, state.wait),
-        row.figures.wakeups,
-      ),
-      timeline: timeline.of_place(state.accounts.trace, row.place, max(columns - label_width, 0)),
-    }
+  subject = Subject {
+    opened: state.place,
+    row: row.place,
+    units: state.units,
+    wait: state.wait,
+    columns,
   }
 
-  details = @shown else panic("they were just worked out")
+  if @subject != subject and (not @waits_for_rest(subject) or ui.after("{row.place}", rest)) {
+    @subject = subject
+    @details = details_of(state, row, columns)
+  }
+
+  details = if @subject == subject { @details } else { Details {} }
   ui.separator()
   ui.label(verdict(state.accounts, row))
   ui.label(details.facts, style: muted)
   if state.wait != waiting.off { ui.label(details.moves) }
-  show_timeline(details.timeline)
+  lane("Everyone", details.everyone, Style {})
+  lane("It alone", details.alone, Style { color: :cyan })
+  lane("Saved", details.saved, saved)
+  lane("", details.times, muted)
+}
+
+// Whether the trace is large, and all that has changed is which row the cursor is on.
+fn Pane.waits_for_rest(self, next: Subject) -> Bool {
+  @is_large and @subject is some(last) and Subject { ..last, row: next.row } == next
+}
+
+fn details_of(state: Explorer, row: Row, columns: Size) -> Details {
+  loaded = state.accounts.trace
+  line = timeline.of_place(loaded, row.place, max(columns - label_width, 0))
+  from = wording.clock(line.period.from)
+  to = wording.clock(line.period.to)
+  Details {
+    facts: facts(state.accounts, row.place, state.units, columns),
+    moves: moves.summary(moves.of_place(loaded, row.place, state.wait), row.figures.wakeups),
+    everyone: line.blocks(line.everyone),
+    alone: line.blocks(line.alone),
+    saved: line.blocks(line.saved),
+    times: "{from} {to.pad_start(max(line.everyone.size - from.size - 1, 0))}",
+  }
 }
 
 fn verdict(accounts: Ledger, row: Row) -> Text {
@@ -82,16 +122,6 @@ fn draws(power: Power) -> Text {
   text = "It draws {wording.draw(power.idle)} idle and {wording.draw(power.active)} active"
   if power.linger_ms == 0 { return "{text}." }
   "{text}, then {wording.draw(power.lingering)} for {wording.duration(power.linger_ms)}."
-}
-
-fn show_timeline(line: Timeline) {
-  lane("Everyone", line.blocks(line.everyone), Style {})
-  lane("It alone", line.blocks(line.alone), Style { color: :cyan })
-  lane("Saved", line.blocks(line.saved), saved)
-
-  from = wording.clock(line.period.from)
-  to = wording.clock(line.period.to)
-  lane("", "{from} {to.pad_start(max(line.everyone.size - from.size - 1, 0))}", muted)
 }
 
 fn lane(title: Str, content: Str, style: Style) {

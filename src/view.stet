@@ -47,7 +47,8 @@ const help_text = """
   """
 
 pub fn App.new(take accounts: Ledger) -> App {
-  App { explorer: Explorer.new(accounts), details: details.Pane.new() }
+  requests = accounts.trace.components.sum(part => part.wakeups.size)
+  App { explorer: Explorer.new(accounts), details: details.Pane.new(requests) }
 }
 
 // This runs again after every key, so it acts only inside a handler.

@@ -332,7 +332,7 @@ test "the help and the bottom line give the keys i and w, and the line fits in 8
 }
 
 // Every key but those that close the box or quit, and then the wheel and a click on the table.
-const keys_in_box = [
+const keys_in_box: List<Text> = [
   "\x1b[A",
   down,
   "\x1b[C",
@@ -411,4 +411,68 @@ test "a hundred overlaps are counted, and the box scrolls through them" {
   expect box_in(beside_a_hundred("i\x1b[6~")).has("• Short › t30")
   expect box_in(beside_a_hundred("i{each("\x1b[6~\x1b[5~", "{down}\x1b[A", "\x1b[F\x1b[H")}"))
     == top
+}
+
+// The details behave as they do with a million requests.
+fn as_if_large(take state: App) -> App {
+  state.details = details.Pane.new(1_000_000)
+  state
+}
+
+test "on a large trace, the details are blank until the cursor rests, and never another row's" {
+  var session = ui.Session.new((80, 24)), state = as_if_large(example())
+  session.send_keys("\r")
+  expect render(edit session, edit state).text() == frame_after("\r").text()
+
+  session.send_keys(down)
+  moving = render(edit session, edit state).text().lines().map(plain)
+  expect moving[..18] == lines_after("\r{down}")[..18]
+  expect moving[18..23] == ["", "Everyone", "It alone", "Saved", ""]
+
+  session.advance(100ms)
+  expect render(edit session, edit state).text() == frame_after("\r{down}").text()
+}
+
+test "they still come if she goes back to a row just as its details were due" {
+  var session = ui.Session.new((80, 24)), state = as_if_large(example())
+  session.send_keys("\r{down}")
+  _ = render(edit session, edit state)
+  session.advance(100ms)
+  session.send_keys("{down}u\x1b[A")
+  _ = render(edit session, edit state)
+  session.advance(100ms)
+  expect render(edit session, edit state).text() == frame_after("\r{down}u").text()
+}
+
+// How long she waits after a key. Keys with no pause between them are handled before one frame.
+type Pause = Int where 0 <= it <= 3
+
+const keys_at_any_pace: List<Text> = keys_in_box + [down, down, "\x1b[A", "\r", "\r", "i", "w5\r"]
+
+test "however fast she presses keys on a large trace, she ends on the same screen" (
+  draws: [model.Draws; 3],
+  made: model.Requests,
+  presses: List<(u8, Pause)>,
+  rows: u8,
+) {
+  var plain_state = App.new(Ledger.new(model.trace_of(draws, made)))
+  var state = as_if_large(App.new(Ledger.new(model.trace_of(draws, made))))
+  size = (80, 18 + rows % 7)
+  var plain_session = ui.Session.new(size), session = ui.Session.new(size)
+  for (choice, pause) in presses.first_items(30) {
+    keys = keys_at_any_pace[choice % keys_at_any_pace.size]
+    plain_session.send_keys(keys)
+    _ = render(edit plain_session, edit plain_state)
+
+    session.send_keys(keys)
+    if pause > 0 {
+      _ = render(edit session, edit state)
+      session.advance(50ms * (pause - 1))
+    }
+  }
+
+  _ = render(edit session, edit state)
+  session.advance(100ms)
+  expect render(edit session, edit state).runs()
+    == render(edit plain_session, edit plain_state).runs()
 }
