@@ -39,3 +39,9 @@ test "a draw is never rounded" {
   draw = each("0.0005", "-1", "", "lots", "99999999999999999999")
   expect mistake_in("{header}a,{draw},2,,").starts_with("2: idle_mw has to be a number")
 }
+
+test "a component can't be listed twice by writing its accent two ways" {
+  (first, second) = each(("\u{e9}", "e\u{301}"), ("e\u{301}", "\u{e9}"))
+  expect mistake_in("{header}cam{first}ra,1,2,,\ncam{second}ra,1,2,,")
+    == "3: cam\u{e9}ra is listed twice"
+}

@@ -144,3 +144,13 @@ test "no request is dropped" (requests: List<(u8, u8, Bool)>) {
   lines = loaded(rows.join("")).components.flat_map(part => part.wakeups.map(one => Int(one.line)))
   expect lines.sorted() == List.filled_by(requests.size, at => at + 2)
 }
+
+test "an accent that's written two ways is one name, which is composed" {
+  found = loaded("0,9,radio,Cafe\u{301},cafe\u{301}\n0,9,radio,Caf\u{e9},caf\u{e9}")
+  expect found.apps == ["Caf\u{e9}"] and found.tasks == [Task { app: 0, name: "caf\u{e9}" }]
+}
+
+test "any other difference makes two names" {
+  other = each("mail", "Mail\u{200b}", "M\u{e1}il", "\u{ff2d}ail", "\u{41c}ail")
+  expect loaded("0,9,radio,Mail,a\n0,9,radio,{other},a").apps == ["Mail", other]
+}

@@ -476,3 +476,29 @@ test "however fast she presses keys on a large trace, she ends on the same scree
   expect render(edit session, edit state).runs()
     == render(edit plain_session, edit plain_state).runs()
 }
+
+fn apps_at_once(first: Str, second: Str) -> List<Text> {
+  state =
+    example("{requests.lines()[0]}\n0,1000,radio,{first},a\n0,1000,radio,{second},a", sample_powers)
+
+  frame_after("\r", state: state).text().lines()[2..4].map(plain)
+}
+
+test "an app doesn't hide its own saving by writing its accent two ways" {
+  expect apps_at_once("Caf\u{e9}", "Cafe\u{301}")
+    == ["Caf\u{e9} 2 477,600,000 97.5% 477,600,000", ""]
+}
+
+test "but a zero-width space still makes another app" {
+  expect apps_at_once("Mail", "Mail\u{200b}").all(line => line.ends_with(" 1 238,800,000 48.8% 0"))
+}
+
+test "a request finds its component, however each file writes the accent" {
+  state = example(
+    "{requests.lines()[0]}\n0,1000,cam\u{e9}ra,Mail,a",
+    "{powers.lines()[0]}\ncame\u{301}ra,0.4,180,60,5000",
+  )
+
+  lines = frame_after("", state: state).text().lines().map(plain)
+  expect lines[2].starts_with("cam\u{e9}ra 1 ") and lines.has("= Total 480,000,000 100.0%")
+}
