@@ -112,3 +112,34 @@ test "and so is a trace" (requests: Requests, clock: u32, seed: Int) {
 
   expect found == Map.of_pairs(List.filled_by(rows.size, at => (file.lines[at], rows[at])))
 }
+
+// Each list has canonically equivalent spellings from the Unicode standard, with the composed
+// first.
+const spellings: List<List<Text>> = [
+  ["\u{e9}", "e\u{301}", "e\u{341}"],
+  ["\u{c5}", "A\u{30a}", "\u{212b}"],
+  ["\u{1ead}", "a\u{323}\u{302}", "a\u{302}\u{323}", "\u{e2}\u{323}", "\u{1ea1}\u{302}"],
+  ["\u{d55c}", "\u{1112}\u{1161}\u{11ab}", "\u{d558}\u{11ab}"],
+  ["\u{915}\u{93c}", "\u{958}"],
+  ["K", "\u{212a}"],
+  ["f"],
+]
+
+// Writes both files, asking `spell` for each name by its position in `spellings`, and reads them.
+fn read_spelled(requests: Requests, spell: fn(Size) -> Text) -> trace.Trace {
+  var powers = power_header.join(","), rows = trace_header.join(",")
+  for component in 0..3 { powers.add("\n{spell(component)},1,3,2,4") }
+  for request in requests {
+    rows.add("\n{request.start},{request.start + request.length},{spell(request.component)},")
+    rows.add("{spell(request.app)}{spell(request.app + 3)},{spell(request.task + 4)}")
+  }
+
+  trace.read_trace(rows, power.read_table(powers))
+}
+
+test "how a name is encoded never changes what's read" (requests: Requests, seed: Int) {
+  var rng = random.new(seed)
+  composed = read_spelled(requests, at => spellings[at][0])
+  expect read_spelled(requests, at => spellings[at][rng.below(spellings[at].size)]) == composed
+  expect composed.components.map(part => part.name) == spellings[..3].map(ways => ways[0])
+}
