@@ -26,6 +26,7 @@ None.
     comments weren't allowed.
 15. A line below the header that would be a good row is counted, or the file is refused.
 16. However fast I press keys, I end on the same screen.
+17. How an accent is encoded never changes a figure.
 
 ## Other rules
 - A shared cost is split evenly, moment by moment. The lingering draw is split among the wakeups that
@@ -51,7 +52,6 @@ None.
   The message names the lines at both ends, since either may be the wrong one.
 - Columns are found by name, in any order or case, and others are ignored. One that's needed can't
   be there twice. Spaces around a cell are dropped, as are plain spaces and tabs outside its quotes.
-  Otherwise the names of components, apps and tasks have to match exactly.
 - Each row is one line, and a cell may be quoted. Empty lines and comments are skipped, but a line
   that has only spaces or commas is refused.
 - A line that begins with `#` would be a good row if the file would load with it as the only row. So

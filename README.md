@@ -78,6 +78,10 @@ first cell, as `#general,Chat,radio,0,4000` is when the task comes first. Quote 
 row, or put `#,` before it to skip it. Every other line that begins with `#` is a comment. So a row
 that begins with `#` and also has a mistake is skipped without a word.
 
+Names of components, apps and tasks that Unicode calls canonically equivalent are one name, in both
+files, and are shown composed (NFC). So it doesn't matter how `é` is encoded. Any other difference,
+such as case or a zero-width space, makes two names, even if they look the same.
+
 Requests that overlap split their cost evenly, apart from odd nanojoules. NOTES.md has the details.
 A million requests load in about a second and 200 MB, and each key then takes under half a second.
 If every one has an app or a task of its own, allow 400 MB and a second and a half for a key.
@@ -147,7 +151,7 @@ src/breakdown.stet), and the three rules of waiting (`Group`, in src/waiting.ste
   screen sizes and keys.
 - That each column of the timeline has the model's energy, that a higher draw never has a lower
   block, and that the timeline adds up to its row's saving.
-- That the order of a file's lines changes no share.
+- That the order of a file's lines changes no share, and that how a name is encoded changes nothing.
 
 ## What's checked as it runs
 Reading, working out savings and gains, and the screen aren't proved free of panics, apart from making a bar.

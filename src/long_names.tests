@@ -19,7 +19,8 @@ table Glyph | written: Str | drawn: Str | width: Size {
   space     | " "          | " "        | 1
   arrow     | "›"          | "›"        | 1
   wide      | "漢"         | "漢"       | 2
-  accented  | "e\u{301}"   | "e\u{301}" | 1
+  accented  | "q\u{301}"   | "q\u{301}" | 1
+  composing | "e\u{301}"   | "\u{e9}"   | 1
   flag      | "🇩🇪"         | "🇩🇪"       | 2
   thumb     | "👍🏽"         | "👍🏽"       | 2
   escape    | "\x1b"       | "?"        | 1

@@ -168,10 +168,11 @@ pub fn Row.cell(self, column: Str) -> Str {
   unicode.trim(@cells[at])
 }
 
-pub fn Row.name(self, column: Str) -> Str {
+// A name is composed, so that it's the same name however its accents are encoded.
+pub fn Row.name(self, column: Str) -> Text {
   name = @cell(column)
   if name.is_empty() { fail @mistake("{column} is blank") }
-  name
+  unicode.nfc(name)
 }
 
 pub fn Row.milliseconds(self, column: Str) -> Int {

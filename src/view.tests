@@ -486,7 +486,7 @@ fn apps_at_once(first: Str, second: Str) -> List<Text> {
 
 test "an app doesn't hide its own saving by writing its accent two ways" {
   expect apps_at_once("Caf\u{e9}", "Cafe\u{301}")
-    == ["Caf\u{e9} 2 477,600,000 97.5% 477,600,000", ""]
+    == ["Caf\u{e9} 2 477,600,000 97.6% 477,600,000", ""]
 }
 
 test "but a zero-width space still makes another app" {
