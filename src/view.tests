@@ -502,3 +502,22 @@ test "a request finds its component, however each file writes the accent" {
   lines = frame_after("", state: state).text().lines().map(plain)
   expect lines[2].starts_with("cam\u{e9}ra 1 ") and lines.has("= Total 480,000,000 100.0%")
 }
+
+const sample_requests: Str = embed "../sample/trace.csv"
+
+fn short_screen(keys: Str) -> Frame {
+  frame_after(keys, (80, 12), example(sample_requests, sample_powers))
+}
+
+fn help_after(keys: Str) -> List<Text> { box_in(short_screen("?{keys}").text().lines().map(plain)) }
+
+test "the arrows scroll the help by a line, and End and Home to its ends" {
+  lines = help_text.lines().map(plain)
+  expect help_after("") == lines[..10] and help_after(down) == lines[1..11]
+  expect help_after("\x1b[F").last() == "q Quit"
+  expect help_after(each("{down}\x1b[A", "\x1b[F\x1b[H")) == lines[..10]
+}
+
+test "scrolling the help leaves the table and its cursor as they were" {
+  expect short_screen("{down}?{down}\x1b[F\x1b").runs() == short_screen(down).runs()
+}
