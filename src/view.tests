@@ -521,3 +521,33 @@ test "the arrows scroll the help by a line, and End and Home to its ends" {
 test "scrolling the help leaves the table and its cursor as they were" {
   expect short_screen("{down}?{down}\x1b[F\x1b").runs() == short_screen(down).runs()
 }
+
+// The keys that move, and the wheel.
+const scrolling_keys = [
+  "\x1b[A",
+  down,
+  "\x1b[5~",
+  "\x1b[6~",
+  "\x1b[H",
+  "\x1b[F",
+  "\x1b[<64;9;2M",
+  "\x1b[<65;9;2M",
+]
+
+test "any keys scroll the help just as they scroll a box of names with as many lines" (
+  choices: List<u8>,
+  rows: u8,
+) {
+  lines = help_text.lines().map(plain)
+  others = List.filled_by(lines.size - 4, at => "\n{at + 1},{at + 2},radio,Short,t{at}").join("")
+  state = example("{requests.lines()[0]}\n0,1000,radio,Long,hold{others}")
+  whole_box = box_in(frame_after("\r\r\ri", (80, 40), state).text().lines().map(plain))
+
+  height = 1 + rows % lines.size
+  keys =
+    choices.first_items(12).map(choice => scrolling_keys[choice % scrolling_keys.size]).join("")
+  box = box_in(frame_after("\r\r\ri{keys}", (80, height + 2), state).text().lines().map(plain))
+  top = whole_box.find(box[0]) else panic("it's a line of the box")
+  expect box_in(frame_after("?{keys}", (80, height + 2), state).text().lines().map(plain))
+    == lines[top..top + height]
+}
