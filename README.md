@@ -23,7 +23,7 @@ and together they save 24.4%.
 | s | Sort by share, by saving, by gain while a wait is set, or by name or time |
 | u | Switch between exact nanojoules and rounded amounts |
 | w | Set the longest wait, in seconds from 0 to 86400 with up to three decimals. Enter accepts it, and Esc cancels. Nothing, or 0, turns waiting off |
-| ? and q | Help and quit |
+| ? and q | Help, which the keys that move scroll, and quit |
 
 A name that's too wide for its column loses its middle, as in `com.goo…d.apps.fitness`. So names that
 differ only in the middle may still look alike. Press `i` to read them whole. Its box needs a screen

@@ -108,7 +108,7 @@ fn is_backspace_pressed() -> Bool {
 
 fn help(edit app: App) {
   ui.dialog("help", "Who kept the watch awake (Esc closes this)", width: :fixed(80), () => {
-    ui.text(help_text)
+    ui.scroll("lines", height: :fit, children: () => ui.text(help_text))
     if ui.is_pressed(:escape) or ui.is_pressed(:enter) or ui.is_pressed(:char('?')) {
       app.shows_help = false
     }

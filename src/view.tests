@@ -520,6 +520,8 @@ test "the arrows scroll the help by a line, and End and Home to its ends" {
 
 test "scrolling the help leaves the table and its cursor as they were" {
   expect short_screen("{down}?{down}\x1b[F\x1b").runs() == short_screen(down).runs()
+  expect short_screen("?\x1b[F?{down}").runs() == short_screen(down).runs()
+  expect help_after("\x1b[F??") == help_after("")
 }
 
 // The keys that move, and the wheel.
