@@ -155,6 +155,28 @@ test "it says so if there's no terminal" {
   expect main() == 1 and Log.lines.any(line => line.contains("can't use the terminal"))
 }
 
+test "it says why if standard input is a pipe or a file" {
+  Terminal.has_piped_input = true
+  Stdin.stays_open = false
+  expect main() == 1
+  expect Log.lines == ["awake: can't use the terminal: {keys_are_read}"]
+}
+
+const keys_are_read = "keys are read from standard input, so it can't be a pipe or a file"
+
+test "but a mistake in a file comes first" {
+  Terminal.has_piped_input = true
+  Fs.files["trace.csv"] = concat([trace_header, "0,1,gps,Maps,fix\n"])
+  expect main() == 1
+  expect Log.lines == ["awake: trace.csv, line 2: gps isn't in the power table"]
+}
+
+test "and standard input isn't blamed if only the output is redirected" {
+  Terminal.has_piped_output = true
+  expect main() == 1
+  expect Log.lines == ["awake: can't use the terminal: {terminal.NoTerminal {}}"]
+}
+
 test "a mistake is reported with its file and line" {
   Fs.files["power.csv"] = concat([power_header, "radio,9,1,,\n"])
   expect main() == 1
