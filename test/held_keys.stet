@@ -63,7 +63,8 @@ fn check_held_key(wait: Int) {
   program.wait_for("On all components: share 107,760,000,000 nJ, saving 36,000,000,000 nJ.")
 
   hold_down(edit program, 60)
-  program.quit(ctrl_c, 130, time_to_stop)
+  program.press(ctrl_c)
+  program.wait_for_exit(130, time_to_stop)
 }
 
 table Moving | forth: Str      | back: Str {
@@ -95,7 +96,8 @@ fn check_every_way_to_move(wait: Int) {
     for keys in Moving.all { check_burst(edit program, keys) }
   }
 
-  program.quit("q", 0)
+  program.press("q")
+  program.wait_for_exit(0)
 }
 
 fn main() {

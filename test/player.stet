@@ -7,24 +7,36 @@ import extra/term_ui as ui
 import extra/tui
 
 // The program's output is played on `screen`, which is a terminal emulator.
-pub type Player { child: exec.Child, terminal: net.ConnId, screen: tui.Pane }
+pub type Player { pub readonly child: exec.Child, terminal: net.ConnId, screen: tui.Pane }
 
 // This is only to end a script that would otherwise hang.
 pub const patience = 60s
 
-pub fn Player.start(columns: tui.Dimension) -> Player {
+// With `input_is_trace`, the trace's path is given as /dev/stdin.
+pub fn Player.start(
+  columns: tui.Dimension,
+  take input: exec.Stdio = :terminal,
+  input_is_trace: Bool = false,
+) -> Player {
   program = settings.program("PROGRAM") else panic("PROGRAM isn't set")
+  stream: exec.Stream = if input is :terminal { :input } else { :output }
   options = exec.Start {
-    input: :terminal,
+    input,
     output: :terminal,
+    error: :terminal,
     rows: 24,
     columns,
     input_permit: exec.any_input(),
   }
 
-  :started(child) =
-    exec.start("{program} trace.csv power.csv", options) else panic("it didn't start")
-  terminal = Exec.stream(child, :input) else panic("it has no terminal")
+  command: exec.Command = if input_is_trace {
+    "{program} /dev/stdin power.csv"
+  } else {
+    "{program} trace.csv power.csv"
+  }
+
+  :started(child) = exec.start(command, options) else panic("it didn't start")
+  terminal = Exec.stream(child, stream) else panic("it has no terminal")
   Player { child, terminal, screen: tui.Pane.new(columns, 24, 0) }
 }
 
@@ -61,9 +73,8 @@ pub fn Player.wait_for(edit self, text: Str) {
   @wait_until(patience, text, seen => seen.text().contains(text))
 }
 
-pub fn Player.quit(edit self, key: Str, exit_code: Int, limit: Duration = patience) {
+pub fn Player.wait_for_exit(edit self, exit_code: Int, limit: Duration = patience) {
   deadline = Clock.monotonic() + limit
-  @press(key)
 
   // Read to the end, since it can't end while the terminal's buffer is full.
   while @watch(deadline) {}

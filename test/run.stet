@@ -94,7 +94,8 @@ fn play(script: [(Text, Text)]) {
     program.wait_for(text)
   }
 
-  program.quit("q", 0)
+  program.press("q")
+  program.wait_for_exit(0)
 }
 
 fn main() {
