@@ -62,6 +62,8 @@ None.
   editor may show what follows as a row, which would be silently dropped. Of several mistakes, in
   comments or rows, the first is reported.
 - A file that has only comments is refused at line 1, unless one of them has a mistake of its own.
+- A mistake in a file is reported before any trouble with the terminal. If neither standard input nor
+  standard output is the terminal, the refusal names standard input.
 - A line break inside a quoted cell is refused, even if the column is ignored, since a stray quote
   would otherwise swallow the rows below it.
 - The order of the file's lines never changes a share or a saving.

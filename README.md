@@ -7,6 +7,8 @@ That's often much less, because someone else would have kept the radio on anyway
     stet build
     tmp/main sample/trace.csv sample/power.csv
 
+Keys are read from standard input, so that has to be the terminal, and a trace can't be piped to it.
+
 Press Enter to open the radio. Analytics is charged 5.6% of the total, but removing it saves nothing,
 since it only uploads while Music is fetching audio. Removing Music saves 15.7%. Mark both with Space,
 and together they save 24.4%.

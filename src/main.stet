@@ -40,6 +40,12 @@ fn load(options: Options) -> Ledger {
 
 // Takes over the terminal, runs the view until it ends, and then puts the terminal back.
 fn explore(take accounts: Ledger) -> ui.Ending {
+  if not Terminal.is_terminal(:input) {
+    fail Failure {
+      message: "can't use the terminal: keys are read from standard input, so it can't be a pipe or a file",
+    }
+  }
+
   var app = view.App.new(accounts)
 
   // Keys that are typed while it's busy arrive together, and Esc before one would be read as Alt.
