@@ -84,10 +84,18 @@ Names of components, apps and tasks that Unicode calls canonically equivalent ar
 files, and are shown composed (NFC). So it doesn't matter how `é` is encoded. Any other difference,
 such as case or a zero-width space, makes two names, even if they look the same.
 
+A file that's cut short inside its last cell may still load, as if that cell were shorter.
+
 Requests that overlap split their cost evenly, apart from odd nanojoules. NOTES.md has the details.
+Deleting a trace's first or last requests shortens it, so it has less idle drain too. Its total can
+then fall by more than their saving.
+
+## Time and memory
 A million requests load in about a second and 200 MB, and each key then takes under half a second.
 If every one has an app or a task of its own, allow 400 MB and a second and a half for a key.
 While a wait is set, a key takes under a second, or about two if every request has its own task.
+These figures are for short names. A million tasks with 90-character names took over 500 MB.
+
 The keys that move, and the mouse wheel, keep up even when they're held. On a large trace, the details
 are filled in once the cursor rests.
 
@@ -96,7 +104,7 @@ When a trace loads:
 - Each line below the header that isn't empty or a comment becomes exactly one wakeup, with that
   line's number in the file, comments counted. No other line becomes one.
 - No line below the header that would be a good row is skipped as a comment, in either file, and the
-  power table has one component for each of its rows. What makes a row good is only tested.
+  power table has as many components as rows. Judging whether a row is good is only tested.
 - The trace runs from its first request to the end of the last lingering.
 - The total is what the components drew in that time, and the shares plus the idle drain equal it
   exactly. Working these out can't overflow or panic.
@@ -147,6 +155,7 @@ src/breakdown.stet), and the three rules of waiting (`Group`, in src/waiting.ste
   slow model, and so is the box of names. Rounding is tried on generated amounts.
 - That keys lead to the same screen at any pace, on generated keys and pauses, and that the built
   program keeps up with every way of moving, on a million requests.
+- That the help scrolls as the box does, on generated keys.
 - What the prompt accepts, and that a narrow screen keeps a gain's sign and digits.
 - That a long name loses just its middle and moves no figure, that every name and overlap can be read
   whole in the box, and that the box leaves the screen as it was. These are tried on generated names,
