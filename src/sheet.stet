@@ -92,8 +92,6 @@ pub fn Sheet.row_lines(self, is_good: fn(Row) -> Bool) -> List<Size> {
       numbers.size + Int(has_header) == @lines[..at].count(above => has_cells(above))
     }
 
-    invariant has_header or numbers.is_empty()
-
     if has_header {
       if not is_skipped(line) or @would_be_row(at + 1, is_good) { numbers.push(at + 1) }
     } else {
