@@ -6,8 +6,7 @@ import ./ledger { Ledger }
 import ./power
 import ./trace { Trace }
 import ./view { App }
-
-const down = "\x1b[B"
+import /test/keys { down, enter }
 
 const requests = """
   # recorder 4.2, 1.4" watch
@@ -55,11 +54,11 @@ test "files with comments load, and give the figures of their rows" {
   watch = lines_after("")
   expect watch[0] == "Watch trace of 0:00:29.000" and watch[2].starts_with("radio 3 ")
   expect watch.has("+ Idle drain 11,600,000 0.8%") and watch.has("= Total 1,505,600,000 100.0%")
-  expect lines_after("\r")[2..4]
+  expect lines_after(enter)[2..4]
     == ["Music 1 777,600,000 51.6% 538,800,000", "Mail 2 716,400,000 47.6% 477,600,000"]
 }
 
-const open_poll = "\r{down}\r\r"
+const open_poll = "{enter}{down}{enter}{enter}"
 
 test "the details count comments as lines" {
   expect lines_after(open_poll).has("Line 4. Overlaps nothing.")
@@ -68,7 +67,7 @@ test "the details count comments as lines" {
 
 test "and so does the box" {
   expect lines_after("{open_poll}{down}i").join(" ").contains("Line 7. Overlaps 1 task:")
-  expect lines_after("{open_poll}w20\ri")
+  expect lines_after("{open_poll}w20{enter}i")
     .any(line => line.contains("Line 4 moves from 0:00:00.000 to 0:00:20.000."))
 }
 
@@ -95,7 +94,7 @@ test "and so does one that names both ends of a trace that's too long" {
 test "a # later in a line is ordinary text" {
   numbered = requests.replace("fetch", "fetch #2")
   expect loaded(numbered).tasks.map(task => task.name) == ["poll", "fetch #2"]
-  keys = each("", "\r")
+  keys = each("", enter)
   expect lines_after(keys, numbered) == lines_after(keys)
 }
 
@@ -233,7 +232,7 @@ test "a request whose first cell begins with # is refused, and doesn't vanish" {
 test "quoting that cell keeps the request" {
   quoted = above_poll(`"#general",Chat,radio,0,4000`)
   expect total_of(quoted) == 1_020_000_000
-  expect lines_after("\r", quoted)[2..4]
+  expect lines_after(enter, quoted)[2..4]
     == ["Chat 1 777,600,000 76.2% 538,800,000", "Mail 1 238,800,000 23.4% 0"]
 }
 

@@ -5,19 +5,20 @@ import random
 import ./ledger { Ledger }
 import ./model { Draws, Request, Requests }
 import ./view { App }
+import /test/keys { down, enter, left, space, up }
 
 table Key         | code: Str {
-  down            | "\x1b[B"
-  up              | "\x1b[A"
-  open            | "\r"
-  back            | "\x1b[D"
-  mark            | " "
+  down            | down
+  up              | up
+  open            | enter
+  back            | left
+  mark            | space
   mark_everywhere | "a"
   clear           | "c"
   sort            | "s"
-  short_wait      | "w0.004\r"
-  long_wait       | "w0.015\r"
-  no_wait         | "w\r"
+  short_wait      | "w0.004{enter}"
+  long_wait       | "w0.015{enter}"
+  no_wait         | "w{enter}"
 }
 
 // `members` are positions in the list of requests.
@@ -131,8 +132,8 @@ fn Expected.press(edit self, key: Key) {
       @list_rows()
     }
     :back => if @path.size > watch_level {
-      left = @path.remove(@path.size - 1)
-      @list_rows_around(left)
+      was_open = @path.remove(@path.size - 1)
+      @list_rows_around(was_open)
     }
     :mark => @toggle(row.members)
     :mark_everywhere => @toggle(@everywhere() else row.members)

@@ -6,6 +6,7 @@ import ./ledger { Ledger }
 import ./power
 import ./trace
 import ./view { App }
+import /test/keys { down, end, enter, home }
 
 // One character as she sees it. A tab is drawn as spaces, up to the next multiple of 8 columns.
 table Glyph | written: Str | drawn: Str | width: Size {
@@ -56,10 +57,10 @@ fn in_column(name: [Glyph], columns: Int) -> Text {
   if width(whole) <= columns { return drawn(whole) + " ".repeat(columns - width(whole)) }
 
   room = columns - 1
-  var start = copy whole, end = copy whole
-  while width(start) > room / 3 { start.remove(start.size - 1) }
-  while width(end) > room - room / 3 { end.remove(0) }
-  "{drawn(start)}…{drawn(end)}{" ".repeat(room - width(start) - width(end))}"
+  var head = copy whole, tail = copy whole
+  while width(head) > room / 3 { head.remove(head.size - 1) }
+  while width(tail) > room - room / 3 { tail.remove(0) }
+  "{drawn(head)}…{drawn(tail)}{" ".repeat(room - width(head) - width(tail))}"
 }
 
 data Names { component: Text = "c", app: Text = "a", task: Text = "t" }
@@ -88,7 +89,7 @@ fn line_after(keys: Str, names: Names, columns: Int, line: Size) -> Text {
 // Opening this many rows shows the row of the component, the app or the task that has the name.
 fn row_named(name: Str, depth: Size, columns: Int) -> Text {
   names = [Names { component: name }, Names { app: name }, Names { task: name }][depth]
-  line_after("\r".repeat(depth), names, columns, 2)
+  line_after(enter.repeat(depth), names, columns, 2)
 }
 
 // Beside these figures, a narrower screen has no column for names.
@@ -119,8 +120,12 @@ test "and so does the path, as one text" (seed: u32, columns: Columns) {
   step = [Glyph.space, :arrow, :space]
   path = [Glyph.capital, :a, :t, :c, :h][..] + step + [Glyph.c] + step + app + step + task
   length = "  trace of 0:00:09.000"
-  expect line_after("\r\r\r", Names { app: written(app), task: written(task) }, columns, 0)
-    == in_column(path, columns - length.size) + length
+  expect line_after(
+    "{enter}{enter}{enter}",
+    Names { app: written(app), task: written(task) },
+    columns,
+    0,
+  ) == in_column(path, columns - length.size) + length
 }
 
 // Rows may be broken anywhere, and a line separator in a name starts a new one.
@@ -138,13 +143,13 @@ fn box_rows(screen: Str) -> List<Text> {
 // just if there's more than she can see at first. Its last row mustn't look like an earlier one.
 fn read_box(edit session: ui.Session, edit app: App) -> Text {
   first = press(edit session, edit app, "i")
-  last = box_rows(press(edit session, edit app, "\x1b[F"))
+  last = box_rows(press(edit session, edit app, end))
   expect first.contains("┃") == (last != box_rows(first))
 
-  var in_view = box_rows(press(edit session, edit app, "\x1b[H"))
+  var in_view = box_rows(press(edit session, edit app, home))
   var rows = copy in_view
   while in_view != last {
-    in_view = box_rows(press(edit session, edit app, "\x1b[B"))
+    in_view = box_rows(press(edit session, edit app, down))
     rows.push(in_view.last() else panic("the box has closed"))
   }
 
@@ -171,7 +176,7 @@ test "any row's names can be read whole, on a screen of any size" (
   for level, title in ["Component", "App", "Task"] {
     expected.add(without_spaces("{title}: {in_box(names[level])}{level}"))
     expect read_box(edit session, edit app) == expected
-    _ = press(edit session, edit app, "i\r")
+    _ = press(edit session, edit app, "i{enter}")
   }
 }
 
@@ -182,7 +187,7 @@ type FewOthers = Int where 1 <= it <= 4
 fn at_overlapped_wakeup(edit session: ui.Session, others: [List<Glyph>]) -> App {
   once = List.filled_by(others.size, at => Names { app: "b", task: "{written(others[at])}{at}" })
   var app = app_with([Names {}] + once + once)
-  _ = press(edit session, edit app, "\rss\x1b[H\r\r")
+  _ = press(edit session, edit app, "{enter}ss{home}{enter}{enter}")
   app
 }
 

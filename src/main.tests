@@ -3,6 +3,10 @@ import sockets { FakeSignals }
 import system { FakeDisk, FakeEnv, FakeLog, FakeStdin, FakeStdout }
 import unix { FakeTerminal }
 import extra/tui
+import /test/keys {
+  backspace, ctrl_c, ctrl_h, down, end, enter, escape, home, left, page_down, page_up, right, space,
+  up,
+}
 
 const power_header = "component,idle_mw,active_mw,linger_mw,linger_ms\n"
 const trace_header = "start_ms,end_ms,component,app,task\n"
@@ -36,7 +40,7 @@ const leave_full_screen = "\x1b[?1049l"
 fn screen_after(keys: Str, ends_in_prompt: Bool = false) -> Text {
   run_as_written()  // If a key were lost on its way, the screen would rightly differ.
   Stdin.after(1s, keys)
-  Stdin.after(2s, if ends_in_prompt { "\x03" } else { "q" })
+  Stdin.after(2s, if ends_in_prompt { ctrl_c } else { "q" })
   expect main() == if ends_in_prompt { 130 } else { 0 }
 
   var screen = tui.Pane.new(80, 24, 0)
@@ -45,28 +49,28 @@ fn screen_after(keys: Str, ends_in_prompt: Bool = false) -> Text {
 }
 
 test "a key that comes right after Esc isn't lost, and nor is the Esc" {
-  screen = screen_after("\r\r\x1b ")
+  screen = screen_after("{enter}{enter}{escape}{space}")
   expect screen.starts_with("Watch › radio  ") and screen.contains("● Mail")
 }
 
 test "Backspace goes back up on a terminal that sends it as Ctrl-H" {
-  expect screen_after("\r\r\x08").starts_with("Watch › radio  ")
+  expect screen_after("{enter}{enter}{ctrl_h}").starts_with("Watch › radio  ")
 }
 
 // What terminals send for each key that the help lists, apart from q. They differ on some.
 table Press       | code: Str | key: tui.Key {
-  up              | "\x1b[A"  | :up
-  down            | "\x1b[B"  | :down
-  right           | "\x1b[C"  | :right
-  left            | "\x1b[D"  | :left
-  page_up         | "\x1b[5~" | :page_up
-  page_down       | "\x1b[6~" | :page_down
-  home            | "\x1b[H"  | :home
-  end             | "\x1b[F"  | :end
-  enter           | "\r"      | :enter
-  backspace       | "\x7f"    | :backspace
-  escape          | "\x1b"    | :escape
-  mark            | " "       | :char(' ')
+  up              | up        | :up
+  down            | down      | :down
+  right           | right     | :right
+  left            | left      | :left
+  page_up         | page_up   | :page_up
+  page_down       | page_down | :page_down
+  home            | home      | :home
+  end             | end       | :end
+  enter           | enter     | :enter
+  backspace       | backspace | :backspace
+  escape          | escape    | :escape
+  mark            | space     | :char(' ')
   mark_everywhere | "a"       | :char('a')
   clear           | "c"       | :char('c')
   sort            | "s"       | :char('s')
@@ -78,7 +82,7 @@ table Press       | code: Str | key: tui.Key {
   vt_down         | "\x1bOB"  | :down
   vt_right        | "\x1bOC"  | :right
   vt_left         | "\x1bOD"  | :left
-  vt_backspace    | "\x08"    | :backspace
+  vt_backspace    | ctrl_h    | :backspace
   xterm_home      | "\x1bOH"  | :home
   xterm_end       | "\x1bOF"  | :end
   linux_home      | "\x1b[1~" | :home
@@ -131,7 +135,7 @@ test "keys that arrive together do what they'd do one at a time" (presses: Press
 
 test "the sample shows what the README says it does" {
   use_sample()
-  screen = screen_after("\r \x1b[B\x1b[B\x1b[B \x1b[H").words().list().join(" ")
+  screen = screen_after("{enter}{space}{down}{down}{down}{space}{home}").words().list().join(" ")
   expect screen.contains("● Analytics 7 2,360,261,066 5.6% 0 ")
   expect screen.contains("Removing this row saves 15.7% of the total")
   expect screen.contains("Marked: saves 24.4%")
@@ -139,7 +143,7 @@ test "the sample shows what the README says it does" {
 
 test "Ctrl-C isn't a success" {
   run_as_written()
-  Stdin.after(1s, "\x03")
+  Stdin.after(1s, ctrl_c)
   expect main() == 130
 }
 

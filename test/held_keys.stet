@@ -1,11 +1,9 @@
 // Checks that the built program keeps up with the keys, on a million requests from 1,000 apps.
 import io
 import ./player { Player }
+import ./keys { ctrl_c, down, end, enter, home, page_down, page_up, up, wheel_down, wheel_up }
 
 const sample_powers: Str = embed "../sample/power.csv"
-
-const down = "\x1b[B"
-const ctrl_c = "\x03"
 
 // These limits come from the requirements.
 const longest_still = 500ms
@@ -26,7 +24,7 @@ fn started(wait: Int) -> Player {
   var program = Player.start(80)
   program.wait_for("It draws")
   if wait > 0 {
-    program.press("w{wait}\r")
+    program.press("w{wait}{enter}")
     program.wait_for("Waiting moves")
   }
 
@@ -49,7 +47,7 @@ fn hold_down(edit program: Player, presses: Int) {
 
 fn check_held_key(wait: Int) {
   var program = started(wait)
-  program.press("\r")
+  program.press(enter)
   program.wait_for("On all components")
 
   hold_down(edit program, 300)
@@ -67,11 +65,11 @@ fn check_held_key(wait: Int) {
   program.wait_for_exit(130, time_to_stop)
 }
 
-table Moving | forth: Str      | back: Str {
-  arrows     | down            | "\x1b[A"
-  pages      | "\x1b[6~"       | "\x1b[5~"
-  ends       | "\x1b[F"        | "\x1b[H"
-  wheel      | "\x1b[<65;9;3M" | "\x1b[<64;9;3M"
+table Moving | forth: Str    | back: Str {
+  arrows     | down          | up
+  pages      | page_down     | page_up
+  ends       | end           | home
+  wheel      | wheel_down(3) | wheel_up(3)
 }
 
 // Sends 600 keys at once, which lead back to the top row. The help opens once they're all handled.
@@ -90,7 +88,11 @@ fn check_burst(edit program: Player, keys: Moving) {
 // The levels are the components, the apps and the wakeups. An app has only one task.
 fn check_every_way_to_move(wait: Int) {
   var program = started(wait)
-  for (opening, details) in [("", "It draws"), ("\r", "On all components"), ("\r\r", "Overlaps")] {
+  for (opening, details) in [
+    ("", "It draws"),
+    (enter, "On all components"),
+    ("{enter}{enter}", "Overlaps"),
+  ] {
     program.press(opening)
     program.wait_for(details)
     for keys in Moving.all { check_burst(edit program, keys) }

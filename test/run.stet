@@ -4,6 +4,7 @@
 // of their own, and then a million among comments. Whole screens are tested in view.tests.
 import io
 import ./player { Player }
+import ./keys { backspace, end, enter, home, space }
 
 const half = 500_000
 
@@ -28,15 +29,15 @@ const idle_energy = 1000 * (3_006_000 + 10_000 * (half - 1))
 fn steps() -> List<(Text, Text)> {
   [
     ("", (nest_energy + pulse_energy + idle_energy).with_commas()),
-    ("\r", nest_energy.with_commas()),
-    (" \r\r", "Watch › radio › Pulse › beat"),
-    ("ss\x1b[F", "Line 3. Overlaps nothing."),
-    ("\x7f\x7f\x1b[H\r", "Watch › radio › Nest"),
+    (enter, nest_energy.with_commas()),
+    ("{space}{enter}{enter}", "Watch › radio › Pulse › beat"),
+    ("ss{end}", "Line 3. Overlaps nothing."),
+    ("{backspace}{backspace}{home}{enter}", "Watch › radio › Nest"),
     // Only the outermost request reaches the first and last milliseconds.
-    ("ss\x1b[H", "saving {(2 * 99_000).with_commas()} nJ"),
-    ("a\r", "Overlaps 100,000 tasks: press i."),
+    ("ss{home}", "saving {(2 * 99_000).with_commas()} nJ"),
+    ("a{enter}", "Overlaps 100,000 tasks: press i."),
     ("i", "• Nest › task 1 "),
-    ("\x1b[F", "• Nest › task 99999 "),
+    (end, "• Nest › task 99999 "),
     ("i", "Overlaps 100,000 tasks: press i."),
     ("c", "Nothing is marked"),
   ]
@@ -57,15 +58,15 @@ fn waiting_steps() -> List<(Text, Text)> {
   beat_energy = pulse_energy / half
   [
     ("", "Nothing is marked"),
-    ("w10\r", "Waiting moves 500,000 of 1,000,000, by 10 s at most."),
-    (" ", "{(2 * pulse_energy).with_commas()}  {pulse_energy.with_commas().pad_start(19)}"),
-    ("i\x1b[F", "Line 1000000 moves from 2777:46:20.000 to 2777:46:30.000."),
-    ("i\r\r", "{beat_energy.with_commas()}  {beat_energy.with_commas().pad_start(19)}"),
-    ("ss\x1b[F", "Waiting moves nothing."),
+    ("w10{enter}", "Waiting moves 500,000 of 1,000,000, by 10 s at most."),
+    (space, "{(2 * pulse_energy).with_commas()}  {pulse_energy.with_commas().pad_start(19)}"),
+    ("i{end}", "Line 1000000 moves from 2777:46:20.000 to 2777:46:30.000."),
+    ("i{enter}{enter}", "{beat_energy.with_commas()}  {beat_energy.with_commas().pad_start(19)}"),
+    ("ss{end}", "Waiting moves nothing."),
     ("i", "Task: beat 999999 "),
-    ("iw86400\r", "wait 86400 s"),
-    ("\x1b[H", "Waiting moves 1 of 1, by 10 s at most."),
-    ("w\r", "▾ Saving"),
+    ("iw86400{enter}", "wait 86400 s"),
+    (home, "Waiting moves 1 of 1, by 10 s at most."),
+    ("w{enter}", "▾ Saving"),
   ]
 }
 
@@ -82,8 +83,8 @@ fn write_comments() {
 fn comment_steps() -> List<(Text, Text)> {
   [
     ("", (2 * pulse_energy).with_commas()),
-    ("\r\r\r", "Line 500002. Overlaps nothing."),
-    ("\x1b[F", "Line 2500000. Overlaps nothing."),
+    ("{enter}{enter}{enter}", "Line 500002. Overlaps nothing."),
+    (end, "Line 2500000. Overlaps nothing."),
   ]
 }
 
