@@ -1,4 +1,4 @@
-import ./model { Draws, Request, Requests }
+import ./testing/model { Draws, Request, Requests }
 
 // Decides from the request as it was generated, and not by `Place.contains`.
 fn belongs(loaded: Trace, place: Place, position: Size, request: Request) -> Bool {

@@ -2,11 +2,11 @@
 import csv
 import random
 import extra/term_ui as ui
+import /test/keys { down, end, enter }
 import ./ledger { Ledger }
-import ./power
+import ./testing/files { mistake_in, one_poll, radio_powers, read_files, trace_header }
 import ./trace { Trace }
 import ./view { App }
-import /test/keys { down, enter }
 
 const requests = """
   # recorder 4.2, 1.4" watch
@@ -28,22 +28,13 @@ const powers = """
 
   """
 
-fn loaded(trace_file: [u8], power_file: [u8] = powers) -> Trace {
-  trace.read_trace(trace_file, power.read_table(power_file))
-}
-
-fn mistake_in(trace_file: [u8], power_file: [u8] = powers) -> Text {
-  _ = loaded(trace_file, power_file) catch e { return "{e.line}: {e.message}" }
-  "no mistake"
-}
-
 // Puts one space between words, and leaves out the bars and the sides of a box.
 fn plain(text: Str) -> Text {
   text.replace("■", "").replace("□", "").replace("│", "").words().list().join(" ")
 }
 
-fn lines_after(keys: Str, trace_file: Str = requests) -> List<Text> {
-  var app = App.new(Ledger.new(loaded(trace_file)))
+fn lines_after(keys: Str, trace_text: Str = requests) -> List<Text> {
+  var app = App.new(Ledger.new(read_files(trace_text, powers)))
   var session = ui.Session.new((80, 24))
   session.send_keys(keys)
   frame = session.render((edit provider) => with ui.View = edit provider { view.show(edit app) })
@@ -74,12 +65,13 @@ test "and so does the box" {
 fn from_windows(file: Str) -> Text { "\u{feff}{file.lines().join("\r\n")}" }
 
 test "a byte order mark may come before a comment, and the last needs no line break" {
-  expect loaded(from_windows(requests), from_windows(powers)) == loaded(requests)
+  expect read_files(from_windows(requests), from_windows(powers)) == read_files(requests, powers)
 }
 
 test "a refusal counts comments as lines" {
-  expect mistake_in(requests.replace("24000", "2400")) == "6: end_ms has to be after start_ms"
-  expect mistake_in(requests.replace("end_ms", "stop_ms"))
+  expect mistake_in(requests.replace("24000", "2400"), powers)
+    == "6: end_ms has to be after start_ms"
+  expect mistake_in(requests.replace("end_ms", "stop_ms"), powers)
     == "3: the header has no column called end_ms"
   expect mistake_in(requests, powers.replace("180", "high")).starts_with("4: active_mw has to be")
   expect mistake_in(requests, powers.replace("linger_mw", "idle_mw"))
@@ -87,19 +79,19 @@ test "a refusal counts comments as lines" {
 }
 
 test "and so does one that names both ends of a trace that's too long" {
-  expect mistake_in(requests.replace("24000", "{Int.max_value() / 2}"))
+  expect mistake_in(requests.replace("24000", "{Int.max_value() / 2}"), powers)
     .ends_with("It would run from line 4 to line 6")
 }
 
 test "a # later in a line is ordinary text" {
   numbered = requests.replace("fetch", "fetch #2")
-  expect loaded(numbered).tasks.map(task => task.name) == ["poll", "fetch #2"]
+  expect read_files(numbered, powers).tasks.map(task => task.name) == ["poll", "fetch #2"]
   keys = each("", enter)
   expect lines_after(keys, numbered) == lines_after(keys)
 }
 
 test "even if only spaces come before it" {
-  expect mistake_in(requests.replace("# Pressed", "{each(" ", "\t", "\u{feff}")}# Pressed"))
+  expect mistake_in(requests.replace("# Pressed", "{each(" ", "\t", "\u{feff}")}# Pressed"), powers)
     == "5: a row has a different number of cells than the header"
 }
 
@@ -109,11 +101,11 @@ test "so a first cell that begins with # needs quotes or a space" {
     "#,#1,a,radio,0,1",
     each(` #2`, `"#2"`) + ",a,radio,0,1",
   ]
-  expect loaded(rows.join("\n")).tasks.map(task => task.name) == ["#2"]
+  expect read_files(rows.join("\n"), powers).tasks.map(task => task.name) == ["#2"]
 }
 
 test "a comment doesn't close a row's stray quote" {
-  expect mistake_in(requests.replace("Mail,poll\n# Pressed", "Mail,\"poll\n# Pressed\""))
+  expect mistake_in(requests.replace("Mail,poll\n# Pressed", "Mail,\"poll\n# Pressed\""), powers)
     == "4: a quote isn't closed on this line"
 }
 
@@ -124,7 +116,7 @@ test "a trace may have only comments and a header" {
 
 test "a file that has only comments is refused as an empty one is" {
   comments = requests.lines()[..2].join("\n") + each("", "\n", "\n\n#\n")
-  expect mistake_in(comments) == "1: the header has no column called start_ms"
+  expect mistake_in(comments, powers) == "1: the header has no column called start_ms"
   expect mistake_in(requests, comments) == "1: the header has no column called component"
 }
 
@@ -144,7 +136,7 @@ const not_utf8 = "the data isn't valid UTF-8"
 
 test "a comment that isn't UTF-8 is refused at its line, wherever it is in the trace" {
   line = each(1..10)
-  expect mistake_in(with_line(requests, line, latin_1_comment)) == "{line}: {not_utf8}"
+  expect mistake_in(with_line(requests, line, latin_1_comment), powers) == "{line}: {not_utf8}"
 }
 
 test "or in the power table" {
@@ -154,28 +146,30 @@ test "or in the power table" {
 
 test "of a mistake in a comment and one in a row, the first is reported" {
   wrong = requests.replace("24000", "2400")
-  expect mistake_in(with_line(wrong, 6, latin_1_comment)) == "6: {not_utf8}"
-  expect mistake_in(with_line(wrong, 7, latin_1_comment)) == "6: end_ms has to be after start_ms"
+  expect mistake_in(with_line(wrong, 6, latin_1_comment), powers) == "6: {not_utf8}"
+  expect mistake_in(with_line(wrong, 7, latin_1_comment), powers)
+    == "6: end_ms has to be after start_ms"
 }
 
 const lone_cr = "{csv.ErrorKind.bare_cr.message()}"
 
 test "a comment that ends in a lone CR can't swallow the request below it" {
   line = each(1..10)
-  expect mistake_in(with_line(requests, line, "# paused\r5,6,radio,Chat,ping"))
+  expect mistake_in(with_line(requests, line, "# paused\r5,6,radio,Chat,ping"), powers)
     == "{line}: {lone_cr}"
 }
 
 test "nor a whole file of such lines" {
-  expect mistake_in(requests.replace("\n", "\r")) == "1: {lone_cr}"
+  expect mistake_in(requests.replace("\n", "\r"), powers) == "1: {lone_cr}"
 }
 
 test "but a CR with nothing after it hides nothing" {
-  expect loaded("{requests}# the end{each("\r", "\r\r\n")}") == loaded(requests)
+  expect read_files("{requests}# the end{each("\r", "\r\r\n")}", powers)
+    == read_files(requests, powers)
 }
 
 table Line      | text: Str {
-  header        | "start_ms,end_ms,component,app,task"
+  header        | trace_header
   poll          | "0,1000,radio,Mail,poll"
   fetch         | "500,4000,radio,#Music,fetch #2"
   backwards     | "9,1,radio,Mail,poll"
@@ -188,7 +182,7 @@ type Entry = line(Line) | comment(Text)
 
 // The trace that's read, or else its mistake.
 fn outcome(file: Str) -> (Trace?, Text) {
-  (loaded(file) catch _ { none }, mistake_in(file))
+  (read_files(file, powers) catch _ { none }, mistake_in(file, powers))
 }
 
 test "a file is read or refused just as if its comments were empty lines" (
@@ -215,10 +209,8 @@ test "a file is read or refused just as if its comments were empty lines" (
 
 const row_or_comment = `this could be a row or a comment: quote its first cell to keep it, or put "#," before it to skip it`
 
-const radio_powers = "component,idle_mw,active_mw,linger_mw,linger_ms\nradio,0.4,180,60,5000\n"
-
-fn total_of(trace_file: Str, power_file: Str = radio_powers) -> Int {
-  Ledger.new(loaded(trace_file, power_file)).total
+fn total_of(trace_text: Str, power_text: Str = radio_powers) -> Int {
+  Ledger.new(read_files(trace_text, power_text)).total
 }
 
 fn above_poll(line: Str) -> Text {
@@ -226,7 +218,7 @@ fn above_poll(line: Str) -> Text {
 }
 
 test "a request whose first cell begins with # is refused, and doesn't vanish" {
-  expect mistake_in(above_poll("#general,Chat,radio,0,4000")) == "2: {row_or_comment}"
+  expect mistake_in(above_poll("#general,Chat,radio,0,4000"), powers) == "2: {row_or_comment}"
 }
 
 test "quoting that cell keeps the request" {
@@ -241,21 +233,20 @@ test "#, before it skips it, and a comment may have as many commas as a row" {
     each("#,#general,Chat,radio,0,4000", "# Opened Mail, Chat, Music, Maps, and Weather")
   )
 
-  expect loaded(file).components[0].wakeups.size == 1 and total_of(file) == 480_000_000
+  expect read_files(file, powers).components[0].wakeups.size == 1 and total_of(file) == 480_000_000
 }
 
 test "it's refused if the # is in an ignored column too, but a mistake above it comes first" {
   file = "id,start_ms,end_ms,component,app,task\n1,0,1000,radio,Mail,poll\n#2,20000,21000,radio,Mail,poll"
-  expect mistake_in(file) == "3: {row_or_comment}"
-  expect mistake_in(file.replace("0,1000", "1000,0")) == "2: end_ms has to be after start_ms"
+  expect mistake_in(file, powers) == "3: {row_or_comment}"
+  expect mistake_in(file.replace("0,1000", "1000,0"), powers)
+    == "2: end_ms has to be after start_ms"
 }
 
 test "a request that's commented out is skipped if the # spoils its first cell" {
   file = "start_ms,end_ms,component,app,task\n#0,1000,radio,Mail,poll\n20000,21000,radio,Mail,poll"
-  expect loaded(file).components[0].wakeups.size == 1 and total_of(file) == 480_000_000
+  expect read_files(file, powers).components[0].wakeups.size == 1 and total_of(file) == 480_000_000
 }
-
-const one_poll = "start_ms,end_ms,component,app,task\n0,1000,radio,Mail,poll"
 
 test "a row of the power table doesn't vanish either" {
   expect mistake_in(one_poll, radio_powers + each("#1,2,5,,", "# gps,0.01,32,8,2000"))
@@ -263,7 +254,7 @@ test "a row of the power table doesn't vanish either" {
 }
 
 test "and it's kept or skipped in the same ways" {
-  kept = Ledger.new(loaded(one_poll, radio_powers + `"#1",2,5,,`))
+  kept = Ledger.new(read_files(one_poll, radio_powers + `"#1",2,5,,`))
   expect kept.total == 492_000_000 and kept.idle == 14_400_000
   expect total_of(one_poll, radio_powers + "#,gps,0.01,32,8,2000") == 480_000_000
 }
@@ -271,7 +262,7 @@ test "and it's kept or skipped in the same ways" {
 test "a line is judged as if it were the only row, so the rows around it can't excuse it" {
   expect mistake_in(one_poll, radio_powers + "\"#1\",2,5,,\n#1,2,5,,") == "4: {row_or_comment}"
   far = Int.max_value() / 2
-  expect mistake_in(above_poll("a,b,radio,0,1") + "#a,b,radio,{far},{far + 1}")
+  expect mistake_in(above_poll("a,b,radio,0,1") + "#a,b,radio,{far},{far + 1}", powers)
     == "4: {row_or_comment}"
 }
 
@@ -327,5 +318,5 @@ test "a line that begins with # is refused if it would be a good request, or els
 }
 
 test "and so it is in the power table" (seed: Int) {
-  check_hash_line(seed, power_cells, file => mistake_in(one_poll.lines()[0], file))
+  check_hash_line(seed, power_cells, file => mistake_in(powers: file))
 }

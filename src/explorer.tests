@@ -1,4 +1,4 @@
-import ./model { Draws, Request, Requests }
+import ./testing/model { Draws, Request, Requests }
 import ./trace { Trace }
 
 type Step = move(u8) | descend | ascend | mark | mark_everywhere | clear | sort | wait(model.Start)

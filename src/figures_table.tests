@@ -2,10 +2,10 @@
 // model's. What's expected comes from the requests and the keys alone, never from the program's
 // state.
 import random
-import ./ledger { Ledger }
-import ./model { Draws, Request, Requests }
-import ./view { App }
 import /test/keys { down, enter, left, space, up }
+import ./ledger { Ledger }
+import ./testing/model { Draws, Request, Requests }
+import ./view { App }
 
 table Key         | code: Str {
   down            | down

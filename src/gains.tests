@@ -1,4 +1,4 @@
-import ./model { Draws, Request, Requests }
+import ./testing/model { Draws, Request, Requests }
 import ./power { Power }
 import ./savings
 

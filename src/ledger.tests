@@ -1,5 +1,5 @@
-import ./model { Draws, Requests }
-import ./power
+import ./testing/files { power_file, read_files, trace_file }
+import ./testing/model { Draws, Requests }
 
 test "the total is what the watch draws" (draws: [Draws; 3], requests: Requests) {
   accounts = Ledger.new(model.trace_of(draws, requests))
@@ -54,11 +54,10 @@ test "the order of the file's lines changes no share" (draws: [Draws; 3], reques
 }
 
 test "the largest energy that a trace may have is counted exactly" {
-  powers =
-    power.read_table("component,idle_mw,active_mw,linger_mw,linger_ms\nradio,0.001,1000,500,9")
+  powers = power_file("radio,0.001,1000,500,9")
   end = Int.max_value() / 1_000_000 - 9
   rows = "0,{end},radio,a,a\n1,{end - 1},radio,b,b\n{end - 1},{end},radio,c,c"
-  accounts = Ledger.new(trace.read_trace("start_ms,end_ms,component,app,task\n{rows}", powers))
+  accounts = Ledger.new(read_files(trace_file(rows), powers))
   expect accounts.total == end * 1_000_000 + 9 * 500_000
   expect accounts.together([[true, true, true]], waiting.off).saving
     == accounts.total - accounts.idle

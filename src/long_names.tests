@@ -2,11 +2,11 @@
 // table below, and never from the program's own way of measuring.
 import random
 import extra/term_ui as ui
+import /test/keys { down, end, enter, home }
 import ./ledger { Ledger }
 import ./power
 import ./trace
 import ./view { App }
-import /test/keys { down, end, enter, home }
 
 // One character as she sees it. A tab is drawn as spaces, up to the next multiple of 8 columns.
 table Glyph | written: Str | drawn: Str | width: Size {

@@ -7,14 +7,14 @@ import /test/keys {
   backspace, ctrl_c, ctrl_h, down, end, enter, escape, home, left, page_down, page_up, right, space,
   up,
 }
-
-const power_header = "component,idle_mw,active_mw,linger_mw,linger_ms\n"
-const trace_header = "start_ms,end_ms,component,app,task\n"
+import ./testing/files {
+  power_file, power_header, read_files, sample_powers, sample_trace, trace_file, trace_header,
+}
 
 fn disk_with_files() -> FakeDisk {
   var disk = FakeDisk.new()
-  disk.files["power.csv"] = concat([power_header, "radio,1,100,40,5000\n"])
-  disk.files["trace.csv"] = concat([trace_header, "0,1000,radio,Mail,sync\n"])
+  disk.files["power.csv"] = power_file("radio,1,100,40,5000\n").into_bytes()
+  disk.files["trace.csv"] = trace_file("0,1000,radio,Mail,sync\n").into_bytes()
   disk
 }
 
@@ -93,17 +93,14 @@ table Press       | code: Str | key: tui.Key {
 
 type Presses = List<Press> where it.size <= 12
 
-const sample_trace: [u8] = embed "../sample/trace.csv"
-const sample_power: [u8] = embed "../sample/power.csv"
-
 fn use_sample() {
-  Fs.files["trace.csv"] = copy sample_trace
-  Fs.files["power.csv"] = copy sample_power
+  Fs.files["trace.csv"] = copy sample_trace.bytes
+  Fs.files["power.csv"] = copy sample_powers.bytes
 }
 
 // The screen once the view has been handed each key by itself, with no terminal between.
 fn screen_after_each(presses: [Press]) -> Text {
-  var app = view.App.new(Ledger.new(trace.read_trace(sample_trace, power.read_table(sample_power))))
+  var app = view.App.new(Ledger.new(read_files(sample_trace, sample_powers)))
   var session = ui.Session.new((80, 24))
   var screen = drawn(edit session, edit app)
   for press in presses {
@@ -170,7 +167,7 @@ const keys_are_read = "keys are read from standard input, so it can't be a pipe 
 
 test "but a mistake in a file comes first" {
   Terminal.has_piped_input = true
-  Fs.files["trace.csv"] = concat([trace_header, "0,1,gps,Maps,fix\n"])
+  Fs.files["trace.csv"] = trace_file("0,1,gps,Maps,fix\n").into_bytes()
   expect main() == 1
   expect Log.lines == ["awake: trace.csv, line 2: gps isn't in the power table"]
 }
@@ -182,13 +179,13 @@ test "and standard input isn't blamed if only the output is redirected" {
 }
 
 test "a mistake is reported with its file and line" {
-  Fs.files["power.csv"] = concat([power_header, "radio,9,1,,\n"])
+  Fs.files["power.csv"] = power_file("radio,9,1,,\n").into_bytes()
   expect main() == 1
   expect Log.lines == ["awake: power.csv, line 2: active_mw is below idle_mw"]
 }
 
 test "a mistake in the trace names that file" {
-  Fs.files["trace.csv"] = concat([trace_header, "0,1,gps,Maps,fix\n"])
+  Fs.files["trace.csv"] = trace_file("0,1,gps,Maps,fix\n").into_bytes()
   expect main() == 1
   expect Log.lines == ["awake: trace.csv, line 2: gps isn't in the power table"]
 }
@@ -197,13 +194,13 @@ const latin_1_name: [u8] = ['C', 'a', 'f', 0xe9]
 
 test "a name in the trace that isn't UTF-8 is reported with its line" {
   Fs.files["trace.csv"] =
-    concat([trace_header, "0,1,radio,Café,a\n\n0,1,radio,", latin_1_name, ",a\n0,1,radio,b,b\n"])
+    concat([trace_header, "\n0,1,radio,Café,a\n\n0,1,radio,", latin_1_name, ",a\n0,1,radio,b,b\n"])
   expect main() == 1
   expect Log.lines == ["awake: trace.csv, line 4: the data isn't valid UTF-8"]
 }
 
 test "and so is one in the power table" {
-  Fs.files["power.csv"] = concat([power_header, latin_1_name, ",1,2,,"])
+  Fs.files["power.csv"] = concat([power_header, "\n", latin_1_name, ",1,2,,"])
   expect main() == 1
   expect Log.lines == ["awake: power.csv, line 2: the data isn't valid UTF-8"]
 }

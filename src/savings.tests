@@ -1,4 +1,4 @@
-import ./model
+import ./testing/model
 import ./power { Power }
 
 const radio = Power { idle: 1, lingering: 11, active: 101, linger_ms: 5 }

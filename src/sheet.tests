@@ -1,7 +1,8 @@
 // Writes files in all the ways that NOTES.md allows, and checks what's read from them.
 import random
-import ./model { Draws, Requests }
 import ./power
+import ./testing/files { power_header, read_files, trace_header }
+import ./testing/model { Draws, Requests }
 import ./trace
 
 const names = ["radio", "Maps, Inc.", `a 2" tile`, "Café ⌚", `"x"`, "Radio"]
@@ -33,11 +34,12 @@ fn add_skipped(edit rng: random.Rng, edit lines: List<Text>, cells: Size) {
 // `lines` has the number of each row's line.
 data File { text: Text, lines: List<Size> }
 
-fn written(edit rng: random.Rng, header: [Str], rows: [List<Text>]) -> File {
-  var order: List<Size> = List.filled_by(header.size + rng.below(4), at => at)
+fn written_file(edit rng: random.Rng, header: Str, rows: [List<Text>]) -> File {
+  columns = header.split(',').list()
+  var order: List<Size> = List.filled_by(columns.size + rng.below(4), at => at)
   rng.shuffle(edit order)
   titles: List<Text> =
-    header.map(title => if rng.below(2) == 0 { Text(title) } else { title.upper_ascii() })
+    columns.map(title => if rng.below(2) == 0 { Text(title) } else { title.upper_ascii() })
 
   var lines = List<Text>(), numbers = List<Size>()
   for row in [titles] + rows {
@@ -61,8 +63,6 @@ fn written(edit rng: random.Rng, header: [Str], rows: [List<Text>]) -> File {
 
 fn milliwatts(microwatts: Int) -> Text { "{microwatts / 1000}.{(microwatts % 1000).zero_pad(3)}" }
 
-const power_header = ["component", "idle_mw", "active_mw", "linger_mw", "linger_ms"]
-
 test "a power table is read rightly, however it's written" (draws: [Draws; 6], seed: Int) {
   var rng = random.new(seed), rows = List<List<Text>>(), expected = power.PowerTable()
   for at, name in names {
@@ -73,10 +73,8 @@ test "a power table is read rightly, however it's written" (draws: [Draws; 6], s
     rows.push([name, milliwatts(idle), milliwatts(active), milliwatts(lingering), "{linger_ms}"])
   }
 
-  expect power.read_table(written(edit rng, power_header, rows).text) == expected
+  expect power.read_table(written_file(edit rng, power_header, rows).text) == expected
 }
-
-const trace_header = ["start_ms", "end_ms", "component", "app", "task"]
 
 test "and so is a trace" (requests: Requests, clock: u32, seed: Int) {
   var rng = random.new(seed)
@@ -91,7 +89,7 @@ test "and so is a trace" (requests: Requests, clock: u32, seed: Int) {
     ]
   })
 
-  file = written(edit rng, trace_header, rows)
+  file = written_file(edit rng, trace_header, rows)
   draws = power.Power { idle: 1, lingering: 2, active: 3, linger_ms: 4 }
   loaded = trace.read_trace(file.text, Map.of(names, name => (Text(name), draws)))
 
@@ -127,14 +125,14 @@ const spellings: List<List<Text>> = [
 
 // Writes both files, asking `spell` for each name by its position in `spellings`, and reads them.
 fn read_spelled(requests: Requests, spell: fn(Size) -> Text) -> trace.Trace {
-  var powers = power_header.join(","), rows = trace_header.join(",")
+  var powers = Text(power_header), rows = Text(trace_header)
   for component in 0..3 { powers.add("\n{spell(component)},1,3,2,4") }
   for request in requests {
     rows.add("\n{request.start},{request.start + request.length},{spell(request.component)},")
     rows.add("{spell(request.app)}{spell(request.app + 3)},{spell(request.task + 4)}")
   }
 
-  trace.read_trace(rows, power.read_table(powers))
+  read_files(rows, powers)
 }
 
 test "how a name is encoded never changes what's read" (requests: Requests, seed: Int) {

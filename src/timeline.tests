@@ -1,16 +1,12 @@
 import ./ledger { Ledger }
-import ./model { Draws, Requests }
-import ./power
+import ./testing/files { power_file, read_files, trace_file }
+import ./testing/model { Draws, Requests }
 import ./waiting
 
 test "a close-up shows the wakeup, its lingering and what others cover" {
-  powers = power.read_table("component,idle_mw,active_mw,linger_mw,linger_ms\nradio,0,8,2,2")
+  powers = power_file("radio,0,8,2,2")
   rows = "0,1,radio,a,a\n18,21,radio,a,a\n20,22,radio,b,b\n50,51,radio,a,a"
-  line = of_place(
-    trace.read_trace("start_ms,end_ms,component,app,task\n{rows}", powers),
-    :wakeup(0, 2),
-    12,
-  )
+  line = of_place(read_files(trace_file(rows), powers), :wakeup(0, 2), 12)
   expect line.period == Period { from: 16, to: 28, step: 1 }
   expect line.blocks(line.everyone) == "  ████▂▂    "
   expect line.blocks(line.alone) == "    ██▂▂    "
@@ -18,8 +14,8 @@ test "a close-up shows the wakeup, its lingering and what others cover" {
 }
 
 test "a steady draw is level to the end, though the last column is shorter" {
-  powers = power.read_table("component,idle_mw,active_mw,linger_mw,linger_ms\nscreen,1,55,,")
-  loaded = trace.read_trace("start_ms,end_ms,component,app,task\n0,13,screen,a,a", powers)
+  powers = power_file("screen,1,55,,")
+  loaded = read_files(trace_file("0,13,screen,a,a"), powers)
   line = of_place(loaded, :component(0), 4)
   expect line.blocks(line.everyone) == "████"
 }

@@ -1,21 +1,12 @@
-const header = "start_ms,end_ms,component,app,task\n"
+import ./testing/files { mistake_in, power_file, read_files, trace_file, trace_header }
 
-fn powers() -> PowerTable {
-  Map.of_pairs([
-    ("radio", Power { idle: 0, lingering: 400, active: 900, linger_ms: 50 }),
-    ("screen", Power { idle: 0, lingering: 0, active: 100, linger_ms: 0 }),
-  ])
-}
+const two_powers = power_file("radio,0,0.9,0.4,50\nscreen,0,0.1,,")
 
-fn loaded(rows: Str) -> Trace { read_trace("{header}{rows}", powers()) }
-
-fn mistake_in(rows: Str) -> Text {
-  _ = loaded(rows) catch e { return "{e.line}: {e.message}" }
-  "no mistake"
-}
+fn read_rows(rows: Str) -> Trace { read_files(trace_file(rows), two_powers) }
 
 test "wakeups are sorted, and timed from the first request" {
-  found = loaded("1030,1040,radio,Mail,sync\n1000,1060,screen,Face,draw\n1010,1020,radio,Mail,send")
+  found =
+    read_rows("1030,1040,radio,Mail,sync\n1000,1060,screen,Face,draw\n1010,1020,radio,Mail,send")
   expect found.components[0].wakeups == [
     Wakeup { start: 10, end: 20, task: 2, line: 4 },
     Wakeup { start: 30, end: 40, task: 0, line: 2 },
@@ -25,39 +16,41 @@ test "wakeups are sorted, and timed from the first request" {
 }
 
 test "a trace lasts until the last lingering is over" {
-  expect loaded("100,110,radio,a,a\n100,130,screen,a,a").length == 60
-  expect loaded("100,110,radio,a,a\n100,170,screen,a,a").length == 70
-  expect loaded("").length == 0
+  expect read_rows("100,110,radio,a,a\n100,130,screen,a,a").length == 60
+  expect read_rows("100,110,radio,a,a\n100,170,screen,a,a").length == 70
+  expect read_rows("").length == 0
 }
 
 test "two apps' tasks are apart, even with one name" {
-  expect loaded("0,1,radio,Mail,sync\n0,1,radio,Maps,sync\n0,1,screen,Mail,sync").tasks
+  expect read_rows("0,1,radio,Mail,sync\n0,1,radio,Maps,sync\n0,1,screen,Mail,sync").tasks
     == [Task { app: 0, name: "sync" }, Task { app: 1, name: "sync" }]
 }
 
 test "a mistake is refused with its line" {
-  expect mistake_in("0,1,radio,a,a\n5,{each(4, 5)},radio,a,a")
+  expect mistake_in(trace_file("0,1,radio,a,a\n5,{each(4, 5)},radio,a,a"), two_powers)
     == "3: end_ms has to be after start_ms"
-  expect mistake_in("0,1,gps,a,a") == "2: gps isn't in the power table"
-  expect mistake_in("0,1,radio,,a") == "2: app is blank"
-  expect mistake_in("0,1,radio,a,") == "2: task is blank"
-  expect mistake_in("-1,1,radio,a,a").starts_with("2: start_ms has to be a whole number")
+  expect mistake_in(trace_file("0,1,gps,a,a"), two_powers) == "2: gps isn't in the power table"
+  expect mistake_in(trace_file("0,1,radio,,a"), two_powers) == "2: app is blank"
+  expect mistake_in(trace_file("0,1,radio,a,"), two_powers) == "2: task is blank"
+  expect mistake_in(trace_file("-1,1,radio,a,a"), two_powers)
+    .starts_with("2: start_ms has to be a whole number")
 }
 
 test "a stray quote is refused on its own line, and swallows no request" {
   last = each("v\"", "\"v\"", "v")
   ending = each("\n", "\r\n")
-  expect mistake_in("0,10,radio,A,\"t{ending}20,30,radio,B,u{ending}40,50,radio,C,{last}")
-    == "2: a quote isn't closed on this line"
+  expect mistake_in(
+    trace_file("0,10,radio,A,\"t{ending}20,30,radio,B,u{ending}40,50,radio,C,{last}"),
+    two_powers,
+  ) == "2: a quote isn't closed on this line"
 }
 
 test "nor can a quote in the header or in an ignored column swallow one" {
-  names = header.trim()
-  expect read_trace(
-    "{names},note\n0,1,radio,a,a,\"x\n2,3,radio,b,b,y\"",
-    powers(),
+  expect read_files(
+    "{trace_header},note\n0,1,radio,a,a,\"x\n2,3,radio,b,b,y\"",
+    two_powers,
   ) fails sheet.Mistake { line: 2, .. }
-  expect read_trace("{names},\"note\n0,1,radio,a,a,x\"", powers()) fails sheet.Mistake {
+  expect read_files("{trace_header},\"note\n0,1,radio,a,a,x\"", two_powers) fails sheet.Mistake {
     line: 1,
     ..,
   }
@@ -65,50 +58,55 @@ test "nor can a quote in the header or in an ignored column swallow one" {
 
 test "nor can lines that end in a lone CR" {
   quote = each("\"", "")
-  expect mistake_in("0,10,radio,A,{quote}t\r20,30,radio,B,u{quote}").starts_with("2: ")
+  expect mistake_in(trace_file("0,10,radio,A,{quote}t\r20,30,radio,B,u{quote}"), two_powers)
+    .starts_with("2: ")
 }
 
 test "a quoted name may have commas and quotes" {
-  expect loaded(`0,1,radio,"Maps, Inc.","a 2"" tile"`).tasks == [Task { app: 0, name: `a 2" tile` }]
+  expect read_rows(`0,1,radio,"Maps, Inc.","a 2"" tile"`).tasks
+    == [Task { app: 0, name: `a 2" tile` }]
 }
 
 test "spaces around a quoted cell are dropped too" {
-  expect loaded(`0, 1, radio, "Maps, Inc." , tile`).apps == ["Maps, Inc."]
+  expect read_rows(`0, 1, radio, "Maps, Inc." , tile`).apps == ["Maps, Inc."]
 }
 
 test "the header's names lose the same spaces as other cells" {
-  expect read_trace("{header.trim()}\u{a0}\n0,1,radio,a\u{a0},t", powers()).apps == ["a"]
+  expect read_files("{trace_header}\u{a0}\n0,1,radio,a\u{a0},t", two_powers).apps == ["a"]
 }
 
 test "columns that are ignored may have the same name" {
-  expect read_trace("note,{header.trim()},Note\nx,0,1,radio,a,t,y", powers()).apps == ["a"]
+  expect read_files("note,{trace_header},Note\nx,0,1,radio,a,t,y", two_powers).apps == ["a"]
 }
 
 test "a column that's needed can't be there twice" {
-  expect read_trace("{header.trim()}, App", powers()) fails sheet.Mistake {
+  expect read_files("{trace_header}, App", two_powers) fails sheet.Mistake {
     line: 1,
     message: "two columns have the same name",
   }
 }
 
 test "a stray quote after a space is refused on its own line too" {
-  expect mistake_in("0,10,radio,A, \"t\n20,30,radio,B,u\"")
+  expect mistake_in(trace_file("0,10,radio,A, \"t\n20,30,radio,B,u\""), two_powers)
     == "2: a quote isn't closed on this line"
-  expect mistake_in("0,10,radio,A,{each(`a "b"`, `"a" b`, `"a" "b"`, `2" tile`)}")
-    .starts_with("2: ")
+  expect mistake_in(
+    trace_file("0,10,radio,A,{each(`a "b"`, `"a" b`, `"a" "b"`, `2" tile`)}"),
+    two_powers,
+  ).starts_with("2: ")
 }
 
 test "a trace is refused only when its energy could overflow" {
   longest = Int.max_value() / 1000
-  expect loaded("0,{longest},screen,a,a").length == longest
-  expect mistake_in("0,{longest + 1},screen,a,a").starts_with("2: this makes the trace too long")
-  expect mistake_in("{Int.max_value() - 1},{Int.max_value()},radio,a,a")
+  expect read_rows("0,{longest},screen,a,a").length == longest
+  expect mistake_in(trace_file("0,{longest + 1},screen,a,a"), two_powers)
+    .starts_with("2: this makes the trace too long")
+  expect mistake_in(trace_file("{Int.max_value() - 1},{Int.max_value()},radio,a,a"), two_powers)
     .starts_with("2: this makes")
 }
 
 test "a first line that's timed in the wrong unit is named, and not just the good line below it" {
   rows = "17000000000000000,17000000000005000,radio,a,a\n1700000000000,1700000000005,radio,a,a"
-  expect mistake_in(rows).ends_with("from line 3 to line 2")
+  expect mistake_in(trace_file(rows), two_powers).ends_with("from line 3 to line 2")
 }
 
 const good_clock: Int = 100_000_000_000_000_000
@@ -132,7 +130,7 @@ test "a wrong line is named, wherever it is among good ones" (
   )
 
   rows.insert(at, wrong)
-  message = "line {mistake_in(rows.join("\n"))} "
+  message = "line {mistake_in(trace_file(rows.join("\n")), two_powers)} "
   expect message.starts_with("line {at + 2}:") or message.contains("line {at + 2} ")
 }
 
@@ -141,16 +139,17 @@ test "no request is dropped" (requests: List<(u8, u8, Bool)>) {
     "{start},{Int(start) + extra + 1},{if is_radio { "radio" } else { "screen" }},a,a\n"
   })
 
-  lines = loaded(rows.join("")).components.flat_map(part => part.wakeups.map(one => Int(one.line)))
+  lines =
+    read_rows(rows.join("")).components.flat_map(part => part.wakeups.map(one => Int(one.line)))
   expect lines.sorted() == List.filled_by(requests.size, at => at + 2)
 }
 
 test "an accent that's written two ways is one name, which is composed" {
-  found = loaded("0,9,radio,Cafe\u{301},cafe\u{301}\n0,9,radio,Caf\u{e9},caf\u{e9}")
+  found = read_rows("0,9,radio,Cafe\u{301},cafe\u{301}\n0,9,radio,Caf\u{e9},caf\u{e9}")
   expect found.apps == ["Caf\u{e9}"] and found.tasks == [Task { app: 0, name: "caf\u{e9}" }]
 }
 
 test "any other difference makes two names" {
   other = each("mail", "Mail\u{200b}", "M\u{e1}il", "\u{ff2d}ail", "\u{41c}ail")
-  expect loaded("0,9,radio,Mail,a\n0,9,radio,{other},a").apps == ["Mail", other]
+  expect read_rows("0,9,radio,Mail,a\n0,9,radio,{other},a").apps == ["Mail", other]
 }

@@ -1,12 +1,12 @@
 // A Session runs the view with no terminal.
 import extra/tui { Frame }
-import ./model
-import ./power
-import ./trace
 import /test/keys {
   backspace, click, ctrl_h, down, end, enter, escape, home, left, page_down, page_up, right, space,
   tab, up, wheel_down, wheel_up,
 }
+import ./power
+import ./testing/model
+import ./trace
 
 const powers = """
   component,idle_mw,active_mw,linger_mw,linger_ms

@@ -1,13 +1,13 @@
 // What she sees as she sets a wait.
 import extra/term_ui as ui
 import extra/tui { Frame }
+import /test/keys {
+  backspace, ctrl_h, down, end, enter, escape, home, left, page_down, right, space, tab, up,
+}
 import ./ledger { Ledger }
 import ./power
 import ./trace
 import ./view { App }
-import /test/keys {
-  backspace, ctrl_h, down, end, enter, escape, home, left, page_down, right, space, tab, up,
-}
 
 const powers: Str = embed "../sample/power.csv"
 

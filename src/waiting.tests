@@ -1,4 +1,4 @@
-import ./model { Request, Requests }
+import ./testing/model { Request, Requests }
 import ./power { Power }
 
 // Each span is a start, an end and a group.

@@ -1,7 +1,8 @@
 // A slow and plain account of a watch's drain, for other tests to compare with. It steps through
 // every millisecond, and uses none of the program's code to work out an answer.
-import ./power { Power }
-import ./trace { Component, Trace, Wakeup }
+import ../power { Power }
+import ../trace { Component, Trace, Wakeup }
+import ./files { trace_header }
 
 // These are small, so that generated requests often overlap, touch and tie.
 pub type Start = Int where 0 <= it <= 40
@@ -46,7 +47,7 @@ pub const component_names = ["radio", "screen", "cpu"]
 // Writes the requests as a trace file, and reads that as the program would.
 pub fn trace_of(draws: [Draws; 3], requests: [Request]) -> Trace {
   powers = Map.of_pairs(List.filled_by(3, at => (Text(component_names[at]), draws[at].power())))
-  var text = "start_ms,end_ms,component,app,task\n"
+  var text = "{trace_header}\n"
   for request in requests {
     text.add("{request.start},{request.start + request.length},")
     text.add("{component_names[request.component]},app {request.app},task {request.task}\n")
