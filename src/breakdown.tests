@@ -1,21 +1,4 @@
-import ./testing/model { Draws, Request, Requests }
-
-// Decides from the request as it was generated, and not by `Place.contains`.
-fn belongs(loaded: Trace, place: Place, position: Size, request: Request) -> Bool {
-  match place {
-    :watch => true
-    :component(component) => request.component == component
-    :app(component, app) =>
-      request.component == component and loaded.apps[app] == "app {request.app}"
-    :task(component, task) => belongs(
-      loaded,
-      :app(component, loaded.tasks[task].app),
-      position,
-      request,
-    ) and loaded.tasks[task].name == "task {request.task}"
-    :wakeup(component, at) => loaded.components[component].wakeups[at].line == position + 2
-  }
-}
+import ./testing/model { Draws, Requests }
 
 fn every_row(accounts: Ledger, place: Place, wait: Wait = waiting.off) -> List<Row> {
   rows_in(accounts, place, wait).flat_map(row => [row] + every_row(accounts, row.place, wait))
@@ -24,11 +7,8 @@ fn every_row(accounts: Ledger, place: Place, wait: Wait = waiting.off) -> List<R
 test "each row saves what a second run without it would" (draws: [Draws; 3], requests: Requests) {
   accounts = Ledger.new(model.trace_of(draws, requests))
   for row in every_row(accounts, :watch) {
-    rest = model.watch_energy(
-      draws,
-      requests,
-      at => not belongs(accounts.trace, row.place, at, requests[at]),
-    )
+    group = model.positions(accounts.trace, requests, row.place)
+    rest = model.watch_energy(draws, requests, at => not group.has(at))
     expect row.figures.saving == accounts.total - rest
     expect 0 <= row.figures.saving <= row.figures.share
     expect figures_of(accounts, row.place, waiting.off) == row.figures
@@ -42,8 +22,7 @@ test "each row gains what a second run with it alone moved would" (
 ) {
   accounts = Ledger.new(model.trace_of(draws, requests))
   for row in every_row(accounts, :watch, wait) {
-    group = model.in_time_order(requests)
-      .filter(at => belongs(accounts.trace, row.place, at, requests[at]))
+    group = model.positions(accounts.trace, requests, row.place)
     expect row.figures.gain == model.gain(draws, requests, group, wait)
     expect figures_of(accounts, row.place, wait) == row.figures
   }
@@ -65,7 +44,6 @@ test "the rows inside a row add up to it" (draws: [Draws; 3], requests: Requests
 test "every request has a row of its own" (draws: [Draws; 3], requests: Requests) {
   accounts = Ledger.new(model.trace_of(draws, requests))
   rows = every_row(accounts, :watch).filter(row => row.place is :wakeup(_, _))
-  for position, request in requests {
-    expect rows.count(row => belongs(accounts.trace, row.place, position, request)) == 1
-  }
+  groups = rows.map(row => model.positions(accounts.trace, requests, row.place))
+  for position in 0..requests.size { expect groups.count(group => group.has(position)) == 1 }
 }

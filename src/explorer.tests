@@ -1,25 +1,6 @@
-import ./testing/model { Draws, Request, Requests }
-import ./trace { Trace }
+import ./testing/model { Draws, Requests }
 
 type Step = move(u8) | descend | ascend | mark | mark_everywhere | clear | sort | wait(model.Start)
-
-// The positions in `requests` of those that a row stands for, going by the names that it shows.
-fn positions(loaded: Trace, requests: [Request], place: Place, is_everywhere: Bool) -> List<Size> {
-  all: List<Size> = List.filled_by(requests.size, at => at)
-  all.filter(at => {
-    request = requests[at]
-    is_here = is_everywhere or request.component == place.component_position()
-    match place {
-      :watch => true
-      :component(component) => request.component == component
-      :app(_, app) => is_here and loaded.apps[app] == "app {request.app}"
-      :task(_, task) => is_here
-        and loaded.apps[loaded.tasks[task].app] == "app {request.app}"
-        and loaded.tasks[task].name == "task {request.task}"
-      :wakeup(component, wakeup) => loaded.components[component].wakeups[wakeup].line == at + 2
-    }
-  })
-}
 
 test "whatever she marks, its saving and gain are those of a second run" (
   draws: [Draws; 3],
@@ -30,7 +11,12 @@ test "whatever she marks, its saving and gain are those of a second run" (
   var state = Explorer.new(Ledger.new(loaded)), marked = Set<Size>(), wait = 0
   for step in steps.first_items(25) {
     if step is :mark | :mark_everywhere {
-      own = positions(loaded, requests, state.rows[state.cursor].place, step is :mark_everywhere)
+      own = model.positions(
+        loaded,
+        requests,
+        state.rows[state.cursor].place,
+        step is :mark_everywhere,
+      )
       if own.all(at => marked.has(at)) {
         marked.retain(at => not own.has(at))
       } else {
@@ -60,7 +46,7 @@ test "whatever she marks, its saving and gain are those of a second run" (
       and state.marked.wakeups == marked.size
     expect state.marked.gain == model.gain(draws, requests, marked.keys(), wait)
     for row in state.rows {
-      own = positions(loaded, requests, row.place, false)
+      own = model.positions(loaded, requests, row.place)
       count = own.count(at => marked.has(at))
       expect state.marking(row)
         == if count == 0 { :unmarked } else if count < own.size { :partly } else { :wholly }

@@ -1,5 +1,6 @@
 // A slow and plain account of a watch's drain, for other tests to compare with. It steps through
 // every millisecond, and uses none of the program's code to work out an answer.
+import ../breakdown { Place }
 import ../power { Power }
 import ../trace { Component, Trace, Wakeup }
 import ./files { trace_header }
@@ -54,6 +55,31 @@ pub fn trace_of(draws: [Draws; 3], requests: [Request]) -> Trace {
   }
 
   trace.read_trace(text, powers)
+}
+
+// The positions in `requests` of those that a row stands for. It goes by the requests as they were
+// generated and the names that the row shows, and not by `Place.contains`. With `is_everywhere`, an
+// app or a task takes in its requests on every component.
+pub fn positions(
+  loaded: Trace,
+  requests: [Request],
+  place: Place,
+  is_everywhere: Bool = false,
+) -> List<Size> {
+  all: List<Size> = List.filled_by(requests.size, at => at)
+  all.filter(at => {
+    request = requests[at]
+    match place {
+      :watch => true
+      :component(component) => request.component == component
+      :app(component, app) => (is_everywhere or request.component == component)
+        and loaded.apps[app] == "app {request.app}"
+      :task(component, task) => (is_everywhere or request.component == component)
+        and loaded.apps[loaded.tasks[task].app] == "app {request.app}"
+        and loaded.tasks[task].name == "task {request.task}"
+      :wakeup(component, wakeup) => loaded.components[component].wakeups[wakeup].line == at + 2
+    }
+  })
 }
 
 // What the whole watch draws during the period of `requests`, if only those at the positions that
