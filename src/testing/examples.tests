@@ -1,0 +1,41 @@
+// The traces that several files of tests use.
+import ../trace { Trace }
+import ./files { power_header, read_files, sample_powers, sample_trace, trace_file }
+
+pub const small_powers = """
+  {power_header}
+  radio,0.001,0.101,0.011,500
+  screen,0.002,0.052,,
+  gps,0,9,,
+  """
+
+pub fn with_small_powers(rows: Str) -> Trace { read_files(trace_file(rows), small_powers) }
+
+pub fn with_sample_powers(rows: Str) -> Trace { read_files(trace_file(rows), sample_powers) }
+
+pub fn sample() -> Trace { read_files(sample_trace, sample_powers) }
+
+const small_rows = """
+  0,4000,radio,Music,stream
+  1000,2000,radio,Mail,poll
+  3000,4000,radio,Mail,send
+  4200,4300,radio,Chat,ping
+  8000,9000,radio,Music,stream
+  9000,10000,screen,Mail,send
+  """
+
+// Mail's poll is covered by Music, and Chat's ping comes while the radio is lingering.
+pub fn small() -> Trace { with_small_powers(small_rows) }
+
+pub const sync_steps =
+  "*job*/com.google.android.apps.fitness/androidx.work.impl.background.SyncSteps"
+
+pub const android_rows = """
+  0,4000,radio,com.google.android.apps.fitness,{sync_steps}
+  1000,2000,radio,com.google.android.apps.maps,tiles
+  1500,2500,radio,com.google.android.apps.messaging,poll
+  20000,22000,radio,com.google.android.apps.fitness,*job*/com.google.android.apps.fitness/androidx.work.impl.background.SyncSleep
+  """
+
+// Its names are long, and begin alike.
+pub fn android() -> Trace { with_sample_powers(android_rows) }
