@@ -1,12 +1,11 @@
 // Files with comments in them, from their bytes to the screen.
 import csv
 import random
-import extra/term_ui as ui
 import /test/keys { down, end, enter }
 import ./ledger { Ledger }
 import ./testing/files { mistake_in, one_poll, radio_powers, read_files, trace_header }
+import ./testing/screens { screen_after }
 import ./trace { Trace }
-import ./view { App }
 
 const requests = """
   # recorder 4.2, 1.4" watch
@@ -28,44 +27,39 @@ const powers = """
 
   """
 
-// Puts one space between words, and leaves out the bars and the sides of a box.
-fn plain(text: Str) -> Text {
-  text.replace("■", "").replace("□", "").replace("│", "").words().list().join(" ")
-}
-
-fn lines_after(keys: Str, trace_text: Str = requests) -> List<Text> {
-  var app = App.new(Ledger.new(read_files(trace_text, powers)))
-  var session = ui.Session.new((80, 24))
-  session.send_keys(keys)
-  frame = session.render((edit provider) => with ui.View = edit provider { view.show(edit app) })
-  frame.text().lines().map(plain)
-}
+fn commented() -> Trace { read_files(requests, powers) }
 
 test "files with comments load, and give the figures of their rows" {
-  watch = lines_after("")
+  watch = screen_after("", commented()).lines()
   expect watch[0] == "Watch trace of 0:00:29.000" and watch[2].starts_with("radio 3 ")
   expect watch.has("+ Idle drain 11,600,000 0.8%") and watch.has("= Total 1,505,600,000 100.0%")
-  expect lines_after(enter)[2..4]
+  expect screen_after(enter, commented()).lines()[2..4]
     == ["Music 1 777,600,000 51.6% 538,800,000", "Mail 2 716,400,000 47.6% 477,600,000"]
 }
 
 const open_poll = "{enter}{down}{enter}{enter}"
 
 test "the details count comments as lines" {
-  expect lines_after(open_poll).has("Line 4. Overlaps nothing.")
-  expect lines_after("{open_poll}{down}").has("Line 7. Overlaps Music › fetch.")
+  expect screen_after(open_poll, commented()).lines().has("Line 4. Overlaps nothing.")
+  expect screen_after("{open_poll}{down}", commented())
+    .lines()
+    .has("Line 7. Overlaps Music › fetch.")
 }
 
 test "and so does the box" {
-  expect lines_after("{open_poll}{down}i").join(" ").contains("Line 7. Overlaps 1 task:")
-  expect lines_after("{open_poll}w20{enter}i")
+  expect screen_after("{open_poll}{down}i", commented())
+    .lines()
+    .join(" ")
+    .contains("Line 7. Overlaps 1 task:")
+  expect screen_after("{open_poll}w20{enter}i", commented())
+    .lines()
     .any(line => line.contains("Line 4 moves from 0:00:00.000 to 0:00:20.000."))
 }
 
 fn from_windows(file: Str) -> Text { "\u{feff}{file.lines().join("\r\n")}" }
 
 test "a byte order mark may come before a comment, and the last needs no line break" {
-  expect read_files(from_windows(requests), from_windows(powers)) == read_files(requests, powers)
+  expect read_files(from_windows(requests), from_windows(powers)) == commented()
 }
 
 test "a refusal counts comments as lines" {
@@ -87,7 +81,8 @@ test "a # later in a line is ordinary text" {
   numbered = requests.replace("fetch", "fetch #2")
   expect read_files(numbered, powers).tasks.map(task => task.name) == ["poll", "fetch #2"]
   keys = each("", enter)
-  expect lines_after(keys, numbered) == lines_after(keys)
+  expect screen_after(keys, read_files(numbered, powers)).lines()
+    == screen_after(keys, commented()).lines()
 }
 
 test "even if only spaces come before it" {
@@ -110,7 +105,7 @@ test "a comment doesn't close a row's stray quote" {
 }
 
 test "a trace may have only comments and a header" {
-  lines = lines_after("", requests.lines()[..3].join("\n"))
+  lines = screen_after("", read_files(requests.lines()[..3].join("\n"), powers)).lines()
   expect lines[2] == "radio 0 0 0% 0" and lines.any(line => line.starts_with("= Total 0 "))
 }
 
@@ -164,8 +159,7 @@ test "nor a whole file of such lines" {
 }
 
 test "but a CR with nothing after it hides nothing" {
-  expect read_files("{requests}# the end{each("\r", "\r\r\n")}", powers)
-    == read_files(requests, powers)
+  expect read_files("{requests}# the end{each("\r", "\r\r\n")}", powers) == commented()
 }
 
 table Line      | text: Str {
@@ -190,21 +184,21 @@ test "a file is read or refused just as if its comments were empty lines" (
   below: List<Entry>,
 ) {
   entries = above.map(note => Entry.comment(note)) + [Entry.line(:header)] + below
-  var commented = "", emptied = ""
+  var with_comments = "", emptied = ""
   for entry in entries {
     match entry {
       :line(line) => {
-        commented.add("{line.text}\n")
+        with_comments.add("{line.text}\n")
         emptied.add("{line.text}\n")
       }
       :comment(note) => {
-        commented.add("#{note.replace("\r", "").replace("\n", "")}\n")
+        with_comments.add("#{note.replace("\r", "").replace("\n", "")}\n")
         emptied.add("\n")
       }
     }
   }
 
-  expect outcome(commented) == outcome(emptied)
+  expect outcome(with_comments) == outcome(emptied)
 }
 
 const row_or_comment = `this could be a row or a comment: quote its first cell to keep it, or put "#," before it to skip it`
@@ -224,7 +218,7 @@ test "a request whose first cell begins with # is refused, and doesn't vanish" {
 test "quoting that cell keeps the request" {
   quoted = above_poll(`"#general",Chat,radio,0,4000`)
   expect total_of(quoted) == 1_020_000_000
-  expect lines_after(enter, quoted)[2..4]
+  expect screen_after(enter, read_files(quoted, powers)).lines()[2..4]
     == ["Chat 1 777,600,000 76.2% 538,800,000", "Mail 1 238,800,000 23.4% 0"]
 }
 

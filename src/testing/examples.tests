@@ -39,3 +39,20 @@ pub const android_rows = """
 
 // Its names are long, and begin alike.
 pub fn android() -> Trace { with_sample_powers(android_rows) }
+
+const ping_rows = """
+  0,1000,radio,Mail,poll
+  20000,24000,radio,Music,fetch
+  60000,61000,radio,Chat,ping
+  70000,72000,radio,Chat,ping
+  85000,86000,radio,Chat,ping
+  """
+
+// By waiting, Mail can join Music, and Chat's pings can join each other.
+pub fn pings() -> Trace { with_sample_powers(ping_rows) }
+
+// If Mail waits for Chat, it leaves Music to linger, and so costs energy.
+pub fn three_in_a_row(mail_starts: Int = 1000) -> Trace {
+  mail = "{mail_starts},{mail_starts + 3000},radio,Mail,a"
+  with_sample_powers("0,1000,radio,Music,a\n{mail}\n5000,5100,radio,Chat,a")
+}
