@@ -3,9 +3,8 @@
 // state.
 import random
 import /test/keys { down, enter, left, space, up }
-import ./ledger { Ledger }
 import ./testing/model { Draws, Request, Requests }
-import ./view { App }
+import ./testing/screens { Screen, screen_after }
 
 table Key         | code: Str {
   down            | down
@@ -277,19 +276,9 @@ fn Expected.check_bars(self, lines: [Text]) {
   }
 }
 
-fn drawn(edit session: ui.Session, edit app: App) -> Text {
-  session.render((edit provider) => with ui.View = edit provider { view.show(edit app) }).text()
-}
-
-// Returns the lines that have any words, with one space between them, and no bars or rules.
-fn plain_lines(screen: Str) -> List<Text> {
-  text = screen.replace("■", "").replace("□", "").replace("─", "")
-  text.lines().map(each => each.words().list().join(" ")).filter(each => not each.is_empty())
-}
-
-fn Expected.check(self, screen: Str) {
-  @check_bars(screen.lines()[2..2 + @rows.size].map(each => Text(each)))
-  lines = plain_lines(screen)
+fn Expected.check(self, screen: Screen) {
+  @check_bars(screen.text().lines()[2..2 + @rows.size].map(each => Text(each)))
+  lines = screen.lines().filter(each => not each.replace("─", "").is_empty())
   wait = if @wait > 0 { " wait 0.{@wait.zero_pad(3)} s" } else { "" }
   expect lines[0].starts_with("{@path.map(group => group.name).join(" › ")}{wait} trace of")
   below_heading = @row_lines() + @sum_lines()
@@ -307,24 +296,18 @@ fn Expected.check(self, screen: Str) {
     == if @wait > 0 { [@moves_in_details()] } else { [] }
 }
 
-// Opens the box and closes it again.
-fn Expected.check_box(self, edit session: ui.Session, edit app: App) {
-  session.send_keys("i")
-  inside = drawn(edit session, edit app).lines().filter(each => each.starts_with("│"))
-  expect plain_lines(inside.join("\n").replace("│", "")) == @box_lines() + @moves_in_box()
-  session.send_keys("i")
-}
-
 fn check_screens(draws: [Draws; 3], requests: [Request], keys: [Key]) {
-  var app = App.new(Ledger.new(model.trace_of(draws, requests)))
-  var session = ui.Session.new((80, 32)), expected = Expected.new(draws, requests)
-  expected.check(drawn(edit session, edit app))
+  var screen = screen_after("", model.trace_of(draws, requests), (80, 32))
+  var expected = Expected.new(draws, requests)
+  expected.check(screen)
   for key in keys {
-    session.send_keys(key.code)
     expected.press(key)
-    session.resize((expected.columns(), 32))
-    expected.check_box(edit session, edit app)
-    expected.check(drawn(edit session, edit app))
+    screen.queue("{key.code}i")
+    screen.resize((expected.columns(), 32))
+    expect screen.box() == expected.box_lines() + expected.moves_in_box()
+
+    screen.press("i")
+    expected.check(screen)
   }
 }
 

@@ -1,12 +1,10 @@
 // Draws generated names on screens of generated sizes. What's expected comes from the widths in the
 // table below, and never from the program's own way of measuring.
 import random
-import extra/term_ui as ui
 import /test/keys { down, end, enter, home }
-import ./ledger { Ledger }
-import ./power
-import ./trace
-import ./view { App }
+import ./testing/files { power_file, read_files, trace_header }
+import ./testing/screens { Screen, screen_after }
+import ./trace { Trace }
 
 // One character as she sees it. A tab is drawn as spaces, up to the next multiple of 8 columns.
 table Glyph | written: Str | drawn: Str | width: Size {
@@ -66,24 +64,18 @@ fn in_column(name: [Glyph], columns: Int) -> Text {
 data Names { component: Text = "c", app: Text = "a", task: Text = "t" }
 
 // Each request is on the first one's component, and overlaps all the others.
-fn app_with(requests: [Names]) -> App {
-  powers = "component,idle_mw,active_mw,linger_mw,linger_ms\n{requests[0].component},1,900,,"
-  var text = "start_ms,end_ms,component,app,task\n"
+fn trace_named(requests: [Names]) -> Trace {
+  powers = power_file("{requests[0].component},1,900,,")
+  var text = "{trace_header}\n"
   for at, names in requests {
     text.add("{at},{9000 - at},{requests[0].component},{names.app},{names.task}\n")
   }
 
-  App.new(Ledger.new(trace.read_trace(text, power.read_table(powers))))
-}
-
-fn press(edit session: ui.Session, edit app: App, keys: Str) -> Text {
-  session.send_keys(keys, uses_alt: false)
-  session.render((edit provider) => with ui.View = edit provider { view.show(edit app) }).text()
+  read_files(text, powers)
 }
 
 fn line_after(keys: Str, names: Names, columns: Int, line: Size) -> Text {
-  var session = ui.Session.new((columns, 12)), app = app_with([names])
-  press(edit session, edit app, keys).lines()[line]
+  screen_after(keys, trace_named([names]), (columns, 12)).text().lines()[line]
 }
 
 // Opening this many rows shows the row of the component, the app or the task that has the name.
@@ -133,27 +125,23 @@ fn without_spaces(text: Str) -> Text { text.words().list().join("") }
 
 fn in_box(name: [Glyph]) -> Text { drawn(name.filter(glyph => glyph is not :separator)) }
 
-fn box_rows(screen: Str) -> List<Text> {
-  screen.lines()
-    .filter(line => line.starts_with("│"))
-    .map(line => { without_spaces(line.replace("│", "").replace("┃", "")) })
-}
-
 // Opens the box, and reads it to its end a row at a time, as she would. It has to have a scrollbar
 // just if there's more than she can see at first. Its last row mustn't look like an earlier one.
-fn read_box(edit session: ui.Session, edit app: App) -> Text {
-  first = press(edit session, edit app, "i")
-  last = box_rows(press(edit session, edit app, end))
-  expect first.contains("┃") == (last != box_rows(first))
+fn scroll_through_box(edit screen: Screen) -> Text {
+  screen.press("i")
+  (first, has_scrollbar) = (screen.box(), screen.text().contains("┃"))
+  screen.press(end)
+  last = screen.box()
+  expect has_scrollbar == (last != first)
 
-  var in_view = box_rows(press(edit session, edit app, home))
-  var rows = copy in_view
-  while in_view != last {
-    in_view = box_rows(press(edit session, edit app, down))
-    rows.push(in_view.last() else panic("the box has closed"))
+  screen.press(home)
+  var rows = screen.box()
+  while screen.box() != last {
+    screen.press(down)
+    rows.push(screen.box().last() else panic("the box has closed"))
   }
 
-  rows.join("")
+  without_spaces(rows.join(""))
 }
 
 // The box's border and scrollbar take 5 columns and 2 rows.
@@ -169,14 +157,14 @@ test "any row's names can be read whole, on a screen of any size" (
   var rng = random.new(seed)
   names = List.filled_by(3, _ => any_name(edit rng, 120))
   cells = List.filled_by(3, level => "{written(names[level])}{level}")
-  var session = ui.Session.new((columns, rows))
-  var app = app_with([Names { component: cells[0], app: cells[1], task: cells[2] }])
+  loaded = trace_named([Names { component: cells[0], app: cells[1], task: cells[2] }])
+  var screen = Screen.new(loaded, (columns, rows))
 
   var expected = ""
   for level, title in ["Component", "App", "Task"] {
     expected.add(without_spaces("{title}: {in_box(names[level])}{level}"))
-    expect read_box(edit session, edit app) == expected
-    _ = press(edit session, edit app, "i{enter}")
+    expect scroll_through_box(edit screen) == expected
+    screen.press("i{enter}")
   }
 }
 
@@ -184,27 +172,25 @@ type FewOthers = Int where 1 <= it <= 4
 
 // The first request is the longest, so its app, its task and its wakeup are each the top row. Each
 // of the other tasks overlaps it twice.
-fn at_overlapped_wakeup(edit session: ui.Session, others: [List<Glyph>]) -> App {
+fn at_overlapped_wakeup(others: [List<Glyph>], size: (Int, Int)) -> Screen {
   once = List.filled_by(others.size, at => Names { app: "b", task: "{written(others[at])}{at}" })
-  var app = app_with([Names {}] + once + once)
-  _ = press(edit session, edit app, "{enter}ss{home}{enter}{enter}")
-  app
+  screen_after("{enter}ss{home}{enter}{enter}", trace_named([Names {}] + once + once), size)
 }
 
 test "the details name every overlap if they all fit, and otherwise count them" (
   seed: u32,
   count: FewOthers,
 ) {
-  var rng = random.new(seed), session = ui.Session.new((80, 24))
+  var rng = random.new(seed)
   others = List.filled_by(count, _ => any_name(edit rng, 40).filter(glyph => glyph is not :tab))
-  var app = at_overlapped_wakeup(edit session, others)
+  var screen = at_overlapped_wakeup(others, (80, 24))
 
   listed = List.filled_by(count, at => "b › {drawn(others[at])}{at}").join(", ")
   needed = "Line 2. Overlaps .".size + others.sum(name => 5 + width(name)) + 2 * (count - 1)
   counted = "Line 2. Overlaps {count} task{if count == 1 { "" } else { "s" }}: press i."
   for columns in [needed + 1, needed, needed - 1].filter(each => each >= counted.size) {
-    session.resize((columns, 24))
-    expect press(edit session, edit app, "").lines()[18]
+    screen.resize((columns, 24))
+    expect screen.text().lines()[18]
       == if columns >= needed { "Line 2. Overlaps {listed}." } else { counted }
   }
 }
@@ -216,10 +202,10 @@ test "every task that overlaps a wakeup can be read whole, on a screen of any si
   rows: BoxRows,
 ) {
   set_time_limit(120s)
-  var rng = random.new(seed), session = ui.Session.new((columns, rows))
+  var rng = random.new(seed)
   others = List.filled_by(count, _ => any_name(edit rng, 120))
-  var app = at_overlapped_wakeup(edit session, others)
+  var screen = at_overlapped_wakeup(others, (columns, rows))
 
   listed = List.filled_by(count, at => "• b › {in_box(others[at])}{at}").join("")
-  expect read_box(edit session, edit app).ends_with(without_spaces(":{listed}"))
+  expect scroll_through_box(edit screen).ends_with(without_spaces(":{listed}"))
 }

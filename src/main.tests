@@ -7,9 +7,11 @@ import /test/keys {
   backspace, ctrl_c, ctrl_h, down, end, enter, escape, home, left, page_down, page_up, right, space,
   up,
 }
+import ./testing/examples
 import ./testing/files {
-  power_file, power_header, read_files, sample_powers, sample_trace, trace_file, trace_header,
+  power_file, power_header, sample_powers, sample_trace, trace_file, trace_header,
 }
+import ./testing/screens { plain, screen_after }
 
 fn disk_with_files() -> FakeDisk {
   var disk = FakeDisk.new()
@@ -37,7 +39,7 @@ const leave_full_screen = "\x1b[?1049l"
 
 // Runs the program while the keys arrive all at once, as they do if she types while it's busy.
 // Returns the last screen that it drew. q doesn't quit from the prompt, so there it takes Ctrl-C.
-fn screen_after(keys: Str, ends_in_prompt: Bool = false) -> Text {
+fn shown_by_program(keys: Str, ends_in_prompt: Bool = false) -> Text {
   run_as_written()  // If a key were lost on its way, the screen would rightly differ.
   Stdin.after(1s, keys)
   Stdin.after(2s, if ends_in_prompt { ctrl_c } else { "q" })
@@ -49,12 +51,12 @@ fn screen_after(keys: Str, ends_in_prompt: Bool = false) -> Text {
 }
 
 test "a key that comes right after Esc isn't lost, and nor is the Esc" {
-  screen = screen_after("{enter}{enter}{escape}{space}")
+  screen = shown_by_program("{enter}{enter}{escape}{space}")
   expect screen.starts_with("Watch › radio  ") and screen.contains("● Mail")
 }
 
 test "Backspace goes back up on a terminal that sends it as Ctrl-H" {
-  expect screen_after("{enter}{enter}{ctrl_h}").starts_with("Watch › radio  ")
+  expect shown_by_program("{enter}{enter}{ctrl_h}").starts_with("Watch › radio  ")
 }
 
 // What terminals send for each key that the help lists, apart from q. They differ on some.
@@ -99,29 +101,19 @@ fn use_sample() {
 }
 
 // The screen once the view has been handed each key by itself, with no terminal between.
-fn screen_after_each(presses: [Press]) -> Text {
-  var app = view.App.new(Ledger.new(read_files(sample_trace, sample_powers)))
-  var session = ui.Session.new((80, 24))
-  var screen = drawn(edit session, edit app)
-  for press in presses {
-    session.send_event(:key(press.key, :plain))
-    screen = drawn(edit session, edit app)
-  }
-
-  screen
-}
-
-fn drawn(edit session: ui.Session, edit app: view.App) -> Text {
-  session.render((edit provider) => with ui.View = edit provider { view.show(edit app) }).text()
+fn shown_by_view(presses: [Press]) -> Text {
+  var screen = screen_after("", examples.sample())
+  for press in presses { screen.send_event(:key(press.key, :plain)) }
+  screen.text()
 }
 
 // It starts among the radio's apps, with one marked, where every key has something to do.
 fn check_keys(later: [Press]) {
   use_sample()
   presses = [Press.enter, :down, :mark] + later
-  expected = screen_after_each(presses)
+  expected = shown_by_view(presses)
   keys = presses.map(press => press.code).join("")
-  expect screen_after(keys, ends_in_prompt: expected.contains("(Esc cancels)")) == expected
+  expect shown_by_program(keys, ends_in_prompt: expected.contains("(Esc cancels)")) == expected
 }
 
 test "each key works, however the terminal sends it" { check_keys([each(Press.all)]) }
@@ -132,7 +124,7 @@ test "keys that arrive together do what they'd do one at a time" (presses: Press
 
 test "the sample shows what the README says it does" {
   use_sample()
-  screen = screen_after("{enter}{space}{down}{down}{down}{space}{home}").words().list().join(" ")
+  screen = plain(shown_by_program("{enter}{space}{down}{down}{down}{space}{home}"))
   expect screen.contains("● Analytics 7 2,360,261,066 5.6% 0 ")
   expect screen.contains("Removing this row saves 15.7% of the total")
   expect screen.contains("Marked: saves 24.4%")

@@ -45,6 +45,7 @@ pub fn Screen.send_event(edit self, take event: tui.Event) {
   @draw()
 }
 
+// Draws at the new size, with any keys that were queued.
 pub fn Screen.resize(edit self, size: (Int, Int)) {
   @session.resize(size)
   @draw()
