@@ -40,10 +40,8 @@ test "files with comments load, and give the figures of their rows" {
 const open_poll = "{enter}{down}{enter}{enter}"
 
 test "the details count comments as lines" {
-  expect screen_after(open_poll, commented()).lines().has("Line 4. Overlaps nothing.")
-  expect screen_after("{open_poll}{down}", commented())
-    .lines()
-    .has("Line 7. Overlaps Music › fetch.")
+  expect screen_after(open_poll, commented()).has_line("Line 4. Overlaps nothing.")
+  expect screen_after("{open_poll}{down}", commented()).has_line("Line 7. Overlaps Music › fetch.")
 }
 
 test "and so does the box" {

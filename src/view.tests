@@ -1,7 +1,7 @@
 import extra/tui
 import /test/keys {
-  backspace, click, ctrl_h, down, end, enter, escape, home, left, page_down, page_up, right, space,
-  tab, up, wheel_down, wheel_up,
+  backspace, down, end, enter, escape, home, keys_in_box, left, page_down, page_up, right, space,
+  up, wheel_down, wheel_up,
 }
 import ./testing/examples
 import ./testing/files { power_file, power_header, read_files, trace_file, trace_header }
@@ -246,42 +246,6 @@ test "a wakeup's row keeps the whole of its start, though its length doesn't fit
     .starts_with("  0:00:00.000 1")
 }
 
-test "i shows a row's whole names, even where there's no room for the details" {
-  expect screen_after("{enter}{enter}i", examples.android(), (60, 12)).box().join("")
-    == "Component: radioApp: com.google.android.apps.fitnessTask: {examples.sync_steps}"
-}
-
-test "Esc, Enter or i closes the box and does nothing else, and the table's keys do nothing in it" {
-  ignored = each("", "{space}s", "a", "c", "u", "?", tab, backspace, ctrl_h, left, right, down, end)
-  before = "{enter}{enter}{each("", space)}"
-  expect screen_after("{before}i{ignored}", examples.android()).lines()
-    == screen_after("{before}i", examples.android()).lines()
-  expect screen_after("{before}i{ignored}{each(escape, enter, "i")}", examples.android(), (60, 12))
-      .lines()
-    == screen_after(before, examples.android(), (60, 12)).lines()
-}
-
-test "q quits from the box" {
-  var screen = Screen.new(examples.small())
-  screen.queue("iq")
-  screen.draw()
-  expect screen.session.has_quit()
-}
-
-test "i does nothing where there's no row, or in the help" {
-  empty = read_files(trace_header, power_header)
-  expect screen_after("iu", empty).text() == screen_after("u", empty).text()
-  expect screen_after("?i?").lines() == screen_after("").lines()
-}
-
-test "the box opens at its top, however it was left" {
-  expect screen_after("{enter}{enter}i{end}", examples.android(), (30, 5)).lines()
-    != screen_after("{enter}{enter}i", examples.android(), (30, 5)).lines()
-  expect screen_after("{enter}{enter}i{end}{each("i", enter)}i", examples.android(), (30, 5))
-      .lines()
-    == screen_after("{enter}{enter}i", examples.android(), (30, 5)).lines()
-}
-
 test "the help and the bottom line give the keys i and w, and the line fits in 80 columns" {
   expect screen_after("?").lines().any(line => line.contains("i Show the row's whole names"))
   expect screen_after("?").lines().any(line => line.contains("w Set the longest wait"))
@@ -289,61 +253,11 @@ test "the help and the bottom line give the keys i and w, and the line fits in 8
     == "? help q quit → in ← out Space mark a all i names s sort u units w wait"
 }
 
-// Every key but those that close the box or quit, and then the wheel and a click on the table.
-const keys_in_box: List<Text> = [
-  up,
-  down,
-  right,
-  left,
-  page_up,
-  page_down,
-  home,
-  end,
-  backspace,
-  tab,
-  space,
-  "a",
-  "c",
-  "s",
-  "u",
-  "w",
-  "?",
-  wheel_up(3),
-  wheel_down(3),
-  click(3),
-]
-
-test "whatever she presses in the box, the screen is as it was once it's closed" (
-  draws: [model.Draws; 3],
-  made: model.Requests,
-  before: List<u8>,
-  inside: List<u8>,
-  rows: u8,
-) {
-  var screen = Screen.new(model.trace_of(draws, made), (80, 3 + rows % 24))
-  for choice in before.first_items(12) {
-    screen.queue([enter, enter, down, space, "s"][choice % 5])
-  }
-
-  screen.draw()
-  was = screen.runs()
-  screen.queue("i")
-  for choice in inside.first_items(12) {
-    screen.press(keys_in_box[choice % keys_in_box.size])
-    expect screen.text().contains("Names (")
-  }
-
-  screen.press(escape)
-  expect screen.runs() == was
-}
-
-const to_maps_wakeup = "{enter}{down}{enter}{enter}"
-
 test "overlaps that don't fit in the details are counted" {
-  expect screen_after(to_maps_wakeup, examples.android())
+  expect screen_after(examples.to_maps_wakeup, examples.android())
     .lines()
     .has("Line 3. Overlaps 2 tasks: press i.")
-  expect screen_after(to_maps_wakeup, examples.android(), (200, 24))
+  expect screen_after(examples.to_maps_wakeup, examples.android(), (200, 24))
     .lines()
     .has(
       "Line 3. Overlaps com.google.android.apps.fitness › {examples.sync_steps}, com.google.android.apps.messaging › poll."
@@ -351,31 +265,6 @@ test "overlaps that don't fit in the details are counted" {
   expect screen_after("{enter}{enter}{down}{enter}", examples.android())
     .lines()
     .has("Line 5. Overlaps nothing.")
-}
-
-test "a wakeup's box has its line, and each task that overlaps it" {
-  expect screen_after("{to_maps_wakeup}i", examples.android()).box()[3..].join("")
-    == "Line 3. Overlaps 2 tasks:• com.google.android.apps.fitness › {examples.sync_steps}• com.google.android.apps.messaging › poll"
-  expect screen_after("{enter}{enter}{down}{enter}i", examples.android()).box().last()
-    == "Line 5. Overlaps nothing."
-}
-
-fn beside_a_hundred(keys: Str) -> Screen {
-  shorts = List.filled_by(100, at => "\n{at + 1},{at + 2},radio,Short,t{at + 1}").join("")
-  loaded = examples.with_sample_powers("0,1000,radio,Long,hold{shorts}")
-  screen_after("{enter}ss{home}{enter}{enter}{keys}", loaded)
-}
-
-test "a hundred overlaps are counted, and the box scrolls through them" {
-  expect beside_a_hundred("").lines().has("Line 2. Overlaps 100 tasks: press i.")
-  top = beside_a_hundred("i").box()
-  expect top.has("• Short › t1") and not top.has("• Short › t100")
-  expect beside_a_hundred("i{end}").box().has("• Short › t100")
-  expect beside_a_hundred("i{end}ii").box() == top
-
-  expect beside_a_hundred("i{page_down}").box().has("• Short › t30")
-  expect beside_a_hundred("i{each("{page_down}{page_up}", "{down}{up}", "{end}{home}")}").box()
-    == top
 }
 
 // The details behave as they do with a million requests.

@@ -205,32 +205,6 @@ test "the details say what waiting moves, and follow the wait" {
     .has("Waiting moves nothing.")
 }
 
-test "the box ends with each of the row's wakeups that moves" {
-  expect screen_after("{enter}w25{enter}i", examples.pings()).box() == [
-    "Component: radio",
-    "App: Chat",
-    "Line 4 moves from 0:01:00.000 to 0:01:25.000.",
-    "Line 5 moves from 0:01:10.000 to 0:01:25.000.",
-  ]
-
-  expect screen_after("{enter}w25{enter}{down}i", examples.pings()).box()
-    == ["Component: radio", "App: Music"]
-  expect screen_after("{enter}w10{enter}{down}i", examples.three_in_a_row()).box().last()
-    == "Line 2 moves from 0:00:00.000 to 0:00:01.000."
-  expect screen_after("{enter}w10{enter}i", examples.three_in_a_row()).box().last()
-    == "Line 3 moves from 0:00:01.000 to 0:00:05.000."
-}
-
-test "a wakeup's box has its own move, after its overlaps" {
-  by_time = "w25{enter}{enter}{enter}sss{home}"
-  expect screen_after("{enter}{by_time}i", examples.pings()).box()[3..]
-    == ["Line 4. Overlaps nothing.", "Line 4 moves from 0:01:00.000 to 0:01:10.000."]
-  expect screen_after("{enter}{by_time}{down}i", examples.pings()).box().last()
-    == "Line 5 moves from 0:01:10.000 to 0:01:25.000."
-  expect screen_after("{enter}{by_time}{down}{down}i", examples.pings()).box().last()
-    == "Line 6. Overlaps nothing."
-}
-
 test "a gain keeps every digit on the longest trace, though a wakeup then ends too late for an Int" {
   last_ms = Int.max_value() - 5
   rows = "0,1,radio,a,a\n1,{last_ms},radio,b,b\n1000,1001,radio,a,a"

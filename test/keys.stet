@@ -23,3 +23,27 @@ pub const ctrl_h = "\x08"  // Some terminals send this for Backspace.
 pub fn wheel_up(row: Int) -> Text { "\x1b[<64;9;{row}M" }
 pub fn wheel_down(row: Int) -> Text { "\x1b[<65;9;{row}M" }
 pub fn click(row: Int) -> Text { "\x1b[<0;9;{row}M" }
+
+// Every key but those that close the box of names or quit, and then the wheel and a click.
+pub const keys_in_box: List<Text> = [
+  up,
+  down,
+  right,
+  left,
+  page_up,
+  page_down,
+  home,
+  end,
+  backspace,
+  tab,
+  space,
+  "a",
+  "c",
+  "s",
+  "u",
+  "w",
+  "?",
+  wheel_up(3),
+  wheel_down(3),
+  click(3),
+]

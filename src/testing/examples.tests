@@ -1,4 +1,5 @@
 // The traces that several files of tests use.
+import /test/keys { down, enter }
 import ../trace { Trace }
 import ./files { power_header, read_files, sample_powers, sample_trace, trace_file }
 
@@ -39,6 +40,9 @@ pub const android_rows = """
 
 // Its names are long, and begin alike.
 pub fn android() -> Trace { with_sample_powers(android_rows) }
+
+// The keys that lead to its second request, which two tasks overlap.
+pub const to_maps_wakeup = "{enter}{down}{enter}{enter}"
 
 const ping_rows = """
   0,1000,radio,Mail,poll

@@ -66,6 +66,8 @@ pub fn plain(text: Str) -> Text {
 
 pub fn Screen.lines(self) -> List<Text> { @text().lines().map(plain) }
 
+pub fn Screen.has_line(self, line: Str) -> Bool { @lines().has(line) }
+
 pub fn Screen.line_with(self, start: Str) -> Text {
   @lines().first_where(line => line.starts_with(start)) else "nothing"
 }
