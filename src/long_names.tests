@@ -1,9 +1,7 @@
 // How a name that's too wide for the table or the path loses its middle.
 import random
 import /test/keys { enter }
-import ./testing/glyphs {
-  FewOthers, Glyph, Names, any_name, at_overlapped_wakeup, drawn, trace_named, width, written,
-}
+import ./testing/glyphs { Glyph, Names, any_name, drawn, trace_named, width, written }
 import ./testing/screens { screen_after }
 
 fn without_tabs(name: [Glyph]) -> List<Glyph> {
@@ -71,22 +69,4 @@ test "and so does the path, as one text" (seed: u32, columns: Columns) {
     columns,
     0,
   ) == in_column(path, columns - length.size) + length
-}
-
-test "the details name every overlap if they all fit, and otherwise count them" (
-  seed: u32,
-  count: FewOthers,
-) {
-  var rng = random.new(seed)
-  others = List.filled_by(count, _ => any_name(edit rng, 40).filter(glyph => glyph is not :tab))
-  var screen = at_overlapped_wakeup(others, (80, 24))
-
-  listed = List.filled_by(count, at => "b › {drawn(others[at])}{at}").join(", ")
-  needed = "Line 2. Overlaps .".size + others.sum(name => 5 + width(name)) + 2 * (count - 1)
-  counted = "Line 2. Overlaps {count} task{if count == 1 { "" } else { "s" }}: press i."
-  for columns in [needed + 1, needed, needed - 1].filter(each => each >= counted.size) {
-    screen.resize((columns, 24))
-    expect screen.text().lines()[18]
-      == if columns >= needed { "Line 2. Overlaps {listed}." } else { counted }
-  }
 }

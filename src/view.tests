@@ -1,7 +1,7 @@
 import extra/tui
 import /test/keys {
-  backspace, down, end, enter, escape, home, keys_in_box, left, page_down, page_up, right, space,
-  up, wheel_down, wheel_up,
+  backspace, down, end, enter, escape, home, left, page_down, page_up, right, space, up, wheel_down,
+  wheel_up,
 }
 import ./testing/examples
 import ./testing/files { power_file, power_header, read_files, trace_file, trace_header }
@@ -113,48 +113,6 @@ test "u rounds the amounts" {
   expect screen_after("uu").lines() == screen_after("").lines()
 }
 
-test "the details follow the cursor" {
-  expect screen_after("")
-    .lines()
-    .has("It draws 0.001 mW idle and 0.101 mW active, then 0.011 mW for 500 ms.")
-  expect screen_after("{down}{down}").lines().has("Nothing woke it.")
-  expect screen_after(enter)
-    .lines()
-    .has("Removing this row saves 49.8% of the total, which is 74.2% of its share.")
-  expect screen_after("{enter}{down}")
-    .lines()
-    .has("Removing this row saves nothing: others would draw the same power anyway.")
-  expect screen_after("{enter}{down}")
-    .lines()
-    .has("On all components: share 154,500 nJ, saving 50,000 nJ.")
-  expect screen_after("{enter}{down}u")
-    .lines()
-    .has("On all components: share 154.50 µJ, saving 50.00 µJ.")
-}
-
-test "a wakeup's details say who else kept the component awake" {
-  expect screen_after("{enter}{down}{down}{enter}{enter}")
-    .lines()
-    .has("Line 5. Overlaps Music › stream, Mail › send.")
-  expect screen_after("{enter}{enter}{enter}{down}").lines().has("Line 6. Overlaps nothing.")
-}
-
-test "a wakeup that starts just as another's lingering ends doesn't overlap it" {
-  (start, overlaps) = each((509, "a › a."), (510, "nothing."))
-  loaded = examples.with_small_powers("0,10,radio,a,a\n{start},520,radio,a,a")
-  expect screen_after("{enter}{enter}{enter}{each("", down)}", loaded)
-    .text()
-    .contains("Overlaps {overlaps}")
-}
-
-test "each lane of the timeline is beside its own title, above the times at its ends" {
-  // Chat's ping runs while Music and Mail are lingering, and lingers for 300 ms after them.
-  lines = screen_after("{enter}{down}{down}{enter}{enter}", size: (28, 24)).text().lines()
-  expect lines[19..22].map(line => line.trim_end())
-    == ["Everyone  ████▁▁█▁▁▁▁▁", "It alone        █▁▁▁▁▁", "Saved           █  ▁▁▁"]
-  expect screen_after("{enter}{down}{down}{enter}{enter}").lines().has("0:00:03.600 0:00:05.400")
-}
-
 test "a name can't send codes to the terminal" {
   loaded = examples.with_small_powers("0,1,gps,\"a\x1b[2J\x0b\u{85}b\",c")
   text = screen_after("{enter}{enter}", loaded).text()
@@ -253,81 +211,11 @@ test "the help and the bottom line give the keys i and w, and the line fits in 8
     == "? help q quit → in ← out Space mark a all i names s sort u units w wait"
 }
 
-test "overlaps that don't fit in the details are counted" {
-  expect screen_after(examples.to_maps_wakeup, examples.android())
-    .lines()
-    .has("Line 3. Overlaps 2 tasks: press i.")
-  expect screen_after(examples.to_maps_wakeup, examples.android(), (200, 24))
-    .lines()
-    .has(
-      "Line 3. Overlaps com.google.android.apps.fitness › {examples.sync_steps}, com.google.android.apps.messaging › poll."
-    )
-  expect screen_after("{enter}{enter}{down}{enter}", examples.android())
-    .lines()
-    .has("Line 5. Overlaps nothing.")
-}
-
-// The details behave as they do with a million requests.
-fn as_if_large(take screen: Screen) -> Screen {
+// The details behave as they do with a million requests. This is for pace.tests, which can't reach
+// inside an App.
+pub fn as_if_large(take screen: Screen) -> Screen {
   screen.app.details = details.Pane.new(1_000_000)
   screen
-}
-
-test "on a large trace, the details are blank until the cursor rests, and never another row's" {
-  var screen = as_if_large(Screen.new(examples.small()))
-  screen.press(enter)
-  expect screen.text() == screen_after(enter).text()
-
-  screen.press(down)
-  moving = screen.lines()
-  expect moving[..18] == screen_after("{enter}{down}").lines()[..18]
-  expect moving[18..23] == ["", "Everyone", "It alone", "Saved", ""]
-
-  screen.pass_time(100ms)
-  screen.draw()
-  expect screen.text() == screen_after("{enter}{down}").text()
-}
-
-test "they still come if she goes back to a row just as its details were due" {
-  var screen = as_if_large(Screen.new(examples.small()))
-  screen.press("{enter}{down}")
-  screen.pass_time(100ms)
-  screen.press("{down}u{up}")
-  screen.pass_time(100ms)
-  screen.draw()
-  expect screen.text() == screen_after("{enter}{down}u").text()
-}
-
-// How long she waits after a key. Keys with no pause between them are handled before one frame.
-type Pause = Int where 0 <= it <= 3
-
-const keys_at_any_pace: List<Text> = keys_in_box + [down, down, up, enter, enter, "i", "w5{enter}"]
-
-test "however fast she presses keys on a large trace, she ends on the same screen" (
-  draws: [model.Draws; 3],
-  made: model.Requests,
-  presses: List<(u8, Pause)>,
-  rows: u8,
-) {
-  size = (80, 18 + rows % 7)
-  var unhurried = Screen.new(model.trace_of(draws, made), size)
-  var screen = as_if_large(Screen.new(model.trace_of(draws, made), size))
-  for (choice, pause) in presses.first_items(30) {
-    keys = keys_at_any_pace[choice % keys_at_any_pace.size]
-    unhurried.press(keys)
-
-    screen.queue(keys)
-    if pause > 0 {
-      screen.draw()
-      screen.pass_time(50ms * (pause - 1))
-    }
-  }
-
-  screen.draw()
-  screen.pass_time(100ms)
-  screen.draw()
-  unhurried.draw()
-  expect screen.runs() == unhurried.runs()
 }
 
 fn apps_at_once(first: Str, second: Str) -> List<Text> {

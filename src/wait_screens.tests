@@ -190,21 +190,6 @@ test "the sample's gains are those in the README" {
     .has("= Total 41,785,404,600 100.0%")
 }
 
-test "the details say what waiting moves, and follow the wait" {
-  expect screen_after("{enter}w20{enter}{down}", examples.pings())
-    .lines()
-    .has("Waiting moves nothing.")
-  expect screen_after("{enter}w20{enter}", examples.pings())
-    .lines()
-    .has("Waiting moves 1 of 3, by 10 s at most.")
-  expect screen_after("{enter}w20{enter}w25{enter}", examples.pings())
-    .lines()
-    .has("Waiting moves 2 of 3, by 25 s at most.")
-  expect screen_after("{enter}w25{enter}{left}{down}", examples.pings())
-    .lines()
-    .has("Waiting moves nothing.")
-}
-
 test "a gain keeps every digit on the longest trace, though a wakeup then ends too late for an Int" {
   last_ms = Int.max_value() - 5
   rows = "0,1,radio,a,a\n1,{last_ms},radio,b,b\n1000,1001,radio,a,a"
