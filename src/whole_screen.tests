@@ -1,6 +1,6 @@
-// Presses generated keys on generated traces, and compares the numbers that are drawn with the slow
-// model's. What's expected comes from the requests and the keys alone, never from the program's
-// state.
+// Presses generated keys on generated traces, and compares the table, the details and the box with
+// the slow model. What's expected comes from the requests and the keys alone, never from the
+// program's state.
 import random
 import /test/keys { down, enter, left, space, up }
 import ./testing/model { Draws, Request, Requests }
@@ -321,17 +321,24 @@ test "the figures on the screen are the model's" (
   check_screens(draws, requests, keys)
 }
 
-test "and so they are while a wait is set" (draws: [Draws; 3], requests: Requests, keys: Keys) {
+test "the figures are the model's while a wait is set" (
+  draws: [Draws; 3],
+  requests: Requests,
+  keys: Keys,
+) {
   crowded = requests.map(request => Request { ..request, component: request.component / 2 })
   check_screens(draws, crowded, [Key.long_wait, :open, :mark, :sort, :sort] + keys)
 }
 
-test "and so are the details of each wakeup of a task" (draws: [Draws; 3], requests: Requests) {
+test "the details of each wakeup of a task are the model's" (
+  draws: [Draws; 3],
+  requests: Requests,
+) {
   crowded = requests.map(request => Request { ..request, component: 0, app: 0 })
   check_screens(draws, crowded, List.filled(3, Key.open) + List.filled(6, Key.down))
 }
 
-test "and so they are on a crowded trace, at every level" {
+test "the figures are the model's on a crowded trace, at every level" {
   var rng = random.new(each(1, 2, 3))
   draws = [
     Draws { idle: 7, lingering_extra: 101, active_extra: 251, linger_ms: 20 },
