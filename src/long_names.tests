@@ -1,8 +1,40 @@
 // How a name that's too wide for the table or the path loses its middle.
 import random
+import extra/tui
 import /test/keys { enter }
+import ./testing/examples
 import ./testing/glyphs { Glyph, Names, any_name, drawn, trace_named, width, written }
 import ./testing/screens { screen_after }
+
+test "long names that begin alike are told apart by their ends" {
+  expect screen_after(enter, examples.android()).names()
+    == ["com.goo…d.apps.fitness", "com.goo…roid.apps.maps", "com.goo…apps.messaging"]
+  expect screen_after("{enter}{enter}", examples.android()).names()
+    == ["*job*/c…ound.SyncSteps", "*job*/c…ound.SyncSleep"]
+}
+
+test "a long path loses its middle too" {
+  expect screen_after("{enter}{enter}{enter}", examples.android()).lines()[0]
+    == "Watch › radio › com…ndroidx.work.impl.background.SyncSteps trace of 0:00:27.000"
+}
+
+test "a name's room is counted in columns, and its figures stay in line" {
+  apps = ["abcdefghijklmnopqrstuv", "abcdefghijklmnopqrstuvw", "一二三四五六七八九十甲乙丙丁戊"]
+  added = apps.map(app => "\n0,10,radio,{app},t").join("")
+  loaded = examples.with_sample_powers(examples.android_rows + added)
+  rows = screen_after(enter, loaded).text().lines()[2..8]
+  expect rows[3..].map(line => line.trim().cut(' ').0)
+    == ["abcdefghijklmnopqrstuv", "abcdefg…jklmnopqrstuvw", "一二三…九十甲乙丙丁戊"]
+  expect rows.map(line => tui.display_width(line.cut('%').0)) == List.filled(6, 53)
+}
+
+test "a wakeup's row keeps the whole of its start, though its length doesn't fit" {
+  loaded = examples.with_small_powers("0,1234567,gps,a,a")
+  expect screen_after("{enter}{enter}{enter}", loaded, (50, 12))
+    .text()
+    .lines()[2]
+    .starts_with("  0:00:00.000 1")
+}
 
 fn without_tabs(name: [Glyph]) -> List<Glyph> {
   var glyphs = List<Glyph>()
@@ -57,7 +89,7 @@ test "a row's name is whole or loses its middle, and the figures stay as they ar
   }
 }
 
-test "and so does the path, as one text" (seed: u32, columns: Columns) {
+test "the path is whole or loses its middle, as one text" (seed: u32, columns: Columns) {
   var rng = random.new(seed)
   (app, task) = (any_name(edit rng, 30), any_name(edit rng, 30))
   step = [Glyph.space, :arrow, :space]

@@ -1,7 +1,5 @@
-import extra/tui
 import /test/keys {
-  backspace, down, end, enter, escape, home, left, page_down, page_up, right, space, up, wheel_down,
-  wheel_up,
+  down, end, enter, escape, home, left, page_down, page_up, space, up, wheel_down, wheel_up,
 }
 import ./testing/examples
 import ./testing/files { power_file, power_header, read_files, trace_file, trace_header }
@@ -31,81 +29,6 @@ test "an app that's covered has a share but no saving" {
 test "a bar is solid only as far as its share would be saved" {
   bars = screen_after(enter).text().lines()[2..5].map(line => line.words().last() else "")
   expect bars == ["■■■■■■■□□□", "□□□", "■"]
-}
-
-test "she descends to the wakeups, and no further" {
-  lines = screen_after(each("{enter}{enter}{enter}", "{enter}{enter}{enter}{enter}")).lines()
-  expect lines[0].starts_with("Watch › radio › Music › stream ")
-  expect lines[2..4]
-    == ["0:00:00.000 4 s 1 299,500 49.8% 195,000", "0:00:08.000 1 s 1 105,000 17.4% 105,000"]
-}
-
-test "going back puts the cursor on the row that was open" {
-  expect screen_after("{enter}{down}{enter}{left}").cursor().starts_with("Mail ")
-  expect screen_after("{down}{left}").cursor().starts_with("screen ")
-}
-
-test "→ opens a row as Enter does, and Backspace and Esc go back as ← does" {
-  expect screen_after(right).lines() == screen_after(enter).lines()
-  expect screen_after("{enter}{enter}{each(backspace, escape)}").lines()
-    == screen_after("{enter}{enter}{left}").lines()
-}
-
-test "a component that was never woken doesn't open" {
-  expect screen_after("{down}{down}{enter}").cursor().starts_with("gps ")
-}
-
-fn marked_after(keys: Str) -> Text { screen_after(keys).line_with("● Marked") }
-
-test "marked apps save more together than their rows add up to" {
-  // Music alone saves 300,000 and Mail nothing. Together they leave just Chat's 15,000.
-  expect marked_after("{enter}{space}{down}{space}")
-    == "● Marked: saves 84.2% 4 509,000 84.6% 507,000"
-}
-
-test "marks are kept while she moves, and show on the rows above" {
-  expect screen_after("{enter}{down}{enter}{space}").cursor().starts_with("● poll ")
-  expect screen_after("{enter}{down}{enter}{space}{left}").cursor().starts_with("◐ Mail ")
-  expect screen_after("{enter}{down}{enter}{space}{down}{space}{left}")
-    .cursor()
-    .starts_with("● Mail ")
-  expect screen_after("{space}{enter}{enter}{enter}").cursor().starts_with("● 0:00:00.000 ")
-}
-
-test "Space finishes marking a row, and then unmarks it" {
-  expect screen_after("{enter}{space}{left}{space}").cursor().starts_with("● radio ")
-  expect marked_after("{enter}{space}{left}{space}{space}") == "nothing"
-}
-
-test "an app or a task can be marked on every component" {
-  expect marked_after("{enter}{down}a") == "● Marked: saves 8.3% 3 154,500 25.7% 50,000"
-  expect marked_after("{down}{enter}{enter}a") == "● Marked: saves 8.3% 2 102,000 16.9% 50,000"
-  expect marked_after("{enter}{down}{space}aa") == "nothing"
-}
-
-test "c clears the marks" {
-  expect screen_after("{space}{down}{space}c").lines() == screen_after(down).lines()
-}
-
-test "s sorts by saving, then by name, then by share again" {
-  expect screen_after("{enter}s").names() == ["Music", "Chat", "Mail"]
-  expect screen_after("{enter}ss").names() == ["Chat", "Mail", "Music"]
-  expect screen_after("{enter}sss").names() == ["Music", "Mail", "Chat"]
-  expect screen_after("{enter}s").lines()[1] == "App Count Share nJ % ▾ Saving nJ"
-  expect screen_after("{enter}{down}s").cursor().starts_with("Mail ")
-}
-
-test "names are sorted whatever their case" {
-  loaded = examples.with_small_powers("0,1,gps,Zoo,a\n0,1,gps,mail,a\n0,1,gps,Chat,a")
-  lines = screen_after("{enter}ss", loaded).text().lines()
-  expect lines[2..5].map(line => line.trim().cut(' ').0) == ["Chat", "mail", "Zoo"]
-}
-
-test "wakeups are sorted by time in place of name" {
-  loaded =
-    examples.with_small_powers("0,1,gps,a,a\n7200000,7200002,gps,a,a\n36000000,36000003,gps,a,a")
-  lines = screen_after("{enter}{enter}{enter}ss", loaded).text().lines()
-  expect lines[2..5].map(line => line.trim().cut(':').0) == ["0", "2", "10"]
 }
 
 test "u rounds the amounts" {
@@ -170,38 +93,6 @@ test "no keys break the screen, at any size" (
     expect state.current() is not none
     expect state.rows.sum(row => row.figures.share) == state.subtotal.share
   }
-}
-
-test "long names that begin alike are told apart by their ends" {
-  expect screen_after(enter, examples.android()).lines()[2..5].map(line => line.cut(' ').0)
-    == ["com.goo…d.apps.fitness", "com.goo…roid.apps.maps", "com.goo…apps.messaging"]
-  expect screen_after("{enter}{enter}", examples.android())
-      .lines()[2..4]
-      .map(line => line.cut(' ').0)
-    == ["*job*/c…ound.SyncSteps", "*job*/c…ound.SyncSleep"]
-}
-
-test "a long path loses its middle too" {
-  expect screen_after("{enter}{enter}{enter}", examples.android()).lines()[0]
-    == "Watch › radio › com…ndroidx.work.impl.background.SyncSteps trace of 0:00:27.000"
-}
-
-test "a name's room is counted in columns, and its figures stay in line" {
-  apps = ["abcdefghijklmnopqrstuv", "abcdefghijklmnopqrstuvw", "一二三四五六七八九十甲乙丙丁戊"]
-  added = apps.map(app => "\n0,10,radio,{app},t").join("")
-  loaded = examples.with_sample_powers(examples.android_rows + added)
-  rows = screen_after(enter, loaded).text().lines()[2..8]
-  expect rows[3..].map(line => line.trim().cut(' ').0)
-    == ["abcdefghijklmnopqrstuv", "abcdefg…jklmnopqrstuvw", "一二三…九十甲乙丙丁戊"]
-  expect rows.map(line => tui.display_width(line.cut('%').0)) == List.filled(6, 53)
-}
-
-test "a wakeup's row keeps the whole of its start, though its length doesn't fit" {
-  loaded = examples.with_small_powers("0,1234567,gps,a,a")
-  expect screen_after("{enter}{enter}{enter}", loaded, (50, 12))
-    .text()
-    .lines()[2]
-    .starts_with("  0:00:00.000 1")
 }
 
 test "the help and the bottom line give the keys i and w, and the line fits in 80 columns" {

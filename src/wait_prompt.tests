@@ -1,3 +1,10 @@
+import /test/keys {
+  backspace, ctrl_h, down, end, enter, escape, left, page_down, right, space, tab, up,
+}
+import ./testing/examples
+import ./testing/files { read_files, sample_powers, trace_header }
+import ./testing/screens { Screen, screen_after }
+
 test "a wait is read in seconds, and nothing or zero turns it off" {
   expect ["", "0", "0.000"].map(read_wait) == [waiting.off; 3]
   expect ["30", "030", "30.", ".5", "0.001", "86400.000"].map(read_wait)
@@ -12,4 +19,78 @@ test "anything else is refused" {
 
 test "every wait can be typed" (wait: Wait) {
   expect read_wait("{wait / 1000}.{(wait % 1000).zero_pad(3)}") == wait
+}
+
+test "Backspace edits the prompt, which always opens empty" {
+  expect screen_after(
+    "{enter}w219{each("{backspace}{backspace}", "{ctrl_h}{ctrl_h}")}0{enter}",
+    examples.pings(),
+  ).lines() == screen_after("{enter}w20{enter}", examples.pings()).lines()
+  expect screen_after(
+    "{enter}w1{each(enter, escape, "x{enter}{escape}")}w20{enter}",
+    examples.pings(),
+  ).lines() == screen_after("{enter}w20{enter}", examples.pings()).lines()
+}
+
+test "nothing, or zero, turns waiting off" {
+  expect screen_after("{enter}w20{enter}w{each("", "0", "0.000")}{enter}", examples.pings()).lines()
+    == screen_after(enter, examples.pings()).lines()
+}
+
+test "anything else leaves the prompt open, saying what's allowed" {
+  refused = "{enter}w25{enter}w{each("1.2345", "86400.001", "-1", "q")}{enter}"
+  expect screen_after(refused, examples.pings())
+    .lines()
+    .join(" ")
+    .contains("seconds from 0 to 86400, with up to three decimals")
+  expect screen_after("{refused}{escape}", examples.pings()).lines()
+    == screen_after("{enter}w25{enter}", examples.pings()).lines()
+}
+
+test "what was refused can be mended" {
+  expect screen_after("{enter}w1.2345{enter}{backspace}{enter}", examples.pings()).lines()
+    == screen_after("{enter}w1.234{enter}", examples.pings()).lines()
+}
+
+test "the table's keys don't act in the prompt" {
+  key = each(
+    "q",
+    space,
+    "a",
+    "c",
+    "s",
+    "u",
+    "i",
+    "?",
+    "w",
+    backspace,
+    tab,
+    up,
+    down,
+    left,
+    right,
+    end,
+    page_down,
+  )
+  before = "{enter}w25{enter}{space}{down}"
+  expect screen_after("{before}w{key}{escape}", examples.pings()).runs()
+    == screen_after(before, examples.pings()).runs()
+}
+
+test "w does nothing in the help" {
+  expect screen_after("{enter}?w?", examples.pings()).lines()
+    == screen_after(enter, examples.pings()).lines()
+}
+
+test "a wait can be set where there are no rows" {
+  expect screen_after("{enter}w5{enter}", read_files(trace_header, sample_powers)).lines()[0]
+    == "Watch wait 5 s trace of 0:00:00.000"
+}
+
+test "the prompt works on a screen of any size" (columns: u8, rows: u8) {
+  var screen = Screen.new(examples.pings(), (columns, rows % 30))
+  for keys in [enter, "w", "25q{enter}", "{backspace}{enter}", "i", "{end}i"] { screen.press(keys) }
+
+  screen.resize((80, 24))
+  expect screen.text() == screen_after("{enter}w25{enter}", examples.pings()).text()
 }

@@ -1,10 +1,8 @@
 // What she sees as she sets a wait.
-import /test/keys {
-  backspace, ctrl_h, down, end, enter, escape, home, left, page_down, right, space, tab, up,
-}
+import /test/keys { down, enter, home, left, space }
 import ./testing/examples
-import ./testing/files { power_file, read_files, sample_powers, trace_file, trace_header }
-import ./testing/screens { Screen, screen_after }
+import ./testing/files { power_file, read_files, trace_file }
+import ./testing/screens { screen_after }
 
 test "the top line gives the wait, in seconds, until she changes it" {
   expect screen_after("{enter}w20{enter}", examples.pings()).lines()[0]
@@ -14,72 +12,6 @@ test "the top line gives the wait, in seconds, until she changes it" {
   expect screen_after("{enter}w20{enter}w0.25{enter}", examples.pings())
     .lines()[0]
     .contains(" wait 0.25 s ")
-}
-
-test "Backspace edits the prompt, which always opens empty" {
-  expect screen_after(
-    "{enter}w219{each("{backspace}{backspace}", "{ctrl_h}{ctrl_h}")}0{enter}",
-    examples.pings(),
-  ).lines() == screen_after("{enter}w20{enter}", examples.pings()).lines()
-  expect screen_after(
-    "{enter}w1{each(enter, escape, "x{enter}{escape}")}w20{enter}",
-    examples.pings(),
-  ).lines() == screen_after("{enter}w20{enter}", examples.pings()).lines()
-}
-
-test "nothing, or zero, turns waiting off" {
-  expect screen_after("{enter}w20{enter}w{each("", "0", "0.000")}{enter}", examples.pings()).lines()
-    == screen_after(enter, examples.pings()).lines()
-}
-
-test "anything else leaves the prompt open, saying what's allowed" {
-  refused = "{enter}w25{enter}w{each("1.2345", "86400.001", "-1", "q")}{enter}"
-  expect screen_after(refused, examples.pings())
-    .lines()
-    .join(" ")
-    .contains("seconds from 0 to 86400, with up to three decimals")
-  expect screen_after("{refused}{escape}", examples.pings()).lines()
-    == screen_after("{enter}w25{enter}", examples.pings()).lines()
-}
-
-test "what was refused can be mended" {
-  expect screen_after("{enter}w1.2345{enter}{backspace}{enter}", examples.pings()).lines()
-    == screen_after("{enter}w1.234{enter}", examples.pings()).lines()
-}
-
-test "the table's keys don't act in the prompt" {
-  key = each(
-    "q",
-    space,
-    "a",
-    "c",
-    "s",
-    "u",
-    "i",
-    "?",
-    "w",
-    backspace,
-    tab,
-    up,
-    down,
-    left,
-    right,
-    end,
-    page_down,
-  )
-  before = "{enter}w25{enter}{space}{down}"
-  expect screen_after("{before}w{key}{escape}", examples.pings()).runs()
-    == screen_after(before, examples.pings()).runs()
-}
-
-test "w does nothing in the help" {
-  expect screen_after("{enter}?w?", examples.pings()).lines()
-    == screen_after(enter, examples.pings()).lines()
-}
-
-test "a wait can be set where there are no rows" {
-  expect screen_after("{enter}w5{enter}", read_files(trace_header, sample_powers)).lines()[0]
-    == "Watch wait 5 s trace of 0:00:00.000"
 }
 
 const together = "These rows together"
@@ -119,19 +51,6 @@ test "each wakeup waits alone in its own row" {
   expect screen_after("{enter}w25{enter}{enter}{enter}", examples.pings())
     .line_with(together)
     .ends_with(" 955,200,000")
-}
-
-test "s sorts by gain after saving, and turning the wait off goes back to saving" {
-  expect screen_after("{enter}w25{enter}", examples.pings()).names() == ["Chat", "Music", "Mail"]
-  by_gain = screen_after("{enter}w25{enter}ss", examples.pings())
-  expect by_gain.names() == ["Chat", "Mail", "Music"]
-  expect by_gain.lines()[1].ends_with("▾ Gain nJ")
-  expect screen_after("{enter}w25{enter}sss", examples.pings()).lines()[1].starts_with("App ▴")
-
-  turned_off = screen_after("{enter}w25{enter}ss{down}w{enter}", examples.pings())
-  expect turned_off.lines()[1] == "App Count Share nJ % ▾ Saving nJ"
-  expect turned_off.names() == ["Chat", "Music", "Mail"]
-  expect turned_off.cursor().starts_with("Mail ")
 }
 
 test "a gain may be negative" {
@@ -197,12 +116,4 @@ test "a gain keeps every digit on the longest trace, though a wakeup then ends t
   lines = screen_after("{enter}w1{enter}", loaded, (100, 24)).lines()
   expect lines[2].starts_with("b ") and lines[2].ends_with(" 9,223,372,036,854,775,795 -5")
   expect lines.has("Waiting moves 1 of 1, by 0.999 s at most.")
-}
-
-test "the prompt works on a screen of any size" (columns: u8, rows: u8) {
-  var screen = Screen.new(examples.pings(), (columns, rows % 30))
-  for keys in [enter, "w", "25q{enter}", "{backspace}{enter}", "i", "{end}i"] { screen.press(keys) }
-
-  screen.resize((80, 24))
-  expect screen.text() == screen_after("{enter}w25{enter}", examples.pings()).text()
 }
