@@ -130,6 +130,29 @@ test "the sample shows what the README says it does" {
   expect screen.contains("Marked: saves 24.4%")
 }
 
+test "the sample's gains are those in the README" {
+  expect screen_after("{enter}w30{enter}ss", examples.sample()).gains() == [
+    "Chat 1,904,844,000",
+    "Mail 1,755,149,200",
+    "Workout 314,523,200",
+    "Music 124,444,800",
+    "Analytics 0",
+    "Watch 0",
+    "Weather -2,384,000",
+  ]
+
+  expect screen_after("{enter}w30{enter}ss{home}", examples.sample())
+    .has_line("Waiting moves 7 of 8, by 27.798 s at most.")
+
+  marking = "{enter}w30{enter}ss{home}{space}{down}{space}"
+  var screen = screen_after(marking, examples.sample())
+  expect screen.line_with("● Marked").ends_with(" 6,525,762,000 4,215,033,600")
+
+  screen.press(left)
+  expect screen.line_with("These rows together").ends_with(" 6,300,106,200")
+  expect screen.has_line("= Total 41,785,404,600 100.0%")
+}
+
 test "Ctrl-C isn't a success" {
   run_as_written()
   Stdin.after(1s, ctrl_c)

@@ -6,34 +6,14 @@ import ./testing/files { power_file, power_header, read_files, trace_file, trace
 import ./testing/model
 import ./testing/screens { Screen, plain, screen_after }
 
-test "the first screen has each component, and sums that make the total" {
-  lines = screen_after("").lines()
-  expect lines[..5] == [
-    "Watch trace of 0:00:10.000",
-    "Component Count ▾ Share nJ % Saving nJ",
-    "radio 5 522,000 86.7% 522,000",
-    "screen 1 50,000 8.3% 50,000",
-    "gps 0 0 0% 0",
-  ]
-  expect lines.has("These rows together 6 572,000 95.0% 572,000")
-  expect lines.has("+ Idle drain 30,000 5.0%") and lines.has("= Total 602,000 100.0%")
-}
-
-test "an app that's covered has a share but no saving" {
-  lines = screen_after(enter).lines()
-  expect lines[2..5]
-    == ["Music 2 404,500 67.2% 300,000", "Mail 2 104,500 17.4% 0", "Chat 1 13,000 2.2% 12,000"]
-  expect lines.has("+ Other wakeups 50,000 8.3%")
-}
-
-test "a bar is solid only as far as its share would be saved" {
-  bars = screen_after(enter).text().lines()[2..5].map(line => line.words().last() else "")
-  expect bars == ["■■■■■■■□□□", "□□□", "■"]
-}
-
-test "u rounds the amounts" {
-  expect screen_after("{enter}u").cursor() == "Music 2 404.50 µJ 67.2% 300.00 µJ"
-  expect screen_after("uu").lines() == screen_after("").lines()
+test "the top line gives the wait, in seconds, until she changes it" {
+  expect screen_after("{enter}w20{enter}", examples.pings()).lines()[0]
+    == "Watch › radio wait 20 s trace of 0:01:31.000"
+  expect screen_after("{enter}w20{enter}{space}c{left}", examples.pings()).lines()[0]
+    == "Watch wait 20 s trace of 0:01:31.000"
+  expect screen_after("{enter}w20{enter}w0.25{enter}", examples.pings())
+    .lines()[0]
+    .contains(" wait 0.25 s ")
 }
 
 test "a name can't send codes to the terminal" {
@@ -46,18 +26,6 @@ test "? opens the help, which takes the keys until it's closed" {
   expect screen_after("?").text().contains("Mark this app or task on all components")
   expect screen_after("?{space}s?").lines() == screen_after("").lines()
   expect screen_after("{enter}?{each(escape, enter)}").lines() == screen_after(enter).lines()
-}
-
-test "a narrow screen keeps every digit" {
-  expect screen_after(enter, size: (40, 12)).cursor() == "Music 404,500 300,000"
-}
-
-test "the marks' count keeps every digit, even inside a small row" {
-  many = "0,1,radio,a,a\n".repeat(10_000)
-  loaded = examples.with_small_powers("{many}0,1,screen,b,b")
-  lines = screen_after("{space}{down}{enter}", loaded).lines()
-  expect lines.first_where(line => line.starts_with("● Marked"))
-    == "● Marked: saves 76.7% 10,000 5,100 76.7% 5,100"
 }
 
 test "the longest traces can be explored to the bottom" {
@@ -74,7 +42,7 @@ test "the longest traces can be explored to the bottom" {
 
 test "files with no rows are shown as nothing drawn" {
   empty = read_files(trace_header, each(examples.small_powers, power_header))
-  expect screen_after("{enter}{left}", empty).lines().has("= Total 0 0%")
+  expect screen_after("{enter}{left}", empty).has_line("= Total 0 0%")
 }
 
 test "no keys break the screen, at any size" (

@@ -1,17 +1,48 @@
-// What she sees as she sets a wait.
-import /test/keys { down, enter, home, left, space }
+import /test/keys { down, enter, space }
 import ./testing/examples
 import ./testing/files { power_file, read_files, trace_file }
 import ./testing/screens { screen_after }
 
-test "the top line gives the wait, in seconds, until she changes it" {
-  expect screen_after("{enter}w20{enter}", examples.pings()).lines()[0]
-    == "Watch › radio wait 20 s trace of 0:01:31.000"
-  expect screen_after("{enter}w20{enter}{space}c{left}", examples.pings()).lines()[0]
-    == "Watch wait 20 s trace of 0:01:31.000"
-  expect screen_after("{enter}w20{enter}w0.25{enter}", examples.pings())
-    .lines()[0]
-    .contains(" wait 0.25 s ")
+test "the first screen has each component, and sums that make the total" {
+  lines = screen_after("").lines()
+  expect lines[..5] == [
+    "Watch trace of 0:00:10.000",
+    "Component Count ▾ Share nJ % Saving nJ",
+    "radio 5 522,000 86.7% 522,000",
+    "screen 1 50,000 8.3% 50,000",
+    "gps 0 0 0% 0",
+  ]
+  expect lines.has("These rows together 6 572,000 95.0% 572,000")
+  expect lines.has("+ Idle drain 30,000 5.0%") and lines.has("= Total 602,000 100.0%")
+}
+
+test "an app that's covered has a share but no saving" {
+  lines = screen_after(enter).lines()
+  expect lines[2..5]
+    == ["Music 2 404,500 67.2% 300,000", "Mail 2 104,500 17.4% 0", "Chat 1 13,000 2.2% 12,000"]
+  expect lines.has("+ Other wakeups 50,000 8.3%")
+}
+
+test "a bar is solid only as far as its share would be saved" {
+  bars = screen_after(enter).text().lines()[2..5].map(line => line.words().last() else "")
+  expect bars == ["■■■■■■■□□□", "□□□", "■"]
+}
+
+test "u rounds the amounts" {
+  expect screen_after("{enter}u").cursor() == "Music 2 404.50 µJ 67.2% 300.00 µJ"
+  expect screen_after("uu").lines() == screen_after("").lines()
+}
+
+test "a narrow screen keeps every digit" {
+  expect screen_after(enter, size: (40, 12)).cursor() == "Music 404,500 300,000"
+}
+
+test "the marks' count keeps every digit, even inside a small row" {
+  many = "0,1,radio,a,a\n".repeat(10_000)
+  loaded = examples.with_small_powers("{many}0,1,screen,b,b")
+  lines = screen_after("{space}{down}{enter}", loaded).lines()
+  expect lines.first_where(line => line.starts_with("● Marked"))
+    == "● Marked: saves 76.7% 10,000 5,100 76.7% 5,100"
 }
 
 const together = "These rows together"
@@ -25,7 +56,7 @@ test "a wakeup joins a request that's just the wait away, or others of its own r
   expect screen.line_with(together).ends_with(" 955,200,000")
   expect screen_after("{enter}w19.999{enter}", examples.pings()).gains()
     == ["Chat 477,600,000", "Music 0", "Mail 0"]
-  expect screen.lines().has(total)
+  expect screen.has_line(total)
 }
 
 test "a gain counts lingering past the trace's end, and the marks wait as one group" {
@@ -39,7 +70,7 @@ test "a gain counts lingering past the trace's end, and the marks wait as one gr
   )
     .line_with("● Marked")
     .ends_with(" 1,432,800,000")
-  expect screen_after("{enter}w25{enter}{marking}", examples.pings()).lines().has(total)
+  expect screen_after("{enter}w25{enter}{marking}", examples.pings()).has_line(total)
   expect screen_after("{enter}w25{enter}{marking}c", examples.pings())
     .lines()[0]
     .contains(" wait 25 s ")
@@ -80,33 +111,6 @@ test "rounded gains are kept on a narrower screen still" {
   size = (each(37..60), 12)
   lines = screen_after("{enter}w10{enter}uss", examples.three_in_a_row(), size).lines()
   expect lines[2].ends_with(" 179.60 mJ") and lines[4].ends_with(" 360.00 mJ -160.84 mJ")
-}
-
-test "the sample's gains are those in the README" {
-  expect screen_after("{enter}w30{enter}ss", examples.sample()).gains() == [
-    "Chat 1,904,844,000",
-    "Mail 1,755,149,200",
-    "Workout 314,523,200",
-    "Music 124,444,800",
-    "Analytics 0",
-    "Watch 0",
-    "Weather -2,384,000",
-  ]
-
-  expect screen_after("{enter}w30{enter}ss{home}", examples.sample())
-    .lines()
-    .has("Waiting moves 7 of 8, by 27.798 s at most.")
-
-  marking = "{enter}w30{enter}ss{home}{space}{down}{space}"
-  expect screen_after(marking, examples.sample())
-    .line_with("● Marked")
-    .ends_with(" 6,525,762,000 4,215,033,600")
-  expect screen_after("{marking}{left}", examples.sample())
-    .line_with(together)
-    .ends_with(" 6,300,106,200")
-  expect screen_after("{marking}{left}", examples.sample())
-    .lines()
-    .has("= Total 41,785,404,600 100.0%")
 }
 
 test "a gain keeps every digit on the longest trace, though a wakeup then ends too late for an Int" {
