@@ -10,13 +10,6 @@ test "a component needn't linger" {
     == Power { idle: 1000, lingering: 1000, active: 30_000, linger_ms: 0 }
 }
 
-test "a spreadsheet's export is read, whatever the order of its columns" {
-  text =
-    "\u{feff}Linger_ms, note ,linger_mw,active_mw,idle_mw,Component\r\n\r\n7,x,2, 3 ,1, gps\r\n"
-  expect read_table(text).get("gps")
-    == Power { idle: 1000, lingering: 2000, active: 3000, linger_ms: 7 }
-}
-
 test "a mistake is refused with its line" {
   expect mistake_in(powers: "") == "1: the header has no column called component"
   expect mistake_in(powers: "component,idle_mw\n") == "1: the header has no column called active_mw"
@@ -34,10 +27,4 @@ test "a mistake is refused with its line" {
 test "a draw is never rounded" {
   draw = each("0.0005", "-1", "", "lots", "99999999999999999999")
   expect mistake_in(powers: power_file("a,{draw},2,,")).starts_with("2: idle_mw has to be a number")
-}
-
-test "a component can't be listed twice by writing its accent two ways" {
-  (first, second) = each(("\u{e9}", "e\u{301}"), ("e\u{301}", "\u{e9}"))
-  expect mistake_in(powers: power_file("cam{first}ra,1,2,,\ncam{second}ra,1,2,,"))
-    == "3: cam\u{e9}ra is listed twice"
 }

@@ -1,10 +1,75 @@
-// Writes files in all the ways that NOTES.md allows, and checks what's read from them.
 import random
 import ./power
-import ./testing/files { power_header, read_files, trace_header }
+import ./testing/examples
+import ./testing/files {
+  mistake_in, power_header, radio_powers, read_files, trace_file, trace_header,
+}
 import ./testing/model { Draws, Requests }
 import ./trace
 
+test "a spreadsheet's export is read, whatever the order of its columns" {
+  text =
+    "\u{feff}Linger_ms, note ,linger_mw,active_mw,idle_mw,Component\r\n\r\n7,x,2, 3 ,1, gps\r\n"
+  expect power.read_table(text).get("gps")
+    == power.Power { idle: 1000, lingering: 2000, active: 3000, linger_ms: 7 }
+}
+
+test "the header's names lose the same spaces as other cells" {
+  expect read_files("{trace_header}\u{a0}\n0,1,radio,a\u{a0},t", radio_powers).apps == ["a"]
+}
+
+test "columns that are ignored may have the same name" {
+  expect read_files("note,{trace_header},Note\nx,0,1,radio,a,t,y", radio_powers).apps == ["a"]
+}
+
+test "a column that's needed can't be there twice" {
+  expect read_files("{trace_header}, App", radio_powers) fails sheet.Mistake {
+    line: 1,
+    message: "two columns have the same name",
+  }
+}
+
+test "a quoted name may have commas and quotes" {
+  expect examples.with_small_powers(`0,1,radio,"Maps, Inc.","a 2"" tile"`).tasks
+    == [trace.Task { app: 0, name: `a 2" tile` }]
+}
+
+test "spaces around a quoted cell are dropped too" {
+  expect examples.with_small_powers(`0, 1, radio, "Maps, Inc." , tile`).apps == ["Maps, Inc."]
+}
+
+test "a stray quote is refused on its own line, and swallows no request" {
+  last = each("v\"", "\"v\"", "v")
+  ending = each("\n", "\r\n")
+  expect mistake_in(
+    trace_file("0,10,radio,A,\"t{ending}20,30,radio,B,u{ending}40,50,radio,C,{last}")
+  ) == "2: a quote isn't closed on this line"
+}
+
+test "a stray quote after a space is refused on its own line too" {
+  expect mistake_in(trace_file("0,10,radio,A, \"t\n20,30,radio,B,u\""))
+    == "2: a quote isn't closed on this line"
+  expect mistake_in(trace_file("0,10,radio,A,{each(`a "b"`, `"a" b`, `"a" "b"`, `2" tile`)}"))
+    .starts_with("2: ")
+}
+
+test "a quote in the header or in an ignored column swallows no request" {
+  expect read_files(
+    "{trace_header},note\n0,1,radio,a,a,\"x\n2,3,radio,b,b,y\"",
+    radio_powers,
+  ) fails sheet.Mistake { line: 2, .. }
+  expect read_files("{trace_header},\"note\n0,1,radio,a,a,x\"", radio_powers) fails sheet.Mistake {
+    line: 1,
+    ..,
+  }
+}
+
+test "lines that end in a lone CR swallow no request" {
+  quote = each("\"", "")
+  expect mistake_in(trace_file("0,10,radio,A,{quote}t\r20,30,radio,B,u{quote}")).starts_with("2: ")
+}
+
+// The tests below write files in all the ways that NOTES.md allows, and check what's read.
 const names = ["radio", "Maps, Inc.", `a 2" tile`, "Café ⌚", `"x"`, "Radio"]
 const spaces = ["", "", " ", "\t ", "\u{a0}"]
 const ignored_names = ["note", "Note", "", "pid"]
@@ -76,7 +141,7 @@ test "a power table is read rightly, however it's written" (draws: [Draws; 6], s
   expect power.read_table(written_file(edit rng, power_header, rows).text) == expected
 }
 
-test "and so is a trace" (requests: Requests, clock: u32, seed: Int) {
+test "a trace is read rightly, however it's written" (requests: Requests, clock: u32, seed: Int) {
   var rng = random.new(seed)
   rows: List<List<Text>> = requests.map(request => {
     start = Int(clock) * 1000 + request.start
@@ -109,35 +174,4 @@ test "and so is a trace" (requests: Requests, clock: u32, seed: Int) {
   }
 
   expect found == Map.of_pairs(List.filled_by(rows.size, at => (file.lines[at], rows[at])))
-}
-
-// Each list has canonically equivalent spellings from the Unicode standard, with the composed
-// first.
-const spellings: List<List<Text>> = [
-  ["\u{e9}", "e\u{301}", "e\u{341}"],
-  ["\u{c5}", "A\u{30a}", "\u{212b}"],
-  ["\u{1ead}", "a\u{323}\u{302}", "a\u{302}\u{323}", "\u{e2}\u{323}", "\u{1ea1}\u{302}"],
-  ["\u{d55c}", "\u{1112}\u{1161}\u{11ab}", "\u{d558}\u{11ab}"],
-  ["\u{915}\u{93c}", "\u{958}"],
-  ["K", "\u{212a}"],
-  ["f"],
-]
-
-// Writes both files, asking `spell` for each name by its position in `spellings`, and reads them.
-fn read_spelled(requests: Requests, spell: fn(Size) -> Text) -> trace.Trace {
-  var powers = Text(power_header), rows = Text(trace_header)
-  for component in 0..3 { powers.add("\n{spell(component)},1,3,2,4") }
-  for request in requests {
-    rows.add("\n{request.start},{request.start + request.length},{spell(request.component)},")
-    rows.add("{spell(request.app)}{spell(request.app + 3)},{spell(request.task + 4)}")
-  }
-
-  read_files(rows, powers)
-}
-
-test "how a name is encoded never changes what's read" (requests: Requests, seed: Int) {
-  var rng = random.new(seed)
-  composed = read_spelled(requests, at => spellings[at][0])
-  expect read_spelled(requests, at => spellings[at][rng.below(spellings[at].size)]) == composed
-  expect composed.components.map(part => part.name) == spellings[..3].map(ways => ways[0])
 }

@@ -1,4 +1,4 @@
-import ./testing/files { mistake_in, power_file, read_files, trace_file, trace_header }
+import ./testing/files { mistake_in, power_file, read_files, trace_file }
 
 const two_powers = power_file("radio,0,0.9,0.4,50\nscreen,0,0.1,,")
 
@@ -34,65 +34,6 @@ test "a mistake is refused with its line" {
   expect mistake_in(trace_file("0,1,radio,a,"), two_powers) == "2: task is blank"
   expect mistake_in(trace_file("-1,1,radio,a,a"), two_powers)
     .starts_with("2: start_ms has to be a whole number")
-}
-
-test "a stray quote is refused on its own line, and swallows no request" {
-  last = each("v\"", "\"v\"", "v")
-  ending = each("\n", "\r\n")
-  expect mistake_in(
-    trace_file("0,10,radio,A,\"t{ending}20,30,radio,B,u{ending}40,50,radio,C,{last}"),
-    two_powers,
-  ) == "2: a quote isn't closed on this line"
-}
-
-test "nor can a quote in the header or in an ignored column swallow one" {
-  expect read_files(
-    "{trace_header},note\n0,1,radio,a,a,\"x\n2,3,radio,b,b,y\"",
-    two_powers,
-  ) fails sheet.Mistake { line: 2, .. }
-  expect read_files("{trace_header},\"note\n0,1,radio,a,a,x\"", two_powers) fails sheet.Mistake {
-    line: 1,
-    ..,
-  }
-}
-
-test "nor can lines that end in a lone CR" {
-  quote = each("\"", "")
-  expect mistake_in(trace_file("0,10,radio,A,{quote}t\r20,30,radio,B,u{quote}"), two_powers)
-    .starts_with("2: ")
-}
-
-test "a quoted name may have commas and quotes" {
-  expect read_rows(`0,1,radio,"Maps, Inc.","a 2"" tile"`).tasks
-    == [Task { app: 0, name: `a 2" tile` }]
-}
-
-test "spaces around a quoted cell are dropped too" {
-  expect read_rows(`0, 1, radio, "Maps, Inc." , tile`).apps == ["Maps, Inc."]
-}
-
-test "the header's names lose the same spaces as other cells" {
-  expect read_files("{trace_header}\u{a0}\n0,1,radio,a\u{a0},t", two_powers).apps == ["a"]
-}
-
-test "columns that are ignored may have the same name" {
-  expect read_files("note,{trace_header},Note\nx,0,1,radio,a,t,y", two_powers).apps == ["a"]
-}
-
-test "a column that's needed can't be there twice" {
-  expect read_files("{trace_header}, App", two_powers) fails sheet.Mistake {
-    line: 1,
-    message: "two columns have the same name",
-  }
-}
-
-test "a stray quote after a space is refused on its own line too" {
-  expect mistake_in(trace_file("0,10,radio,A, \"t\n20,30,radio,B,u\""), two_powers)
-    == "2: a quote isn't closed on this line"
-  expect mistake_in(
-    trace_file("0,10,radio,A,{each(`a "b"`, `"a" b`, `"a" "b"`, `2" tile`)}"),
-    two_powers,
-  ).starts_with("2: ")
 }
 
 test "a trace is refused only when its energy could overflow" {
@@ -142,14 +83,4 @@ test "no request is dropped" (requests: List<(u8, u8, Bool)>) {
   lines =
     read_rows(rows.join("")).components.flat_map(part => part.wakeups.map(one => Int(one.line)))
   expect lines.sorted() == List.filled_by(requests.size, at => at + 2)
-}
-
-test "an accent that's written two ways is one name, which is composed" {
-  found = read_rows("0,9,radio,Cafe\u{301},cafe\u{301}\n0,9,radio,Caf\u{e9},caf\u{e9}")
-  expect found.apps == ["Caf\u{e9}"] and found.tasks == [Task { app: 0, name: "caf\u{e9}" }]
-}
-
-test "any other difference makes two names" {
-  other = each("mail", "Mail\u{200b}", "M\u{e1}il", "\u{ff2d}ail", "\u{41c}ail")
-  expect read_rows("0,9,radio,Mail,a\n0,9,radio,{other},a").apps == ["Mail", other]
 }

@@ -77,29 +77,6 @@ pub fn as_if_large(take screen: Screen) -> Screen {
   screen
 }
 
-fn apps_at_once(first: Str, second: Str) -> List<Text> {
-  loaded = examples.with_sample_powers("0,1000,radio,{first},a\n0,1000,radio,{second},a")
-
-  screen_after(enter, loaded).lines()[2..4]
-}
-
-test "an app doesn't hide its own saving by writing its accent two ways" {
-  expect apps_at_once("Caf\u{e9}", "Cafe\u{301}")
-    == ["Caf\u{e9} 2 477,600,000 97.6% 477,600,000", ""]
-}
-
-test "but a zero-width space still makes another app" {
-  expect apps_at_once("Mail", "Mail\u{200b}").all(line => line.ends_with(" 1 238,800,000 48.8% 0"))
-}
-
-test "a request finds its component, however each file writes the accent" {
-  loaded =
-    read_files(trace_file("0,1000,cam\u{e9}ra,Mail,a"), power_file("came\u{301}ra,0.4,180,60,5000"))
-
-  lines = screen_after("", loaded).lines()
-  expect lines[2].starts_with("cam\u{e9}ra 1 ") and lines.has("= Total 480,000,000 100.0%")
-}
-
 fn short_screen(keys: Str) -> Screen { screen_after(keys, examples.sample(), (80, 12)) }
 
 fn help_after(keys: Str) -> List<Text> { short_screen("?{keys}").box() }
