@@ -3,6 +3,7 @@ import extra/term_ui as ui
 import ./details
 import ./explorer { Explorer }
 import ./figures_table { muted, strong }
+import ./help
 import ./ledger { Ledger }
 import ./names_box { NamesBox }
 import ./wait_prompt { WaitPrompt }
@@ -23,29 +24,6 @@ const least_rows_for_details = 20
 const key_summary =
   "? help  q quit  → in  ← out  Space mark  a all  i names  s sort  u units  w wait"
 
-const help_text = """
-  Share is a row's part of the energy. Wakeups that overlap split it evenly.
-  Saving is how much less the watch would draw if that row alone vanished.
-  Gain is how much less it would draw if that row's wakeups only waited, to
-  share their component. It's shown while a wait is set, and may be negative.
-  A bar is as long as the share, and its solid part is the saving.
-
-  The timeline shows the component's draw above idle with everyone's
-  wakeups, then with just this row's, and then what removing the row saves.
-
-  ↑ ↓ PgUp PgDn Home End  Move
-  → or Enter              Open the row
-  ←, Backspace or Esc     Go back up
-  i                       Show the row's whole names, overlaps and moves
-  Space                   Mark the row, to see what marked rows save together
-  a                       Mark this app or task on all components
-  c                       Clear the marks
-  s                       Sort by share, saving, gain, or name or time
-  u                       Switch between exact nanojoules and rounded amounts
-  w                       Set the longest wait in seconds, or 0 for none
-  q                       Quit
-  """
-
 pub fn App.new(take accounts: Ledger) -> App {
   requests = accounts.trace.components.sum(part => part.wakeups.size)
   App { explorer: Explorer.new(accounts), details: details.Pane.new(requests) }
@@ -62,7 +40,7 @@ pub fn show(edit app: App) {
 
   handle_keys(edit app.explorer)
   if ui.is_pressed(:char('?')) { app.shows_help = true }
-  if app.shows_help { help(edit app) }
+  if app.shows_help { help_dialog(edit app) }
 
   if ui.is_pressed(:char('i')) and app.explorer.current() is some(row) {
     app.names = NamesBox.new(app.explorer.accounts.trace, row.place, app.explorer.wait)
@@ -106,9 +84,9 @@ fn is_backspace_pressed() -> Bool {
   ui.is_pressed(:backspace) or ui.is_pressed(:char('h'), mods: :ctrl)
 }
 
-fn help(edit app: App) {
+fn help_dialog(edit app: App) {
   ui.dialog("help", "Who kept the watch awake (Esc closes this)", width: :fixed(80), () => {
-    ui.scroll("lines", height: :fit, children: () => ui.text(help_text))
+    help.show()
     if ui.is_pressed(:escape) or ui.is_pressed(:enter) or ui.is_pressed(:char('?')) {
       app.shows_help = false
     }
