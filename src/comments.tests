@@ -1,7 +1,7 @@
 // Files with comments in them, from their bytes to the screen.
 import csv
 import random
-import /test/keys { down, end, enter }
+import /test/keys { down, enter }
 import ./ledger { Ledger }
 import ./testing/files { mistake_in, one_poll, radio_powers, read_files, trace_header }
 import ./testing/screens { screen_after }

@@ -40,8 +40,7 @@ test "a narrow screen keeps every digit" {
 test "the marks' count keeps every digit, even inside a small row" {
   many = "0,1,radio,a,a\n".repeat(10_000)
   loaded = examples.with_small_powers("{many}0,1,screen,b,b")
-  lines = screen_after("{space}{down}{enter}", loaded).lines()
-  expect lines.first_where(line => line.starts_with("● Marked"))
+  expect screen_after("{space}{down}{enter}", loaded).line_with("● Marked")
     == "● Marked: saves 76.7% 10,000 5,100 76.7% 5,100"
 }
 
@@ -64,12 +63,8 @@ test "a gain counts lingering past the trace's end, and the marks wait as one gr
   expect screen.line_with("Chat").ends_with(" 1,612,400,000 955,200,000")
   expect screen.lines()[0].ends_with("trace of 0:01:31.000")
   marking = "{space}{down}{down}{space}"
-  expect screen_after(
-    each("{enter}w25{enter}{marking}", "{enter}{marking}w25{enter}"),
-    examples.pings(),
-  )
-    .line_with("● Marked")
-    .ends_with(" 1,432,800,000")
+  keys = each("{enter}w25{enter}{marking}", "{enter}{marking}w25{enter}")
+  expect screen_after(keys, examples.pings()).line_with("● Marked").ends_with(" 1,432,800,000")
   expect screen_after("{enter}w25{enter}{marking}", examples.pings()).has_line(total)
   expect screen_after("{enter}w25{enter}{marking}c", examples.pings())
     .lines()[0]
@@ -97,9 +92,9 @@ test "a gain may be negative" {
 }
 
 // The figures below take 40 columns with their gaps, and the marks and the scrollbar take 3.
-type Columns = Int where 43 <= it <= 130
+type GainColumns = Int where 43 <= it <= 130
 
-test "a narrow screen keeps a gain's sign and every digit" (columns: Columns) {
+test "a narrow screen keeps a gain's sign and every digit" (columns: GainColumns) {
   // The total has 11 characters, so the negative gain is the widest figure.
   rows = "0,1,radio,Music,a\n1,2400,radio,Mail,a\n4000,4001,radio,Chat,a"
   lines =

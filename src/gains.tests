@@ -1,11 +1,10 @@
-import ./testing/model { Draws, Request, Requests }
 import ./power { Power }
 import ./savings
-
-const radio = Power { idle: 1, lingering: 11, active: 101, linger_ms: 5 }
+import ./testing/examples
+import ./testing/model { Draws, Request, Requests }
 
 // Each span is a start, an end and one of three groups.
-fn gains_of(spans: [(Int, Int, Size)], wait: Wait, power: Power = radio) -> List<Int> {
+fn gains_of(spans: [(Int, Int, Size)], wait: Wait, power: Power = examples.radio) -> List<Int> {
   wakeups = spans.map(((start, end, task)) => Wakeup { start, end, task, line: 0 })
   gains_on(Component { name: "radio", power, wakeups }, wait)
 }
@@ -31,8 +30,10 @@ test "what's drawn past the trace's end counts" {
 
 test "waiting can cost energy" {
   // The second leaves the first to linger for 5 ms by itself, and shares just 1 ms with the third.
-  expect gains_of([(0, 1, 0), (1, 7, 1), (7, 8, 2)], 6, Power { ..radio, lingering: 51 })[1]
-    == 100 - 5 * 50
+  expect gains_of([(0, 1, 0), (1, 7, 1), (7, 8, 2)], 6, Power {
+    ..examples.radio,
+    lingering: 51,
+  })[1] == 100 - 5 * 50
 }
 
 test "a wakeup may move past the last time that an Int can hold" {

@@ -68,11 +68,11 @@ fn row_named(name: Str, depth: Size, columns: Int) -> Text {
 }
 
 // Beside these figures, a narrower screen has no column for names.
-type Columns = Int where 34 <= it <= 130
+type NameColumns = Int where 34 <= it <= 130
 
 test "a row's name is whole or loses its middle, and the figures stay as they are" (
   seed: u32,
-  columns: Columns,
+  columns: NameColumns,
 ) {
   depth = each(0..3)
 
@@ -89,7 +89,7 @@ test "a row's name is whole or loses its middle, and the figures stay as they ar
   }
 }
 
-test "the path is whole or loses its middle, as one text" (seed: u32, columns: Columns) {
+test "the path is whole or loses its middle, as one text" (seed: u32, columns: NameColumns) {
   var rng = random.new(seed)
   (app, task) = (any_name(edit rng, 30), any_name(edit rng, 30))
   step = [Glyph.space, :arrow, :space]

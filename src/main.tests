@@ -7,10 +7,9 @@ import /test/keys {
   backspace, ctrl_c, ctrl_h, down, end, enter, escape, home, left, page_down, page_up, right, space,
   up,
 }
+import /test/sample { sample_powers, sample_trace }
 import ./testing/examples
-import ./testing/files {
-  power_file, power_header, sample_powers, sample_trace, trace_file, trace_header,
-}
+import ./testing/files { power_file, power_header, trace_file, trace_header }
 import ./testing/screens { plain, screen_after }
 
 fn disk_with_files() -> FakeDisk {

@@ -1,12 +1,15 @@
+import ./testing/examples
 import ./testing/model
-import ./power { Power }
-
-const radio = Power { idle: 1, lingering: 11, active: 101, linger_ms: 5 }
 
 // Each span is a start, an end and one of three groups.
 fn savings_of(spans: [(Int, Int, Size)]) -> List<Int> {
   wakeups = spans.map(((start, end, task)) => Wakeup { start, end, task, line: 0 })
-  by_group(Component { name: "radio", power: radio, wakeups }, 100, spans.map(span => span.2), 3)
+  by_group(
+    Component { name: "radio", power: examples.radio, wakeups },
+    100,
+    spans.map(span => span.2),
+    3,
+  )
 }
 
 test "a wakeup by itself saves its run and its lingering, but not the idle draw" {

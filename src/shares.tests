@@ -1,8 +1,7 @@
-import ./testing/model
 import ./power { Power }
 import ./savings
-
-const radio = Power { idle: 1, lingering: 11, active: 101, linger_ms: 5 }
+import ./testing/examples
+import ./testing/model
 
 fn shares_of(power: Power, spans: [(Int, Int)]) -> List<Int> {
   wakeups = spans.map(((start, end)) => Wakeup { start, end, task: 0, line: 0 })
@@ -10,15 +9,17 @@ fn shares_of(power: Power, spans: [(Int, Int)]) -> List<Int> {
 }
 
 test "a wakeup by itself pays for its run and its lingering, above idle" {
-  expect shares_of(radio, [(0, 10), (50, 51)]) == [1050, 150]
+  expect shares_of(examples.radio, [(0, 10), (50, 51)]) == [1050, 150]
 }
 
-test "twins pay half each" { expect shares_of(radio, [(0, 10), (0, 10)]) == [525, 525] }
+test "twins pay half each" {
+  expect shares_of(examples.radio, [(0, 10), (0, 10)]) == [525, 525]
+}
 
 test "a covered wakeup still pays its part" {
   // They split the upper layer from 10 to 20, and the lower one from 10 to 25.
   covered = 90 * 10 / 2 + 10 * 15 / 2
-  expect shares_of(radio, [(0, 40), (10, 20)]) == [4050 - covered, covered]
+  expect shares_of(examples.radio, [(0, 40), (10, 20)]) == [4050 - covered, covered]
 }
 
 test "the odd nanojoule goes to the wakeup that stays longest" {

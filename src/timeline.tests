@@ -52,13 +52,13 @@ fn blocks_of(line: Timeline, lane: [Int], drawn_by: fn(Int) -> Int) -> List<Bloc
   })
 }
 
-type Columns = Size where 1 <= it <= 12
+type LaneColumns = Size where 1 <= it <= 12
 
 test "the more is drawn, the higher the block, in any lane and column" (
   draws: model.Draws,
   requests: Requests,
   is_close_up: Bool,
-  columns: Columns,
+  columns: LaneColumns,
 ) {
   first = model.Request { start: 20, length: 3, component: 0, app: 0, task: 0 }
   all = [first] + requests.map(request => model.Request { ..request, component: 0 })

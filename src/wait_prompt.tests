@@ -1,8 +1,9 @@
 import /test/keys {
   backspace, ctrl_h, down, end, enter, escape, left, page_down, right, space, tab, up,
 }
+import /test/sample { sample_powers }
 import ./testing/examples
-import ./testing/files { read_files, sample_powers, trace_header }
+import ./testing/files { read_files, trace_header }
 import ./testing/screens { Screen, screen_after }
 
 test "a wait is read in seconds, and nothing or zero turns it off" {
@@ -22,14 +23,11 @@ test "every wait can be typed" (wait: Wait) {
 }
 
 test "Backspace edits the prompt, which always opens empty" {
-  expect screen_after(
-    "{enter}w219{each("{backspace}{backspace}", "{ctrl_h}{ctrl_h}")}0{enter}",
-    examples.pings(),
-  ).lines() == screen_after("{enter}w20{enter}", examples.pings()).lines()
-  expect screen_after(
-    "{enter}w1{each(enter, escape, "x{enter}{escape}")}w20{enter}",
-    examples.pings(),
-  ).lines() == screen_after("{enter}w20{enter}", examples.pings()).lines()
+  mended = "w219{each(backspace, ctrl_h).repeat(2)}0{enter}"
+  reopened = "w1{each(enter, escape, "x{enter}{escape}")}w20{enter}"
+  expected = screen_after("{enter}w20{enter}", examples.pings()).lines()
+  expect screen_after("{enter}{mended}", examples.pings()).lines() == expected
+  expect screen_after("{enter}{reopened}", examples.pings()).lines() == expected
 }
 
 test "nothing, or zero, turns waiting off" {

@@ -2,8 +2,7 @@
 import io
 import ./player { Player }
 import ./keys { ctrl_c, down, end, enter, home, page_down, page_up, up, wheel_down, wheel_up }
-
-const sample_powers: Str = embed "../sample/power.csv"
+import ./sample { sample_powers }
 
 // These limits come from the requirements.
 const longest_still = 500ms

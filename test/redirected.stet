@@ -2,9 +2,7 @@
 import exec
 import io
 import ./player { Player }
-
-const sample_trace: Str = embed "../sample/trace.csv"
-const sample_powers: Str = embed "../sample/power.csv"
+import ./sample { sample_powers, sample_trace }
 
 const refusal = "awake: can't use the terminal: keys are read from standard input, so it can't be a pipe or a file"
 

@@ -1,7 +1,9 @@
-// The traces that several files of tests use.
+// The traces and draws that several files of tests use.
 import /test/keys { down, enter }
+import /test/sample { sample_powers, sample_trace }
+import ../power { Power }
 import ../trace { Trace }
-import ./files { power_header, read_files, sample_powers, sample_trace, trace_file }
+import ./files { power_header, read_files, trace_file }
 
 pub const small_powers = """
   {power_header}
@@ -60,3 +62,6 @@ pub fn three_in_a_row(mail_starts: Int = 1000) -> Trace {
   mail = "{mail_starts},{mail_starts + 3000},radio,Mail,a"
   with_sample_powers("0,1000,radio,Music,a\n{mail}\n5000,5100,radio,Chat,a")
 }
+
+// Its draws and its lingering are small enough to work out by hand.
+pub const radio = Power { idle: 1, lingering: 11, active: 101, linger_ms: 5 }

@@ -13,9 +13,6 @@ pub fn power_file(rows: Str) -> Text { "{power_header}\n{rows}" }
 pub const one_poll = trace_file("0,1000,radio,Mail,poll\n")
 pub const radio_powers = power_file("radio,0.4,180,60,5000\n")
 
-pub const sample_trace: Str = embed "../../sample/trace.csv"
-pub const sample_powers: Str = embed "../../sample/power.csv"
-
 pub fn read_files(requests: [u8], powers: [u8]) -> Trace {
   trace.read_trace(requests, power.read_table(powers))
 }
