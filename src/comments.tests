@@ -44,7 +44,7 @@ test "the details count comments as lines" {
   expect screen_after("{open_poll}{down}", commented()).has_line("Line 7. Overlaps Music › fetch.")
 }
 
-test "and so does the box" {
+test "the box counts comments as lines" {
   expect screen_after("{open_poll}{down}i", commented())
     .lines()
     .join(" ")
@@ -70,7 +70,7 @@ test "a refusal counts comments as lines" {
     == "2: two columns have the same name"
 }
 
-test "and so does one that names both ends of a trace that's too long" {
+test "the refusal of a trace that's too long counts comments as lines, at both ends" {
   expect mistake_in(requests.replace("24000", "{Int.max_value() / 2}"), powers)
     .ends_with("It would run from line 4 to line 6")
 }
@@ -83,12 +83,12 @@ test "a # later in a line is ordinary text" {
     == screen_after(keys, commented()).lines()
 }
 
-test "even if only spaces come before it" {
+test "a # is ordinary text even if only spaces come before it" {
   expect mistake_in(requests.replace("# Pressed", "{each(" ", "\t", "\u{feff}")}# Pressed"), powers)
     == "5: a row has a different number of cells than the header"
 }
 
-test "so a first cell that begins with # needs quotes or a space" {
+test "a first cell that begins with # needs quotes or a space" {
   rows = [
     "task,app,component,start_ms,end_ms",
     "#,#1,a,radio,0,1",
@@ -132,7 +132,7 @@ test "a comment that isn't UTF-8 is refused at its line, wherever it is in the t
   expect mistake_in(with_line(requests, line, latin_1_comment), powers) == "{line}: {not_utf8}"
 }
 
-test "or in the power table" {
+test "a comment that isn't UTF-8 is refused at its line, wherever it is in the power table" {
   line = each(1..6)
   expect mistake_in(requests, with_line(powers, line, latin_1_comment)) == "{line}: {not_utf8}"
 }
@@ -152,11 +152,11 @@ test "a comment that ends in a lone CR can't swallow the request below it" {
     == "{line}: {lone_cr}"
 }
 
-test "nor a whole file of such lines" {
+test "a comment can't swallow a whole file whose lines end in lone CRs" {
   expect mistake_in(requests.replace("\n", "\r"), powers) == "1: {lone_cr}"
 }
 
-test "but a CR with nothing after it hides nothing" {
+test "a CR with nothing after it hides nothing" {
   expect read_files("{requests}# the end{each("\r", "\r\r\n")}", powers) == commented()
 }
 
@@ -213,14 +213,14 @@ test "a request whose first cell begins with # is refused, and doesn't vanish" {
   expect mistake_in(above_poll("#general,Chat,radio,0,4000"), powers) == "2: {row_or_comment}"
 }
 
-test "quoting that cell keeps the request" {
+test "quoting a first cell that begins with # keeps the request" {
   quoted = above_poll(`"#general",Chat,radio,0,4000`)
   expect total_of(quoted) == 1_020_000_000
   expect screen_after(enter, read_files(quoted, powers)).lines()[2..4]
     == ["Chat 1 777,600,000 76.2% 538,800,000", "Mail 1 238,800,000 23.4% 0"]
 }
 
-test "#, before it skips it, and a comment may have as many commas as a row" {
+test "#, before a line skips it, and a comment may have as many commas as a row" {
   file = above_poll(
     each("#,#general,Chat,radio,0,4000", "# Opened Mail, Chat, Music, Maps, and Weather")
   )
@@ -228,7 +228,7 @@ test "#, before it skips it, and a comment may have as many commas as a row" {
   expect read_files(file, powers).components[0].wakeups.size == 1 and total_of(file) == 480_000_000
 }
 
-test "it's refused if the # is in an ignored column too, but a mistake above it comes first" {
+test "a row is refused if its # is in an ignored column too, but a mistake above it comes first" {
   file = "id,start_ms,end_ms,component,app,task\n1,0,1000,radio,Mail,poll\n#2,20000,21000,radio,Mail,poll"
   expect mistake_in(file, powers) == "3: {row_or_comment}"
   expect mistake_in(file.replace("0,1000", "1000,0"), powers)
@@ -245,7 +245,7 @@ test "a row of the power table doesn't vanish either" {
     == "3: {row_or_comment}"
 }
 
-test "and it's kept or skipped in the same ways" {
+test "a row of the power table is kept by quotes, or skipped by #, before it" {
   kept = Ledger.new(read_files(one_poll, radio_powers + `"#1",2,5,,`))
   expect kept.total == 492_000_000 and kept.idle == 14_400_000
   expect total_of(one_poll, radio_powers + "#,gps,0.01,32,8,2000") == 480_000_000
@@ -309,6 +309,8 @@ test "a line that begins with # is refused if it would be a good request, or els
   check_hash_line(seed, trace_cells, file => mistake_in(file, radio_powers + `"#gps",1,2,,`))
 }
 
-test "and so it is in the power table" (seed: Int) {
+test "a line that begins with # is refused if it would be a good component, or else skipped" (
+  seed: Int,
+) {
   check_hash_line(seed, power_cells, file => mistake_in(powers: file))
 }

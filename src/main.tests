@@ -179,14 +179,14 @@ test "it says why if standard input is a pipe or a file" {
 
 const keys_are_read = "keys are read from standard input, so it can't be a pipe or a file"
 
-test "but a mistake in a file comes first" {
+test "a mistake in a file comes before any trouble with the terminal" {
   Terminal.has_piped_input = true
   Fs.files["trace.csv"] = trace_file("0,1,gps,Maps,fix\n").into_bytes()
   expect main() == 1
   expect Log.lines == ["awake: trace.csv, line 2: gps isn't in the power table"]
 }
 
-test "and standard input isn't blamed if only the output is redirected" {
+test "standard input isn't blamed if only the output is redirected" {
   Terminal.has_piped_output = true
   expect main() == 1
   expect Log.lines == ["awake: can't use the terminal: {terminal.NoTerminal {}}"]
@@ -213,7 +213,7 @@ test "a name in the trace that isn't UTF-8 is reported with its line" {
   expect Log.lines == ["awake: trace.csv, line 4: the data isn't valid UTF-8"]
 }
 
-test "and so is one in the power table" {
+test "a name in the power table that isn't UTF-8 is reported with its line" {
   Fs.files["power.csv"] = concat([power_header, "\n", latin_1_name, ",1,2,,"])
   expect main() == 1
   expect Log.lines == ["awake: power.csv, line 2: the data isn't valid UTF-8"]

@@ -27,7 +27,7 @@ test "the odd nanojoule goes to the wakeup that stays longest" {
   expect shares_of(screen, [(0, 1), (0, 1), (0, 2)]) == [2, 2, 3 + 7]
 }
 
-// This is the example in NOTES.md's open question. An exact split would charge it 126,320.5 nJ.
+// This is the example in NOTES.md. An exact split would charge it 126,320.5 nJ.
 test "a long request collects the odd nanojoules of all the short ones that it outlasts" {
   sensor = Power { idle: 20, lingering: 20, active: 4500, linger_ms: 0 }
   long = Wakeup { start: 0, end: 2100, task: 0, line: 0 }

@@ -1,32 +1,32 @@
 // Types into the built program, PROGRAM, on a terminal of its own, and checks what it draws.
 //
 // It gets a million requests, half of which overlap at once, then a million that each have a task
-// of their own, and then a million among comments. Whole screens are tested in view.tests.
+// of their own, and then a million among comments.
 import io
 import ./player { Player }
 import ./keys { backspace, end, enter, home, space }
 
 const half = 500_000
 
+const power_table = "component,idle_mw,active_mw,linger_mw,linger_ms\nradio,1,100,40,5000\n"
+
 // Nest's requests lie one inside another, in 100,000 tasks. Pulse's come later, far apart.
-fn write_files() {
-  io.save("power.csv", "component,idle_mw,active_mw,linger_mw,linger_ms\nradio,1,100,40,5000\n")
+fn nested_trace() -> Text {
   var rows = "start_ms,end_ms,component,app,task\n"
   for n in reverse 0..half {
     rows.add("{n},{2_000_000 - n},radio,Nest,task {n % 100_000}\n")
     rows.add("{3_000_000 + 10_000 * n},{3_001_000 + 10_000 * n},radio,Pulse,beat\n")
   }
 
-  io.save("trace.csv", rows)
+  rows
 }
 
-// These are in nanojoules, and follow from the files above.
+// These are in nanojoules, and follow from that trace and the power table.
 const nest_energy = 99_000 * 2_000_000 + 39_000 * 5000
 const pulse_energy = half * (99_000 * 1000 + 39_000 * 5000)
 const idle_energy = 1000 * (3_006_000 + 10_000 * (half - 1))
 
-// Each is some keys, and what the screen has to show after them.
-fn steps() -> List<(Text, Text)> {
+fn nested_steps() -> List<(Text, Text)> {
   [
     ("", (nest_energy + pulse_energy + idle_energy).with_commas()),
     (enter, nest_energy.with_commas()),
@@ -44,17 +44,17 @@ fn steps() -> List<(Text, Text)> {
 }
 
 // The requests are 10 s apart, and last for 1 s.
-fn write_own_tasks() {
+fn own_tasks_trace() -> Text {
   var rows = "start_ms,end_ms,component,app,task\n"
   for n in 0..2 * half {
     rows.add("{10_000 * n},{10_000 * n + 1000},radio,Pulse,beat {n}\n")
   }
 
-  io.save("trace.csv", rows)
+  rows
 }
 
-// As one group they pair up. By itself, each but the last joins the next.
-fn waiting_steps() -> List<(Text, Text)> {
+// These set a wait. As one group they pair up. By itself, each but the last joins the next.
+fn own_tasks_steps() -> List<(Text, Text)> {
   beat_energy = pulse_energy / half
   [
     ("", "Nothing is marked"),
@@ -71,16 +71,16 @@ fn waiting_steps() -> List<(Text, Text)> {
 }
 
 // Half a million comments come above the header, and one below each request.
-fn write_comments() {
+fn commented_trace() -> Text {
   var rows = "# recorder 4.2\n".repeat(half) + "start_ms,end_ms,component,app,task\n"
   for n in 0..2 * half {
     rows.add("{10_000 * n},{10_000 * n + 1000},radio,Pulse,beat\n# beat {n}, on a 1.4\" watch\n")
   }
 
-  io.save("trace.csv", rows)
+  rows
 }
 
-fn comment_steps() -> List<(Text, Text)> {
+fn commented_steps() -> List<(Text, Text)> {
   [
     ("", (2 * pulse_energy).with_commas()),
     ("{enter}{enter}{enter}", "Line 500002. Overlaps nothing."),
@@ -88,9 +88,11 @@ fn comment_steps() -> List<(Text, Text)> {
   ]
 }
 
-fn play(script: [(Text, Text)]) {
+// Each step is some keys, and what the screen has to show after them.
+fn play(requests: Str, steps: [(Text, Text)]) {
+  io.save("trace.csv", requests)
   var program = Player.start(100)
-  for (keys, text) in script {
+  for (keys, text) in steps {
     program.press(keys)
     program.wait_for(text)
   }
@@ -100,10 +102,8 @@ fn play(script: [(Text, Text)]) {
 }
 
 fn main() {
-  write_files()
-  play(steps())
-  write_own_tasks()
-  play(waiting_steps())
-  write_comments()
-  play(comment_steps())
+  io.save("power.csv", power_table)
+  play(nested_trace(), nested_steps())
+  play(own_tasks_trace(), own_tasks_steps())
+  play(commented_trace(), commented_steps())
 }
