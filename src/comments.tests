@@ -251,6 +251,10 @@ test "a row of the power table is kept by quotes, or skipped by #, before it" {
   expect total_of(one_poll, radio_powers + "#,gps,0.01,32,8,2000") == 480_000_000
 }
 
+test "a row of the power table that begins with # and has a mistake is skipped" {
+  expect total_of(one_poll, radio_powers + "#gps,high,180,60,5000") == 480_000_000
+}
+
 test "a line is judged as if it were the only row, so the rows around it can't excuse it" {
   expect mistake_in(one_poll, radio_powers + "\"#1\",2,5,,\n#1,2,5,,") == "4: {row_or_comment}"
   far = Int.max_value() / 2

@@ -1,6 +1,7 @@
 import random
-import /test/keys { down, enter, left }
+import /test/keys { down, enter, left, space }
 import ./testing/examples
+import ./testing/files { power_file, read_files, trace_file }
 import ./testing/glyphs { FewOthers, any_name, at_overlapped_wakeup, drawn, width }
 import ./testing/screens { screen_after }
 
@@ -16,6 +17,34 @@ test "the details follow the cursor" {
     .has_line("On all components: share 154,500 nJ, saving 50,000 nJ.")
   expect screen_after("{enter}{down}u")
     .has_line("On all components: share 154.50 µJ, saving 50.00 µJ.")
+}
+
+test "below 20 rows, the table gets the details' room" {
+  var screen = screen_after("{enter}{down}{space}", examples.sample(), (80, 20))
+  before = screen.runs()
+  expect screen.cursor().starts_with("● Mail ")
+  expect screen.has_line("On all components: share 5,797,465,366 nJ, saving 4,862,069,600 nJ.")
+
+  screen.resize((80, 19))
+  expect screen.rows().size == 7 and not screen.text().contains("On all components")
+
+  screen.resize((80, 20))
+  expect screen.runs() == before
+}
+
+test "a component that draws no more when it's active has nothing to save or to show" {
+  loaded = read_files(trace_file("0,1000,screen,Face,draw"), power_file("screen,5,5,999,0"))
+  screen = screen_after("", loaded)
+  expect screen.rows() == ["screen 1 0 0% 0"]
+  expect screen.has_line("+ Idle drain 5,000,000 100.0%")
+  expect screen.has_line("= Total 5,000,000 100.0%")
+  expect screen.lines()[17..22] == [
+    "Removing this row saves nothing.",
+    "It draws 5 mW idle and 5 mW active.",
+    "Everyone",
+    "It alone",
+    "Saved",
+  ]
 }
 
 test "each lane of the timeline is beside its own title, above the times at its ends" {

@@ -1,7 +1,8 @@
-import /test/keys { down, enter, space }
+import /test/keys { down, enter, left, space }
 import ./testing/examples
 import ./testing/files { power_file, read_files, trace_file }
 import ./testing/screens { screen_after }
+import ./trace { Trace }
 
 test "the first screen has each component, and sums that make the total" {
   lines = screen_after("").lines()
@@ -94,12 +95,22 @@ test "a gain may be negative" {
 // The figures below take 40 columns with their gaps, and the marks and the scrollbar take 3.
 type GainColumns = Int where 43 <= it <= 130
 
+// The total has 11 characters, so Mail's negative gain is the widest figure.
+fn with_wide_gain() -> Trace {
+  examples.with_sample_powers("0,1,radio,Music,a\n1,2400,radio,Mail,a\n4000,4001,radio,Chat,a")
+}
+
 test "a narrow screen keeps a gain's sign and every digit" (columns: GainColumns) {
-  // The total has 11 characters, so the negative gain is the widest figure.
-  rows = "0,1,radio,Music,a\n1,2400,radio,Mail,a\n4000,4001,radio,Chat,a"
-  lines =
-    screen_after("{enter}w10{enter}", examples.with_sample_powers(rows), (columns, 12)).lines()
+  lines = screen_after("{enter}w10{enter}", with_wide_gain(), (columns, 12)).lines()
   expect lines[2].ends_with(" 287,880,000 -142,800,800")
+}
+
+test "a gain gets its room, whether the wait is set before or after its row is opened" {
+  screen = screen_after("w10{enter}{enter}", with_wide_gain(), (43, 12))
+  expect screen.lines()[2].ends_with(" 287,880,000 -142,800,800")
+
+  keys = each("w10{enter}{enter}", "{enter}w10{enter}") + each("", "{left}{enter}")
+  expect screen_after(keys, with_wide_gain(), (43, 12)).runs() == screen.runs()
 }
 
 test "rounded gains are kept on a narrower screen still" {

@@ -34,6 +34,14 @@ test "q quits, and the terminal is put back" {
   expect Stdout.out.contains("radio")
 }
 
+test "q quits from the help" {
+  run_as_written()
+  use_sample()
+  Stdin.after(1s, "?")
+  Stdin.after(2s, "q")
+  expect main() == 0 and Stdout.out.contains("(Esc closes this)")
+}
+
 const leave_full_screen = "\x1b[?1049l"
 
 // Runs the program while the keys arrive all at once, as they do if she types while it's busy.
@@ -222,4 +230,11 @@ test "a name in the power table that isn't UTF-8 is reported with its line" {
 test "a missing file is reported" {
   _ = Fs.files.swap_remove("power.csv")
   expect main() == 1 and Log.lines.any(line => line.contains("no such file"))
+}
+
+test "it says what's missing if it's given no power table" {
+  use_sample()
+  Env.arguments = ["trace.csv"]
+  expect main() == 2 and Stdout.out.is_empty()
+  expect Log.lines == ["awake: too few arguments for TRACE POWER: expected 2 (see --help)"]
 }

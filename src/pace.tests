@@ -4,6 +4,7 @@ import /test/keys { down, enter, keys_in_box, up }
 import ./testing/examples
 import ./testing/model
 import ./testing/screens { Screen, screen_after }
+import ./trace { Trace }
 import ./view { as_if_large }
 
 test "on a large trace, the details are blank until the cursor rests, and never another row's" {
@@ -19,6 +20,30 @@ test "on a large trace, the details are blank until the cursor rests, and never 
   screen.pass_time(100ms)
   screen.draw()
   expect screen.text() == screen_after("{enter}{down}").text()
+}
+
+// The requests take turns on the radio and the gps.
+fn taking_turns(count: Size) -> Trace {
+  rows = List.filled_by(count, at => {
+    "{10_000 * at},{10_000 * at + 1000},{["radio", "gps"][at % 2]},Mail,poll"
+  })
+
+  examples.with_sample_powers(rows.join("\n"))
+}
+
+test "a trace is large from 20,000 requests, and the cursor has to rest for a tenth of a second" {
+  expect screen_after(down, taking_turns(19_999)).lines()[18].contains("32 mW active")
+
+  var screen = screen_after(down, taking_turns(20_000))
+  expect screen.lines()[18] == ""
+
+  screen.pass_time(99ms)
+  screen.draw()
+  expect screen.lines()[18] == ""
+
+  screen.pass_time(1ms)
+  screen.draw()
+  expect screen.lines()[18].contains("32 mW active")
 }
 
 test "the details still come if she goes back to a row just as they were due" {

@@ -1,4 +1,4 @@
-import ./testing/files { mistake_in, power_file, power_header }
+import ./testing/files { mistake_in, one_poll, power_file, power_header, radio_powers }
 
 test "milliwatts are read exactly" {
   expect read_table(power_file("radio,0.015,120,45.5,5000\n")).get("radio")
@@ -22,6 +22,12 @@ test "a mistake is refused with its line" {
     .starts_with("2: linger_ms has to be")
   expect mistake_in(powers: power_file("a,1,2{each("", ",,,")}")).starts_with("2: ")
   expect mistake_in(powers: "\n\nComponent,{power_header}\n").starts_with("3: ")
+}
+
+test "a component that's listed twice is reported before a mistake in its draws" {
+  expect mistake_in(one_poll, radio_powers + "radio,high,180,60,5000") == "3: radio is listed twice"
+  expect mistake_in(one_poll, radio_powers + "gps,high,180,60,5000")
+    .starts_with("3: idle_mw has to be a number")
 }
 
 test "a draw is never rounded" {

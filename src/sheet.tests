@@ -2,7 +2,7 @@ import random
 import ./power
 import ./testing/examples
 import ./testing/files {
-  mistake_in, power_header, radio_powers, read_files, trace_file, trace_header,
+  mistake_in, one_poll, power_header, radio_powers, read_files, trace_file, trace_header,
 }
 import ./testing/model { Draws, Requests }
 import ./trace
@@ -27,6 +27,11 @@ test "a column that's needed can't be there twice" {
     line: 1,
     message: "two columns have the same name",
   }
+}
+
+test "a line that has only commas or spaces is refused" {
+  expect mistake_in(one_poll + ",,,,").starts_with("3: start_ms has to be a whole number")
+  expect mistake_in(one_poll + "   ") == "3: a row has a different number of cells than the header"
 }
 
 test "a quoted name may have commas and quotes" {

@@ -1,4 +1,4 @@
-import ./testing/files { mistake_in, power_file, read_files, trace_file }
+import ./testing/files { mistake_in, one_poll, power_file, read_files, trace_file }
 
 const two_powers = power_file("radio,0,0.9,0.4,50\nscreen,0,0.1,,")
 
@@ -48,6 +48,12 @@ test "a trace is refused only when its energy could overflow" {
 test "a first line that's timed in the wrong unit is named, and not just the good line below it" {
   rows = "17000000000000000,17000000000005000,radio,a,a\n1700000000000,1700000000005,radio,a,a"
   expect mistake_in(trace_file(rows), two_powers).ends_with("from line 3 to line 2")
+}
+
+test "a row that makes the trace too long is refused for that, before its blank app" {
+  expect mistake_in(one_poll + "100000000000000,100000000000001,radio,,poll")
+    == "3: {too_long}. It would run from line 2 to line 3"
+  expect mistake_in(one_poll + "2000,3000,radio,,poll") == "3: app is blank"
 }
 
 const good_clock: Int = 100_000_000_000_000_000

@@ -75,6 +75,17 @@ test "the table's keys don't act in the prompt" {
     == screen_after(before, examples.pings()).runs()
 }
 
+test "? and i are typed into the prompt, and open nothing" {
+  var screen = screen_after(enter, examples.sample())
+  before = screen.runs()
+  screen.press("w?i")
+  expect screen.lines().any(line => line.contains("│ ?i │"))
+  expect not screen.text().contains("(Esc closes this)")
+
+  screen.press(escape)
+  expect screen.runs() == before
+}
+
 test "w does nothing in the help" {
   expect screen_after("{enter}?w?", examples.pings()).lines()
     == screen_after(enter, examples.pings()).lines()
