@@ -28,25 +28,34 @@ pub fn read_table(file: [u8]) -> PowerTable {
 
   var powers = PowerTable()
   var rows = Sheet.open(file, columns)
-  numbers = rows.row_lines(is_component)
-  for done, line in numbers {
-    invariant every number in numbers[..done] { sheet.is_row(lines, number) }
-    invariant powers.size == done
+  spec opened = rows
+  while rows.read_next_row(is_component) {
+    invariant rows.lines == lines and rows.names == opened.names
+    invariant every line: Size {
+      if line <= rows.line
+          and sheet.is_below_header(lines, line)
+          and opened.would_be_row(line, is_component) {
+        sheet.is_row(lines, line)
+      }
+    }
 
-    rows.go_to(line)
-    row = rows.row()
-    name = row.name("component")
-    if powers.has(name) { fail row.mistake("{name} is listed twice") }
-    powers[name] = read_power(row)
+    (name, draws) = read_component(rows.row(), above: powers)
+    powers[name] = draws
   }
 
-  rows.finish()
   powers
+}
+
+// Every check of a row is made here. `above` has the components of the rows above it.
+fn read_component(row: sheet.Row, above: PowerTable) -> (Text, Power) {
+  name = row.name("component")
+  if above.has(name) { fail row.mistake("{name} is listed twice") }
+  (name, read_power(row))
 }
 
 // Whether the row would be accepted if it were the only one.
 fn is_component(row: sheet.Row) -> Bool {
-  _ = (row.name("component"), read_power(row)) catch _ { return false }
+  _ = read_component(row, above: PowerTable()) catch _ { return false }
   true
 }
 

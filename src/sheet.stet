@@ -5,13 +5,15 @@ import unicode
 pub data Mistake { line: Size, message: Text }
 
 // A file whose header has been read. Each row is one line. If a quoted cell could run on, as CSV
-// usually allows, a stray quote would swallow the rows below it.
+// usually allows, a stray quote would swallow the rows below it. `line` is the one that was read
+// last.
 pub unique type Sheet {
   pub readonly lines: List<[u8]>,
+  pub readonly names: List<Text>,
+  pub readonly line: Size,
   reader: csv.LineReader,
-  names: List<Text> = [],
-  line: Size = 1,
 }
+  claim @line <= @lines.size and any above in 0..@line { has_cells(@lines[above]) }
 
 pub type Row { pub readonly line: Size, names: [Text], cells: [Text] }
 
@@ -40,79 +42,106 @@ pub spec fn is_row(lines: [[u8]], line: Int) -> Bool {
 
 pub spec fn row_count(lines: [[u8]]) -> Int { max(lines.count(line => has_cells(line)) - 1, 0) }
 
-fn is_comment(line: [u8]) -> Bool { line.first() == '#' }
-
-fn is_skipped(line: [u8]) -> Bool { line.is_empty() or is_comment(line) }
+fn begins_with_hash(line: [u8]) -> Bool { line.first() == '#' }
 
 // The header has to name each of `columns` once, in any order, and may name others too.
 pub fn Sheet.open(file: [u8], columns: [Str]) -> Sheet {
   from file
+  require not columns.is_empty()
   claim if succeeds { result.lines == lines_of(file) }
 
+  // It stops at the header, so all of the rows are still to come.
+  claim if succeeds {
+    row_count(result.lines[..result.line]) == 0 and not is_below_header(result.lines, result.line)
+  }
+
   lines = (file.strip_prefix(byte_order_mark) else file).lines()
-  var sheet = Sheet { lines, reader: csv.line_reader_with(csv_options) }
-  if sheet.lines.find_where(line => not is_skipped(line)) is some(at) {
-    sheet.go_to(at + 1)
-    sheet.names = sheet.reader.row.map(name => unicode.trim(name).lower_ascii())
-  } else {
-    sheet.finish()
+  header = lines.find_where(bytes => not bytes.is_empty() and not begins_with_hash(bytes))
+  for above, bytes in lines[..header else lines.size] {
+    if begins_with_hash(bytes) { check_comment(bytes, above + 1) }
   }
 
+  at = header else fail missing_column(1, columns[0])
+  line = at + 1
+  var reader = csv.line_reader_with(csv_options)
+  read_cells(edit reader, lines[at], line, [])
+  names = reader.row.map(name => unicode.trim(name).lower_ascii())
   for column in columns {
-    count = sheet.names.count(name => name == column)
-    if count == 0 {
-      fail Mistake { line: sheet.line, message: "the header has no column called {column}" }
-    }
-
-    if count > 1 { fail malformed(sheet.line, :duplicate_column) }
+    count = names.count(name => name == column)
+    if count == 0 { fail missing_column(line, column) }
+    if count > 1 { fail malformed(line, :duplicate_column) }
   }
 
-  sheet
-}
-
-// The numbers of the lines below the header that aren't empty or comments. A line that begins
-// with # is only a comment there if it wouldn't be a good row.
-pub fn Sheet.row_lines(self, is_good: fn(Row) -> Bool) -> List<Size> {
-  claim every line: Size {
-    result.count_of(line)
-      == if is_row(@lines, line)
-          or (is_below_header(@lines, line) and @would_be_row(line, is_good)) {
-            1
-          } else {
-            0
-          }
-  }
-
-  claim if every line in result { is_row(@lines, line) } { result.size == row_count(@lines) }
-
-  var numbers = List<Size>(), has_header = false
-  for at, line in @lines {
-    invariant has_header == any above in 0..at { has_cells(@lines[above]) }
-    invariant if every number in numbers { is_row(@lines, number) } {
-      numbers.size + Int(has_header) == @lines[..at].count(above => has_cells(above))
-    }
-
-    if has_header {
-      if not is_skipped(line) or @would_be_row(at + 1, is_good) { numbers.push(at + 1) }
-    } else {
-      has_header = not is_skipped(line)
-    }
-  }
-
-  numbers
+  Sheet { lines, names, line, reader }
 }
 
 const row_or_comment = `this could be a row or a comment: quote its first cell to keep it, or put "#," before it to skip it`
 
-// Reads the header or one of the `row_lines`, after checking the comments on the way down to it.
-pub fn Sheet.go_to(edit self, line: Size) {
-  claim @lines == old @lines
-  claim if succeeds { @line == line and not is_comment(@lines[line - 1]) }
+// Reads the next `row`, or returns false at the file's end. It checks each line on the way, so
+// mistakes are found in the file's order. One that begins with # is refused if it would be a good
+// row, which `is_good` judges, and is otherwise a comment.
+pub fn Sheet.read_next_row(edit self, is_good: fn(Row) -> Bool) -> Bool {
+  claim @lines == old @lines and @names == old @names
+  claim if succeeds {
+    if result { @line > old @line and is_row(@lines, @line) } else { @line == @lines.size }
+  }
 
-  @check_comments_above(line)
-  if is_comment(@lines[line - 1]) { fail Mistake { line, message: row_or_comment } }
-  read_cells(edit @reader, @lines[line - 1], line, @names)
-  @line = line
+  // It passes over no row, and no line that would be a good one.
+  claim if succeeds {
+    every passed: Size {
+      if old @line < passed <= @line and not (result and passed == @line) {
+        not is_row(@lines, passed) and not @would_be_row(passed, is_good)
+      }
+    }
+  }
+
+  claim if succeeds {
+    row_count(@lines[..@line]) == row_count(@lines[..old @line]) + Int(result)
+  }
+
+  while @line < @lines.size {
+    invariant old @line <= @line <= @lines.size
+    invariant every passed: Size {
+      if old @line < passed <= @line {
+        not is_row(@lines, passed) and not @would_be_row(passed, is_good)
+      }
+    }
+
+    invariant @lines[..@line].count(each => has_cells(each))
+      == @lines[..old @line].count(each => has_cells(each))
+
+    @line += 1
+    bytes = @lines[@line - 1]
+    if begins_with_hash(bytes) {
+      if @would_be_row(@line, is_good) { fail Mistake { line: @line, message: row_or_comment } }
+      check_comment(bytes, @line)
+    } else if not bytes.is_empty() {
+      read_cells(edit @reader, bytes, @line, @names)
+      return true
+    }
+  }
+
+  false
+}
+
+// The row that was read last.
+pub fn Sheet.row(self) -> Row { Row { line: @line, names: @names, cells: @reader.row } }
+
+// Whether the line would be a good row, with any # as part of its first cell.
+pub fn Sheet.would_be_row(self, line: Size, is_good: fn(Row) -> Bool) -> Bool {
+  bytes = @lines[line - 1]
+  if bytes.is_empty() { return false }
+
+  // It has a reader of its own, since a stray quote would leave that waiting for the next line.
+  var reader = csv.line_reader_with(csv_options)
+  read_cells(edit reader, bytes, line, @names) catch _ { return false }
+  is_good(Row { line, names: @names, cells: reader.row })
+}
+
+fn check_comment(bytes: [u8], line: Size) {
+  // An editor may show what follows a lone CR as a row, which the comment would swallow.
+  if bytes.trim_end_chars("\r").has('\r') { fail malformed(line, :bare_cr) }
+  if bytes.utf8() is none { fail malformed(line, :invalid_utf8) }
 }
 
 // Leaves the cells in `reader.row`. There are no `names` until the header has been read.
@@ -127,33 +156,9 @@ fn read_cells(edit reader: csv.LineReader, bytes: [u8], line: Size, names: [Text
   if names.size > 0 and reader.row.size != names.size { fail malformed(line, :wrong_cell_count) }
 }
 
-// Whether the line would be a good row, with any # as part of its first cell.
-pub fn Sheet.would_be_row(self, line: Size, is_good: fn(Row) -> Bool) -> Bool {
-  bytes = @lines[line - 1]
-  if bytes.is_empty() { return false }
-
-  // It has a reader of its own, since a stray quote would leave that waiting for the next line.
-  var reader = csv.line_reader_with(csv_options)
-  read_cells(edit reader, bytes, line, @names) catch _ { return false }
-  is_good(Row { line, names: @names, cells: reader.row })
+fn missing_column(line: Size, column: Str) -> Mistake {
+  Mistake { line, message: "the header has no column called {column}" }
 }
-
-// Checks the comments below the last row.
-pub fn Sheet.finish(self) { @check_comments_above(@lines.size + 1) }
-
-// Starts from the line that was read last, so that mistakes are found in the file's order.
-fn Sheet.check_comments_above(self, end: Size) {
-  for line in @line..end {
-    bytes = @lines[line - 1]
-    if not is_comment(bytes) { continue }
-
-    // An editor may show what follows a lone CR as a row, which the comment would swallow.
-    if bytes.trim_end_chars("\r").has('\r') { fail malformed(line, :bare_cr) }
-    if bytes.utf8() is none { fail malformed(line, :invalid_utf8) }
-  }
-}
-
-pub fn Sheet.row(self) -> Row { Row { line: @line, names: @names, cells: @reader.row } }
 
 fn malformed(line: Size, kind: csv.ErrorKind) -> Mistake {
   Mistake { line, message: "{kind.message()}" }

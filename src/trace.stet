@@ -57,48 +57,67 @@ pub fn read_trace(file: [u8], powers: PowerTable) -> Trace {
   }
 
   var components = powers.map((name, draws) => Component { name, power: draws, wakeups: [] })
-  var apps = Map<Text, Size>(), tasks = Map<Task, Size>(), span = Span {}
+  var apps = Map<Text, Size>(), tasks = Map<Task, Size>(), span: Span? = none
   longest = longest_trace(powers)
 
   var rows = Sheet.open(file, columns)
-  lines = rows.row_lines(row => is_request(row, powers, longest))
-  for done, line in lines {
-    invariant every number in lines[..done] { sheet.is_row(rows.lines, number) }
-    invariant every number: Size {
-      wakeups_from(components, number) == lines[..done].count_of(number)
+  spec opened = rows
+  while rows.read_next_row(row => is_request(row, powers, longest)) {
+    invariant rows.lines == opened.lines and rows.names == opened.names
+    invariant every line: Size {
+      if line <= rows.line
+          and sheet.is_below_header(rows.lines, line)
+          and opened.would_be_row(line, row => is_request(row, powers, longest)) {
+        sheet.is_row(rows.lines, line)
+      }
     }
 
-    invariant if tasks.size == 0 {
-      span == Span {}
+    invariant every number: Size {
+      wakeups_from(components, number)
+        == if number <= rows.line and sheet.is_row(rows.lines, number) { 1 } else { 0 }
+    }
+
+    invariant if span is some(known) {
+      0 < known.ended - known.began <= longest
+        and spans(components, known.began, known.ended)
+        and every part in components { part.is_within(known.began, known.ended, tasks.size) }
     } else {
-      0 < span.ended - span.began <= longest and spans(components, span.began, span.ended)
+      every part in components { part.wakeups.is_empty() }
     }
 
     invariant every _, app in apps { app < apps.size }
     invariant every task, position in tasks { task.app < apps.size and position < tasks.size }
-    invariant every part in components { part.is_within(span.began, span.ended, tasks.size) }
 
-    rows.go_to(line)
-    Request { start, end, component, app, task } =
-      read_request(rows.row(), powers, longest, edit span)
+    Request { start, end, component, app, task, awake } =
+      read_request(rows.row(), powers, longest, above: span)
+    span = awake.joined(span)
     app_at = apps.get_or_insert(app, apps.size)
     task_at = tasks.get_or_insert(Task { app: app_at, name: task }, tasks.size)
-    components[component].wakeups.push(Wakeup { start, end, task: task_at, line })
+    components[component].wakeups.push(Wakeup { start, end, task: task_at, line: rows.line })
   }
 
-  rows.finish()
-  if tasks.is_empty() { span.began = span.ended }
-  Trace.new(components, apps.keys(), tasks.keys(), span.began, span.ended)
+  // A trace with no requests has no length.
+  Trace.new(components, apps.keys(), tasks.keys(), span?.began else 0, span?.ended else 0)
 }
 
-// A row of the file, by the file's clock. `component` is a position in the power table.
-data Request { start: Int, end: Int, component: Size, app: Text, task: Text }
+// A row of the file, by the file's clock. `component` is a position in the power table, and `awake`
+// is the span of this request alone.
+data Request { start: Int, end: Int, component: Size, app: Text, task: Text, awake: Span }
 
-// When the requests so far began and stopped lingering, and the lines that did so.
-data Span { began: Int = Int.max_value(), ended: Int = 0, began_on: Size = 0, ended_on: Size = 0 }
+// When some requests began and stopped lingering, and the first lines that did so.
+data Span { began: Int, ended: Int, began_on: Size, ended_on: Size }
 
-// Widens `span` to take in the request, which mustn't make it more than `longest` milliseconds.
-fn read_request(row: sheet.Row, powers: PowerTable, longest: Int, edit span: Span) -> Request {
+// The span of these requests together with any above them.
+fn Span.joined(self, above: Span?) -> Span {
+  var both = above else return self
+  if @began < both.began { (both.began, both.began_on) = (@began, @began_on) }
+  if @ended > both.ended { (both.ended, both.ended_on) = (@ended, @ended_on) }
+  both
+}
+
+// Every check of a row is made here. With the rows above it, whose span is `above`, it mustn't make
+// the trace more than `longest` milliseconds.
+fn read_request(row: sheet.Row, powers: PowerTable, longest: Int, above: Span?) -> Request {
   start = row.milliseconds("start_ms")
   end = row.milliseconds("end_ms")
   if end <= start { fail row.mistake("end_ms has to be after start_ms") }
@@ -106,17 +125,18 @@ fn read_request(row: sheet.Row, powers: PowerTable, longest: Int, edit span: Spa
   name = row.name("component")
   component = powers.position(name) else fail row.mistake("{name} isn't in the power table")
   asleep = end.checked_add(powers.value_at(component).linger_ms) else fail row.mistake(too_long)
-  if start < span.began { (span.began, span.began_on) = (start, row.line) }
-  if asleep > span.ended { (span.ended, span.ended_on) = (asleep, row.line) }
-  if span.ended - span.began > longest { fail too_long_between(row, span.began_on, span.ended_on) }
+  awake = Span { began: start, ended: asleep, began_on: row.line, ended_on: row.line }
+  whole = awake.joined(above)
+  if whole.ended - whole.began > longest {
+    fail too_long_between(row, whole.began_on, whole.ended_on)
+  }
 
-  Request { start, end, component, app: row.name("app"), task: row.name("task") }
+  Request { start, end, component, app: row.name("app"), task: row.name("task"), awake }
 }
 
 // Whether the row would be accepted if it were the only one.
 fn is_request(row: sheet.Row, powers: PowerTable, longest: Int) -> Bool {
-  var span = Span {}
-  _ = read_request(row, powers, longest, edit span) catch _ { return false }
+  _ = read_request(row, powers, longest, above: none) catch _ { return false }
   true
 }
 
