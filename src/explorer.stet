@@ -1,35 +1,31 @@
 // Where the user is in the breakdown, and what she has marked. It knows nothing about the screen.
-import unicode
 import ./breakdown { Place, Row, is_in }
 import ./ledger { Choice, Figures, Ledger }
+import ./listing { Listing, Order }
 import ./trace { Trace }
 import ./waiting { Wait }
 import ./wording { Units }
 
-// `rows` are the places inside `place`, and `subtotal` has their figures when taken together.
-// `elsewhere` is the share of all the other wakeups.
+// `listing` has the rows inside `place`, and `elsewhere` is the share of all the other wakeups.
 pub type Explorer {
   pub readonly accounts: Ledger,
-  pub readonly place: Place = :watch,
-  pub readonly rows: List<Row>,
-  pub readonly subtotal: Figures,
+  pub readonly place: Place,
+  pub readonly listing: Listing,
   pub readonly elsewhere: Int,
-  pub readonly largest_share: Int,
-  pub readonly lowest_gain: Int = 0,
   pub readonly cursor: Size = 0,
-  pub readonly order: Order = :share,
-  pub readonly wait: Wait = waiting.off,
+  pub readonly order: Order,
+  pub readonly wait: Wait,
   pub units: Units = :exact,
   marks: Choice,
   pub readonly marked: Figures = Figures.zero(),
   marked_by_row: Map<Place, Int> = Map(),
 }
   // Whatever she has pressed, the rows and their subtotal are those of the place that's open.
-  claim @place is not :wakeup(_, _) and breakdown.are_rows_of(@rows, @accounts.trace, @place, @wait)
-  claim @subtotal.amounts() == breakdown.of_place(@accounts.trace, @place, @wait)
-  claim every row in @rows { row.figures.share <= @largest_share }
+  claim @place is not :wakeup(_, _)
+    and breakdown.are_rows_of(@listing.rows, @accounts.trace, @place, @wait)
+  claim @listing.subtotal.amounts() == breakdown.of_place(@accounts.trace, @place, @wait)
   // The sums below the table add up.
-  claim @elsewhere >= 0 and @subtotal.share + @elsewhere + @accounts.idle == @accounts.total
+  claim @elsewhere >= 0 and @listing.subtotal.share + @elsewhere + @accounts.idle == @accounts.total
   // The marks' count, share, saving and gain are those of the marked wakeups, all taken together.
   claim ledger.fits(@marks, @accounts.trace)
   claim @marked.amounts() == ledger.of_choice(@accounts.trace, @marks, @wait)
@@ -70,14 +66,6 @@ spec fn is_toggled(before: Choice, after: Choice, is_chosen: fn(Int, Int) -> Boo
   }
 }
 
-// Shares, savings and gains go from the largest down. A wakeup's name is its time.
-pub table Order | next: Order {
-  share         | :saving
-  saving        | :gain
-  gain          | :name
-  name          | :share
-}
-
 // How many of a row's wakeups are marked.
 pub type Marking = unmarked | partly | wholly
 
@@ -85,27 +73,25 @@ pub fn Explorer.new(take accounts: Ledger) -> Explorer {
   claim identical(result.accounts, accounts) and result.place == :watch
   claim every flags in result.marks { not flags.has(true) }
 
-  rows = breakdown.rows_in(accounts, :watch, waiting.off)
+  (place, wait, order) = (Place.watch, waiting.off, Order.share)
   marks = breakdown.wakeups_of(accounts.trace, [])
-  proof breakdown.nothing_chosen(accounts.trace, marks, waiting.off)
-  var explorer = Explorer {
-    subtotal: breakdown.figures_of(accounts, :watch, waiting.off),
-    elsewhere: breakdown.share_outside(accounts, :watch),
-    largest_share: largest_share_of(rows),
-    rows,
+  proof breakdown.nothing_chosen(accounts.trace, marks, wait)
+  Explorer {
+    listing: Listing.new(accounts, place, wait, order),
+    elsewhere: breakdown.share_outside(accounts, place),
+    place,
+    wait,
+    order,
     marks,
     accounts,
   }
-
-  explorer.sort_rows()
-  explorer
 }
 
 // This is none only if the power table has no components.
-pub fn Explorer.current(self) -> Row? { @rows.get(@cursor) }
+pub fn Explorer.current(self) -> Row? { @listing.rows.get(@cursor) }
 
 pub fn Explorer.move_cursor(edit self, to: Size) {
-  require to < @rows.size or to == 0
+  require to < @listing.rows.size or to == 0
 
   @cursor = to
 }
@@ -117,8 +103,8 @@ pub fn Explorer.descend(edit self) {
       and opened.figures.wakeups > 0
       and opened.place is not :wakeup(_, _) {
     @place == opened.place
-      and @subtotal == opened.figures
-      and @rows.sum(inner => inner.figures.share) == opened.figures.share
+      and @listing.subtotal == opened.figures
+      and @listing.rows.sum(inner => inner.figures.share) == opened.figures.share
   }
 
   row = @current() else return
@@ -132,25 +118,21 @@ pub fn Explorer.ascend(edit self) {
   @put_cursor_on(left)
 }
 
-// The cursor stays on its row.
 pub fn Explorer.next_order(edit self) {
-  row = @current()
-  @order = @order.next
-  if @order is :gain and @wait == waiting.off { @order = @order.next }
-  @sort_rows()
-  if row is some(kept) { @put_cursor_on(kept.place) }
+  next = @order.next
+  @rearrange(@wait, if next is :gain and @wait == waiting.off { next.next } else { next })
 }
 
-// The cursor stays on its row.
 pub fn Explorer.set_wait(edit self, wait: Wait) {
   claim @wait == wait and @place == old @place
 
   // Setting a wait never changes a count, a share, a saving or the total.
   claim identical(@accounts, old @accounts)
-  claim @subtotal.amounts().without_gain() == (old @subtotal).amounts().without_gain()
+  claim @listing.subtotal.amounts().without_gain()
+    == (old @listing.subtotal).amounts().without_gain()
   claim @marked.amounts().without_gain() == (old @marked).amounts().without_gain()
-  claim every row in @rows {
-    every was in old @rows {
+  claim every row in @listing.rows {
+    every was in old @listing.rows {
       row.place != was.place
         or row.figures.amounts().without_gain() == was.figures.amounts().without_gain()
     }
@@ -162,21 +144,33 @@ pub fn Explorer.set_wait(edit self, wait: Wait) {
       == breakdown.of_place(@accounts.trace, place, @wait).without_gain()
   }
 
+  @rearrange(wait, if @order is :gain and wait == waiting.off { :saving } else { @order })
+}
+
+// Shows the same place with this wait and in this order. The cursor stays on its row.
+fn Explorer.rearrange(edit self, wait: Wait, order: Order) {
+  claim @wait == wait and @place == old @place and identical(@accounts, old @accounts)
+
   row = @current()
-  @wait = wait
-  if @order is :gain and wait == waiting.off { @order = :saving }
-  @marked = @accounts.together(@marks, wait)
-  @rows = breakdown.rows_in(@accounts, @place, wait)
-  @subtotal = breakdown.figures_of(@accounts, @place, wait)
-  @largest_share = largest_share_of(@rows)
-  @lowest_gain = lowest_gain_of(@rows)
-  @sort_rows()
+  if wait == @wait {
+    @listing.sort(@accounts.trace, @place, order)
+  } else {
+    proof breakdown.only_gain_depends_on_wait(@accounts.trace, @place, @wait)
+    proof breakdown.only_gain_depends_on_wait(@accounts.trace, @place, wait)
+    @marked = @accounts.together(@marks, wait)
+
+    // There may be a million rows, so the old ones are freed first.
+    @listing = Listing.empty()
+    @listing = Listing.new(@accounts, @place, wait, order)
+  }
+
+  (@wait, @order) = (wait, order)
   if row is some(kept) { @put_cursor_on(kept.place) }
 }
 
 pub fn Explorer.marking(self, row: Row) -> Marking {
   spec marked = marked_in(@accounts.trace, @marks, row.place)
-  claim if @rows.has(row) {
+  claim if @listing.rows.has(row) {
     result
       == if marked == 0 {
         :unmarked
@@ -294,52 +288,14 @@ fn Explorer.go_to(edit self, place: Place) {
   claim @place == place and identical(@accounts, old @accounts)
 
   @place = place
-  @rows = breakdown.rows_in(@accounts, place, @wait)
-  @subtotal = breakdown.figures_of(@accounts, place, @wait)
+  @listing = Listing.new(@accounts, place, @wait, @order)
   @elsewhere = breakdown.share_outside(@accounts, place)
   proof breakdown.only_gain_depends_on_wait(@accounts.trace, place, @wait)
-  @largest_share = largest_share_of(@rows)
-  @lowest_gain = lowest_gain_of(@rows)
   @marked_by_row = count_marks(@accounts.trace, @marks, place)
   @cursor = 0
-  @sort_rows()
-}
-
-fn largest_share_of(rows: [Row]) -> Int {
-  claim every row in rows { row.figures.share <= result }
-
-  rows.map(row => row.figures.share).max() else 0
-}
-
-fn lowest_gain_of(rows: [Row]) -> Int { rows.min_by(row => row.figures.gain)?.figures.gain else 0 }
-
-fn Explorer.sort_rows(edit self) { sort(edit @rows, @accounts.trace, @place, @order) }
-
-// The sorts are stable, so names settle a tie.
-fn sort(edit rows: List<Row>, loaded: Trace, place: Place, order: Order) {
-  claim is_permutation(rows, old rows)
-
-  if place is :task(_, _) {
-    rows.sort_by_int(row => if row.place is :wakeup(_, at) {
-      at
-    } else {
-      panic("a task has only wakeups")
-    })
-  } else {
-    rows.sort_by(row => {
-      name = wording.name(loaded, row.place)
-      (unicode.lower(name), name)
-    })
-  }
-
-  match order {
-    :share => rows.sort_by_int(row => -row.figures.share)
-    :saving => rows.sort_by_int(row => -row.figures.saving)
-    :gain => rows.sort_by_int(row => -row.figures.gain)
-    :name => {}
-  }
 }
 
 fn Explorer.put_cursor_on(edit self, place: Place) {
-  @cursor = @rows.find_where(row => row.place == place) else panic("a place is a row of its parent")
+  @cursor =
+    @listing.rows.find_where(row => row.place == place) else panic("a place is a row of its parent")
 }

@@ -71,7 +71,7 @@ test "whatever she marks, its saving and gain are those of a second run" (
       own = model.positions(
         loaded,
         requests,
-        state.rows[state.cursor].place,
+        state.listing.rows[state.cursor].place,
         step is :mark_everywhere,
       )
       if own.all(at => marked.has(at)) {
@@ -82,7 +82,7 @@ test "whatever she marks, its saving and gain are those of a second run" (
     }
 
     match step {
-      :move(to) => state.move_cursor(to % state.rows.size)
+      :move(to) => state.move_cursor(to % state.listing.rows.size)
       :descend => state.descend()
       :ascend => state.ascend()
       :mark => state.toggle_mark()
@@ -102,7 +102,7 @@ test "whatever she marks, its saving and gain are those of a second run" (
     expect state.marked.saving == state.accounts.total - rest
       and state.marked.wakeups == marked.size
     expect state.marked.gain == model.gain(draws, requests, marked.keys(), wait)
-    for row in state.rows {
+    for row in state.listing.rows {
       own = model.positions(loaded, requests, row.place)
       count = own.count(at => marked.has(at))
       expect state.marking(row)

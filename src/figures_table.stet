@@ -40,13 +40,13 @@ const widest_bar = 40
 pub fn show(edit state: Explorer, columns: Size) {
   layout = layout_for(state, columns)
   line(layout, heading(state), muted)
-  state.move_cursor(ui.list("rows", state.rows.size, state.cursor, at => {
-    row = state.rows[at]
+  state.move_cursor(ui.list("rows", state.listing.rows.size, state.cursor, at => {
+    row = state.listing.rows[at]
     cells = cells_for(state, row_name(state, row.place, layout.name), row.figures)
     line(layout, Cells {
       ..cells,
       marking: state.marking(row),
-      bar: bar(row.figures, state.largest_share, layout.bar),
+      bar: bar(row.figures, state.listing.largest_share, layout.bar),
     })
   }))
 
@@ -64,7 +64,7 @@ fn layout_for(state: Explorer, columns: Size) -> Layout {
   gain = gain_width(state, energy)
   if gain > 0 { spare -= gain + gap }
   percent = reserve(edit spare, "100.0%".size)
-  largest_count = max(state.subtotal.wakeups, state.marked.wakeups)
+  largest_count = max(state.listing.subtotal.wakeups, state.marked.wakeups)
   wakeups = reserve(edit spare, max(largest_count.with_commas().size, "Count".size))
   bar = reserve(edit spare, (spare * 2 / 3).clamp(least_bar_width, widest_bar))
   Layout { name: max(least_name_width + spare, 0), wakeups, energy, percent, gain, bar }
@@ -82,7 +82,7 @@ fn energy_width(state: Explorer, columns: Size) -> Size {
 fn gain_width(state: Explorer, energy: Size) -> Size {
   if state.wait == waiting.off { return 0 }
   if state.units is :rounded { return max("-".size + rounded_width, energy) }
-  lowest = min(state.lowest_gain, min(state.subtotal.gain, state.marked.gain))
+  lowest = min(state.listing.lowest_gain, min(state.listing.subtotal.gain, state.marked.gain))
   max(wording.energy(lowest, state.units).size, energy)
 }
 
@@ -138,7 +138,7 @@ fn cells_for(state: Explorer, name: Str, figures: Figures) -> Cells {
 
 fn sums(state: Explorer, layout: Layout) {
   accounts = state.accounts
-  line(layout, cells_for(state, "These rows together", state.subtotal))
+  line(layout, cells_for(state, "These rows together", state.listing.subtotal))
   line(layout, share_cells(state, "+ Other wakeups", state.elsewhere))
   line(layout, share_cells(state, "+ Idle drain", accounts.idle))
   line(layout, share_cells(state, "= Total", accounts.total), strong)

@@ -51,7 +51,7 @@ test "no keys break the screen, at any size" (
     screen.send_event(events[choice % events.size])
     state = screen.app.explorer
     expect state.current() is not none
-    expect state.rows.sum(row => row.figures.share) == state.subtotal.share
+    expect state.listing.rows.sum(row => row.figures.share) == state.listing.subtotal.share
   }
 }
 
