@@ -3,11 +3,11 @@ import extra/term_ui as ui
 import extra/tui { Style }
 import ./breakdown { Place, Row }
 import ./explorer { Explorer }
-import ./figures_table { muted, saved }
 import ./ledger { Ledger }
 import ./moves
 import ./overlaps
 import ./power { Power }
+import ./styles { muted, saved }
 import ./timeline
 import ./waiting { Wait }
 import ./wording { Units }

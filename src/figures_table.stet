@@ -4,12 +4,9 @@ import extra/tui { Run, Style }
 import ./breakdown { Place }
 import ./explorer { Explorer, Marking }
 import ./ledger { Figures }
+import ./styles { muted, saved, strong }
 import ./waiting
 import ./wording
-
-pub const muted = Style { dim: true }
-pub const strong = Style { bold: true }
-pub const saved = Style { color: :green }
 
 // The columns' widths. One that's 0 is left out.
 data Layout { name: Size, wakeups: Size, energy: Size, percent: Size, gain: Size, bar: Size }

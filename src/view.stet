@@ -2,10 +2,11 @@
 import extra/term_ui as ui
 import ./details
 import ./explorer { Explorer }
-import ./figures_table { muted, strong }
+import ./figures_table
 import ./help
 import ./ledger { Ledger }
 import ./names_box { NamesBox }
+import ./styles { muted, strong }
 import ./wait_prompt { WaitPrompt }
 import ./waiting
 import ./wording
