@@ -11,13 +11,9 @@ import ./wait_prompt { WaitPrompt }
 import ./waiting
 import ./wording
 
-pub type App {
-  explorer: Explorer,
-  details: details.Pane,
-  shows_help: Bool = false,
-  names: NamesBox? = none,
-  prompt: WaitPrompt? = none,
-}
+pub type App { explorer: Explorer, details: details.Pane, dialog: Dialog? = none }
+
+type Dialog = help | names(NamesBox) | prompt(WaitPrompt)
 
 // On a shorter screen, the table gets the details' room.
 const least_rows_for_details = 20
@@ -39,18 +35,8 @@ pub fn show(edit app: App) {
     ui.label(key_summary, style: muted)
   })
 
-  handle_keys(edit app.explorer)
-  if ui.is_pressed(:char('?')) { app.shows_help = true }
-  if app.shows_help { help_dialog(edit app) }
-
-  if ui.is_pressed(:char('i')) and app.explorer.current() is some(row) {
-    app.names = NamesBox.new(app.explorer.accounts.trace, row.place, app.explorer.wait)
-  }
-
-  if app.names is not none { names(edit app) }
-
-  if ui.is_pressed(:char('w')) { app.prompt = WaitPrompt.new() }
-  if app.prompt is not none { prompt(edit app) }
+  handle_table_keys(edit app)
+  show_dialog(edit app)
 }
 
 fn title(state: Explorer, columns: Size) {
@@ -68,7 +54,9 @@ fn title(state: Explorer, columns: Size) {
   })
 }
 
-fn handle_keys(edit state: Explorer) {
+// The table's list handles the keys that move. While a dialog is open, none of these is pressed.
+fn handle_table_keys(edit app: App) {
+  edit state = app.explorer
   if ui.is_pressed(:right) or ui.is_pressed(:enter) { state.descend() }
   if ui.is_pressed(:left) or is_backspace_pressed() or ui.is_pressed(:escape) { state.ascend() }
 
@@ -78,6 +66,12 @@ fn handle_keys(edit state: Explorer) {
   if ui.is_pressed(:char('s')) { state.next_order() }
   if ui.is_pressed(:char('u')) { state.units = state.units.other }
   if ui.is_pressed(:char('q')) { ui.quit() }
+
+  if ui.is_pressed(:char('?')) { app.dialog = :help }
+  if ui.is_pressed(:char('w')) { app.dialog = :prompt(WaitPrompt.new()) }
+  if ui.is_pressed(:char('i')) and state.current() is some(row) {
+    app.dialog = :names(NamesBox.new(state.accounts.trace, row.place, state.wait))
+  }
 }
 
 // Some terminals send Backspace as Ctrl-H.
@@ -85,36 +79,39 @@ fn is_backspace_pressed() -> Bool {
   ui.is_pressed(:backspace) or ui.is_pressed(:char('h'), mods: :ctrl)
 }
 
-fn help_dialog(edit app: App) {
-  ui.dialog("help", "Who kept the watch awake (Esc closes this)", width: :fixed(80), () => {
-    help.show()
-    if ui.is_pressed(:escape) or ui.is_pressed(:enter) or ui.is_pressed(:char('?')) {
-      app.shows_help = false
-    }
+fn show_dialog(edit app: App) {
+  edit open = app.dialog else return
+  is_closed = match edit open {
+    :help =>
+      reading_dialog("Who kept the watch awake", :fixed(80), opened_by: '?', () => help.show())
+    :names(box) =>
+      reading_dialog("Names", :fill, opened_by: 'i', () => box.show(app.explorer.accounts.trace))
+    :prompt(prompt) => wait_dialog(edit prompt, edit app.explorer)
+  }
 
-    if ui.is_pressed(:char('q')) { ui.quit() }
-  })
+  if is_closed { app.dialog = none }
 }
 
-// While a dialog is open, the keys outside it do nothing.
-fn names(edit app: App) {
-  ui.dialog("names", "Names (Esc closes this)", width: :fill, () => {
-    if app.names is some(box) { box.show(app.explorer.accounts.trace) }
-    if ui.is_pressed(:escape) or ui.is_pressed(:enter) or ui.is_pressed(:char('i')) {
-      app.names = none
-    }
-
+// A dialog that she only reads. Returns true when she closes it.
+fn reading_dialog(name: Str, width: ui.Length, opened_by: Char, content: fn()) -> Bool {
+  var is_closed = false
+  ui.dialog(name, "{name} (Esc closes this)", width: width, () => {
+    content()
+    is_closed = ui.is_pressed(:escape) or ui.is_pressed(:enter) or ui.is_pressed(:char(opened_by))
     if ui.is_pressed(:char('q')) { ui.quit() }
   })
+
+  is_closed
 }
 
-fn prompt(edit app: App) {
+// Returns true when she sets a wait or cancels.
+fn wait_dialog(edit prompt: WaitPrompt, edit state: Explorer) -> Bool {
+  var is_closed = false
   ui.dialog("wait", "Longest wait in seconds (Esc cancels)", width: :fixed(60), () => {
-    if edit app.prompt is some(open) and open.show() is some(wait) {
-      app.explorer.set_wait(wait)
-      app.prompt = none
-    }
-
-    if ui.is_pressed(:escape) { app.prompt = none }
+    entered = prompt.show()
+    if entered is some(wait) { state.set_wait(wait) }
+    is_closed = ui.is_pressed(:escape) or entered is not none
   })
+
+  is_closed
 }
