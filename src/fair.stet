@@ -76,59 +76,3 @@ pub spec fn group_share(component: Component, length: Int, groups: [Size], group
   range_list(0, component.wakeups.size)
     .sum(at => if groups.get(at) == group { share(component, length, at) } else { 0 })
 }
-
-// No group saves more than it's charged.
-pub proof fn saving_is_within_share(component: Component, length: Int, groups: [Size], group: Int) {
-  require length >= 0
-  claim drain.saving(component, length, groups, group)
-    <= group_share(component, length, groups, group)
-
-  pays_for_time_alone(component.wakeups, drain.lower_layer(component.power), groups, group, length)
-  pays_for_time_alone(component.wakeups, drain.upper_layer(component.power), groups, group, length)
-  drain.layers_add_up(component.power, component.wakeups, length)
-  drain.layers_add_up(component.power, without(component.wakeups, groups, group), length)
-}
-
-// Nobody is paid for a request, or charged more than it would draw above idle by itself.
-pub proof fn nobody_is_overcharged(component: Component, length: Int, at: Int) {
-  require 0 <= at < component.wakeups.size
-
-  spec power = component.power
-  spec wakeup = component.wakeups[at]
-  claim 0 <= share(component, length, at)
-  claim share(component, length, at)
-    <= (power.active - power.idle) * (wakeup.end - wakeup.start)
-      + (power.lingering - power.idle) * power.linger_ms
-
-  pays_at_most_its_own_time(component.wakeups, drain.lower_layer(power), at, length)
-  pays_at_most_its_own_time(component.wakeups, drain.upper_layer(power), at, length)
-}
-
-// The shares and the idle drain add up to exactly what the component draws.
-pub proof fn shares_add_up(component: Component, length: Int) {
-  require length >= 0
-  claim range_list(0, component.wakeups.size).sum(at => share(component, length, at))
-      + component.power.idle * length
-    == drain.energy(component.power, component.wakeups, length)
-
-  charges_add_up(component.wakeups, drain.lower_layer(component.power), length)
-  charges_add_up(component.wakeups, drain.upper_layer(component.power), length)
-  drain.layers_add_up(component.power, component.wakeups, length)
-}
-
-// A wakeup pays nothing once it has let go.
-pub proof fn stops_paying(wakeups: [Wakeup], layer: Layer, at: Int, to: Int) {
-  require 0 <= at < wakeups.size, wakeups[at].end + layer.extra_ms <= to
-  decreases to
-  claim charge(wakeups, layer, at, to)
-    == charge(wakeups, layer, at, wakeups[at].end + layer.extra_ms)
-
-  if wakeups[at].end + layer.extra_ms < to {
-    stops_paying(wakeups, layer, at, stretch_start(wakeups, layer, to))
-  }
-}
-
-pub proof fn charges_are_bounded(wakeups: [Wakeup], layer: Layer, to: Int) {
-  require to >= 0
-  claim every at in 0..wakeups.size { 0 <= charge(wakeups, layer, at, to) <= layer.microwatts * to }
-}

@@ -1,10 +1,13 @@
 // The accounts of a whole trace. All energy is in nanojoules.
+part proofs/ledger
+
 import ./drain
 import ./fair
 import ./gains
+import ./promises
 import ./savings
 import ./shares
-import ./trace { Component, Trace, Wakeup }
+import ./trace { Component, Trace }
 import ./waiting { Wait }
 
 // `shares` has a list for each component, with the share of each of its wakeups.
@@ -107,35 +110,6 @@ pub spec fn fits(choice: Choice, loaded: Trace) -> Bool {
     and every at, part in loaded.components { choice[at].size == part.wakeups.size }
 }
 
-// The wait makes no difference to a count, a share or a saving.
-pub proof fn only_gain_depends_on_wait(loaded: Trace, choice: [List<Bool>], wait: Wait) {
-  claim of_choice(loaded, choice, wait).without_gain()
-    == of_choice(loaded, choice, waiting.off).without_gain()
-}
-
-// A row or a set of marks shows no saving if other requests entirely cover each of its own.
-pub proof fn covered_choice_saves_nothing(loaded: Trace, choice: Choice, wait: Wait) {
-  require fits(choice, loaded)
-  require every position, part in loaded.components { are_covered(part.wakeups, choice[position]) }
-  claim of_choice(loaded, choice, wait).saving == 0
-
-  prove every position, part in loaded.components {
-    of_chosen(loaded, choice, position, wait).saving == 0
-  } by {
-    savings.covered_saves_nothing(part, loaded.length, as_groups(choice[position]), 1)
-  }
-}
-
-spec fn are_covered(wakeups: [Wakeup], is_chosen: [Bool]) -> Bool {
-  every at, wakeup in wakeups {
-    is_chosen.get(at) == false or every ms in wakeup.start..wakeup.end {
-      any other_at, other in wakeups {
-        is_chosen.get(other_at) == false and other.start <= ms < other.end
-      }
-    }
-  }
-}
-
 pub fn Ledger.new(take loaded: Trace) -> Ledger {
   claim identical(result.trace, loaded)
   claim never panics
@@ -154,7 +128,7 @@ pub fn Ledger.new(take loaded: Trace) -> Ledger {
     proof drain.energy_is_bounded(component.power, component.wakeups, loaded.length)
     own_shares = shares.by_wakeup(component, loaded.length)
     prove every at, share in own_shares { share >= 0 } by {
-      fair.nobody_is_overcharged(component, loaded.length, at)
+      promises.nobody_is_overcharged(component, loaded.length, at)
     }
 
     own_idle = component.power.idle * loaded.length
@@ -194,7 +168,7 @@ pub fn Ledger.by_group(
         and figures.share == fair.group_share(part, @trace.length, groups[..at], group)
     }
 
-    proof fair.nobody_is_overcharged(part, @trace.length, at)
+    proof promises.nobody_is_overcharged(part, @trace.length, at)
     by_group[groups[at]].add(Figures { wakeups: 1, share, saving: 0, gain: 0 })
   }
 
@@ -268,7 +242,7 @@ fn Ledger.share_of_others_on(self, component: Size, is_chosen: [Bool]) -> Int {
     invariant fair.group_share(part, @trace.length, as_groups(is_chosen)[..at], 1) + others
       == @shares[component][..at].sum()
 
-    proof fair.nobody_is_overcharged(part, @trace.length, at)
+    proof promises.nobody_is_overcharged(part, @trace.length, at)
     if not is_chosen[at] { others += share }
   }
 

@@ -60,7 +60,7 @@ proof fn charges_add_up(wakeups: [Wakeup], layer: Layer, to: Int) {
   }
 }
 
-proof fn pays_at_most_its_own_time(wakeups: [Wakeup], layer: Layer, at: Int, to: Int) {
+pub proof fn pays_at_most_its_own_time(wakeups: [Wakeup], layer: Layer, at: Int, to: Int) {
   require 0 <= at < wakeups.size
   decreases to
   claim 0 <= charge(wakeups, layer, at, to)
@@ -132,4 +132,45 @@ proof fn pays_for_time_alone(wakeups: [Wakeup], layer: Layer, groups: [Size], gr
     alone_throughout(wakeups, layer, groups, group, from, to)
     pays_if_alone(layer.microwatts * (to - from), wakeups, layer, groups, group, from)
   }
+}
+
+// No group saves more than it's charged.
+pub proof fn saving_is_within_share(component: Component, length: Int, groups: [Size], group: Int) {
+  require length >= 0
+  claim drain.saving(component, length, groups, group)
+    <= group_share(component, length, groups, group)
+
+  pays_for_time_alone(component.wakeups, drain.lower_layer(component.power), groups, group, length)
+  pays_for_time_alone(component.wakeups, drain.upper_layer(component.power), groups, group, length)
+  drain.layers_add_up(component.power, component.wakeups, length)
+  drain.layers_add_up(component.power, without(component.wakeups, groups, group), length)
+}
+
+// The shares and the idle drain add up to exactly what the component draws.
+pub proof fn shares_add_up(component: Component, length: Int) {
+  require length >= 0
+  claim range_list(0, component.wakeups.size).sum(at => share(component, length, at))
+      + component.power.idle * length
+    == drain.energy(component.power, component.wakeups, length)
+
+  charges_add_up(component.wakeups, drain.lower_layer(component.power), length)
+  charges_add_up(component.wakeups, drain.upper_layer(component.power), length)
+  drain.layers_add_up(component.power, component.wakeups, length)
+}
+
+// A wakeup pays nothing once it has let go.
+pub proof fn stops_paying(wakeups: [Wakeup], layer: Layer, at: Int, to: Int) {
+  require 0 <= at < wakeups.size, wakeups[at].end + layer.extra_ms <= to
+  decreases to
+  claim charge(wakeups, layer, at, to)
+    == charge(wakeups, layer, at, wakeups[at].end + layer.extra_ms)
+
+  if wakeups[at].end + layer.extra_ms < to {
+    stops_paying(wakeups, layer, at, stretch_start(wakeups, layer, to))
+  }
+}
+
+pub proof fn charges_are_bounded(wakeups: [Wakeup], layer: Layer, to: Int) {
+  require to >= 0
+  claim every at in 0..wakeups.size { 0 <= charge(wakeups, layer, at, to) <= layer.microwatts * to }
 }
