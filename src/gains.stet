@@ -16,8 +16,8 @@ pub spec fn gain(power: Power, length: Int, group: Group) -> Int {
     - drain.energy_from(power, group.wakeups, group.starts(), length + group.wait)
 }
 
-// `groups` puts each of the component's wakeups in one of `count` groups, and `saved` has each
-// group's saving. Returns, for each group, the nanojoules that would be gained if it alone waited.
+// `groups` has the group of each of the component's wakeups, and `saved` has each group's saving.
+// Returns, for each group, the nanojoules that would be gained if it alone waited.
 pub fn by_group(
   component: Component,
   length: Int,

@@ -183,10 +183,19 @@ pub fn Ledger.by_group(
   by_group
 }
 
+// A choice makes two groups of a component's wakeups: those that are chosen, and the rest.
+const other_group = 0
+pub const chosen_group = 1
+pub const groups_in_choice = 2
+
+pub fn group_for(is_chosen: Bool) -> Size {
+  if is_chosen { chosen_group } else { other_group }
+}
+
 fn groups_of(is_chosen: [Bool]) -> List<Size> {
   claim result == as_groups(is_chosen)
 
-  is_chosen.map(flag => if flag { 1 } else { 0 })
+  is_chosen.map(group_for)
 }
 
 // The figures for the chosen wakeups, with all of them gone at once, or all waiting as one group.
@@ -205,7 +214,7 @@ pub fn Ledger.together(self, choice: Choice, wait: Wait) -> Figures {
     invariant sum.gain
       == range_list(0, component).sum(at => of_chosen(@trace, choice, at, wait).gain)
 
-    sum.add(@by_group(component, groups_of(is_chosen), 2, wait)[1])
+    sum.add(@by_group(component, groups_of(is_chosen), groups_in_choice, wait)[chosen_group])
   }
 
   sum

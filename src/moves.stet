@@ -1,5 +1,6 @@
 // Which of a row's wakeups move if it alone waits, for the details and the box of names.
 import ./breakdown { Place }
+import ./ledger
 import ./trace { Trace }
 import ./waiting { Wait }
 import ./wording
@@ -13,12 +14,12 @@ pub fn of_place(loaded: Trace, place: Place, wait: Wait) -> List<Move> {
 
   position = place.component_position() else panic("the watch is never a row")
   wakeups = loaded.components[position].wakeups
-  groups: List<Size> =
-    List.filled_by(wakeups.size, at => if place.contains(loaded, position, at) { 1 } else { 0 })
+  groups =
+    List.filled_by(wakeups.size, at => ledger.group_for(place.contains(loaded, position, at)))
   var found = List<Move>()
-  for at, to in waiting.starts(wakeups, loaded.length, groups, 2, wait) {
+  for at, to in waiting.starts(wakeups, loaded.length, groups, ledger.groups_in_choice, wait) {
     wakeup = wakeups[at]
-    if groups[at] == 1 and to != wakeup.start {
+    if groups[at] == ledger.chosen_group and to != wakeup.start {
       found.push(Move { line: wakeup.line, from: wakeup.start, to })
     }
   }
