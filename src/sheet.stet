@@ -13,7 +13,6 @@ pub unique type Sheet {
   pub readonly line: Size,
   reader: csv.LineReader,
 }
-  claim @line <= @lines.size and any above in 0..@line { has_cells(@lines[above]) }
 
 pub type Row { pub readonly line: Size, names: [Text], cells: [Text] }
 
@@ -42,6 +41,10 @@ pub spec fn is_row(lines: [[u8]], line: Int) -> Bool {
 
 pub spec fn row_count(lines: [[u8]]) -> Int { max(lines.count(line => has_cells(line)) - 1, 0) }
 
+spec fn Sheet.has_read_header(self) -> Bool {
+  @line <= @lines.size and any above in 0..@line { has_cells(@lines[above]) }
+}
+
 fn begins_with_hash(line: [u8]) -> Bool { line.first() == '#' }
 
 // The header has to name each of `columns` once, in any order, and may name others too.
@@ -49,6 +52,7 @@ pub fn Sheet.open(file: [u8], columns: [Str]) -> Sheet {
   from file
   require not columns.is_empty()
   claim if succeeds { result.lines == lines_of(file) }
+  claim if succeeds { result.has_read_header() }
 
   // It stops at the header, so all of the rows are still to come.
   claim if succeeds {
@@ -81,7 +85,8 @@ const row_or_comment = `this could be a row or a comment: quote its first cell t
 // mistakes are found in the file's order. One that begins with # is refused if it would be a good
 // row, which `is_good` judges, and is otherwise a comment.
 pub fn Sheet.read_next_row(edit self, is_good: fn(Row) -> Bool) -> Bool {
-  claim @lines == old @lines and @names == old @names
+  proved require @has_read_header()
+  claim @lines == old @lines and @names == old @names and @has_read_header()
   claim if succeeds {
     if result { @line > old @line and is_row(@lines, @line) } else { @line == @lines.size }
   }
