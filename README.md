@@ -1,17 +1,26 @@
 # Who Kept the Watch Awake
 
-A full-screen terminal program that drills into a smartwatch's battery drain, by component, app, task
-and wakeup. Each row shows its **share** of the energy, and the **saving** if it alone vanished.
-That's often much less, because someone else would have kept the radio on anyway.
+This program helps a power engineer find out what drains a smartwatch's battery. You give it a trace of
+the requests that tasks made to keep a component on, such as the radio, and a table of what each
+component draws. It fills the terminal with a table that you open by component, app and task, down to
+single requests, which it calls wakeups.
+
+Each row shows its **share** of the energy, and the **saving** if it alone vanished. The saving is often
+much less, because someone else would have kept the radio on anyway. Amounts are in nanojoules (nJ).
+
+## Try it
+Build the program, and run it in a terminal on the sample.
 
     stet build
     tmp/main sample/trace.csv sample/power.csv
 
-Keys are read from standard input, so that has to be the terminal, and a trace can't be piped to it.
-
-Press Enter to open the radio. Analytics is charged 5.6% of the total, but removing it saves nothing,
-since it only uploads while Music is fetching audio. Removing Music saves 15.7%. Mark both with Space,
-and together they save 24.4%.
+1. Press Enter to open the radio, which lists the apps that used it.
+2. The cursor is on Music. The details below the table say that removing it saves 15.7% of the total.
+   Press Space to mark it.
+3. Press ↓ three times to reach Analytics. It's charged 5.6% of the total, but removing it saves
+   nothing, since it only uploads while Music is fetching audio.
+4. Press Space to mark it too. The line "Marked" says that removing both saves 24.4%.
+5. Press `q` to quit.
 
 | Key | What it does |
 |-|-|
@@ -26,10 +35,6 @@ and together they save 24.4%.
 | u | Switch between exact nanojoules and rounded amounts |
 | w | Set the longest wait, in seconds from 0 to 86400 with up to three decimals. Enter accepts it, and Esc cancels. Nothing, or 0, turns waiting off |
 | ? and q | Help, which the keys that move scroll, and quit |
-
-A name that's too wide for its column loses its middle, as in `com.goo…d.apps.fitness`. So names that
-differ only in the middle may still look alike. Press `i` to read them whole. Its box needs a screen
-of at least 3 rows, and 5 columns more than the name's widest character.
 
 ## If the work only waited
 A task can rarely be removed, but it can often wait and share the radio with another. While a wait is
@@ -48,13 +53,10 @@ A group waits on each component by itself, and requests outside the group never 
    start with the last of them. That's repeated until none is left.
 
 The gain is what's drawn above idle as recorded, less what's drawn after those moves, lingering
-included, even past the trace's end. It has these limits:
-- This is one simple way to wait, which may not be the best.
-- Requests that run together are taken to last no longer.
-- Work that depends on a moved request doesn't follow it.
+included, even past the trace's end.
 
-## The files
-Both are CSV, in UTF-8. The trace has a line for each request, in any order, timed in whole
+## Your own files
+Both files are CSV, in UTF-8. The trace has a line for each request, in any order, timed in whole
 milliseconds by any one clock.
 
     # recorder 4.2
@@ -77,29 +79,46 @@ line number that the program gives. A `#` anywhere else is ordinary text, even a
 
 But below the header, such a line is refused if it would be a good row, with the `#` as part of its
 first cell, as `#general,Chat,radio,0,4000` is when the task comes first. Quote that cell to keep the
-row, or put `#,` before it to skip it. Every other line that begins with `#` is a comment. So a row
-that begins with `#` and also has a mistake is skipped without a word.
+row, or put `#,` before it to skip it. Every other line that begins with `#` is a comment.
 
 Names of components, apps and tasks that Unicode calls canonically equivalent are one name, in both
-files, and are shown composed (NFC). So it doesn't matter how `é` is encoded. Any other difference,
-such as case or a zero-width space, makes two names, even if they look the same.
+files, and are shown composed (NFC). So it doesn't matter how `é` is encoded.
 
-A file that's cut short inside its last cell may still load, as if that cell were shorter.
+## Limits
 
-Requests that overlap split their cost evenly, apart from odd nanojoules. NOTES.md has the details.
-Deleting a trace's first or last requests shortens it, so it has less idle drain too. Its total can
-then fall by more than their saving.
+### In the figures
+- Requests that overlap split their cost evenly, apart from odd nanojoules. Those can add up on one
+  wakeup and put its share well off an exact split, as NOTES.md shows.
+- Deleting a trace's first or last requests shortens it, so it has less idle drain too. Its total can
+  then fall by more than their saving.
+- A gain is for one simple way to wait, which may not be the best. Requests that run together are taken
+  to last no longer, and work that depends on a moved request doesn't follow it.
 
-## Time and memory
-A million requests load in about a second and 200 MB, and each key then takes under half a second.
-If every one has an app or a task of its own, allow 400 MB and a second and a half for a key.
-While a wait is set, a key takes under a second, or about two if every request has its own task.
-These figures are for short names. A million tasks with 90-character names took over 500 MB.
+### In the files
+- A row that begins with `#` and also has a mistake is taken for a comment, and skipped without a word.
+- A file that's cut short inside its last cell may still load, as if that cell were shorter.
+- Names that aren't canonically equivalent are two names, even if they look the same. A difference of
+  case, or a zero-width space, is enough.
 
-The keys that move, and the mouse wheel, keep up even when they're held. On a large trace, the details
-are filled in once the cursor rests.
+### In the terminal
+- Keys are read from standard input, so that has to be the terminal, and a trace can't be piped to it.
+- A name that's too wide for its column loses its middle, as in `com.goo…d.apps.fitness`. So names that
+  differ only in the middle may still look alike. Press `i` to read them whole.
+- The box that `i` opens needs a screen of at least 3 rows, and 5 columns more than the name's widest
+  character.
+
+### In time and memory
+- A million requests load in about a second and 200 MB, and each key then takes under half a second.
+  If every one has an app or a task of its own, allow 400 MB and a second and a half for a key.
+- While a wait is set, a key takes under a second, or about two if every request has its own task.
+- Those figures are for short names. A million tasks with 90-character names took over 500 MB.
+- The keys that move, and the mouse wheel, keep up even when they're held. On a large trace, the details
+  are filled in only once the cursor rests.
 
 ## What's proved
+`stet prove` checks these statements for every input. They're about the figures as they're worked out,
+and not about how they're drawn on the screen.
+
 When a trace loads:
 - Each line below the header that isn't empty or a comment becomes exactly one wakeup, with that
   line's number in the file, comments counted. No other line becomes one.
@@ -130,52 +149,74 @@ opened, sorted or marked, and for any wait:
   marked. Only marking and clearing change the marks. A row is unmarked, partly marked or wholly
   marked as none, some or all of its wakeups are.
 
-The proofs cover the figures as they're worked out. Reading the times, names and draws from their
-cells, handling keys and drawing the screen are only tested.
+The proofs rest on these short definitions, which you have to read and trust.
 
-The proofs also rest on a few short definitions: what's drawn in each millisecond (src/drain.stet), how
-that's split (src/fair.stet), which wakeups a row stands for (`is_in` and `is_in_anywhere`, in
-src/breakdown.stet), and the three rules of waiting (`Group`, in src/waiting.stet).
+| What's defined | Its name | Its file, in src/ |
+|-|-|-|
+| Which lines of a file count as rows | `lines_of`, `is_below_header` and `is_row` | sheet.stet |
+| What's drawn in each millisecond, and what a saving is | `draw`, `energy` and `saving` | drain.stet |
+| How that's split into shares | `share`, with the two layers of drain.stet | fair.stet |
+| The three rules of waiting | `Group` | waiting.stet |
+| What a gain is | `gain`, with `energy_from` of drain.stet | gains.stet |
+| Which wakeups a row of the screen stands for | `is_in` and `is_in_anywhere` | breakdown.stet |
+| What a group's figures are, over all components | `of_group` and `of_choice` | ledger.stet |
 
 ## What's only tested
-- That the definitions are the right ones. The draw is compared with a state machine, and the shares
-  with the Shapley value, for up to five requests whose costs divide evenly. Where they don't, a
-  share can be well off that value, as NOTES.md shows. The moves and gains are compared with a model
-  that follows the three rules step by step, and runs the state machine again.
-- The rest of reading: that a good file is accepted, that each cell gives the right time, name or
-  draw, and that a mistake is refused with its line. Good files are generated, and so is the place
-  of a mistake in a trace.
-- That a trace is read or refused just as if its comments were empty lines, on generated files, and
-  that a line that begins with `#` is refused just when it would load with a space before it. That
-  a comment is refused if it isn't UTF-8 or goes on after a lone CR, and that the details and the box
-  count comments as lines, on examples.
-- All that's put on the screen, which key does what, the cursor and the order of the rows. On
-  generated traces and keys, the table's exact amounts, counts, percentages, bars and sums, and the
-  shares, savings, overlaps and moves in the details are read off the drawn screen and compared with a
-  slow model, and so is the box of names. Rounding is tried on generated amounts.
-- That keys lead to the same screen at any pace, on generated keys and pauses, and that the built
-  program keeps up with every way of moving, on a million requests.
-- That the help scrolls as the box does, on generated keys.
-- What the prompt accepts, and that a narrow screen keeps a gain's sign and digits.
-- That a long name loses just its middle and moves no figure, that every name and overlap can be read
-  whole in the box, and that the box leaves the screen as it was. These are tried on generated names,
-  screen sizes and keys.
-- That each column of the timeline has the model's energy, that a higher draw never has a lower
-  block, and that the timeline adds up to its row's saving.
-- That the order of a file's lines changes no share, and that how a name is encoded changes nothing.
+`stet test --scripts` tries the rest on examples, and most of it on generated inputs too.
 
-## What's checked as it runs
-Reading, working out savings and gains, and the screen aren't proved free of panics, apart from making a bar.
-Their arithmetic and indexes are checked as they run, so a slip there can't wrap into a wrong number.
+**Whether the definitions are the right ones** is tested against slow models that were written apart
+from them. One follows the watch a millisecond at a time, and another applies the three rules of waiting
+step by step. Shares are also compared with the Shapley value, a standard way to split a cost fairly,
+but only for up to five requests whose costs divide evenly.
 
-## The code, in src/
+**Reading what's in the cells** is tested. The tests check that a good file is accepted and gives the
+right times, names and draws, and that a mistake is refused with its line. They check that comments act
+as empty lines do, unless they're damaged, and that a line that begins with `#` is refused just when it
+would be a good row. They also check that the order of the lines changes no share, and that how a name
+is encoded changes nothing.
+
+**The screen and the keys** are tested, including the cursor and the order of the rows. The tests press
+keys, read the table, the details and the box off the screen, and compare them with a slow model. They
+also check that:
+- Amounts are rounded rightly, and a narrow screen keeps their signs and digits.
+- A long name loses just its middle, and moves no figure.
+- Every name and overlap can be read whole in the box, which leaves the screen as it was.
+- The help scrolls as the box does, and the prompt accepts just the waits that it should.
+- The timeline in the details has the right energy in each column, never has a lower block for a higher
+  draw, and adds up to its row's saving.
+- Keys lead to the same screen at any pace, and the built program keeps up with every way of moving, on
+  a million requests.
+
+Reading, working out savings and gains, and the screen aren't proved free of panics, apart from making
+a bar. Their arithmetic and indexes are checked as they run, so a slip there can't wrap into a wrong
+number.
+
+## The code
+NOTES.md has the rules that a change has to keep. These files are in src/.
+
 | Files | What they do |
 |-|-|
-| sheet, power, trace | Read the two files |
+| main | Loads the files that the command line names, and takes over the terminal |
+| sheet, power, trace | Read the two files. sheet finds the rows and comments, and the others judge each row |
 | drain, fair | Define what a component draws and how that's split, for the proofs |
-| shares, savings, gains, sweep, ledger | Work out shares, savings, gains and totals |
-| waiting | Defines how a group waits, and works out its moves |
-| breakdown, explorer | The tree of rows, the cursor and the marks |
-| view, figures_table, details, names_box, overlaps, moves, wait_prompt, timeline, wording | The screen and its keys |
-| proofs/ | Lemmas |
-| model.tests | The slow version that tests compare with |
+| shares, savings, sweep, ledger | Work out shares, savings and totals |
+| waiting, gains | Define how a group waits and what it gains, and work those out |
+| breakdown, listing, explorer | Keep the tree of rows, the sorted rows that are open, and the cursor and the marks |
+| view | Lays out the screen, handles the keys and opens the dialogs |
+| figures_table, details | Draw the table, and the details below it |
+| help, names_box, wait_prompt | Draw what's in the three dialogs |
+| timeline, overlaps, moves | Work out what the details and the box say of a row |
+| wording, styles | Give the whole screen its wording and its styles |
+| promises | Proves the promises that are about the definitions themselves. The others are claims beside the code |
+| proofs/ | Has the lemmas, which are only steps of the proofs |
+
+The tests of x.stet are beside it, in x.tests. The others are in these files.
+
+| Files | What they do |
+|-|-|
+| accents, comments, long_names and pace (.tests, in src/) | Each tests one subject that spans several modules |
+| src/whole_screen.tests | Compares the table, the details and the box with the slow model |
+| src/testing/model.tests | Is the slow model |
+| files, examples, glyphs and screens (.tests, in src/testing/) | Give tests their files, their traces, long names, and a screen to drive |
+| test/keys.stet, test/sample.stet | Name the keys and the sample's files, for tests and scripts alike |
+| million_requests, held_keys and redirected (.stet, in test/) | Run the built program on a terminal, by test/player.stet |
