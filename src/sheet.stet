@@ -105,7 +105,6 @@ pub fn Sheet.read_next_row(edit self, is_good: fn(Row) -> Bool) -> Bool {
   }
 
   while @line < @lines.size {
-    invariant old @line <= @line <= @lines.size
     invariant every passed: Size {
       if old @line < passed <= @line {
         not is_row(@lines, passed) and not @would_be_row(passed, is_good)
